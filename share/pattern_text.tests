@@ -1,0 +1,39 @@
+import ./yarns { Letter }
+
+fn problem(text: Str) -> Text {
+  _ = parse(text) catch found { return found.message }
+  "none"
+}
+
+test "case, spaces and blank lines make no difference" {
+  expect write(parse("\nrr B\r\n\n  BbR \n")) == "RRB\nBBR"
+}
+
+test "a number repeats the letter after it" {
+  expect write(parse("5R 3B c 11N")) == "RRRRRBBBCNNNNNNNNNNN"
+}
+
+test "each mistake is explained, with its line" {
+  expect problem(" \n") == "Type at least one row of color letters."
+  expect problem("RRR\n\nBB") == "Line 3 has 2 knots, but the first row has 3."
+  expect problem("R") == "Line 1 needs at least two knots, one for each weaver."
+  expect problem("RR\nRé") == "Line 2 has “é”, which isn't a color letter from A to Z."
+  expect problem("R5 B3") == "Line 1 ends in a number. Put it before its letter, as in 5R."
+  expect problem("RR 0B") == "Line 1 has a run of 0 knots."
+}
+
+test "a pattern can be 400 knots by 800 rows, and no larger" {
+  expect parse("400R\n".repeat(800)).size == 800
+  expect problem(each("400R B", "99999999999999999999999R")) == "Line 1 has more than 400 knots."
+  expect problem("RR\n".repeat(801)) == "Line 801 is past the limit of 800 rows."
+}
+
+test "a pattern reads back as it was written" (
+  first: (Letter, Letter),
+  rest: List<(Letter, Letter)>,
+) {
+  text = ([first] + rest).map(((left, right)) => "{Char(left)}{Char(right)}").join("\n")
+  expect rest.size >= max_length or write(parse(text)) == text
+}
+
+test "any text is read or explained" (text: Text) { expect not problem(text).is_empty() }
