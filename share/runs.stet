@@ -1,0 +1,70 @@
+// Divides a row between two weavers, and groups each one's knots into runs of one color.
+import ./design { Row }
+import ./yarns { Letter }
+
+pub type Side = left | right
+
+pub table Side.other(self) -> Side {
+  :left  => :right
+  :right => :left
+}
+
+// The knots from `start` up to but not including `end`, counted from 0 at the left edge.
+pub data Span { start: Size, end: Size } where start < end
+
+pub fn Span.size(self) -> Size { @end - @start }
+pub fn Span.has(self, knot: Int) -> Bool { @start <= knot < @end }
+
+// One weaver's part of a row, when the left weaver has the first `split` knots.
+pub fn part(side: Side, split: Size, width: Size) -> Span {
+  require 0 < split < width
+
+  match side {
+    :left => Span { start: 0, end: split }
+    :right => Span { start: split, end: width }
+  }
+}
+
+pub proof fn each_knot_has_one_weaver(split: Size, width: Size, knot: Int) {
+  require 0 < split < width
+
+  spec is_left = part(:left, split, width).has(knot)
+  spec is_right = part(:right, split, width).has(knot)
+  claim if 0 <= knot < width { is_left != is_right } else { not is_left and not is_right }
+}
+
+pub data Run { letter: Letter, span: Span }
+
+// The runs in one part of a row, from left to right.
+pub fn runs_in(row: Row, span: Span) -> List<Run> {
+  require span.end <= row.size
+
+  // They go from one end of the part to the other, with no gap or overlap.
+  claim result.size > 0 and result[0].span.start == span.start
+  claim result[result.size - 1].span.end == span.end
+  claim every i in 1..result.size { result[i - 1].span.end == result[i].span.start }
+
+  // Each has the pattern's color, and is as long as it can be.
+  claim every run in result {
+    every knot in run.span.start..run.span.end { row.bytes.get(knot) == run.letter }
+  }
+
+  claim every i in 1..result.size { result[i - 1].letter != result[i].letter }
+
+  var runs = List<Run>(), start = span.start
+  while start < span.end {
+    end = end_of_run(row, start, span.end)
+    runs.push(Run { letter: row[start], span: Span { start, end } })
+    start = end
+  }
+
+  runs
+}
+
+fn end_of_run(row: Row, start: Size, limit: Size) -> Size {
+  require start < limit <= row.size
+
+  var end = start + 1
+  while end < limit and row[end] == row[start] { end += 1 }
+  end
+}
