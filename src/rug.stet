@@ -1,6 +1,73 @@
-// A rug, as it's saved.
+// A rug, and the weavers' place in it. Its design is saved apart, since that's large and seldom
+// changes.
+import ../share/design { Length, Width }
+import ../share/runs { Side }
 
 pub type Title = Text
   where not it.is_blank() and it.char_count() <= 80, "Name the rug in up to 80 characters."
 
-pub data Rug { title: Title, designer_id: Text }
+pub type LoomName = Text where it.char_count() <= 40, "Name the loom in up to 40 characters."
+
+pub data Loom { name: LoomName, left_id: Text, right_id: Text } where left_id != right_id
+
+// How the weavers came to the row that they're on.
+pub type Arrival = in_order | unpicked | changed
+
+pub data Place {
+  woven: Size = 0,  // How many rows are finished, which is also the index of the current one.
+  split: Size,  // How many of the current row's knots are the left weaver's.
+  finished: Side? = none,  // When the second part is finished, the next row begins.
+
+  // This goes up whenever a row is begun, even the same row again. A press names its turn, so it
+  // can't count for a later one.
+  turn: Int = 0,
+  arrival: Arrival = :in_order,
+}
+
+pub data Rug {
+  title: Title,
+  designer_id: Text,
+  width: Width,
+  length: Length,
+  loom: Loom? = none,
+  is_paused: Bool = false,
+  place: Place,
+  next_split: Size,  // Where rows will be divided from the next turn on.
+}
+  where 0 < place.split < width
+    and 0 < next_split < width
+    and (place.woven < length or (place.woven == length and place.finished is none))
+
+pub type Stage = weaving | paused | draft | finished
+
+pub fn Rug.new(title: Title, designer_id: Str, width: Width, length: Length) -> Rug {
+  split = middle(width)
+  Rug { title, designer_id, width, length, place: Place { split }, next_split: split }
+}
+
+// The left weaver gets the odd knot.
+pub fn middle(width: Width) -> Size { (width + 1) / 2 }
+
+pub fn Rug.stage(self) -> Stage {
+  if @place.woven == @length { return :finished }
+  if @loom is none { return :draft }
+  if @is_paused { :paused } else { :weaving }
+}
+
+pub fn Loom.weaver_id(self, side: Side) -> Text {
+  if side is :left { @left_id } else { @right_id }
+}
+
+// Where this person sits, if she's one of the rug's weavers.
+pub fn Rug.side_of(self, user_id: Str) -> Side? {
+  claim (result == some(:left)) == (@loom is some(seats) and seats.left_id == user_id)
+  claim (result == some(:right)) == (@loom is some(seats) and seats.right_id == user_id)
+
+  loom = try @loom
+  if user_id == loom.left_id { :left } else if user_id == loom.right_id { :right } else { none }
+}
+
+// The place at the start of a new turn, with `woven` rows done and neither part finished.
+pub fn Rug.fresh_place(self, woven: Size, arrival: Arrival) -> Place {
+  Place { woven, split: @next_split, turn: @place.turn + 1, arrival }
+}

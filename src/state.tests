@@ -17,7 +17,7 @@ test "only staff can set someone else's name" {
 }
 
 test "only a designer adds a rug, and only in her own name" {
-  (anns, designer) = (Rug { title: "Garden", designer_id: "ann" }, Role.designer.rank())
+  (anns, designer) = (Rug("Garden", "ann", 5, 3), Role.designer.rank())
   expect is_allowed("ann", designer, current => current.rugs.put("1", anns))
   expect not is_allowed("ann", current => current.rugs.put("1", anns))
   expect not is_allowed("bo", designer, current => current.rugs.put("1", anns))

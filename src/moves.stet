@@ -1,0 +1,85 @@
+// The three things that a weaver can do to her place in a rug. Each returns the rug as it then is.
+import calls
+import ../share/runs { Side }
+import ./rug { Place, Rug }
+
+// Marks one part finished. `turn` is the one that was on the weaver's screen.
+pub fn finish(rug: Rug, side: Side, turn: Int) -> Rug {
+  claim succeeds == (rug.stage() is :weaving and turn == rug.place.turn)
+  claim if succeeds and rug.place.finished == side.other() {
+    result.place.woven == rug.place.woven + 1 and result.place.finished is none
+  }
+
+  claim if succeeds and rug.place.finished != side.other() {
+    result.place == Place { ..rug.place, finished: side }
+  }
+
+  check_turn(rug, turn)
+  if rug.stage() is :paused {
+    fail calls.invalid("The designer has paused this loom, so nothing was marked.")
+  }
+
+  if rug.stage() is not :weaving { fail calls.invalid("There's no row on the loom to finish.") }
+
+  if rug.place.finished == side.other() {
+    Rug { ..rug, place: rug.fresh_place(rug.place.woven + 1, :in_order) }
+  } else {
+    Rug { ..rug, place: Place { ..rug.place, finished: side } }
+  }
+}
+
+// For a weaver who pressed too soon, while her partner is still on the row.
+pub fn take_back(rug: Rug, side: Side, turn: Int) -> Rug {
+  check_turn(rug, turn)
+  if rug.place.finished != side { return rug }
+  Rug { ..rug, place: Place { ..rug.place, finished: none } }
+}
+
+// Takes out whatever was tied of the current row, and this many finished rows below it.
+pub fn unpick(rug: Rug, rows: Size, turn: Int) -> Rug {
+  claim succeeds == (turn == rug.place.turn and 0 <= rug.place.woven - rows < rug.length)
+  claim if succeeds {
+    result.place.woven == rug.place.woven - rows and result.place.finished is none
+  }
+
+  check_turn(rug, turn)
+  woven = rug.place.woven
+  if rows > woven {
+    fail calls.invalid("This rug has only {woven.with_noun("finished row", "finished rows")}.")
+  }
+
+  if woven - rows == rug.length { fail calls.invalid("Say how many rows were unpicked.") }
+  Rug { ..rug, place: rug.fresh_place(woven - rows, :unpicked) }
+}
+
+fn check_turn(rug: Rug, turn: Int) {
+  if turn == rug.place.turn { return }
+  row = rug.place.woven + 1
+  news: Text = match rug.place.arrival {
+    _ if rug.stage() is :finished => "The rug is already finished."
+    :in_order => "The loom has already moved on to row {row}."
+    :unpicked => "Unpicking has just been reported, and you're both back at row {row}."
+    :changed => "The designer has just changed row {row}."
+  }
+
+  fail calls.invalid("{news} Your press wasn't counted.")
+}
+
+// Nothing calls these two. They're here to be proved.
+
+pub fn a_second_press_changes_nothing(rug: Rug, side: Side, turn: Int) -> Bool fails nothing {
+  claim result
+
+  once = finish(rug, side, turn) catch _ { return true }
+  twice = finish(once, side, turn) catch _ { return true }
+  twice == once
+}
+
+pub fn a_second_report_is_refused(rug: Rug, rows: Size, again: Size, turn: Int) -> Bool
+    fails nothing {
+  claim result
+
+  once = unpick(rug, rows, turn) catch _ { return true }
+  _ = unpick(once, again, turn) catch _ { return true }
+  false
+}
