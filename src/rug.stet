@@ -2,6 +2,7 @@
 // changes.
 import ../share/design { Length, Width }
 import ../share/runs { Side }
+import ./roles { Role }
 
 pub type Title = Text
   where not it.is_blank() and it.char_count() <= 80, "Name the rug in up to 80 characters."
@@ -48,10 +49,29 @@ pub fn Rug.new(title: Title, designer_id: Str, width: Width, length: Length) -> 
 // The left weaver gets the odd knot.
 pub fn middle(width: Width) -> Size { (width + 1) / 2 }
 
+pub fn Rug.size(self) -> (Int, Int) { (@width, @length) }
+
+pub fn Rug.is_managed_by(self, user_id: Str, rank: Int) -> Bool {
+  rank >= Role.admin.rank() or (rank >= Role.designer.rank() and user_id == @designer_id)
+}
+
 pub fn Rug.stage(self) -> Stage {
   if @place.woven == @length { return :finished }
   if @loom is none { return :draft }
   if @is_paused { :paused } else { :weaving }
+}
+
+// Whether some of the current row may have been tied.
+pub fn Rug.has_row_in_hand(self) -> Bool { @stage() is :weaving or @place.finished is not none }
+
+// How many rows, counting from the first, the designer can't change.
+pub fn Rug.locked_rows(self) -> Size {
+  claim @place.woven <= result <= min(@place.woven + 1, @length)
+  claim (result > @place.woven)
+    == (@place.finished is not none
+      or (@loom is not none and not @is_paused and @place.woven < @length))
+
+  @place.woven + (if @has_row_in_hand() { 1 } else { 0 })
 }
 
 pub fn Loom.weaver_id(self, side: Side) -> Text {

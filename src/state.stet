@@ -1,10 +1,15 @@
 // What the server saves, and the rules that it follows. Rows are held in memory, and each change is
 // synced to a log on disk before the reply is sent.
 import server/members
+import server/private_rows { Private }
 import server/saved_state
 import server/store
+import ../share/design { Design }
 import ./roles { Role }
 import ./rug { Rug }
+import ./rules {
+  changes_only_place, has_same_knots, is_weavers_work, moves_together, waits_for_both,
+}
 
 // A form shows the message that follows each `where`.
 pub type UserName = Text
@@ -14,6 +19,9 @@ pub type State {
   // By user id. Show these to others, and not email addresses.
   pub names: store.Table<Text, UserName> = store.Table(),
   pub rugs: store.Table<Text, Rug> = store.Table(),  // by id
+
+  // By the rug's id, which is each row's owner too. These are the workshop's trade secrets.
+  pub designs: store.Table<Text, Private<Design>> = store.Table(),
 }
 
 pub State is store.Tables
@@ -38,7 +46,7 @@ pub State is saved_state.Stored {
   // This runs after every change, whichever mutation, job or sign-up made it. If a rule is broken,
   // nothing is saved. state.tests breaks each one on purpose.
   fn rules(before: State, after: State, edit tx: saved_state.Tx) {
-    State { names, rugs } = after
+    State { names, rugs, designs } = after
 
     only_own_name = names.all_changes(before.names, (member_id, _, _) => member_id == tx.user_id)
     tx.guard_rule(
@@ -46,11 +54,64 @@ pub State is saved_state.Stored {
       only_own_name or tx.role >= Role.designer.rank(),
     )
 
-    by_designer = rugs.all_new_values(
-      before.rugs,
-      rug => rug.designer_id,
-      id => id == tx.user_id and tx.role >= Role.designer.rank(),
-    )
-    tx.guard_rule("only a designer adds a rug, and only in her own name", by_designer)
+    starts_bare = rugs.all_changes(before.rugs, (_, old_rug, new_rug) => {
+      added = new_rug else return true
+      if old_rug is some(was) { return added.designer_id == was.designer_id }
+      tx.role >= Role.designer.rank()
+        and added.designer_id == tx.user_id
+        and added.locked_rows() == 0
+    })
+
+    tx.guard_rule("a rug starts unwoven, and stays with the designer who added it", starts_bare)
+
+    by_designer = rugs.all_changes(before.rugs, (_, old_rug, new_rug) => {
+      was = old_rug else return true
+      was.is_managed_by(tx.user_id, tx.role)
+        or (new_rug is some(now) and changes_only_place(was, now))
+    })
+      and designs.all_changes(before.designs, (id, _, _) => {
+        was = before.rugs.get(id) else return true
+        was.is_managed_by(tx.user_id, tx.role)
+      })
+
+    tx.guard_rule("only its designer or an admin sets up a rug", by_designer)
+
+    after_both = all_edits(before, after, (was, now) => waits_for_both(was, now, tx.user_id))
+    tx.guard_rule("the next row comes only when both have finished this one", after_both)
+
+    together = all_edits(before, after, moves_together)
+    tx.guard_rule("both weavers start each row afresh, and together", together)
+
+    own_work = all_edits(before, after, (was, now) => is_weavers_work(was, now, tx.user_id))
+    tx.guard_rule("only its weavers move a rug, and each marks her own part", own_work)
+
+    stays_woven = designs.all_changes(before.designs, (id, old_design, new_design) => {
+      locked = before.rugs.get(id)?.locked_rows() else 0
+      reader = private_rows.read_as(id)
+      was = old_design?.read(reader) else return true
+      now = new_design?.read(reader) else return locked == 0
+      has_same_knots(was, now, locked)
+    })
+
+    tx.guard_rule("woven rows are never changed or removed", stays_woven)
+
+    // A rug has a copy of its design's size, so that a press needn't read the design.
+    is_paired = rugs.all_changes(before.rugs, (id, old_rug, new_rug) => {
+      size = new_rug?.size()
+      size == old_rug?.size() or size == designs.get(id)?.read(private_rows.read_as(id))?.size()
+    })
+      and designs.all_changes(before.designs, (id, _, new_design) => {
+        new_design?.read(private_rows.read_as(id))?.size() == rugs.get(id)?.size()
+      })
+
+    tx.guard_rule("a rug is the size of its design", is_paired)
   }
+}
+
+// Tests each rug that was edited, as it was and as it is now.
+fn all_edits(before: State, after: State, passes: fn(Rug, Rug) -> Bool) -> Bool {
+  after.rugs.all_changes(before.rugs, (_, old_rug, new_rug) => {
+    (some(was), some(now)) = (old_rug, new_rug) else return true
+    passes(was, now)
+  })
 }

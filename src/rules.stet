@@ -1,0 +1,48 @@
+// What `State.rules` asks of a rug that has changed. These compare the rug before and after, and
+// share no code with the moves that they judge.
+import ../share/design { Design }
+import ./rug { Rug }
+
+// The rug goes forward by one row at most, and only when the weaver who hadn't finished says so.
+pub fn waits_for_both(before: Rug, after: Rug, user_id: Str) -> Bool {
+  if after.place.woven <= before.place.woven { return true }
+  side = before.side_of(user_id) else return false
+  already = before.place.finished else return false
+  already != side and after.place.woven == before.place.woven + 1
+}
+
+// Whenever the row or its division changes, both weavers begin a turn that no earlier press names.
+pub fn moves_together(before: Rug, after: Rug) -> Bool {
+  if after.place.turn == before.place.turn {
+    after.place.woven == before.place.woven and after.place.split == before.place.split
+  } else {
+    after.place.turn > before.place.turn and after.place.finished is none
+  }
+}
+
+// A weaver's mark is her own, and nobody else loses or gains any weaving for her.
+pub fn is_weavers_work(before: Rug, after: Rug, user_id: Str) -> Bool {
+  (was, now) = (before.place, after.place)
+  side = before.side_of(user_id) else {
+    if before.has_row_in_hand() { return now == was }
+    return now.woven == was.woven and now.finished is none
+  }
+
+  now.turn != was.turn or (now.finished == side.other()) == (was.finished == side.other())
+}
+
+pub fn changes_only_place(before: Rug, after: Rug) -> Bool {
+  after.title == before.title
+    and (after.width, after.length) == (before.width, before.length)
+    and after.loom == before.loom
+    and after.is_paused == before.is_paused
+    and after.next_split == before.next_split
+}
+
+// Every knot of the first `count` rows has the same letter and the same yarn.
+pub fn has_same_knots(before: Design, after: Design, count: Size) -> Bool {
+  locked = before.rows[..min(count, before.rows.size)]
+  locked.size <= after.rows.size
+    and after.rows[..locked.size] == locked
+    and locked.all(row => row.bytes.all(letter => after.yarn(letter) == before.yarn(letter)))
+}
