@@ -1,13 +1,37 @@
 // Who may see and do what. Queries and mutations get their rows from these functions, and don't
 // test the user themselves.
+import calls
 import server/backend { User }
+import server/private_rows
+import ../share/design { Design }
 import ./roles { Role }
 import ./rug { Rug }
 import ./state { State }
 
-fn is_designer(user: User) -> Bool { user.role >= Role.designer.rank() }
+// A weaver gets the same answer for someone else's rug as for one that doesn't exist.
+const no_such_rug = "That rug isn't one of yours, or it has been deleted."
 
-// The rugs that this user may see, each with its id, newest first.
-pub fn visible_rugs(db: State, user: User) -> List<(Text, Rug)> {
+pub fn is_designer(user: User) -> Bool { user.role >= Role.designer.rank() }
+
+pub fn check_designer(user: User) {
+  if not is_designer(user) { fail calls.forbidden("Only a designer can do that.") }
+}
+
+// ## Designers
+
+// Every rug with its id, newest first. A weaver gets none.
+pub fn workshop_rugs(db: State, user: User) -> List<(Text, Rug)> {
   if is_designer(user) { db.rugs.all().reversed().to_list() } else { [] }
+}
+
+pub fn rug_to_view(db: State, user: User, id: Str) -> Rug {
+  check_designer(user)
+  db.rugs.get(id) else fail calls.not_found(no_such_rug)
+}
+
+pub fn whole_design(db: State, user: User, id: Str) -> Design {
+  claim if succeeds { user.role >= Role.designer.rank() }
+
+  check_designer(user)
+  db.designs.get(id)?.read(private_rows.read_as(id)) else fail calls.not_found(no_such_rug)
 }
