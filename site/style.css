@@ -22,3 +22,6 @@
 .sign-in-again > .row { order: -1 }
 .sign-in-again::backdrop { background: var(--background) }
 fieldset[name=code] { display: contents }
+
+.rows-woven { display: grid; gap: 0.35rem }
+.rows-woven progress { width: 100% }
