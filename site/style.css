@@ -25,3 +25,6 @@ fieldset[name=code] { display: contents }
 
 .rows-woven { display: grid; gap: 0.35rem }
 .rows-woven progress { width: 100% }
+
+figure.card { margin: 0 }
+figcaption { margin-top: 0.5rem; color: var(--muted-foreground); font-size: 0.875rem; text-align: center }

@@ -5,13 +5,19 @@ import server/backend { Tx, User }
 import server/private_rows { Private }
 import ../share/design { Design, letters_in }
 import ../share/pattern_text
-import ../share/yarns { Yarns }
+import ../share/yarns { Yarns, usual_yarns }
 import ./access
 import ./rug { Rug, Title }
 import ./state { State }
 
 // What the editor's form holds.
 pub data Plan { title: Title, pattern: Text, yarns: Yarns }
+
+// The new rug's screen waits for this, so a weaver is turned away before she types anything.
+export query starting_yarns(user: User) -> Yarns {
+  access.check_designer(user)
+  usual_yarns
+}
 
 export mutation add(user: User, edit db: State, edit tx: Tx, plan: Plan) -> Text {
   access.check_designer(user)

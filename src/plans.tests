@@ -1,3 +1,4 @@
+import test_tabs { css }
 import server/scenarios { anonymous }
 import ../share/yarns { position }
 import ./account { joined }
@@ -29,5 +30,29 @@ test "the server refuses a ragged pattern, or two colors with one name" {
     plan.yarns[position('B')].name = "Red "
     expect dina.send(Server.plans.add(plan)) fails e
       and e.message == "Two colors are called “red”. Give each its own name."
+  })
+}
+
+test "a designer types a pattern, sees it drawn, mends a mistake and saves it" with test_tabs {
+  play(() => {
+    (dina, _) = invited("Dina", :designer)
+    tab = dina.open_tab("/")
+    tab.click("New rug")
+    tab.type("Name of the rug", "Stripes")
+    tab.type("Pattern", "3r b\nBBB")
+    expect tab.texts(css(".preview")) == ["Line 2 has 3 knots, but the first row has 4."]
+    tab.click("Save the rug")
+    expect tab.texts(css(".field-error")) == ["Line 2 has 3 knots, but the first row has 4."]
+
+    tab.type("Pattern", "3r b\nBBBB")
+    tab.type("Name of R", "madder")
+    tab.type("Shade of R", "#aa0011")
+    expect tab.is_visible("4 knots by 2 rows. Row 1 is at the bottom, as on the loom.")
+    expect tab.attribute(css(`path[fill="#aa0011ff"]`), "d") == "M0 1h3v1h-3z"
+    expect tab.attribute(css("text", text: "1"), "y") == "1.5"
+    tab.click("Save the rug")
+
+    saved = copy dina.send(Server.rugs.list())[0].thumbnail
+    expect saved.rows == ["RRRB", "BBBB"] and saved.yarn('R').name == "madder"
   })
 }

@@ -1,4 +1,6 @@
 // The first screen lists the rugs that this person may see.
+import icons { Icon }
+import ../../src/account
 import ../../src/rugs { RugCard }
 import ./drawing { Thumbnail }
 import ./layout { Shell }
@@ -6,8 +8,12 @@ import ./parts { RowsWoven, StageBadge }
 
 view HomeScreen() at "/" in Shell {
   live cards = await Server.rugs.list()
+  live is_designer = await Server.account.is_staff()
 
-  <h1>"Rugs"</h1>
+  <header>
+    <h1>"Rugs"</h1>
+    if @is_designer { <a class="button primary" href="/rugs/new"><Icon name={icons.plus}/>"New rug"</a> }
+  </header>
   if @cards.is_empty() { <p class="empty">"No rugs yet"</p> }
   <ul class="tiles">
     for card in @cards { <RugTile card={card}/> }

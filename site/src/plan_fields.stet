@@ -1,0 +1,90 @@
+// The editor's fields, beside a drawing that follows what's typed.
+import editing { Draft }
+import extra/code_view
+import ../../share/design { Pattern, letters_in }
+import ../../share/pattern_text { Mistake }
+import ../../share/picture { Picture }
+import ../../share/yarns { Letter, Yarn, Yarns, letter_count, position, usual_yarns }
+import ../../src/plans { Plan }
+import ./drawing { Chart }
+import ./layout { Field }
+
+type Reading = blank | valid(Pattern) | invalid(Mistake)
+
+fn read_pattern(text: Str) -> Reading {
+  if text.is_blank() { return :blank }
+  :valid(pattern_text.parse(text) catch mistake { return :invalid(mistake) })
+}
+
+// `children` are the form's buttons.
+pub view PlanFields(edit plan: Draft<Plan>, children: view()) {
+  live reading = read_pattern(@plan.pattern.text())
+
+  <div class="editor">
+    <div class="stack">
+      <Field label="Name of the rug" value={edit @plan.title} required/>
+      <PatternField pattern={edit @plan.pattern} reading={@reading}/>
+      if @reading is :valid(rows) {
+        <fieldset>
+          <legend>"Colors, as the weavers will hear them"</legend>
+          <div class="yarns">
+            for letter in letters_in(rows) {
+              <YarnFields letter={letter} yarn={edit @plan.yarns[position(letter)]}/>
+            }
+          </div>
+        </fieldset>
+      }
+      <div class="row">children()</div>
+    </div>
+    <Preview reading={@reading} yarns={typed_yarns(@plan)}/>
+  </div>
+}
+
+view PatternField(edit pattern: Draft<Text>, reading: Reading) {
+  <div class="pattern">
+    <label for="pattern">"Pattern"</label>
+    <small class="muted">
+      "A line for each row, and a letter for each knot: R is red, B blue, C cream, and any other letter is a color too. 5R 3B is short for RRRRRBBB."
+    </small>
+    <code_view.DraftCodeField id="pattern" value={edit @pattern} marks={marks(@pattern.text(), reading)}/>
+  </div>
+}
+
+view YarnFields(letter: Letter, edit yarn: Draft<Yarn>) {
+  <div class="yarn">
+    <code>"{Char(letter)}"</code>
+    <input type="color" aria-label="Shade of {Char(letter)}" value={edit @yarn.color}/>
+    <div><input aria-label="Name of {Char(letter)}" value={edit @yarn.name} required/></div>
+  </div>
+}
+
+view Preview(reading: Reading, yarns: Yarns) {
+  <figure class="card preview">
+    match reading {
+      :blank => <p class="empty">"The rug is drawn here as you type."</p>
+      :invalid(mistake) => <p class="alert warning" role="status">{mistake.message}</p>
+      :valid(rows) => {
+        picture = Picture { rows, yarns }
+        <Chart picture={picture} label="The pattern as typed"/>
+        <figcaption>
+          "{picture.width()} knots by {rows.size.with_noun("row", "rows")}. Row 1 is at the bottom, as on the loom."
+        </figcaption>
+      }
+    }
+  </figure>
+}
+
+// Underlines the line that has the mistake.
+fn marks(text: Str, reading: Reading) -> List<code_view.Mark> {
+  :invalid(mistake) = reading else return []
+  end = text.lines().get(mistake.line - 1)?.size else return []
+  [code_view.Mark { line: mistake.line, start: 0, end }]
+}
+
+// The drawing needs only the shades, so a name that's half typed doesn't stop it.
+fn typed_yarns(plan: Draft<Plan>) -> Yarns {
+  List.filled_by(letter_count, i => Yarn {
+    name: usual_yarns[i].name,
+    color: plan.yarns.get(i)?.color.value() else usual_yarns[i].color,
+  })
+}
