@@ -56,3 +56,17 @@ test "a designer types a pattern, sees it drawn, mends a mistake and saves it" w
     expect saved.rows == ["RRRB", "BBBB"] and saved.yarn('R').name == "madder"
   })
 }
+
+test "a designer mirrors a corner into a whole rug, and can undo that" with test_tabs {
+  play(() => {
+    tab = invited("Dina", :designer).0.open_tab("/rugs/new")
+    tab.click("Use an example")
+    expect tab.has_text(css("figcaption"), "35 knots by 47 rows")
+    tab.type("Pattern", "RR\nRB")
+    tab.click("Mirror across")
+    tab.click("Mirror upward")
+    expect tab.value("Pattern") == "RRR\nRBR\nRRR"
+    tab.click("Undo")
+    expect tab.value("Pattern") == "RRR\nRBR"
+  })
+}

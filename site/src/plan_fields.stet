@@ -1,8 +1,10 @@
 // The editor's fields, beside a drawing that follows what's typed.
 import editing { Draft }
+import widgets/toasts
 import extra/code_view
-import ../../share/design { Pattern, letters_in }
+import ../../share/design { Pattern, Row, letters_in }
 import ../../share/pattern_text { Mistake }
+import ../../share/pattern_tools { Tool }
 import ../../share/picture { Picture }
 import ../../share/yarns { Letter, Yarn, Yarns, letter_count, position, usual_yarns }
 import ../../src/plans { Plan }
@@ -47,6 +49,29 @@ view PatternField(edit pattern: Draft<Text>, reading: Reading) {
       "A line for each row, and a letter for each knot: R is red, B blue, C cream, and any other letter is a color too. 5R 3B is short for RRRRRBBB."
     </small>
     <code_view.DraftCodeField id="pattern" value={edit @pattern} marks={marks(@pattern.text(), reading)}/>
+    <PatternTools pattern={edit @pattern} reading={reading}/>
+  </div>
+}
+
+view PatternTools(edit pattern: Draft<Text>, reading: Reading) {
+  action rewrite(rows: List<Row>) {
+    restart if running
+
+    typed = Text(@pattern.text())
+    @pattern.set(pattern_text.write(rows))
+    if await toasts.show_with_button("The pattern has been redrawn.", "Undo") { @pattern.set(typed) }
+  }
+
+  <div class="row">
+    for tool in Tool.all {
+      <button type="button" class="small" disabled={reading is not :valid(_)}
+        on.click={if reading is :valid(rows) { rewrite(tool.apply(rows)) }}>
+        {tool.label}
+      </button>
+    }
+    if reading is :blank {
+      <button type="button" class="small" on.click={rewrite(pattern_tools.example())}>"Use an example"</button>
+    }
   </div>
 }
 
