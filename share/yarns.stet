@@ -42,11 +42,16 @@ pub const usual_yarns: Yarns = [
   dyed("umber", "#7a5230"),
   dyed("violet", "#6d4390"),
   dyed("white", "#fbf8f1"),
-  dyed("yellow", "#e6b93c"),
   dyed("gray", "#a5a29c"),
+  dyed("yellow", "#e6b93c"),
   dyed("sky blue", "#8fbbd9"),
 ]
 
 fn dyed(name: YarnName, hex: Str) -> Yarn {
   Yarn { name, color: colors.parse(hex) else panic("the usual yarns have valid colors") }
+}
+
+test "each usual yarn begins with its letter, apart from black, gray and sky blue" {
+  odd = alphabet.filter(letter => usual_yarns[position(letter)].name.upper_ascii()[0] != letter)
+  expect odd == ['K', 'X', 'Z']
 }

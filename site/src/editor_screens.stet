@@ -12,6 +12,7 @@ view NewRugScreen() at "/rugs/new" in Shell {
   <title>"New rug"</title>
   <h1>"New rug"</h1>
   <form
+    class="wide-form"
     edits={edit @draft}
     key={1}
     on.submit={
