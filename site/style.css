@@ -29,3 +29,22 @@ fieldset[name=code] { display: contents }
 
 figure.card { margin: 0 }
 figcaption { margin-top: 0.5rem; color: var(--muted-foreground); font-size: 0.875rem; text-align: center }
+
+/* A drawing beside its details, which stays in view as they scroll. */
+.halves { display: grid; grid-template-columns: minmax(0, 1fr); gap: 2rem; align-items: start }
+.halves > .details { gap: 2rem }
+
+@media (min-width: 56rem) {
+  .halves { grid-template-columns: repeat(2, minmax(0, 1fr)) }
+  .halves > figure { position: sticky; top: 5rem }
+}
+
+.swatch {
+  display: inline-block;
+  flex: none;
+  width: var(--swatch-size, 1.25rem);
+  aspect-ratio: 1;
+  border-radius: 25%;
+  box-shadow: 0 0 0 1px color-mix(in srgb, var(--foreground) 30%, transparent);
+  print-color-adjust: exact;
+}

@@ -1,6 +1,7 @@
 // A rug, and the weavers' place in it. Its design is saved apart, since that's large and seldom
 // changes.
 import ../share/design { Length, Width }
+import ../share/progress { Progress }
 import ../share/runs { Side }
 import ./roles { Role }
 
@@ -59,6 +60,10 @@ pub fn Rug.stage(self) -> Stage {
   if @place.woven == @length { return :finished }
   if @loom is none { return :draft }
   if @is_paused { :paused } else { :weaving }
+}
+
+pub fn Rug.progress(self) -> Progress {
+  Progress { woven: @place.woven, split: @place.split, finished: @place.finished }
 }
 
 // Whether some of the current row may have been tied.

@@ -1,6 +1,10 @@
 // What a designer sees of the workshop's rugs.
+import fields
 import server/backend { User }
+import ../share/design { Design, letters_in }
 import ../share/picture { Picture }
+import ../share/progress { Progress, count_knots }
+import ../share/yarns { Letter }
 import ./access
 import ./account
 import ./rug { Rug, Stage }
@@ -29,4 +33,38 @@ export query list(user: User, db: State) -> List<RugCard> {
   })
 
   cards.sorted_by(card => Int(card.stage))
+}
+
+pub data YarnCount { letter: Letter, name: Text, needed: Int, tied: Int, total: Int }
+
+pub YarnCount is fields.Fields
+
+pub data RugDetail {
+  id: Text,
+  title: Text,
+  designer: Text,
+  stage: Stage,
+  picture: Picture,
+  progress: Progress,
+  yarns: List<YarnCount>,
+}
+
+export query detail(user: User, db: State, id: Text) -> RugDetail {
+  (rug, design) = (access.rug_to_view(db, user, id), access.whole_design(db, user, id))
+  RugDetail {
+    id,
+    title: rug.title,
+    designer: account.name_of(db, rug.designer_id),
+    stage: rug.stage(),
+    picture: Picture(design),
+    progress: rug.progress(),
+    yarns: count_yarns(design, rug.progress()),
+  }
+}
+
+fn count_yarns(design: Design, progress: Progress) -> List<YarnCount> {
+  letters_in(design.rows).map(letter => {
+    (total, needed) = (count_knots(design.rows, letter), progress.knots_needed(design.rows, letter))
+    YarnCount { letter, name: design.yarn(letter).name, needed, tied: total - needed, total }
+  })
 }

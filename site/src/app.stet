@@ -7,6 +7,7 @@ import ./editor_screens
 import ./home_screen
 import ./people_screen
 import ./reset_screens
+import ./rug_screen
 import ./sign_in { SignInForm }
 
 const config = site.Config {}

@@ -16,8 +16,8 @@ view NewRugScreen() at "/rugs/new" in Shell {
     edits={edit @draft}
     key={1}
     on.submit={
-      _ = await Server.plans.add(form)
-      router.push("/")
+      id = await Server.plans.add(form)
+      router.push("/rugs/{id}")
     }
   >
     <PlanFields plan={edit @draft}>

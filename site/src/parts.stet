@@ -1,4 +1,5 @@
 // Small pieces that several screens use.
+import colors { Color }
 import ../../src/rug { Stage }
 
 pub view StageBadge(stage: Stage) {
@@ -16,3 +17,5 @@ pub view RowsWoven(woven: Size, length: Size) {
     <small class="muted">"{woven} of {length.with_noun("row", "rows")} woven"</small>
   </div>
 }
+
+pub view Swatch(color: Color) {<span class="swatch" style.background-color={color}></span>}

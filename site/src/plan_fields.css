@@ -1,7 +1,4 @@
-.editor { display: grid; grid-template-columns: repeat(auto-fit, minmax(min(24rem, 100%), 1fr)); gap: 2rem; align-items: start }
-.editor > * { min-width: 0 }
 .pattern { display: grid; grid-template-columns: minmax(0, 1fr); gap: 0.5rem; --code-min-height: 14rem; --code-max-height: 22rem }
-.preview { position: sticky; top: 5rem }
 
 .yarns { display: grid; grid-template-columns: repeat(auto-fill, minmax(13rem, 1fr)); gap: 0.5rem 1.25rem; width: 100% }
 .yarn { display: grid; grid-template-columns: auto 2.75rem 1fr; gap: 0.5rem; align-items: center }

@@ -22,7 +22,7 @@ fn read_pattern(text: Str) -> Reading {
 pub view PlanFields(edit plan: Draft<Plan>, children: view()) {
   live reading = read_pattern(@plan.pattern.text())
 
-  <div class="editor">
+  <div class="halves">
     <div class="stack">
       <Field label="Name of the rug" value={edit @plan.title} required/>
       <PatternField pattern={edit @plan.pattern} reading={@reading}/>

@@ -1,0 +1,68 @@
+// One rug, as a designer sees it: how far it has come, and the yarn that it still needs.
+import extra/data_table
+import ../../src/rugs { RugDetail, YarnCount }
+import ./drawing { Chart }
+import ./layout { Shell }
+import ./parts { StageBadge, Swatch }
+
+view RugScreen(id: Text) at "/rugs/{id}" in Shell {
+  live rug = await Server.rugs.detail(id)
+  live length = @rug.picture.rows.size
+
+  <title>{@rug.title}</title>
+  <header>
+    <hgroup>
+      <div class="row"><h1>{@rug.title}</h1><StageBadge stage={@rug.stage}/></div>
+      <p>"{@rug.picture.width()} knots by {@length.with_noun("row", "rows")}, designed by {@rug.designer}"</p>
+    </hgroup>
+  </header>
+  <div class="halves">
+    <figure class="card">
+      <Chart picture={@rug.picture} label="The pattern, with {@rug.progress.woven} of {@length} rows woven"
+        progress={if @rug.stage is :draft { none } else { some(@rug.progress) }}/>
+      if @rug.stage is :weaving | :paused {
+        <figcaption>"The row on the loom is outlined. Faded knots are still to be tied."</figcaption>
+      }
+    </figure>
+    <div class="stack details">
+      <Totals rug={@rug}/>
+      <YarnTable rug={@rug}/>
+    </div>
+  </div>
+}
+
+view Totals(rug: RugDetail) {
+  live total = rug.yarns.sum(yarn => yarn.total)
+  live needed = rug.yarns.sum(yarn => yarn.needed)
+
+  <dl class="stats">
+    <div><dt>"Rows woven"</dt><dd>"{rug.progress.woven} of {rug.picture.rows.size}"</dd></div>
+    // This rounds down, so only a finished rug says 100%.
+    <div><dt>"Knots tied"</dt><dd>"{(@total - @needed) * 100 / max(@total, 1)}%"</dd></div>
+    <div><dt>"Knots to go"</dt><dd>{@needed.with_commas()}</dd></div>
+  </dl>
+}
+
+view YarnTable(rug: RugDetail) {
+  live columns = [
+    data_table.column("name", "Color"),
+    data_table.column("needed", "Still needed"),
+    data_table.column("tied", "Tied"),
+    data_table.column("total", "In all"),
+  ]
+  live table = data_table.table(rug.yarns, yarn => yarn.name, @columns, default_sort: "-total", is_paged: false)
+
+  <div class="stack">
+    <h2>"Knots by color"</h2>
+    <data_table.Table table={@table} label="Knots by color" cards={false}>
+      view cell(yarn, field) {
+        match field {
+          "name" => <span class="row"><Swatch color={rug.picture.yarn(yarn.letter).color}/>{yarn.name}</span>
+          "needed" => <strong>{yarn.needed.with_commas()}</strong>
+          "tied" => "{yarn.tied.with_commas()}"
+          else => "{yarn.total.with_commas()}"
+        }
+      }
+    </data_table.Table>
+  </div>
+}
