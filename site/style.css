@@ -6,6 +6,7 @@
 :root { --font-heading: "Iowan Old Style", "Palatino Linotype", Palatino, Georgia, serif }
 
 .brand { font-family: var(--font-heading); font-size: 1.15rem }
+.grow { flex: 1 1 auto }
 .wide-form { max-width: none }
 .short-form { max-width: 28rem }
 

@@ -29,6 +29,14 @@ pub fn rug_to_view(db: State, user: User, id: Str) -> Rug {
   db.rugs.get(id) else fail calls.not_found(no_such_rug)
 }
 
+pub fn may_change(user: User, rug: Rug) -> Bool { rug.is_managed_by(user.id, user.role) }
+
+pub fn rug_to_change(db: State, user: User, id: Str) -> Rug {
+  rug = rug_to_view(db, user, id)
+  if not may_change(user, rug) { fail calls.forbidden("Only this rug's designer or an admin can change it.") }
+  rug
+}
+
 pub fn whole_design(db: State, user: User, id: Str) -> Design {
   claim if succeeds { user.role >= Role.designer.rank() }
 

@@ -96,3 +96,9 @@ pub fn Rug.side_of(self, user_id: Str) -> Side? {
 pub fn Rug.fresh_place(self, woven: Size, arrival: Arrival) -> Place {
   Place { woven, split: @next_split, turn: @place.turn + 1, arrival }
 }
+
+// Begins the current row again, after the designer has changed it. A rug with no weavers yet has
+// nobody to tell.
+pub fn Rug.with_changed_row(self) -> Rug {
+  Rug { ..self, place: @fresh_place(@place.woven, if @loom is none { :in_order } else { :changed }) }
+}

@@ -4,9 +4,11 @@ import server/backend { User }
 import ../share/design { Design, letters_in }
 import ../share/picture { Picture }
 import ../share/progress { Progress, count_knots }
+import ../share/runs { Side, Span, part }
 import ../share/yarns { Letter }
 import ./access
 import ./account
+import ./looms { Seating, seating_of }
 import ./rug { Rug, Stage }
 import ./state { State }
 
@@ -39,6 +41,8 @@ pub data YarnCount { letter: Letter, name: Text, needed: Int, tied: Int, total: 
 
 pub YarnCount is fields.Fields
 
+pub data Seat { key side: Side, weaver: Text, part: Span }
+
 pub data RugDetail {
   id: Text,
   title: Text,
@@ -47,6 +51,9 @@ pub data RugDetail {
   picture: Picture,
   progress: Progress,
   yarns: List<YarnCount>,
+  seats: List<Seat>,
+  seating: Seating,
+  may_change: Bool,
 }
 
 export query detail(user: User, db: State, id: Text) -> RugDetail {
@@ -59,7 +66,19 @@ export query detail(user: User, db: State, id: Text) -> RugDetail {
     picture: Picture(design),
     progress: rug.progress(),
     yarns: count_yarns(design, rug.progress()),
+    seats: seats_at(db, rug),
+    seating: seating_of(rug),
+    may_change: access.may_change(user, rug),
   }
+}
+
+fn seats_at(db: State, rug: Rug) -> List<Seat> {
+  loom = rug.loom else return []
+  Side.all.map(side => Seat {
+    side,
+    weaver: account.name_of(db, loom.weaver_id(side)),
+    part: part(side, rug.place.split, rug.width),
+  })
 }
 
 fn count_yarns(design: Design, progress: Progress) -> List<YarnCount> {

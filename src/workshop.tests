@@ -1,7 +1,11 @@
 // The people and the rug that the scenes share.
+import calls { Edit }
 import server/scenarios { TestClient }
 import ../share/yarns { usual_yarns }
+import ./looms { Seating }
+import ./people { invited }
 import ./plans { Plan }
+import ./rugs { RugDetail }
 
 // It isn't symmetrical, so a side or a row that's mixed up gives a different answer.
 pub const garden = """
@@ -18,3 +22,25 @@ pub fn plan_of(pattern: Str, title: Str = "Garden") -> Plan {
 pub fn add_rug(designer: TestClient, pattern: Str = garden, title: Str = "Garden") -> Text {
   designer.send(Server.plans.add(plan_of(pattern, title: title)))
 }
+
+pub data Workshop { dina: TestClient, ana: TestClient, bea: TestClient, ana_id: Text, bea_id: Text, rug: Text }
+
+// Dina designs a rug, and seats Ana on its left and Bea on its right.
+pub fn open_workshop(pattern: Str = garden) -> Workshop {
+  (dina, _) = invited("Dina", :designer)
+  ((ana, ana_id), (bea, bea_id)) = (invited("Ana"), invited("Bea"))
+  rug = add_rug(dina, pattern: pattern)
+  shop = Workshop { dina, ana, bea, ana_id, bea_id, rug }
+  shop.assign(shop.ana_id, shop.bea_id)
+  shop
+}
+
+pub fn Workshop.detail(self) -> RugDetail { @dina.send(Server.rugs.detail(@rug)) }
+
+pub fn Workshop.assign(self, left_id: Str, right_id: Str, split: Int? = none) {
+  was = @detail().seating
+  now = Seating { loom_name: "Window loom", left_id, right_id, split: split else was.split }
+  _ = @dina.send(Server.looms.assign(@rug, Edit.of(was, now)))
+}
+
+pub fn Workshop.set_paused(self, is_paused: Bool) { @dina.send(Server.looms.set_paused(@rug, is_paused)) }

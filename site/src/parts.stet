@@ -1,5 +1,6 @@
 // Small pieces that several screens use.
 import colors { Color }
+import ../../share/runs { Span }
 import ../../src/rug { Stage }
 
 pub view StageBadge(stage: Stage) {
@@ -19,3 +20,8 @@ pub view RowsWoven(woven: Size, length: Size) {
 }
 
 pub view Swatch(color: Color) {<span class="swatch" style.background-color={color}></span>}
+
+// People count knots from 1.
+pub fn knots_text(span: Span) -> Text {
+  if span.size() == 1 { "knot {span.end}" } else { "knots {span.start + 1} to {span.end}" }
+}

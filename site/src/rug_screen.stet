@@ -3,6 +3,7 @@ import extra/data_table
 import ../../src/rugs { RugDetail, YarnCount }
 import ./drawing { Chart }
 import ./layout { Shell }
+import ./loom_panel { LoomPanel }
 import ./parts { StageBadge, Swatch }
 
 view RugScreen(id: Text) at "/rugs/{id}" in Shell {
@@ -26,6 +27,7 @@ view RugScreen(id: Text) at "/rugs/{id}" in Shell {
     </figure>
     <div class="stack details">
       <Totals rug={@rug}/>
+      <LoomPanel rug={@rug}/>
       <YarnTable rug={@rug}/>
     </div>
   </div>

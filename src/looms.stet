@@ -1,0 +1,82 @@
+// Assigning two weavers to a rug's loom, and pausing it.
+import calls { Edit }
+import server/backend { Staff, Tx, User }
+import ./access
+import ./account
+import ./rug { Loom, LoomName, Rug }
+import ./state { database, State }
+
+// What the form holds. An id is "" until a weaver is chosen.
+pub data Seating { loom_name: LoomName, left_id: Text, right_id: Text, split: Int }
+
+pub fn seating_of(rug: Rug) -> Seating {
+  Seating {
+    loom_name: rug.loom?.name else "",
+    left_id: rug.loom?.left_id else "",
+    right_id: rug.loom?.right_id else "",
+    split: rug.next_split,
+  }
+}
+
+// Anyone can join under any name, so the designer is shown the address too.
+pub data Candidate { key id: Text, name: Text, email: Text }
+
+export query candidates(_: Staff) -> List<Candidate> {
+  active = database.members().list().items.filter(member => not member.disabled)
+  named = active.map(member => Candidate {
+    id: member.id,
+    name: account.name_of(database.state(), member.id),
+    email: member.name,
+  })
+
+  named.sorted_by(person => person.name.lower_ascii())
+}
+
+// A mark belongs to its side of the row, so a weaver who takes over finds it as it was left.
+export mutation assign(
+  user: User,
+  edit db: State,
+  edit tx: Tx,
+  id: Text,
+  change: Edit<Seating>,
+) -> Seating {
+  rug = access.rug_to_change(db, user, id)
+  seating = change.over(seating_of(rug))
+  check_weaver(tx, seating.left_id, "left_id")
+  check_weaver(tx, seating.right_id, "right_id")
+  if seating.left_id == seating.right_id {
+    fail calls.invalid("Choose two different weavers.", field: "right_id")
+  }
+
+  loom = Loom { name: seating.loom_name, left_id: seating.left_id, right_id: seating.right_id }
+  db.rugs.put(id, Rug { ..divided(rug, seating.split), loom })
+  seating
+}
+
+fn check_weaver(tx: Tx, member_id: Str, field: Str) {
+  member = tx.members.get(member_id) else fail calls.invalid("Choose a weaver.", field: field)
+  if member.disabled {
+    fail calls.invalid("That weaver's account has been disabled.", field: field)
+  }
+}
+
+// Moving the division in the middle of a row would leave knots out, or have them tied twice. So a
+// row that's in hand keeps the one that it began with.
+fn divided(rug: Rug, split: Int) -> Rug {
+  if split < 1 or split >= rug.width {
+    fail calls.invalid("Give the left weaver from 1 to {rug.width - 1} knots.", field: "split")
+  }
+
+  planned = Rug { ..rug, next_split: split }
+  if rug.has_row_in_hand() or split == rug.place.split {
+    planned
+  } else {
+    planned.with_changed_row()
+  }
+}
+
+export mutation set_paused(user: User, edit db: State, id: Text, is_paused: Bool) {
+  rug = access.rug_to_change(db, user, id)
+  if rug.stage() is :draft | :finished { fail calls.invalid("This rug isn't being woven.") }
+  db.rugs.put(id, Rug { ..rug, is_paused })
+}

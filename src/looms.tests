@@ -1,0 +1,81 @@
+import test_tabs { css }
+import server/scenarios { wait }
+import ./account { signed_in }
+import ./main { play }
+import ./people { invited }
+import ./workshop { add_rug, open_workshop }
+
+with scenarios
+
+test "a designer assigns two different weavers, and gives one a larger part" with test_tabs {
+  play(() => {
+    shop = open_workshop()
+    tab = shop.dina.open_tab("/rugs/{add_rug(shop.dina)}")
+    tab.click("Assign weavers")
+    expect tab.is_visible("8 knots on the left, 7 on the right")
+    tab.type("Left weaver", "Bea (bea@example.com)")
+    tab.click("Assign")
+    expect tab.is_visible("Choose a weaver.")
+    tab.type("Right weaver", "Bea (bea@example.com)")
+    tab.click("Assign")
+    expect tab.is_visible("Choose two different weavers.")
+
+    tab.type("Right weaver", "Ana (ana@example.com)")
+    tab.type("Where their parts meet", "10")
+    tab.click("Assign")
+    expect tab.texts(css(".seats div"))
+      == ["Bea On the left, knots 1 to 10", "Ana On the right, knots 11 to 15"]
+
+    wait(1s)
+    tab.click("Pause")
+    expect tab.is_visible("Paused")
+    wait(1s)
+    tab.click("Resume")
+    expect tab.is_visible("On the loom")
+  })
+}
+
+test "a new division waits for the next row, unless the loom is paused" {
+  play(() => {
+    shop = open_workshop()
+    shop.assign(shop.ana_id, shop.bea_id, split: 3)
+    expect shop.detail().progress.split == 8 and shop.detail().seating.split == 3
+    shop.set_paused(true)
+    shop.assign(shop.ana_id, shop.bea_id, split: 4)
+    expect shop.detail().progress.split == 4
+  })
+}
+
+test "each weaver has to have a knot, and an account that works" {
+  play(() => {
+    shop = open_workshop()
+    for split in [-1, 0, 15] {
+      expect shop.assign(shop.ana_id, shop.bea_id, split: split) fails e
+        and e.message == "Give the left weaver from 1 to 14 knots."
+    }
+
+    expect shop.assign("nobody", shop.bea_id) fails e and e.message == "Choose a weaver."
+    shop.dina.send(Server.people.set_disabled(shop.bea_id, true))
+    expect shop.assign(shop.ana_id, shop.bea_id) fails e and e.message.contains("disabled")
+    expect shop.dina.send(Server.looms.candidates()).map(it => it.name) == ["Admin", "Ana", "Dina"]
+  })
+}
+
+test "another designer can look but not change, and an admin can do both" with test_tabs {
+  play(() => {
+    (shop, (dora, _)) = (open_workshop(), invited("Dora", :designer))
+    tab = dora.open_tab("/rugs/{shop.rug}")
+    expect tab.is_visible("Knots by color")
+    expect not tab.is_visible("Assign weavers") and not tab.is_visible("Pause")
+
+    same = Edit.of(shop.detail().seating, shop.detail().seating)
+    for other in [dora, copy shop.ana] {
+      expect other.send(Server.looms.assign(shop.rug, same)) fails e and e.kind is :forbidden
+      expect other.send(Server.looms.set_paused(shop.rug, true)) fails e and e.kind is :forbidden
+    }
+
+    expect shop.ana.send(Server.looms.candidates()) fails e and e.kind is :forbidden
+    signed_in("admin").send(Server.looms.set_paused(shop.rug, true))
+    expect shop.detail().stage is :paused
+  })
+}
