@@ -4,6 +4,8 @@ import calls
 import server/backend { User }
 import server/private_rows
 import ../share/design { Design }
+import ../share/picture { Picture }
+import ../share/runs { Side }
 import ./roles { Role }
 import ./rug { Rug }
 import ./state { State }
@@ -15,6 +17,10 @@ pub fn is_designer(user: User) -> Bool { user.role >= Role.designer.rank() }
 
 pub fn check_designer(user: User) {
   if not is_designer(user) { fail calls.forbidden("Only a designer can do that.") }
+}
+
+fn saved_design(db: State, id: Str) -> Design {
+  db.designs.get(id)?.read(private_rows.read_as(id)) else fail calls.not_found(no_such_rug)
 }
 
 // ## Designers
@@ -41,5 +47,30 @@ pub fn whole_design(db: State, user: User, id: Str) -> Design {
   claim if succeeds { user.role >= Role.designer.rank() }
 
   check_designer(user)
-  db.designs.get(id)?.read(private_rows.read_as(id)) else fail calls.not_found(no_such_rug)
+  saved_design(db, id)
+}
+
+// ## Weavers
+
+// Newest first.
+pub fn assigned_rug_ids(db: State, user: User) -> List<Text> {
+  db.rugs.all().reversed().keys().filter(id => db.rugs.get(id)?.side_of(user.id) is not none)
+}
+
+// A rug that this person weaves, and her side of it.
+pub fn seat(db: State, user: User, id: Str) -> (Rug, Side) {
+  rug = db.rugs.get(id) else fail calls.not_found(no_such_rug)
+  side = rug.side_of(user.id) else fail calls.not_found(no_such_rug)
+  (rug, side)
+}
+
+// A weaver sees the rows that are woven and the one on the loom, and never the next.
+pub fn rows_so_far(db: State, user: User, id: Str) -> Picture {
+  claim if succeeds {
+    db.rugs.row(id) is some(hers) and hers.side_of(user.id) is not none and result.rows.size <= hers.place.woven + 1
+  }
+
+  (rug, _) = seat(db, user, id)
+  design = saved_design(db, id)
+  Picture { rows: design.rows[..min(rug.place.woven + 1, design.rows.size)], yarns: design.yarns }
 }

@@ -1,9 +1,9 @@
 import test_tabs { BrowserTab, css, open_tab }
-import server/scenarios
+import server/scenarios { wait }
 import ./account { join_by_form }
 import ./main { play }
 import ./people { invited }
-import ./workshop { add_rug }
+import ./workshop { add_rug, open_workshop }
 
 test "someone who has just joined has no rugs" with scenarios, test_tabs {
   play(() => {
@@ -31,6 +31,30 @@ test "a new rug needs all of its knots" with scenarios, test_tabs {
     expect tab.is_visible("15 knots by 4 rows, designed by Dina")
     expect tab.texts(css(".stats dd")) == ["0 of 4", "0%", "60"]
     expect yarn_counts(tab) == ["red 24 0 24", "green 13 0 13", "cream 12 0 12", "blue 11 0 11"]
+  })
+}
+
+test "the designer's figures and drawing follow the weavers" with scenarios, test_tabs {
+  play(() => {
+    shop = open_workshop()
+    tab = shop.dina.open_tab("/rugs/{shop.rug}")
+    shop.weave(1)
+    shop.finish(shop.bea)
+    wait(2s)
+    expect tab.texts(css(".stats dd")) == ["1 of 4", "36%", "38"]
+    expect yarn_counts(tab) == ["red 12 12 24", "green 13 0 13", "cream 7 5 12", "blue 6 5 11"]
+    expect tab.texts(css(".seats .status")) == ["On row 2", "Finished row 2"]
+    faded = css(".row-part.untied")
+    expect ["x", "y", "width"].map(name => tab.attribute(faded, name) else "") == ["0", "2", "8"]
+
+    shop.unpick(shop.ana, 1)
+    wait(2s)
+    expect tab.texts(css(".stats dd")) == ["0 of 4", "0%", "60"]
+
+    shop.weave(4)
+    wait(2s)
+    expect tab.texts(css(".stats dd")) == ["4 of 4", "100%", "0"]
+    expect tab.is_visible("Finished") and tab.count(css(".untied")) == 0
   })
 }
 

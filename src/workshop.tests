@@ -6,6 +6,7 @@ import ./looms { Seating }
 import ./people { invited }
 import ./plans { Plan }
 import ./rugs { RugDetail }
+import ./weaving { Bench }
 
 // It isn't symmetrical, so a side or a row that's mixed up gives a different answer.
 pub const garden = """
@@ -44,3 +45,20 @@ pub fn Workshop.assign(self, left_id: Str, right_id: Str, split: Int? = none) {
 }
 
 pub fn Workshop.set_paused(self, is_paused: Bool) { @dina.send(Server.looms.set_paused(@rug, is_paused)) }
+
+pub fn Workshop.bench(self, weaver: TestClient) -> Bench { weaver.send(Server.weaving.bench(@rug)) }
+
+pub fn Workshop.finish(self, weaver: TestClient) {
+  weaver.send(Server.weaving.finish(@rug, @bench(weaver).turn))
+}
+
+pub fn Workshop.unpick(self, weaver: TestClient, rows: Size) {
+  weaver.send(Server.weaving.unpick(@rug, @bench(weaver).turn, rows))
+}
+
+pub fn Workshop.weave(self, rows: Int) {
+  for _ in 0..rows {
+    @finish(@ana)
+    @finish(@bea)
+  }
+}

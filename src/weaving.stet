@@ -1,0 +1,87 @@
+// What a weaver sees and does at the loom.
+import calls
+import server/backend { User }
+import ../share/picture { Picture }
+import ../share/progress { Progress }
+import ../share/runs { Run, Side, Span, part, runs_in }
+import ./access
+import ./account
+import ./moves
+import ./rug { Arrival, Rug, Stage }
+import ./state { State }
+
+// The work that was on a weaver's screen. Each of her presses sends it back.
+pub data Turn { number: Int, side: Side }
+
+// The loom from one weaver's seat.
+pub data Bench {
+  key id: Text,
+  title: Text,
+  loom_name: Text,
+  partner: Text,
+  stage: Stage,
+  turn: Turn,
+  arrival: Arrival,
+  progress: Progress,
+  length: Size,
+  part: Span,
+  runs: List<Run>,  // There are none once the rug is finished.
+  recent: Picture,  // The current row, and a few of those below it.
+  skipped: Size,    // How many rows come before those.
+}
+
+const recent_rows = 12
+
+export query mine(user: User, db: State) -> List<Bench> {
+  benches = access.assigned_rug_ids(db, user).map(id => bench_at(db, user, id))
+  benches.sorted_by(it => Int(it.stage))
+}
+
+export query bench(user: User, db: State, id: Text) -> Bench { bench_at(db, user, id) }
+
+fn bench_at(db: State, user: User, id: Str) -> Bench {
+  (rug, side) = access.seat(db, user, id)
+  so_far = access.rows_so_far(db, user, id)
+  span = part(side, rug.place.split, rug.width)
+  skipped = max(0, so_far.rows.size - recent_rows)
+  Bench {
+    id,
+    title: rug.title,
+    loom_name: rug.loom?.name else "",
+    partner: account.name_of(db, rug.loom?.weaver_id(side.other()) else ""),
+    stage: rug.stage(),
+    turn: Turn { number: rug.place.turn, side },
+    arrival: rug.place.arrival,
+    progress: rug.progress(),
+    length: rug.length,
+    part: span,
+    runs: if so_far.rows.get(rug.place.woven) is some(row) { runs_in(row, span) } else { [] },
+    recent: Picture { rows: so_far.rows[skipped..], yarns: so_far.yarns },
+    skipped,
+  }
+}
+
+export mutation finish(user: User, edit db: State, id: Text, turn: Turn) {
+  rug = rug_at(db, user, id, turn.side)
+  db.rugs.put(id, moves.finish(rug, turn.side, turn.number))
+}
+
+export mutation take_back(user: User, edit db: State, id: Text, turn: Turn) {
+  rug = rug_at(db, user, id, turn.side)
+  db.rugs.put(id, moves.take_back(rug, turn.side, turn.number))
+}
+
+export mutation unpick(user: User, edit db: State, id: Text, turn: Turn, rows: Size) {
+  rug = rug_at(db, user, id, turn.side)
+  db.rugs.put(id, moves.unpick(rug, rows, turn.number))
+}
+
+// The rug, if this weaver still sits where her screen said.
+fn rug_at(db: State, user: User, id: Str, shown_side: Side) -> Rug {
+  (rug, side) = access.seat(db, user, id)
+  if side != shown_side {
+    fail calls.invalid("You've been moved to the {side.name} side. Your press wasn't counted.")
+  }
+
+  rug
+}
