@@ -39,7 +39,10 @@ pub fn may_change(user: User, rug: Rug) -> Bool { rug.is_managed_by(user.id, use
 
 pub fn rug_to_change(db: State, user: User, id: Str) -> Rug {
   rug = rug_to_view(db, user, id)
-  if not may_change(user, rug) { fail calls.forbidden("Only this rug's designer or an admin can change it.") }
+  if not may_change(user, rug) {
+    fail calls.forbidden("Only this rug's designer or an admin can change it.")
+  }
+
   rug
 }
 
@@ -67,7 +70,9 @@ pub fn seat(db: State, user: User, id: Str) -> (Rug, Side) {
 // A weaver sees the rows that are woven and the one on the loom, and never the next.
 pub fn rows_so_far(db: State, user: User, id: Str) -> Picture {
   claim if succeeds {
-    db.rugs.row(id) is some(hers) and hers.side_of(user.id) is not none and result.rows.size <= hers.place.woven + 1
+    db.rugs.row(id) is some(hers)
+      and hers.side_of(user.id) is not none
+      and result.rows.size <= hers.place.woven + 1
   }
 
   (rug, _) = seat(db, user, id)

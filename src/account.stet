@@ -9,7 +9,9 @@ import ./state { database, State }
 pub type UserName = state.UserName
 
 // A name is removed when an invitation is withdrawn, though a rug may still mention its owner.
-pub fn name_of(db: State, user_id: Str) -> Text { db.names.get(user_id) else "Someone who has left" }
+pub fn name_of(db: State, user_id: Str) -> Text {
+  db.names.get(user_id) else "Someone who has left"
+}
 
 export query my_name(user: User, db: State) -> Text { name_of(db, user.id) }
 

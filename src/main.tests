@@ -2,9 +2,6 @@
 import server/scenarios
 
 // These are here so that stet eval has them.
-import ./account { joined }
-import ./people { invited }
-import ./workshop
 
 // Starts the server and runs a scene. Put any settings that the server needs here, as in "LIMIT=5".
 pub fn play(scene: fn()) {

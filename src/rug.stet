@@ -100,5 +100,8 @@ pub fn Rug.fresh_place(self, woven: Size, arrival: Arrival) -> Place {
 // Begins the current row again, after the designer has changed it. A rug with no weavers yet has
 // nobody to tell.
 pub fn Rug.with_changed_row(self) -> Rug {
-  Rug { ..self, place: @fresh_place(@place.woven, if @loom is none { :in_order } else { :changed }) }
+  Rug {
+    ..self,
+    place: @fresh_place(@place.woven, if @loom is none { :in_order } else { :changed }),
+  }
 }

@@ -24,7 +24,14 @@ pub fn add_rug(designer: TestClient, pattern: Str = garden, title: Str = "Garden
   designer.send(Server.plans.add(plan_of(pattern, title: title)))
 }
 
-pub data Workshop { dina: TestClient, ana: TestClient, bea: TestClient, ana_id: Text, bea_id: Text, rug: Text }
+pub data Workshop {
+  dina: TestClient,
+  ana: TestClient,
+  bea: TestClient,
+  ana_id: Text,
+  bea_id: Text,
+  rug: Text,
+}
 
 // Dina designs a rug, and seats Ana on its left and Bea on its right.
 pub fn open_workshop(pattern: Str = garden) -> Workshop {
@@ -44,7 +51,9 @@ pub fn Workshop.assign(self, left_id: Str, right_id: Str, split: Int? = none) {
   _ = @dina.send(Server.looms.assign(@rug, Edit.of(was, now)))
 }
 
-pub fn Workshop.set_paused(self, is_paused: Bool) { @dina.send(Server.looms.set_paused(@rug, is_paused)) }
+pub fn Workshop.set_paused(self, is_paused: Bool) {
+  @dina.send(Server.looms.set_paused(@rug, is_paused))
+}
 
 pub fn Workshop.bench(self, weaver: TestClient) -> Bench { weaver.send(Server.weaving.bench(@rug)) }
 

@@ -3,6 +3,7 @@ import calls { CallError }
 import site
 import ./layout { Porch }
 import ./account_screen
+import ./bench_screen
 import ./editor_screens
 import ./home_screen
 import ./people_screen

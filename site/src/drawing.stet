@@ -29,7 +29,9 @@ pub view Chart(picture: Picture, label: Str, progress: Progress? = none, skipped
     <Knots picture={picture}/>
     <path class="grid" d={grid_lines(@width, @length)}/>
     for number in numbered_rows(skipped, @length, @font) {
-      <text x={-@font / 2.0} y={F64(@length + skipped - number) + 0.5} font-size={@font}>"{number}"</text>
+      <text x={-@font / 2.0} y={F64(@length + skipped - number) + 0.5} font-size={@font}>
+        "{number}"
+      </text>
     }
     if progress is some(place) and place.woven - skipped < @length {
       <WeavingLine progress={place} width={@width} top={@length + skipped - place.woven - 1}/>
@@ -53,7 +55,12 @@ view WeavingLine(progress: Progress, width: Size, top: Int) {
   <rect class="untied" x="0" y="0" width={width} height={top}/>
   <line class="division" x1={progress.split} x2={progress.split} y1="0" y2={top}/>
   <RowPart left={0} width={progress.split} top={top} is_tied={progress.finished == :left}/>
-  <RowPart left={progress.split} width={width - progress.split} top={top} is_tied={progress.finished == :right}/>
+  <RowPart
+    left={progress.split}
+    width={width - progress.split}
+    top={top}
+    is_tied={progress.finished == :right}
+  />
 }
 
 view RowPart(left: Int, width: Int, top: Int, is_tied: Bool) {

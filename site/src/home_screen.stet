@@ -12,7 +12,9 @@ view HomeScreen() at "/" in Shell {
 
   <header>
     <h1>"Rugs"</h1>
-    if @is_designer { <a class="button primary" href="/rugs/new"><Icon name={icons.plus}/>"New rug"</a> }
+    if @is_designer {
+      <a class="button primary" href="/rugs/new"><Icon name={icons.plus}/>"New rug"</a>
+    }
   </header>
   if @cards.is_empty() { <p class="empty">"No rugs yet"</p> }
   <ul class="tiles">
@@ -24,7 +26,9 @@ view RugTile(card: RugCard) {
   <li>
     <a class="card tile" href="/rugs/{card.id}" aria-label={card.title}>
       <div class="mat"><Thumbnail picture={card.thumbnail}/></div>
-      <div class="row"><h3>{card.title}</h3><span class="end"><StageBadge stage={card.stage}/></span></div>
+      <div class="row">
+        <h3>{card.title}</h3><span class="end"><StageBadge stage={card.stage}/></span>
+      </div>
       <p class="muted">"Designed by {card.designer}"</p>
       <RowsWoven woven={card.woven} length={card.length}/>
     </a>

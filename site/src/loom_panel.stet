@@ -14,14 +14,27 @@ pub view LoomPanel(rug: RugDetail) {
 
   <div class="stack">
     <div class="row">
-      <h2 class="grow">if rug.seating.loom_name.is_blank() { "At the loom" } else { "{rug.seating.loom_name}" }</h2>
+      <h2 class="grow">
+        if rug.seating.loom_name.is_blank() { "At the loom" } else { "{rug.seating.loom_name}" }
+      </h2>
       if rug.may_change and rug.stage is :weaving | :paused {
-        <button class="ghost" key={@is_paused} on.click={await Server.looms.set_paused(rug.id, not @is_paused)}>
-          if @is_paused { <Icon name={icons.play}/>"Resume" } else { <Icon name={icons.pause}/>"Pause" }
+        <button
+          class="ghost"
+          key={@is_paused}
+          on.click={await Server.looms.set_paused(rug.id, not @is_paused)}
+        >
+          if @is_paused {
+            <Icon name={icons.play}/>"Resume"
+          } else {
+            <Icon name={icons.pause}/>"Pause"
+          }
         </button>
       }
       if rug.may_change {
-        <button class={if rug.seats.is_empty() { "primary" } else { "ghost" }} on.click={@is_assigning = true}>
+        <button
+          class={if rug.seats.is_empty() { "primary" } else { "ghost" }}
+          on.click={@is_assigning = true}
+        >
           <Icon name={icons.users}/>"Assign weavers"
         </button>
       }
@@ -34,7 +47,9 @@ pub view LoomPanel(rug: RugDetail) {
       </ul>
     }
     if rug.seating.split != rug.progress.split {
-      <p class="muted">"From the next row, the left weaver has {rug.seating.split.with_noun("knot", "knots")}."</p>
+      <p class="muted">
+        "From the next row, the left weaver has {rug.seating.split.with_noun("knot", "knots")}."
+      </p>
     }
   </div>
   if @is_assigning {
@@ -78,9 +93,17 @@ view SeatingForm(rug: RugDetail, on.close) {
     }
     <label>
       "Where their parts meet"
-      <input type="range" aria-label="Where their parts meet" min="1" max={@width - 1} value={edit @draft.split}/>
+      <input
+        type="range"
+        aria-label="Where their parts meet"
+        min="1"
+        max={@width - 1}
+        value={edit @draft.split}
+      />
       if @draft.split.value() is some(split) and 0 < split < @width {
-        <small>"{split.with_noun("knot", "knots")} on the left, {@width - split} on the right"</small>
+        <small>
+          "{split.with_noun("knot", "knots")} on the left, {@width - split} on the right"
+        </small>
       }
     </label>
     <Field label="Loom (optional)" placeholder="Window loom" value={edit @draft.loom_name}/>
@@ -97,7 +120,9 @@ view WeaverField(label: Str, people: [Candidate], edit id: Draft<Text>) {
       {label}
       <select value={edit @id}>
         <option value="">"Choose…"</option>
-        for person in people { <option value={person.id}>"{person.name} ({person.email})"</option> }
+        for person in people {
+          <option value={person.id}>"{person.name} ({person.email})"</option>
+        }
       </select>
     </label>
   </div>

@@ -19,7 +19,9 @@ pub view RowsWoven(woven: Size, length: Size) {
   </div>
 }
 
-pub view Swatch(color: Color) {<span class="swatch" style.background-color={color}></span>}
+pub view Swatch(color: Color) {
+  <span class="swatch" style.background-color={color}></span>
+}
 
 // People count knots from 1.
 pub fn knots_text(span: Span) -> Text {

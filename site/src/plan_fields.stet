@@ -1,7 +1,7 @@
 // The editor's fields, beside a drawing that follows what's typed.
 import editing { Draft }
-import widgets/toasts
 import extra/code_view
+import widgets/toasts
 import ../../share/design { Pattern, Row, letters_in }
 import ../../share/pattern_text { Mistake }
 import ../../share/pattern_tools { Tool }
@@ -48,7 +48,11 @@ view PatternField(edit pattern: Draft<Text>, reading: Reading) {
     <small class="muted">
       "A line for each row, and a letter for each knot: R is red, B blue, C cream, and any other letter is a color too. 5R 3B is short for RRRRRBBB."
     </small>
-    <code_view.DraftCodeField id="pattern" value={edit @pattern} marks={marks(@pattern.text(), reading)}/>
+    <code_view.DraftCodeField
+      id="pattern"
+      value={edit @pattern}
+      marks={marks(@pattern.text(), reading)}
+    />
     <PatternTools pattern={edit @pattern} reading={reading}/>
   </div>
 }
@@ -59,18 +63,26 @@ view PatternTools(edit pattern: Draft<Text>, reading: Reading) {
 
     typed = Text(@pattern.text())
     @pattern.set(pattern_text.write(rows))
-    if await toasts.show_with_button("The pattern has been redrawn.", "Undo") { @pattern.set(typed) }
+    if await toasts.show_with_button("The pattern has been redrawn.", "Undo") {
+      @pattern.set(typed)
+    }
   }
 
   <div class="row">
     for tool in Tool.all {
-      <button type="button" class="small" disabled={reading is not :valid(_)}
-        on.click={if reading is :valid(rows) { rewrite(tool.apply(rows)) }}>
+      <button
+        type="button"
+        class="small"
+        disabled={reading is not :valid(_)}
+        on.click={if reading is :valid(rows) { rewrite(tool.apply(rows)) }}
+      >
         {tool.label}
       </button>
     }
     if reading is :blank {
-      <button type="button" class="small" on.click={rewrite(pattern_tools.example())}>"Use an example"</button>
+      <button type="button" class="small" on.click={rewrite(pattern_tools.example())}>
+        "Use an example"
+      </button>
     }
   </div>
 }

@@ -14,15 +14,22 @@ view RugScreen(id: Text) at "/rugs/{id}" in Shell {
   <header>
     <hgroup>
       <div class="row"><h1>{@rug.title}</h1><StageBadge stage={@rug.stage}/></div>
-      <p>"{@rug.picture.width()} knots by {@length.with_noun("row", "rows")}, designed by {@rug.designer}"</p>
+      <p>
+        "{@rug.picture.width()} knots by {@length.with_noun("row", "rows")}, designed by {@rug.designer}"
+      </p>
     </hgroup>
   </header>
   <div class="halves">
     <figure class="card">
-      <Chart picture={@rug.picture} label="The pattern, with {@rug.progress.woven} of {@length} rows woven"
-        progress={if @rug.stage is :draft { none } else { some(@rug.progress) }}/>
+      <Chart
+        picture={@rug.picture}
+        label="The pattern, with {@rug.progress.woven} of {@length} rows woven"
+        progress={if @rug.stage is :draft { none } else { some(@rug.progress) }}
+      />
       if @rug.stage is :weaving | :paused {
-        <figcaption>"The row on the loom is outlined. Faded knots are still to be tied."</figcaption>
+        <figcaption>
+          "The row on the loom is outlined. Faded knots are still to be tied."
+        </figcaption>
       }
     </figure>
     <div class="stack details">
@@ -52,14 +59,22 @@ view YarnTable(rug: RugDetail) {
     data_table.column("tied", "Tied"),
     data_table.column("total", "In all"),
   ]
-  live table = data_table.table(rug.yarns, yarn => yarn.name, @columns, default_sort: "-total", is_paged: false)
+  live table = data_table.table(
+    rug.yarns,
+    yarn => yarn.name,
+    @columns,
+    default_sort: "-total",
+    is_paged: false,
+  )
 
   <div class="stack">
     <h2>"Knots by color"</h2>
     <data_table.Table table={@table} label="Knots by color" cards={false}>
       view cell(yarn, field) {
         match field {
-          "name" => <span class="row"><Swatch color={rug.picture.yarn(yarn.letter).color}/>{yarn.name}</span>
+          "name" => <span class="row">
+            <Swatch color={rug.picture.yarn(yarn.letter).color}/>{yarn.name}
+          </span>
           "needed" => <strong>{yarn.needed.with_commas()}</strong>
           "tied" => "{yarn.tied.with_commas()}"
           else => "{yarn.total.with_commas()}"

@@ -1,0 +1,113 @@
+// What a weaver keeps open beside the loom. It's made to be read at arm's length.
+import icons { Icon }
+import ../../src/weaving { Bench }
+import ./drawing { Chart }
+import ./layout { Shell }
+import ./run_list { RunList }
+import ./unpick_dialog { UnpickDialog }
+
+view BenchScreen(id: Text) at "/weave/{id}" in Shell {
+  live bench = await Server.weaving.bench(id)
+  live row = @bench.progress.woven + 1
+  var is_unpicking = false
+
+  <title>{@bench.title}</title>
+  <header>
+    <hgroup>
+      <h1>
+        if @bench.stage is :finished {
+          "The rug is finished"
+        } else {
+          "Row {@row} " <small>"of {@bench.length}"</small>
+        }
+      </h1>
+      <p>
+        "{@bench.title}, with {@bench.partner}"
+        if not @bench.loom_name.is_blank() { " · {@bench.loom_name}" }
+      </p>
+    </hgroup>
+    <button on.click={@is_unpicking = true}><Icon name={icons.scissors}/>"Report unpicking"</button>
+  </header>
+  <News bench={@bench}/>
+  if @bench.stage is :weaving {
+    <div class="stack">
+      <RunList bench={@bench}/>
+      <FinishBar key={id} bench={@bench}/>
+    </div>
+  }
+  <figure class="card">
+    <Chart
+      picture={@bench.recent}
+      label="The latest rows"
+      progress={@bench.progress}
+      skipped={@bench.skipped}
+    />
+    <figcaption>"The latest rows, to check against the loom."</figcaption>
+  </figure>
+  if @is_unpicking {
+    <UnpickDialog key={id} bench={@bench} on.close={@is_unpicking = false}/>
+  }
+}
+
+view News(bench: Bench) {
+  live row = bench.progress.woven + 1
+
+  match (bench.stage, bench.arrival) {
+    (:finished, _) => <p class="alert success" role="status">
+      "You and {bench.partner} have tied every knot."
+    </p>
+    (:paused, _) => <p class="alert warning" role="status">
+      "The designer has paused this loom. Your place is kept, but this row may change."
+    </p>
+    _ if bench.progress.finished == bench.turn.side => {}
+    (_, :unpicked) => <p class="alert warning" role="status">
+      "Unpicking was reported. You both start row {@row} again."
+    </p>
+    (_, :changed) => <p class="alert warning" role="status">
+      "The designer has changed row {@row}. Check any knots that you'd already tied in it."
+    </p>
+    (_, :in_order) => {}
+  }
+}
+
+// When the second weaver finishes, the next row arrives at once. The server would take the other
+// half of a double tap for a press on that row, so the button rests for this long first.
+const rest = 2s
+
+view FinishBar(bench: Bench) {
+  live turn = bench.turn
+  live row = bench.progress.woven + 1
+  live is_waiting = bench.progress.finished == @turn.side
+  var ready_for = bench.turn
+
+  task rest_after_new_row {
+    restart on @turn
+
+    await sleep(rest)
+    @ready_for = @turn
+  }
+
+  <button
+    class="primary finish"
+    disabled={@is_waiting or @ready_for != @turn}
+    on.click={await Server.weaving.finish(bench.id, @ready_for)}
+  >
+    if @is_waiting {
+      <Icon name={icons.hourglass}/>"Waiting for {bench.partner}"
+    } else {
+      <Icon name={icons.check}/>"I've finished row {@row}"
+    }
+  </button>
+  <div class="row partner" role="status">
+    if @is_waiting {
+      "Your part of row {@row} is marked finished."
+      <button class="link" on.click={await Server.weaving.take_back(bench.id, @turn)}>
+        "I pressed too soon"
+      </button>
+    } else if bench.progress.finished is not none {
+      <span class="status success">"{bench.partner} has finished, and is waiting for you."</span>
+    } else {
+      <span class="status">"{bench.partner} is weaving the {@turn.side.other().name} part."</span>
+    }
+  </div>
+}

@@ -1,0 +1,133 @@
+// Two weavers at one loom, each with her own screen.
+import test_tabs { BrowserTab, css }
+import server/scenarios { wait }
+import ../share/progress { Progress }
+import ./main { play }
+import ./workshop { Workshop, open_workshop }
+
+with scenarios, test_tabs
+
+fn open_benches(shop: Workshop) -> (BrowserTab, BrowserTab) {
+  (shop.ana.open_tab("/weave/{shop.rug}"), shop.bea.open_tab("/weave/{shop.rug}"))
+}
+
+fn runs(tab: BrowserTab) -> Text { tab.texts(css(".run .words")).join(", ") }
+
+test "each weaver reads her own runs, and neither gets the next row before both finish" {
+  play(() => {
+    (ana, bea) = open_benches(open_workshop())
+    expect runs(ana) == "5 red, 3 blue" and runs(bea) == "2 blue, 4 cream, 1 red"
+    expect bea.is_visible("Your part: knots 9 to 15, on the right")
+    expect bea.texts(css(".run small")) == ["knots 9 to 10", "knots 11 to 14", "knot 15"]
+
+    ana.click("I've finished row 1")
+    wait(3s)
+    expect ana.is_disabled("Waiting for Bea") and runs(ana) == "5 red, 3 blue"
+    expect bea.is_visible("Ana has finished, and is waiting for you.")
+
+    bea.click("I've finished row 1")
+    wait(3s)
+    expect runs(ana) == "2 blue, 6 cream" and runs(bea) == "1 cream, 6 red"
+    expect ana.texts(css("h1")) == ["Row 2 of 4"]
+  })
+}
+
+test "a double tap doesn't mark the row that the first tap brought" {
+  play(() => {
+    shop = open_workshop()
+    shop.finish(shop.ana)
+    (_, bea) = open_benches(shop)
+    bea.double_click("I've finished row 1")
+    wait(1s)
+    expect bea.is_disabled("I've finished row 2")
+    wait(2s)
+    expect not bea.is_disabled("I've finished row 2")
+    expect shop.detail().progress == Progress { woven: 1, split: 8, finished: none }
+  })
+}
+
+test "a press counts once, whatever the network does" {
+  play(() => {
+    shop = open_workshop()
+    shop.finish(shop.ana)
+    (_, bea) = open_benches(shop)
+    bea.set_network(each(:lost_request(1), :lost_reply(1), :repeat(5s)))
+    bea.click("I've finished row 1")
+    wait(45s)
+    expect shop.detail().progress == Progress { woven: 1, split: 8, finished: none }
+    expect runs(bea) == "1 cream, 6 red"
+  })
+}
+
+test "a press that's overtaken by unpicking isn't counted, and she's told why" {
+  play(() => {
+    shop = open_workshop()
+    (ana, _) = open_benches(shop)
+    ana.set_network(:late_request(1s))
+    ana.click("I've finished row 1")
+    shop.unpick(shop.bea, 0)
+    wait(2s)
+    expect ana.has_text(css("body"), "you're both back at row 1. Your press wasn't counted.")
+    expect shop.detail().progress.finished is none
+  })
+}
+
+test "a weaver who pressed too soon takes it back" {
+  play(() => {
+    shop = open_workshop()
+    (ana, _) = open_benches(shop)
+    ana.click("I've finished row 1")
+    wait(1s)
+    ana.click("I pressed too soon")
+    shop.finish(shop.bea)
+    expect shop.detail().progress == Progress { woven: 0, split: 8, finished: :right }
+  })
+}
+
+test "unpicking moves both back, and the other weaver can't report it again by mistake" {
+  play(() => {
+    shop = open_workshop()
+    shop.weave(3)
+    shop.finish(shop.bea)
+    (ana, bea) = open_benches(shop)
+    bea.click("Report unpicking")
+    ana.click("Report unpicking")
+    ana.type("Finished rows taken out", "2")
+    expect ana.is_visible("You and Bea will both start row 2 again.")
+    ana.click("Move us both back")
+    wait(3s)
+    expect bea.is_disabled("Move us both back")
+    bea.click("Close")
+    expect bea.is_visible("Unpicking was reported. You both start row 2 again.")
+    expect runs(ana) == "2 blue, 6 cream" and runs(bea) == "1 cream, 6 red"
+    expect not bea.is_disabled("I've finished row 2")
+  })
+}
+
+test "a paused or finished rug has nothing to mark, but can be unpicked" {
+  play(() => {
+    shop = open_workshop()
+    shop.set_paused(true)
+    (ana, _) = open_benches(shop)
+    expect ana.has_text(css("main"), "has paused this loom") and runs(ana) == ""
+    shop.set_paused(false)
+    shop.weave(4)
+    wait(3s)
+    expect ana.is_visible("The rug is finished") and runs(ana) == ""
+    ana.click("Report unpicking")
+    ana.click("Move us both back")
+    expect runs(ana) == "8 green"
+  })
+}
+
+test "a weaver's drawing has the current row on top of the eleven before it" {
+  play(() => {
+    shop = open_workshop(pattern: "4R\n".repeat(14) + "3B R\n4G")
+    shop.weave(14)
+    (ana, _) = open_benches(shop)
+    expect ana.texts(css(".chart text")).join(" ") == "4 5 6 7 8 9 10 11 12 13 14 15"
+    expect ana.attribute(css("text", text: "15"), "y") == "0.5"
+    expect ana.attribute(css(`path[fill="#2f5d9bff"]`), "d") == "M0 0h3v1h-3z"
+    expect ana.count(css(`.row-part[y="0"]`)) == 2
+  })
+}
