@@ -1,5 +1,6 @@
 // Scenes run the real main on a simulated network, disk and clock.
 import server/scenarios
+import ./workshop { open_workshop }  // so that stet eval has it
 
 // These are here so that stet eval has them.
 

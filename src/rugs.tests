@@ -24,6 +24,29 @@ test "a rug is drawn in its colors, with its first row at the bottom" with scena
   })
 }
 
+test "each person's first screen lists her rugs, with those on the loom first"
+    with scenarios, test_tabs {
+  play(() => {
+    shop = open_workshop()
+    _ = add_rug(shop.dina, title: "Runner")
+    shop.weave(1)
+    shop.finish(shop.ana)
+    expect shop.dina.open_tab("/").texts(css(".tile")) == [
+      "Garden On the loom Designed by Dina 1 of 4 rows woven",
+      "Runner Needs weavers Designed by Dina 0 of 4 rows woven",
+    ]
+    expect shop.ana.open_tab("/").texts(css(".tile"))
+      == ["Garden On the loom Waiting for Bea 1 of 4 rows woven"]
+
+    bea = shop.bea.open_tab("/")
+    expect bea.is_visible("Ana is waiting for you") and not bea.is_visible("New rug")
+    bea.click("Weave Garden")
+    expect bea.is_visible("I've finished row 2")
+    bea.visit(each("/rugs/new", "/rugs/{shop.rug}"))
+    expect bea.is_visible("Only a designer can do that.")
+  })
+}
+
 test "a new rug needs all of its knots" with scenarios, test_tabs {
   play(() => {
     (dina, _) = invited("Dina", :designer)

@@ -2,23 +2,65 @@
 import icons { Icon }
 import ../../src/account
 import ../../src/rugs { RugCard }
+import ../../src/weaving { Bench }
 import ./drawing { Thumbnail }
 import ./layout { Shell }
 import ./parts { RowsWoven, StageBadge }
 
 view HomeScreen() at "/" in Shell {
+  live benches = await Server.weaving.mine()
   live cards = await Server.rugs.list()
   live is_designer = await Server.account.is_staff()
 
-  <header>
-    <h1>"Rugs"</h1>
-    if @is_designer {
-      <a class="button primary" href="/rugs/new"><Icon name={icons.plus}/>"New rug"</a>
-    }
-  </header>
-  if @cards.is_empty() { <p class="empty">"No rugs yet"</p> }
+  if not @is_designer or not @benches.is_empty() { <Benches benches={@benches}/> }
+  if @is_designer { <Rugs cards={@cards}/> }
+}
+
+view Benches(benches: [Bench]) {
+  <h1>"Your weaving"</h1>
+  if benches.is_empty() {
+    <div class="empty">
+      <Icon name={icons.spool}/>
+      <h2>"No rugs yet"</h2>
+      <p>"When a designer assigns you to a loom, its rug will be here."</p>
+    </div>
+  }
   <ul class="tiles">
-    for card in @cards { <RugTile card={card}/> }
+    for bench in benches { <BenchTile bench={bench}/> }
+  </ul>
+}
+
+view BenchTile(bench: Bench) {
+  <li>
+    <a class="card tile" href="/weave/{bench.id}" aria-label="Weave {bench.title}">
+      <div class="mat low"><Thumbnail picture={bench.recent}/></div>
+      <div class="row"><h2 class="grow">{bench.title}</h2><StageBadge stage={bench.stage}/></div>
+      <p class="muted">
+        match bench.progress.finished {
+          none => "On the {bench.turn.side.name}, with {bench.partner}"
+          some(side) if side == bench.turn.side => "Waiting for {bench.partner}"
+          some(_) => "{bench.partner} is waiting for you"
+        }
+      </p>
+      <RowsWoven woven={bench.progress.woven} length={bench.length}/>
+    </a>
+  </li>
+}
+
+view Rugs(cards: [RugCard]) {
+  <header>
+    <h1>"The workshop's rugs"</h1>
+    <a class="button primary" href="/rugs/new"><Icon name={icons.plus}/>"New rug"</a>
+  </header>
+  if cards.is_empty() {
+    <div class="empty">
+      <Icon name={icons.layout_grid}/>
+      <h2>"No rugs yet"</h2>
+      <p>"Type a pattern for a new rug, and then assign two weavers to it."</p>
+    </div>
+  }
+  <ul class="tiles">
+    for card in cards { <RugTile card={card}/> }
   </ul>
 }
 
@@ -26,9 +68,7 @@ view RugTile(card: RugCard) {
   <li>
     <a class="card tile" href="/rugs/{card.id}" aria-label={card.title}>
       <div class="mat"><Thumbnail picture={card.thumbnail}/></div>
-      <div class="row">
-        <h3>{card.title}</h3><span class="end"><StageBadge stage={card.stage}/></span>
-      </div>
+      <div class="row"><h2 class="grow">{card.title}</h2><StageBadge stage={card.stage}/></div>
       <p class="muted">"Designed by {card.designer}"</p>
       <RowsWoven woven={card.woven} length={card.length}/>
     </a>
