@@ -46,6 +46,6 @@ figcaption { margin-top: 0.5rem; color: var(--muted-foreground); font-size: 0.87
   width: var(--swatch-size, 1.25rem);
   aspect-ratio: 1;
   border-radius: 25%;
-  box-shadow: 0 0 0 1px color-mix(in srgb, var(--foreground) 30%, transparent);
+  box-shadow: inset 0 0 0 1px color-mix(in srgb, var(--foreground) 30%, transparent);
   print-color-adjust: exact;
 }

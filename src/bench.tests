@@ -126,7 +126,7 @@ test "a weaver's drawing has the current row on top of the eleven before it" {
     shop.weave(14)
     (ana, _) = open_benches(shop)
     expect ana.texts(css(".chart text")).join(" ") == "4 5 6 7 8 9 10 11 12 13 14 15"
-    expect ana.attribute(css("text", text: "15"), "y") == "0.5"
+    expect ana.texts(css(`text[transform^="translate(0 0.5)"]`)) == ["15"]
     expect ana.attribute(css(`path[fill="#2f5d9bff"]`), "d") == "M0 0h3v1h-3z"
     expect ana.count(css(`.row-part[y="0"]`)) == 2
   })

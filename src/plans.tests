@@ -49,7 +49,7 @@ test "a designer types a pattern, sees it drawn, mends a mistake and saves it" w
     tab.type("Shade of R", "#aa0011")
     expect tab.is_visible("4 knots by 2 rows. Row 1 is at the bottom, as on the loom.")
     expect tab.attribute(css(`path[fill="#aa0011ff"]`), "d") == "M0 1h3v1h-3z"
-    expect tab.attribute(css("text", text: "1"), "y") == "1.5"
+    expect tab.texts(css(`text[transform^="translate(0 1.5)"]`)) == ["1"]
     tab.click("Save the rug")
 
     saved = copy dina.send(Server.rugs.list())[0].thumbnail

@@ -2,7 +2,7 @@
 .chart { display: block; width: 100%; max-height: var(--chart-height, 76vh) }
 .chart * { vector-effect: non-scaling-stroke }
 
-text { fill: var(--muted-foreground); text-anchor: end; dominant-baseline: central; text-rendering: geometricPrecision }
+text { fill: var(--muted-foreground); text-anchor: end; dominant-baseline: central; font-size: 16px }
 .grid { fill: none; stroke: rgb(0 0 0 / 0.16) }
 .untied { fill: var(--card); fill-opacity: 0.62 }
 .division { stroke: var(--foreground); stroke-dasharray: 4 4 }

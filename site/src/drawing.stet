@@ -1,4 +1,5 @@
 // Draws a rug as it sits on the loom, with its first row at the bottom. A knot is one unit square.
+import extra/zoomable { Zoomable }
 import ../../share/picture { Picture }
 import ../../share/progress { Progress }
 import ../../share/runs { Span, runs_in }
@@ -11,8 +12,19 @@ pub view Thumbnail(picture: Picture) {
   </svg>
 }
 
-// A grid with numbered rows. `skipped` is how many of the rug's rows come before the picture's.
+// A grid with numbered rows, which can be zoomed if its knots are small. `skipped` is how many of
+// the rug's rows come before the picture's.
 pub view Chart(picture: Picture, label: Str, progress: Progress? = none, skipped: Size = 0) {
+  if max(picture.width(), picture.rows.size) > 60 {
+    <Zoomable label="A chart to zoom in on" most={24.0}>
+      <Grid picture={picture} label={label} progress={progress} skipped={skipped}/>
+    </Zoomable>
+  } else {
+    <Grid picture={picture} label={label} progress={progress} skipped={skipped}/>
+  }
+}
+
+view Grid(picture: Picture, label: Str, progress: Progress?, skipped: Size) {
   live width = picture.width()
   live length = picture.rows.size
 
@@ -29,9 +41,9 @@ pub view Chart(picture: Picture, label: Str, progress: Progress? = none, skipped
     <Knots picture={picture}/>
     <path class="grid" d={grid_lines(@width, @length)}/>
     for number in numbered_rows(skipped, @length, @font) {
-      <text x={-@font / 2.0} y={F64(@length + skipped - number) + 0.5} font-size={@font}>
-        "{number}"
-      </text>
+      // A browser misplaces text whose font is under a pixel high, so this is scaled instead.
+      middle = F64(@length + skipped - number) + 0.5
+      <text x="-8" transform="translate(0 {middle}) scale({@font / 16.0})">"{number}"</text>
     }
     if progress is some(place) and place.woven - skipped < @length {
       <WeavingLine progress={place} width={@width} top={@length + skipped - place.woven - 1}/>
