@@ -131,3 +131,23 @@ test "a weaver's drawing has the current row on top of the eleven before it" {
     expect ana.count(css(`.row-part[y="0"]`)) == 2
   })
 }
+
+fn current_run(tab: BrowserTab) -> Text { tab.texts(css(".run[aria-current] .words")).join("") }
+
+test "a weaver's place in the row lasts through a reload, and not into the next turn" {
+  play(() => {
+    shop = open_workshop()
+    (_, bea) = open_benches(shop)
+    bea.click("From the right")
+    expect runs(bea) == "1 red, 4 cream, 2 blue" and current_run(bea) == "1 red"
+    bea.press(each("right", "pagedown"))
+    expect current_run(bea) == "4 cream"
+    bea.click(css("#run-2"))
+    bea.reload()
+    expect current_run(bea) == "2 blue" and bea.count(css(".run.tied")) == 2
+
+    shop.unpick(shop.ana, 0)
+    wait(2s)
+    expect current_run(bea) == "1 red"
+  })
+}

@@ -1,52 +1,66 @@
 // What a weaver keeps open beside the loom. It's made to be read at arm's length.
 import icons { Icon }
+import widgets/shortcuts { Command }
 import ../../src/weaving { Bench }
+import ./bookmark { bookmark }
 import ./drawing { Chart }
 import ./layout { Shell }
 import ./run_list { RunList }
-import ./unpick_dialog { UnpickDialog }
+import ./unpick_dialog { UnpickButton }
+
+// Each id is how many runs to move by. A page turner's pedal sends these keys too.
+const steps: List<Command<Int>> = [
+  Command { id: 1, label: "Next run", keys: "right" },
+  Command { id: 1, label: "Next run", keys: "pagedown" },
+  Command { id: -1, label: "Previous run", keys: "left" },
+  Command { id: -1, label: "Previous run", keys: "pageup" },
+]
 
 view BenchScreen(id: Text) at "/weave/{id}" in Shell {
   live bench = await Server.weaving.bench(id)
-  live row = @bench.progress.woven + 1
-  var is_unpicking = false
+  live place = bookmark(@bench)
+  var keys = shortcuts.Listener()
 
-  <title>{@bench.title}</title>
-  <header>
-    <hgroup>
-      <h1>
-        if @bench.stage is :finished {
-          "The rug is finished"
-        } else {
-          "Row {@row} " <small>"of {@bench.length}"</small>
-        }
-      </h1>
-      <p>
-        "{@bench.title}, with {@bench.partner}"
-        if not @bench.loom_name.is_blank() { " · {@bench.loom_name}" }
-      </p>
-    </hgroup>
-    <button on.click={@is_unpicking = true}><Icon name={icons.scissors}/>"Report unpicking"</button>
-  </header>
-  <News bench={@bench}/>
-  if @bench.stage is :weaving {
-    <div class="stack">
-      <RunList bench={@bench}/>
-      <FinishBar key={id} bench={@bench}/>
-    </div>
-  }
-  <figure class="card">
-    <Chart
-      picture={@bench.recent}
-      label="The latest rows"
-      progress={@bench.progress}
-      skipped={@bench.skipped}
-    />
-    <figcaption>"The latest rows, to check against the loom."</figcaption>
-  </figure>
-  if @is_unpicking {
-    <UnpickDialog key={id} bench={@bench} on.close={@is_unpicking = false}/>
-  }
+  <div
+    class="stack bench"
+    on.keydown={if @keys.press(event, steps) is some(step) { @place.move_to(@place.tied + step) }}
+  >
+    <title>{@bench.title}</title>
+    <header class="row">
+      <Heading bench={@bench}/>
+      <UnpickButton bench={@bench}/>
+    </header>
+    <News bench={@bench}/>
+    if @bench.stage is :weaving {
+      <div class="stack">
+        <RunList bench={@bench} place={@place}/>
+        <FinishBar key={id} bench={@bench}/>
+      </div>
+    }
+    <figure class="card">
+      <Chart
+        picture={@bench.recent}
+        label="The latest rows"
+        progress={@bench.progress}
+        skipped={@bench.skipped}
+      />
+      <figcaption>"The latest rows, to check against the loom."</figcaption>
+    </figure>
+  </div>
+}
+
+view Heading(bench: Bench) {
+  <hgroup class="grow">
+    if bench.stage is :finished {
+      <h1>"The rug is finished"</h1>
+    } else {
+      <h1>"Row {bench.progress.woven + 1} " <small>"of {bench.length}"</small></h1>
+    }
+    <p>
+      "{bench.title}, with {bench.partner}"
+      if not bench.loom_name.is_blank() { " · {bench.loom_name}" }
+    </p>
+  </hgroup>
 }
 
 view News(bench: Bench) {

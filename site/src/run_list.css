@@ -28,3 +28,6 @@
 .words { font-size: clamp(1.1rem, 3vw, 1.4rem); line-height: 1.15; overflow-wrap: anywhere }
 .words b { font-size: 1.7em }
 .run small { color: var(--muted-foreground) }
+.run[aria-current] { border-color: var(--primary); box-shadow: 0 0 0 3px var(--primary) }
+.run.tied { border-style: dashed; background: none; opacity: 0.55 }
+.run.tied .words { text-decoration: line-through }

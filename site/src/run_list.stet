@@ -1,18 +1,42 @@
-// A weaver's part of the row, as runs.
+// A weaver's part of the row, as runs. She taps the one that she has reached.
+import icons { Icon }
 import ../../src/weaving { Bench }
+import ./bookmark { bookmark }
 import ./parts { Swatch, knots_text }
 
-pub view RunList(bench: Bench) {
-  <h2>"Your part: {knots_text(bench.part)}, on the {bench.turn.side.name}"</h2>
+pub view RunList(bench: Bench, place: bookmark) {
+  <div class="row">
+    <hgroup class="grow">
+      <h2>"Your part: {knots_text(bench.part)}, on the {bench.turn.side.name}"</h2>
+      <p>
+        "Tap a run to keep your place"
+        <span class="wide-only">", or step with the arrow keys"</span>"."
+      </p>
+    </hgroup>
+    <div class="segmented" role="group" aria-label="Direction">
+      <button aria-pressed={not place.is_from_right} on.click={place.start_from(false)}>
+        <Icon name={icons.arrow_right}/>"From the left"
+      </button>
+      <button aria-pressed={place.is_from_right} on.click={place.start_from(true)}>
+        <Icon name={icons.arrow_left}/>"From the right"
+      </button>
+    </div>
+  </div>
   <ol class="runs">
-    for run in bench.runs key run.span.start {
+    for index, run in place.runs key index {
       yarn = bench.recent.yarn(run.letter)
       <li>
-        <div class="run">
+        <button
+          id="run-{index}"
+          class="plain run"
+          class.tied={index < place.tied}
+          aria-current={if index == place.tied { "step" }}
+          on.click={place.move_to(index)}
+        >
           <Swatch color={yarn.color}/>
           <span class="words"><b>"{run.span.size()}"</b>" {yarn.name}"</span>
           <small>{knots_text(run.span)}</small>
-        </div>
+        </button>
       </li>
     }
   </ol>

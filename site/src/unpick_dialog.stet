@@ -1,8 +1,18 @@
 // Asks a weaver how much was unpicked, and says where that will leave them both.
+import icons { Icon }
 import widgets/dialog
 import ../../src/weaving { Bench }
 
-pub view UnpickDialog(bench: Bench, on.close) {
+pub view UnpickButton(bench: Bench) {
+  var is_open = false
+
+  <button on.click={@is_open = true}><Icon name={icons.scissors}/>"Report unpicking"</button>
+  if @is_open {
+    <UnpickDialog key={bench.id} bench={bench} on.close={@is_open = false}/>
+  }
+}
+
+view UnpickDialog(bench: Bench, on.close) {
   // These stay as they were when the dialog opened. If they followed the loom, a weaver could
   // report the rows that her partner has just reported, and go back twice as far.
   var turn = bench.turn

@@ -1,0 +1,41 @@
+// Keeps a weaver's place within her part of the row. Only she needs it, so it stays on her device.
+import json { Json }
+import storage
+import ../../share/runs { Run }
+import ../../src/weaving { Bench }
+
+// The first knot of the run that she's tying. It means nothing in a later turn.
+data Mark { turn: Int = -1, knot: Int = 0, is_from_right: Bool = false }
+
+Mark is Json
+
+pub helper bookmark(bench: Bench) {
+  live saved = storage.slot("bookmark-{bench.id}", Mark {})
+
+  pub live is_from_right: Bool = @saved.value.is_from_right
+
+  // Her runs, in the order that she ties them.
+  pub live runs: List<Run> = if @is_from_right { bench.runs.reversed() } else { bench.runs }
+
+  // How many of those she has tied.
+  pub live tied: Size = if bench.progress.finished == bench.turn.side {
+    @runs.size
+  } else if @saved.value.turn == bench.turn.number {
+    @runs.find_where(run => run.span.start == @saved.value.knot) else 0
+  } else {
+    0
+  }
+
+  pub fn move_to(index: Int) {
+    run = @runs.get(index) else return
+    @saved.set(Mark {
+      turn: bench.turn.number,
+      knot: run.span.start,
+      is_from_right: @is_from_right,
+    })
+
+    Window.scroll_into_view("run-{index}")
+  }
+
+  pub fn start_from(is_from_right: Bool) { @saved.set(Mark { ..@saved.value, is_from_right }) }
+}
