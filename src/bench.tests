@@ -2,6 +2,7 @@
 import test_tabs { BrowserTab, css }
 import server/scenarios { wait }
 import ../share/progress { Progress }
+import ../site/src/hands_free { Voice }
 import ./main { play }
 import ./workshop { Workshop, open_workshop }
 
@@ -149,5 +150,31 @@ test "a weaver's place in the row lasts through a reload, and not into the next 
     shop.unpick(shop.ana, 0)
     wait(2s)
     expect current_run(bea) == "1 red"
+  })
+}
+
+data SilentVoice {}
+
+SilentVoice is Voice {
+  fn say(self, _words: Str) {}
+}
+
+test "a row is read aloud, and then each run that she steps to" with Voice = SilentVoice {} {
+  play(() => {
+    shop = open_workshop()
+    (ana, _) = open_benches(shop)
+    ana.click("Read aloud")
+    ana.press("right")
+    ana.click("I've finished row 1")
+    shop.finish(shop.bea)
+    wait(2s)
+    ana.click("Read aloud")
+    expect Voice.say.calls.map(call => Text(call.args.words)) == [
+      "Row 1. 5 red, then 3 blue.",
+      "3 blue.",
+      "Waiting for Bea.",
+      "Row 2. 2 blue, then 6 cream.",
+      "",
+    ]
   })
 }

@@ -5,6 +5,7 @@ import ./layout { Porch }
 import ./account_screen
 import ./bench_screen
 import ./editor_screens
+import ./hands_free { BrowserVoice, Voice }
 import ./home_screen
 import ./people_screen
 import ./reset_screens
@@ -12,6 +13,8 @@ import ./rug_screen
 import ./sign_in { SignInForm }
 
 const config = site.Config {}
+
+with Voice = BrowserVoice {}
 
 // This takes a screen's place if there's no such address, or if a query that the screen awaits is
 // refused.

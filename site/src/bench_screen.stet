@@ -4,6 +4,7 @@ import widgets/shortcuts { Command }
 import ../../src/weaving { Bench }
 import ./bookmark { bookmark }
 import ./drawing { Chart }
+import ./hands_free { ReadAloudButton }
 import ./layout { Shell }
 import ./run_list { RunList }
 import ./unpick_dialog { UnpickButton }
@@ -28,7 +29,9 @@ view BenchScreen(id: Text) at "/weave/{id}" in Shell {
     <title>{@bench.title}</title>
     <header class="row">
       <Heading bench={@bench}/>
-      <UnpickButton bench={@bench}/>
+      <div class="row">
+        <ReadAloudButton bench={@bench} place={@place}/><UnpickButton bench={@bench}/>
+      </div>
     </header>
     <News bench={@bench}/>
     if @bench.stage is :weaving {

@@ -1,0 +1,79 @@
+// For a weaver whose hands and eyes are on the loom: a voice, and a screen that stays on.
+import browser
+import icons { Icon }
+import router
+import tab
+import ../../share/runs { Run }
+import ../../src/weaving { Bench }
+import ./bookmark { bookmark }
+
+// This is a port so that a test can hear what's said.
+pub port Voice {
+  // Interrupts whatever is being said. With no words, it just stops that.
+  say(words: Str)
+}
+
+pub data BrowserVoice {}
+
+pub BrowserVoice is Voice {
+  fn say(self, words: Str) {
+    if not window.supports("speechSynthesis") { return }
+    window.speech_synthesis.cancel()
+    if not words.is_empty() {
+      window.speech_synthesis.speak(SpeechSynthesisUtterance(words))
+    }
+  }
+}
+
+pub view ReadAloudButton(bench: Bench, place: bookmark) {
+  var is_on = false
+  live words = announcement(bench, place.runs, place.tied)
+
+  task speak {
+    run while @is_on
+    restart on @words
+
+    Voice.say(@words)
+  }
+
+  <button
+    aria-pressed={@is_on}
+    on.click={
+      if @is_on { Voice.say("") }
+      @is_on = not @is_on
+    }
+  >
+    <Icon name={if @is_on { icons.volume_2 } else { icons.volume }}/>"Read aloud"
+  </button>
+}
+
+// She hears her whole part as a row begins, and then each run as she steps to it.
+fn announcement(bench: Bench, runs: [Run], tied: Size) -> Text {
+  if bench.stage is :finished { return "The rug is finished." }
+  if bench.stage is :paused { return "The loom is paused." }
+  current = runs.get(tied) else return "Waiting for {bench.partner}."
+  if tied > 0 { return "{in_words(bench, current)}." }
+  again = if bench.arrival is :in_order { "" } else { " again" }
+  whole_part = runs.map(run => in_words(bench, run)).join(", then ")
+  "Row {bench.progress.woven + 1}{again}. {whole_part}."
+}
+
+fn in_words(bench: Bench, run: Run) -> Text {
+  "{run.span.size()} {bench.recent.yarn(run.letter).name}"
+}
+
+live is_at_loom = tab.visible and router.segments().first() == "weave"
+var screen_lock: WakeLockSentinel? = none
+
+// A device may refuse, as when its battery is low. Its screen then just sleeps as usual.
+task keep_screen_on {
+  restart on @is_at_loom
+
+  if @screen_lock.take() is some(lock) {
+    await lock.release() catch _ {}
+  }
+
+  if @is_at_loom and navigator.supports("wakeLock") {
+    @screen_lock = await navigator.wake_lock.request() catch _ { return }
+  }
+}
