@@ -1,9 +1,12 @@
+import calls { Edit, Seen }
 import server/access_test { Customer }
-import server/scenarios { anonymous }
+import server/scenarios { TestClient, anonymous }
 import server/two_worlds
 import ./account { joined, signed_in }
 import ./main { play }
 import ./people { invited }
+import ./workshop { add_rug, garden, plan_of }
+import ./plans
 
 // This fails if a user can see or change what's another's, or use what's only for staff. It finds
 // each export by itself.
@@ -16,8 +19,7 @@ test "each route keeps users apart" with scenarios {
 }
 
 // The test above lets a `:shared` route send anything. This one plays a scene twice, changing only
-// a secret, and fails if any route then sends an outsider something different. Copy it for each
-// thing that your app hides, such as a private title or a bid.
+// a secret, and fails if any route then sends an outsider something different.
 test "only staff can tell what a member's email address is" with scenarios {
   set_time_limit(5m)
   two_worlds.run(play, worlds => {
@@ -28,7 +30,23 @@ test "only staff can tell what a member's email address is" with scenarios {
       () => admin.post_call(Server.people.invite("Ann", "ann@example.com", :weaver)),
       () => admin.post_call(Server.people.invite("Ann", "amy@example.com", :weaver)),
     )
-  })
+    send_plans(bo, add_rug(admin))
+  }, except: plan_writes)
+}
+
+// A plan has over 50 inputs. That's too many for `two_worlds` to vary one at a time, and it can't
+// make up a valid one, so each scene has its outsider send these herself.
+const plan_writes: [Str] = [
+  "POST /_calls/plans/add",
+  "POST /_calls/plans/update",
+  "POST /_calls/plans/delete",
+]
+
+fn send_plans(outsider: TestClient, rug: Str) {
+  guess = plan_of(garden)
+  _ = outsider.post_call(Server.plans.add(guess))
+  _ = outsider.post_call(Server.plans.update(rug, Edit.of(guess, guess)))
+  _ = outsider.post_call(Server.plans.delete(rug, Seen.of(guess)))
 }
 
 // List what a lower role may use after `except`, so that a route that's added later is refused too.

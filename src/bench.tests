@@ -146,6 +146,7 @@ test "a weaver's place in the row lasts through a reload, and not into the next 
     bea.click(css("#run-2"))
     bea.reload()
     expect current_run(bea) == "2 blue" and bea.count(css(".run.tied")) == 2
+    expect bea.attribute(css(".bracket"), "d") == "M8 -0.1v-0.25h2v0.25"
 
     shop.unpick(shop.ana, 0)
     wait(2s)

@@ -1,13 +1,14 @@
-// Adding a rug from what its designer has typed.
-import calls
+// Adding a rug from what its designer has typed, changing it, and deleting it.
+import calls { Edit, Seen }
 import unicode
 import server/backend { Tx, User }
 import server/private_rows { Private }
 import ../share/design { Design, letters_in }
+import ../share/locks { Lock, first_difference }
 import ../share/pattern_text
 import ../share/yarns { Yarns, usual_yarns }
 import ./access
-import ./rug { Rug, Title }
+import ./rug { Place, Rug, Title, middle }
 import ./state { State }
 
 // What the editor's form holds.
@@ -25,6 +26,56 @@ export mutation add(user: User, edit db: State, edit tx: Tx, plan: Plan) -> Text
   db.rugs.insert(id, Rug(plan.title, user.id, design.width(), design.length()))
   db.designs.insert(id, Private(id, design))
   id
+}
+
+pub data SavedPlan { plan: Plan, lock: Lock }
+
+export query saved(user: User, db: State, id: Text) -> SavedPlan {
+  rug = access.rug_to_change(db, user, id)
+  SavedPlan { plan: plan_from(rug.title, access.whole_design(db, user, id)), lock: lock_on(rug) }
+}
+
+export mutation update(user: User, edit db: State, id: Text, change: Edit<Plan>) -> Plan {
+  (rug, before) = (access.rug_to_change(db, user, id), access.whole_design(db, user, id))
+  plan = change.over(plan_from(rug.title, before))
+  after = design_from(plan)
+  if lock_on(rug).objection(before, after) is some(reason) { fail calls.invalid(reason) }
+
+  db.rugs.put(id, Rug { ..refitted(rug, before, after), title: plan.title })
+  if after != before { db.designs.put(id, Private(id, after)) }
+  plan_from(plan.title, after)
+}
+
+// The rug at its new design's size. If the current row has changed, the weavers begin it again.
+fn refitted(rug: Rug, before: Design, after: Design) -> Rug {
+  (width, length) = (after.width(), after.length())
+  if rug.has_row_in_hand() { return Rug { ..rug, length } }
+  if width != rug.width {
+    split = middle(width)
+    place = Place { ..rug.place, split }
+    return Rug { ..rug, width, length, place, next_split: split }.with_changed_row()
+  }
+
+  resized = Rug { ..rug, length }
+  is_same_row = first_difference(before, after, rug.place.woven + 1) is none
+  if is_same_row { resized } else { resized.with_changed_row() }
+}
+
+export mutation delete(user: User, edit db: State, id: Text, seen: Seen<Plan>) {
+  rug = access.rug_to_change(db, user, id)
+  if rug.locked_rows() > 0 {
+    fail calls.invalid("Weaving has begun, so this rug can't be deleted.")
+  }
+
+  seen.check_unchanged(plan_from(rug.title, access.whole_design(db, user, id)))
+  db.rugs.remove(id)
+  db.designs.remove(id)
+}
+
+fn lock_on(rug: Rug) -> Lock { Lock { count: rug.locked_rows(), woven: rug.place.woven } }
+
+fn plan_from(title: Title, design: Design) -> Plan {
+  Plan { title, pattern: pattern_text.write(design.rows), yarns: design.yarns }
 }
 
 fn design_from(plan: Plan) -> Design {

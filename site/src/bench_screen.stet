@@ -3,7 +3,7 @@ import icons { Icon }
 import widgets/shortcuts { Command }
 import ../../src/weaving { Bench }
 import ./bookmark { bookmark }
-import ./drawing { Chart }
+import ./drawing { Bracket, Chart }
 import ./hands_free { ReadAloudButton }
 import ./layout { Shell }
 import ./run_list { RunList }
@@ -46,7 +46,9 @@ view BenchScreen(id: Text) at "/weave/{id}" in Shell {
         label="The latest rows"
         progress={@bench.progress}
         skipped={@bench.skipped}
-      />
+      >
+        if @place.runs.get(@place.tied) is some(run) { <Bracket span={run.span}/> }
+      </Chart>
       <figcaption>"The latest rows, to check against the loom."</figcaption>
     </figure>
   </div>

@@ -7,4 +7,6 @@ text { fill: var(--muted-foreground); text-anchor: end; dominant-baseline: centr
 .untied { fill: var(--card); fill-opacity: 0.62 }
 .division { stroke: var(--foreground); stroke-dasharray: 4 4 }
 .row-part { stroke: var(--foreground); stroke-width: 2.5; fill-opacity: 0 }
-.row-part.untied { fill-opacity: 0.3 }
+.row-part.untied { fill-opacity: var(--current-row-fade, 0.4) }
+.locked { fill: black; fill-opacity: 0.45; stroke: var(--foreground); stroke-width: 2.5 }
+.bracket { fill: none; stroke: var(--primary-text); stroke-width: 3 }

@@ -13,28 +13,35 @@ pub view Thumbnail(picture: Picture) {
 }
 
 // A grid with numbered rows, which can be zoomed if its knots are small. `skipped` is how many of
-// the rug's rows come before the picture's.
-pub view Chart(picture: Picture, label: Str, progress: Progress? = none, skipped: Size = 0) {
+// the rug's rows come before the picture's, and `children` are drawn over it.
+pub view Chart(
+  picture: Picture,
+  label: Str,
+  progress: Progress? = none,
+  skipped: Size = 0,
+  children: view(),
+) {
   if max(picture.width(), picture.rows.size) > 60 {
     <Zoomable label="A chart to zoom in on" most={24.0}>
-      <Grid picture={picture} label={label} progress={progress} skipped={skipped}/>
+      <Grid picture={picture} label={label} progress={progress} skipped={skipped}>children()</Grid>
     </Zoomable>
   } else {
-    <Grid picture={picture} label={label} progress={progress} skipped={skipped}/>
+    <Grid picture={picture} label={label} progress={progress} skipped={skipped}>children()</Grid>
   }
 }
 
-view Grid(picture: Picture, label: Str, progress: Progress?, skipped: Size) {
+view Grid(picture: Picture, label: Str, progress: Progress?, skipped: Size, children: view()) {
   live width = picture.width()
   live length = picture.rows.size
 
   // The numbers grow with the rug, so that they're about the same size on any screen.
   live font = F64(max(@width, @length)) / 38.0
   live margin = @font * 2.4
+  live headroom = max(@font, 0.5)
 
   <svg
     class="chart"
-    viewBox="{-@margin} {-@font} {F64(@width) + 2.0 * @margin} {F64(@length) + 2.0 * @font}"
+    viewBox="{-@margin} {-@headroom} {F64(@width) + 2.0 * @margin} {F64(@length) + 2.0 * @headroom}"
     role="img"
     aria-label={label}
   >
@@ -48,7 +55,18 @@ view Grid(picture: Picture, label: Str, progress: Progress?, skipped: Size) {
     if progress is some(place) and place.woven - skipped < @length {
       <WeavingLine progress={place} width={@width} top={@length + skipped - place.woven - 1}/>
     }
+    children()
   </svg>
+}
+
+// Shades a chart's first rows.
+pub view LockedRows(picture: Picture, count: Size) {
+  <rect class="locked" x="0" y={picture.rows.size - count} width={picture.width()} height={count}/>
+}
+
+// A bracket over some knots of a chart's top row.
+pub view Bracket(span: Span) {
+  <path class="bracket" d="M{span.start} -0.1v-0.25h{span.size()}v0.25"/>
 }
 
 // One path for each color keeps a rug of 300,000 knots to a few elements.

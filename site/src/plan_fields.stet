@@ -8,7 +8,7 @@ import ../../share/pattern_tools { Tool }
 import ../../share/picture { Picture }
 import ../../share/yarns { Letter, Yarn, Yarns, letter_count, position, usual_yarns }
 import ../../src/plans { Plan }
-import ./drawing { Chart }
+import ./drawing { Chart, LockedRows }
 import ./layout { Field }
 
 type Reading = blank | valid(Pattern) | invalid(Mistake)
@@ -18,14 +18,20 @@ fn read_pattern(text: Str) -> Reading {
   :valid(pattern_text.parse(text) catch mistake { return :invalid(mistake) })
 }
 
-// `children` are the form's buttons.
-pub view PlanFields(edit plan: Draft<Plan>, children: view()) {
+// `locked` is how many rows can't be changed, and `children` are the form's buttons.
+pub view PlanFields(
+  edit plan: Draft<Plan>,
+  locked: Size = 0,
+  warning: Text? = none,
+  children: view(),
+) {
   live reading = read_pattern(@plan.pattern.text())
 
   <div class="halves">
     <div class="stack">
       <Field label="Name of the rug" value={edit @plan.title} required/>
       <PatternField pattern={edit @plan.pattern} reading={@reading}/>
+      if warning is some(words) { <p class="alert warning" role="status">{words}</p> }
       if @reading is :valid(rows) {
         <fieldset>
           <legend>"Colors, as the weavers will hear them"</legend>
@@ -38,7 +44,7 @@ pub view PlanFields(edit plan: Draft<Plan>, children: view()) {
       }
       <div class="row">children()</div>
     </div>
-    <Preview reading={@reading} yarns={typed_yarns(@plan)}/>
+    <Preview reading={@reading} yarns={typed_yarns(@plan)} locked={locked}/>
   </div>
 }
 
@@ -95,16 +101,19 @@ view YarnFields(letter: Letter, edit yarn: Draft<Yarn>) {
   </div>
 }
 
-view Preview(reading: Reading, yarns: Yarns) {
+view Preview(reading: Reading, yarns: Yarns, locked: Size) {
   <figure class="card preview">
     match reading {
       :blank => <p class="empty">"The rug is drawn here as you type."</p>
       :invalid(mistake) => <p class="alert warning" role="status">{mistake.message}</p>
       :valid(rows) => {
         picture = Picture { rows, yarns }
-        <Chart picture={picture} label="The pattern as typed"/>
+        <Chart picture={picture} label="The pattern as typed">
+          if 0 < locked <= rows.size { <LockedRows picture={picture} count={locked}/> }
+        </Chart>
         <figcaption>
           "{picture.width()} knots by {rows.size.with_noun("row", "rows")}. Row 1 is at the bottom, as on the loom."
+          if locked > 0 { " The shaded rows are locked." }
         </figcaption>
       }
     }

@@ -1,4 +1,5 @@
 // One rug, as a designer sees it: how far it has come, and the yarn that it still needs.
+import icons { Icon }
 import extra/data_table
 import ../../src/rugs { RugDetail, YarnCount }
 import ./drawing { Chart }
@@ -18,6 +19,9 @@ view RugScreen(id: Text) at "/rugs/{id}" in Shell {
         "{@rug.picture.width()} knots by {@length.with_noun("row", "rows")}, designed by {@rug.designer}"
       </p>
     </hgroup>
+    if @rug.may_change {
+      <a class="button" href="/rugs/{id}/edit"><Icon name={icons.pencil}/>"Edit the pattern"</a>
+    }
   </header>
   <div class="halves">
     <figure class="card">

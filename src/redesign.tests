@@ -1,0 +1,119 @@
+// Changing a rug that's already on the loom.
+import calls { Edit, Seen }
+import test_tabs { css }
+import server/scenarios { wait }
+import ../share/yarns { position }
+import ./main { play }
+import ./people { invited }
+import ./plans { Plan }
+import ./workshop { Workshop, add_rug, garden, open_workshop, plan_of }
+import ./weaving
+
+with scenarios
+
+fn save(shop: Workshop, plan: Plan) {
+  was = shop.dina.send(Server.plans.saved(shop.rug)).plan
+  _ = shop.dina.send(Server.plans.update(shop.rug, Edit.of(was, plan)))
+}
+
+test "woven rows and their colors can't be changed until they're unpicked" {
+  play(() => {
+    shop = open_workshop(pattern: "4R\n4B\n4C\n4G")
+    shop.weave(2)
+    for pattern in ["4R\n3BR\n4C\n4G", "4R", "4R\n4G\n4B\n4C"] {
+      expect save(shop, plan_of(pattern)) fails e
+        and e.message == "Row 2 is already woven, so it can't be changed."
+    }
+
+    var renamed = plan_of("4R\n4B\n4C\n4G")
+    renamed.yarns[position('B')].name = "woad"
+    expect save(shop, renamed) fails e and e.message.contains("already used blue")
+    shop.unpick(shop.ana, 2)
+    save(shop, renamed)
+  })
+}
+
+test "the row on the loom changes only in a pause, and an earlier press is then void"
+    with test_tabs {
+  play(() => {
+    shop = open_workshop(pattern: "4R\n4B")
+    shop.weave(1)
+    press = Server.weaving.finish(shop.rug, shop.bench(shop.ana).turn)
+    expect save(shop, plan_of("4R\n4G")) fails e and e.message.starts_with("Row 2 is on the loom.")
+    shop.set_paused(true)
+    save(shop, plan_of("4R\n4G"))
+    shop.set_paused(false)
+    expect shop.ana.send(press) fails e and e.message.contains("has just changed row 2")
+    expect shop.ana.open_tab("/weave/{shop.rug}").has_text(css(".alert"), "has changed row 2")
+
+    shop.finish(shop.ana)
+    shop.set_paused(true)
+    expect save(shop, plan_of("4R\n4B")) fails e and e.message.starts_with("Row 2 is on the loom.")
+  })
+}
+
+test "a rug can be narrowed before it's begun, and lengthened after it's finished" {
+  play(() => {
+    shop = open_workshop()
+    shop.set_paused(true)
+    save(shop, plan_of("RRBB"))
+    shop.set_paused(false)
+    expect shop.bench(shop.bea).part.start == 2 and shop.bench(shop.bea).part.end == 4
+    shop.weave(1)
+    save(shop, plan_of("RRBB\n4G"))
+    expect shop.bench(shop.bea).runs[0].letter == 'G'
+  })
+}
+
+test "a save is refused if the weavers reach its row first, and the typing stays" with test_tabs {
+  play(() => {
+    shop = open_workshop(pattern: "4R\n4B\n4C\n4G")
+    tab = shop.dina.open_tab("/rugs/{shop.rug}")
+    tab.click("Edit the pattern")
+    tab.type("Pattern", "4R\n4Y\n4C\n4Y")
+    expect tab.count(css(".alert")) == 0
+    shop.weave(2)
+    wait(2s)
+    expect tab.is_visible("Rows 1 to 3 are woven or on the loom, so they're locked.")
+    expect tab.count(css(`.locked[y="1"][height="3"]`)) == 1
+    expect tab.texts(css(".alert")) == ["Row 2 is already woven, so it can't be changed."]
+    tab.click("Save changes")
+    expect tab.texts(css(".form-error")) == ["Row 2 is already woven, so it can't be changed."]
+    expect tab.value("Pattern") == "4R\n4Y\n4C\n4Y"
+
+    at_work = shop.bench(shop.ana)
+    tab.type("Pattern", "4R\n4B\n4C\n4Y")
+    tab.click("Save changes")
+    expect shop.detail().picture.rows[3] == "YYYY" and shop.bench(shop.ana) == at_work
+  })
+}
+
+test "a rug can't be changed by someone else, or from a copy that's out of date" {
+  play(() => {
+    (shop, (dora, _)) = (open_workshop(), invited("Dora", :designer))
+    rename = Server.plans.update(shop.rug, Edit.of(plan_of(garden), plan_of(garden, title: "Mine")))
+    remove = Server.plans.delete(shop.rug, Seen.of(plan_of(garden)))
+    shop.set_paused(true)
+    for other in [dora, copy shop.ana] {
+      expect other.send(rename) fails e and e.kind is :forbidden
+      expect other.send(remove) fails e and e.kind is :forbidden
+    }
+
+    save(shop, plan_of(garden, title: "Orchard"))
+    expect shop.dina.send(rename) fails e and e.code == "changed_elsewhere"
+    expect shop.dina.send(remove) fails e and e.code == "changed_elsewhere"
+  })
+}
+
+test "only a rug with nothing woven can be deleted" with test_tabs {
+  play(() => {
+    shop = open_workshop()
+    expect shop.dina.send(Server.plans.delete(shop.rug, Seen.of(plan_of(garden)))) fails e
+      and e.message == "Weaving has begun, so this rug can't be deleted."
+
+    tab = shop.dina.open_tab("/rugs/{add_rug(shop.dina, title: "Sketch")}/edit")
+    tab.click("Delete this rug")
+    tab.click("Delete")
+    expect tab.texts(css(".tile h2")) == ["Garden"]
+  })
+}
