@@ -6,6 +6,7 @@ import server/private_rows
 import ../share/design { Design }
 import ../share/picture { Picture }
 import ../share/runs { Side }
+import ./event { Event }
 import ./roles { Role }
 import ./rug { Rug }
 import ./state { State }
@@ -78,4 +79,12 @@ pub fn rows_so_far(db: State, user: User, id: Str) -> Picture {
   (rug, _) = seat(db, user, id)
   design = saved_design(db, id)
   Picture { rows: design.rows[..min(rug.place.woven + 1, design.rows.size)], yarns: design.yarns }
+}
+
+// ## Both
+
+// A rug's history, newest first.
+pub fn events(db: State, user: User, id: Str) -> List<Event> {
+  if not is_designer(user) { _ = seat(db, user, id) }
+  db.events.all().under(id).reversed().values()
 }

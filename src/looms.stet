@@ -3,6 +3,7 @@ import calls { Edit }
 import server/backend { Staff, Tx, User }
 import ./access
 import ./account
+import ./history
 import ./rug { Loom, LoomName, Rug }
 import ./state { database, State }
 
@@ -50,6 +51,7 @@ export mutation assign(
 
   loom = Loom { name: seating.loom_name, left_id: seating.left_id, right_id: seating.right_id }
   db.rugs.put(id, Rug { ..divided(rug, seating.split), loom })
+  history.record(edit db, edit tx, id, :assigned(seating.left_id, seating.right_id))
   seating
 }
 
@@ -75,8 +77,10 @@ fn divided(rug: Rug, split: Int) -> Rug {
   }
 }
 
-export mutation set_paused(user: User, edit db: State, id: Text, is_paused: Bool) {
+export mutation set_paused(user: User, edit db: State, edit tx: Tx, id: Text, is_paused: Bool) {
   rug = access.rug_to_change(db, user, id)
   if rug.stage() is :draft | :finished { fail calls.invalid("This rug isn't being woven.") }
+  if is_paused == rug.is_paused { return }
   db.rugs.put(id, Rug { ..rug, is_paused })
+  history.record(edit db, edit tx, id, if is_paused { :paused } else { :resumed })
 }

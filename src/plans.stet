@@ -8,6 +8,7 @@ import ../share/locks { Lock, first_difference }
 import ../share/pattern_text
 import ../share/yarns { Yarns, usual_yarns }
 import ./access
+import ./history
 import ./rug { Place, Rug, Title, middle }
 import ./state { State }
 
@@ -35,14 +36,24 @@ export query saved(user: User, db: State, id: Text) -> SavedPlan {
   SavedPlan { plan: plan_from(rug.title, access.whole_design(db, user, id)), lock: lock_on(rug) }
 }
 
-export mutation update(user: User, edit db: State, id: Text, change: Edit<Plan>) -> Plan {
+export mutation update(
+  user: User,
+  edit db: State,
+  edit tx: Tx,
+  id: Text,
+  change: Edit<Plan>,
+) -> Plan {
   (rug, before) = (access.rug_to_change(db, user, id), access.whole_design(db, user, id))
   plan = change.over(plan_from(rug.title, before))
   after = design_from(plan)
   if lock_on(rug).objection(before, after) is some(reason) { fail calls.invalid(reason) }
 
   db.rugs.put(id, Rug { ..refitted(rug, before, after), title: plan.title })
-  if after != before { db.designs.put(id, Private(id, after)) }
+  if after != before {
+    db.designs.put(id, Private(id, after))
+    history.record(edit db, edit tx, id, :redrawn)
+  }
+
   plan_from(plan.title, after)
 }
 
@@ -70,6 +81,7 @@ export mutation delete(user: User, edit db: State, id: Text, seen: Seen<Plan>) {
   seen.check_unchanged(plan_from(rug.title, access.whole_design(db, user, id)))
   db.rugs.remove(id)
   db.designs.remove(id)
+  for key in db.events.all().under(id).keys() { db.events.remove(key) }
 }
 
 fn lock_on(rug: Rug) -> Lock { Lock { count: rug.locked_rows(), woven: rug.place.woven } }

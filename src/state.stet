@@ -5,6 +5,7 @@ import server/private_rows { Private }
 import server/saved_state
 import server/store
 import ../share/design { Design }
+import ./event { Event }
 import ./roles { Role }
 import ./rug { Rug }
 import ./rules {
@@ -22,6 +23,9 @@ pub type State {
 
   // By the rug's id, which is each row's owner too. These are the workshop's trade secrets.
   pub designs: store.Table<Text, Private<Design>> = store.Table(),
+
+  // By the rug's id, and then in the order that they happened.
+  pub events: store.Table<(Text, Text), Event> = store.Table(),
 }
 
 pub State is store.Tables
@@ -46,7 +50,7 @@ pub State is saved_state.Stored {
   // This runs after every change, whichever mutation, job or sign-up made it. If a rule is broken,
   // nothing is saved. state.tests breaks each one on purpose.
   fn rules(before: State, after: State, edit tx: saved_state.Tx) {
-    State { names, rugs, designs } = after
+    State { names, rugs, designs, events } = after
 
     only_own_name = names.all_changes(before.names, (member_id, _, _) => member_id == tx.user_id)
     tx.guard_rule(
@@ -105,6 +109,12 @@ pub State is saved_state.Stored {
       })
 
     tx.guard_rule("a rug is the size of its design", is_paired)
+
+    is_recorded = events.all_changes(
+      before.events,
+      (key, old_event, _) => old_event is none or not rugs.has(key.0),
+    )
+    tx.guard_rule("a rug's history is never rewritten", is_recorded)
   }
 }
 

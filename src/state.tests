@@ -15,6 +15,7 @@ fn design_of(text: Str) -> Design {
   Design { rows: pattern_text.parse(text), yarns: usual_yarns }
 }
 
+const pause = Event { at: Moment.epoch(), by_id: "dina", what: :paused }
 const stripes = "5R\n5B\n5C"
 
 // Whether the rules let this person make this edit to a State that has one rug, whose id is "1".
@@ -22,6 +23,7 @@ fn is_allowed(user_id: Str, start: Rug, make_edit: fn(edit State)) -> Bool {
   var before = State {}
   before.rugs.insert("1", start)
   before.designs.insert("1", Private("1", design_of(stripes)))
+  before.events.insert(("1", "a"), pause)
   var after = copy before
   var tx = saved_state.fake_tx(user_id, Moment.epoch(), role_of(user_id).rank())
   make_edit(edit after)
@@ -49,6 +51,7 @@ fn may_add(user_id: Str, rug: Rug) -> Bool {
 fn remove_rug(edit db: State) {
   db.rugs.remove("1")
   db.designs.remove("1")
+  db.events.remove(("1", "a"))
 }
 
 test "only staff can set someone else's name" {
@@ -123,4 +126,11 @@ test "a rug is the size of its design" {
   }))
 
   expect not is_allowed("dina", seated_rug(), db => db.rugs.remove("1"))
+}
+
+test "a rug's history is never rewritten" {
+  resume = Event { ..pause, what: :resumed }
+  expect is_allowed("dina", seated_rug(), db => db.events.put(("1", "b"), resume))
+  expect not is_allowed("dina", seated_rug(), db => db.events.put(("1", "a"), resume))
+  expect not is_allowed("dina", seated_rug(), db => db.events.remove(("1", "a")))
 }

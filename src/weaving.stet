@@ -1,11 +1,13 @@
 // What a weaver sees and does at the loom.
 import calls
-import server/backend { User }
+import server/backend { Tx, User }
 import ../share/picture { Picture }
 import ../share/progress { Progress }
 import ../share/runs { Run, Side, Span, part, runs_in }
 import ./access
 import ./account
+import ./event { Reason }
+import ./history
 import ./moves
 import ./rug { Arrival, Rug, Stage }
 import ./state { State }
@@ -61,9 +63,14 @@ fn bench_at(db: State, user: User, id: Str) -> Bench {
   }
 }
 
-export mutation finish(user: User, edit db: State, id: Text, turn: Turn) {
+export mutation finish(user: User, edit db: State, edit tx: Tx, id: Text, turn: Turn) {
   rug = rug_at(db, user, id, turn.side)
-  db.rugs.put(id, moves.finish(rug, turn.side, turn.number))
+  moved = moves.finish(rug, turn.side, turn.number)
+  if moved.place.woven > rug.place.woven {
+    history.record(edit db, edit tx, id, :woven(moved.place.woven))
+  }
+
+  db.rugs.put(id, moved)
 }
 
 export mutation take_back(user: User, edit db: State, id: Text, turn: Turn) {
@@ -71,9 +78,19 @@ export mutation take_back(user: User, edit db: State, id: Text, turn: Turn) {
   db.rugs.put(id, moves.take_back(rug, turn.side, turn.number))
 }
 
-export mutation unpick(user: User, edit db: State, id: Text, turn: Turn, rows: Size) {
+export mutation unpick(
+  user: User,
+  edit db: State,
+  edit tx: Tx,
+  id: Text,
+  turn: Turn,
+  rows: Size,
+  reason: Reason = "",
+) {
   rug = rug_at(db, user, id, turn.side)
-  db.rugs.put(id, moves.unpick(rug, rows, turn.number))
+  moved = moves.unpick(rug, rows, turn.number)
+  history.record(edit db, edit tx, id, :unpicked(rows, moved.place.woven + 1, reason))
+  db.rugs.put(id, moved)
 }
 
 // The rug, if this weaver still sits where her screen said.

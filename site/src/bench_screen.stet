@@ -1,10 +1,12 @@
 // What a weaver keeps open beside the loom. It's made to be read at arm's length.
 import icons { Icon }
 import widgets/shortcuts { Command }
+import ../../src/history
 import ../../src/weaving { Bench }
 import ./bookmark { bookmark }
 import ./drawing { Bracket, Chart }
 import ./hands_free { ReadAloudButton }
+import ./history_list { HistoryList }
 import ./layout { Shell }
 import ./run_list { RunList }
 import ./unpick_dialog { UnpickButton }
@@ -19,6 +21,7 @@ const steps: List<Command<Int>> = [
 
 view BenchScreen(id: Text) at "/weave/{id}" in Shell {
   live bench = await Server.weaving.bench(id)
+  live entries = await Server.history.latest(id)
   live place = bookmark(@bench)
   var keys = shortcuts.Listener()
 
@@ -51,6 +54,7 @@ view BenchScreen(id: Text) at "/weave/{id}" in Shell {
       </Chart>
       <figcaption>"The latest rows, to check against the loom."</figcaption>
     </figure>
+    <HistoryList entries={@entries}/>
   </div>
 }
 

@@ -1,14 +1,17 @@
 // One rug, as a designer sees it: how far it has come, and the yarn that it still needs.
 import icons { Icon }
 import extra/data_table
+import ../../src/history
 import ../../src/rugs { RugDetail, YarnCount }
 import ./drawing { Chart }
+import ./history_list { HistoryList }
 import ./layout { Shell }
 import ./loom_panel { LoomPanel }
 import ./parts { StageBadge, Swatch }
 
 view RugScreen(id: Text) at "/rugs/{id}" in Shell {
   live rug = await Server.rugs.detail(id)
+  live entries = await Server.history.latest(id)
   live length = @rug.picture.rows.size
 
   <title>{@rug.title}</title>
@@ -40,6 +43,7 @@ view RugScreen(id: Text) at "/rugs/{id}" in Shell {
       <Totals rug={@rug}/>
       <LoomPanel rug={@rug}/>
       <YarnTable rug={@rug}/>
+      <HistoryList entries={@entries}/>
     </div>
   </div>
 }

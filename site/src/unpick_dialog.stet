@@ -1,6 +1,7 @@
 // Asks a weaver how much was unpicked, and says where that will leave them both.
 import icons { Icon }
 import widgets/dialog
+import ../../src/event { Reason }
 import ../../src/weaving { Bench }
 
 pub view UnpickButton(bench: Bench) {
@@ -19,13 +20,15 @@ view UnpickDialog(bench: Bench, on.close) {
   var woven = bench.progress.woven
 
   var rows: Size? = min(1, bench.progress.woven)
+  var reason: Reason = ""
   live least = if @woven == bench.length { 1 } else { 0 }
   live has_moved = bench.turn != @turn
 
   <dialog.Dialog aria-label="Unpicking" on.close={on.close()}>
     <form
       on.submit={
-        await Server.weaving.unpick(bench.id, @turn, @rows else return)
+        count = @rows else return
+        await Server.weaving.unpick(bench.id, @turn, count, @reason)
         on.close()
       }
     >
@@ -39,6 +42,7 @@ view UnpickDialog(bench: Bench, on.close) {
           "Don't count row {@woven + 1}, which you're on. If only that came out, enter 0."
         </p>
       }
+      <label>"Why (optional)" <input maxlength="200" value={edit @reason}/></label>
       if @has_moved {
         <p class="alert warning" role="alert">
           "The loom has moved since you opened this, and {bench.partner} may have reported it already. Close this and check the row."
