@@ -3,10 +3,13 @@ import server/access_test { Customer }
 import server/scenarios { TestClient, anonymous }
 import server/two_worlds
 import ./account { joined, signed_in }
+import ./looms { Seating }
 import ./main { play }
-import ./people { invited }
-import ./workshop { add_rug, garden, plan_of }
+import ./people { id_of, invited }
+import ./workshop { add_rug, garden, open_workshop, plan_of }
 import ./plans
+import ./rugs
+import ./weaving
 
 // This fails if a user can see or change what's another's, or use what's only for staff. It finds
 // each export by itself.
@@ -31,6 +34,22 @@ test "only staff can tell what a member's email address is" with scenarios {
       () => admin.post_call(Server.people.invite("Ann", "amy@example.com", :weaver)),
     )
     send_plans(bo, add_rug(admin))
+  }, except: plan_writes)
+}
+
+test "a weaver who has finished her part can't tell what the next row is" with scenarios {
+  set_time_limit(5m)
+  two_worlds.run(play, worlds => {
+    shop = open_workshop(pattern: "RRBB\nCCCC")
+    shop.finish(shop.ana)
+    was = plan_of("RRBB\nCCCC")
+    _ = worlds.secretly_either(
+      owner: shop.dina,
+      outsiders: [shop.ana],
+      () => shop.dina.post_call(Server.plans.update(shop.rug, Edit.of(was, plan_of("RRBB\nGGGG")))),
+      () => shop.dina.post_call(Server.plans.update(shop.rug, Edit.of(was, plan_of("RRBB\nRYRY")))),
+    )
+    send_plans(shop.ana, shop.rug)
   }, except: plan_writes)
 }
 
@@ -62,11 +81,30 @@ fn set_up_users(name: Str) -> Customer {
   expect signed_out.post("/_calls/sign_out", "").status() == 204
   ((clerk, _), (leaver, leaver_id)) =
     (invited("clerk-{name}", :designer), invited("left-{name}", :designer))
+  weave_a_rug(name, admin, user, leaver_id)
   Customer {
     people: [user],
     staff: [copy admin, copy clerk],  // They may see every user's data.
-    staff_only: ["/_calls/people/*"],
+    staff_only: ["/_calls/people/* /_calls/plans/* /_calls/looms/* /_calls/rugs/detail"],
     refused: [(signed_out, "/_calls/account/my_name"), (clerk, only_for_admins)],
     leavers: [(leaver, admin.new_call(Server.people.set_disabled(leaver_id, true)))],
   }
+}
+
+// Sends one request that works to each route that writes.
+fn weave_a_rug(name: Str, designer: TestClient, weaver: TestClient, partner_id: Str) {
+  plan = plan_of(garden, title: name)
+  designer.send(Server.plans.delete(add_rug(designer, title: name), Seen.of(plan)))
+  rug = add_rug(designer, title: name)
+  _ = designer.send(Server.plans.update(rug, Edit.of(plan, plan)))
+
+  empty = designer.send(Server.rugs.detail(rug)).seating
+  seated = Seating { ..empty, left_id: id_of(designer, name), right_id: partner_id }
+  _ = designer.send(Server.looms.assign(rug, Edit.of(empty, seated)))
+  designer.send(Server.looms.set_paused(rug, false))
+
+  weaver.send(Server.weaving.unpick(rug, weaver.send(Server.weaving.bench(rug)).turn, 0, name))
+  turn = weaver.send(Server.weaving.bench(rug)).turn
+  weaver.send(Server.weaving.finish(rug, turn))
+  weaver.send(Server.weaving.take_back(rug, turn))
 }

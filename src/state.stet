@@ -110,11 +110,11 @@ pub State is saved_state.Stored {
 
     tx.guard_rule("a rug is the size of its design", is_paired)
 
-    is_recorded = events.all_changes(
+    history_stays = events.all_changes(
       before.events,
       (key, old_event, _) => old_event is none or not rugs.has(key.0),
     )
-    tx.guard_rule("a rug's history is never rewritten", is_recorded)
+    tx.guard_rule("a rug's history is never rewritten", history_stays)
   }
 }
 
