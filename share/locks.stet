@@ -18,6 +18,11 @@ pub type Difference = row(Size) | yarn(Letter)
 
 // The first thing that differs in the first `count` rows.
 pub fn first_difference(before: Design, after: Design, count: Size) -> Difference? {
+  claim (result is none) == every index in 0..min(count, before.rows.size) {
+    after.rows.get(index) == before.rows[index]
+      and before.rows[index].bytes.all(letter => after.yarn(letter) == before.yarn(letter))
+  }
+
   for index, row in before.rows[..min(count, before.rows.size)] {
     if after.rows.get(index) != row { return :row(index) }
     for letter in row.bytes {

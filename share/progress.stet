@@ -7,6 +7,8 @@ import ./yarns { Letter }
 pub data Progress { woven: Size, split: Size, finished: Side? }
 
 pub fn count_knots(rows: [Row], letter: Letter) -> Int {
+  claim result == knots_in(rows, letter)
+
   rows.sum(row => count_in(row.bytes, letter))
 }
 
@@ -14,7 +16,7 @@ fn count_in(knots: [u8], letter: Letter) -> Int { knots.count(knot => knot == le
 
 pub fn Progress.knots_needed(self, rows: [Row], letter: Letter) -> Int {
   require @woven <= rows.size
-  claim result == count_knots(rows, letter) - @knots_tied(rows, letter)
+  claim result == knots_in(rows, letter) - @knots_tied(rows, letter)
 
   current = rows.get(@woven) else return 0
   split = min(@split, current.size)
@@ -27,8 +29,12 @@ pub fn Progress.knots_needed(self, rows: [Row], letter: Letter) -> Int {
   count_in(untied, letter) + count_knots(rows[@woven + 1..], letter)
 }
 
+spec fn knots_in(rows: [Row], letter: Letter) -> Int {
+  rows.sum(row => row.bytes.count(knot => knot == letter))
+}
+
 spec fn Progress.knots_tied(self, rows: [Row], letter: Letter) -> Int {
-  in_finished_rows = count_knots(rows[..min(@woven, rows.size)], letter)
+  in_finished_rows = knots_in(rows[..min(@woven, rows.size)], letter)
   current = rows.get(@woven) else return in_finished_rows
   side = @finished else return in_finished_rows
   split = min(@split, current.size)

@@ -60,7 +60,7 @@ export mutation update(
 // The rug at its new design's size. If the current row has changed, the weavers begin it again.
 fn refitted(rug: Rug, before: Design, after: Design) -> Rug {
   (width, length) = (after.width(), after.length())
-  if rug.has_row_in_hand() { return Rug { ..rug, length } }
+  if rug.has_row_in_hand() { return Rug { ..rug, width, length } }
   if width != rug.width {
     split = middle(width)
     place = Place { ..rug.place, split }

@@ -53,10 +53,11 @@ pub State is saved_state.Stored {
     State { names, rugs, designs, events } = after
 
     only_own_name = names.all_changes(before.names, (member_id, _, _) => member_id == tx.user_id)
-    tx.guard_rule(
+    kept_names = tx.keeps_rule(
       "only staff can set someone else's name",
       only_own_name or tx.role >= Role.designer.rank(),
     )
+    proved require kept_names
 
     starts_bare = rugs.all_changes(before.rugs, (_, old_rug, new_rug) => {
       added = new_rug else return true
@@ -66,7 +67,9 @@ pub State is saved_state.Stored {
         and added.locked_rows() == 0
     })
 
-    tx.guard_rule("a rug starts unwoven, and stays with the designer who added it", starts_bare)
+    kept_starts_bare =
+      tx.keeps_rule("a rug starts unwoven, and stays with the designer who added it", starts_bare)
+    proved require kept_starts_bare
 
     by_designer = rugs.all_changes(before.rugs, (_, old_rug, new_rug) => {
       was = old_rug else return true
@@ -78,16 +81,22 @@ pub State is saved_state.Stored {
         was.is_managed_by(tx.user_id, tx.role)
       })
 
-    tx.guard_rule("only its designer or an admin sets up a rug", by_designer)
+    kept_by_designer = tx.keeps_rule("only its designer or an admin sets up a rug", by_designer)
+    proved require kept_by_designer
 
     after_both = all_edits(before, after, (was, now) => waits_for_both(was, now, tx.user_id))
-    tx.guard_rule("the next row comes only when both have finished this one", after_both)
+    kept_after_both =
+      tx.keeps_rule("the next row comes only when both have finished this one", after_both)
+    proved require kept_after_both
 
     together = all_edits(before, after, moves_together)
-    tx.guard_rule("both weavers start each row afresh, and together", together)
+    kept_together = tx.keeps_rule("both weavers start each row afresh, and together", together)
+    proved require kept_together
 
     own_work = all_edits(before, after, (was, now) => is_weavers_work(was, now, tx.user_id))
-    tx.guard_rule("only its weavers move a rug, and each marks her own part", own_work)
+    kept_own_work =
+      tx.keeps_rule("only its weavers move a rug, and each marks her own part", own_work)
+    proved require kept_own_work
 
     stays_woven = designs.all_changes(before.designs, (id, old_design, new_design) => {
       locked = before.rugs.get(id)?.locked_rows() else 0
@@ -97,7 +106,8 @@ pub State is saved_state.Stored {
       has_same_knots(was, now, locked)
     })
 
-    tx.guard_rule("woven rows are never changed or removed", stays_woven)
+    kept_stays_woven = tx.keeps_rule("woven rows are never changed or removed", stays_woven)
+    proved require kept_stays_woven
 
     // A rug has a copy of its design's size, so that a press needn't read the design.
     is_paired = rugs.all_changes(before.rugs, (id, old_rug, new_rug) => {
@@ -108,13 +118,15 @@ pub State is saved_state.Stored {
         new_design?.read(private_rows.read_as(id))?.size() == rugs.get(id)?.size()
       })
 
-    tx.guard_rule("a rug is the size of its design", is_paired)
+    kept_is_paired = tx.keeps_rule("a rug is the size of its design", is_paired)
+    proved require kept_is_paired
 
     history_stays = events.all_changes(
       before.events,
       (key, old_event, _) => old_event is none or not rugs.has(key.0),
     )
-    tx.guard_rule("a rug's history is never rewritten", history_stays)
+    kept_history_stays = tx.keeps_rule("a rug's history is never rewritten", history_stays)
+    proved require kept_history_stays
   }
 }
 

@@ -37,6 +37,7 @@ pub view PlanFields(
           <legend>"Colors, as the weavers will hear them"</legend>
           <div class="yarns">
             for letter in letters_in(rows) {
+              // allow(old-index): each letter's yarn always has the same position.
               <YarnFields letter={letter} yarn={edit @plan.yarns[position(letter)]}/>
             }
           </div>
