@@ -1,5 +1,6 @@
 // Rows of a design, as they're sent to the page to be drawn.
 import ./design { Design, Row }
+import ./runs { Span }
 import ./yarns { Letter, Yarn, Yarns, position, usual_yarns }
 
 pub data Picture { rows: List<Row>, yarns: Yarns }
@@ -8,6 +9,10 @@ pub fn Picture.new(design: Design) -> Picture { Picture { rows: design.rows, yar
 
 pub fn Picture.width(self) -> Size { @rows.first()?.size else 0 }
 pub fn Picture.yarn(self, letter: Letter) -> read Yarn { @yarns[position(letter)] }
+
+pub fn Picture.cropped(self, knots: Span) -> Picture {
+  Picture { rows: @rows.map(row => Row(row[knots.start..knots.end])), yarns: @yarns }
+}
 
 const thumbnail_knots = 80
 

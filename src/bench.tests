@@ -133,6 +133,19 @@ test "a weaver's drawing has the current row on top of the eleven before it" {
   })
 }
 
+test "on a wide rug, her drawing follows the run that she's tying" {
+  play(() => {
+    (_, bea) = open_benches(open_workshop(pattern: "104R 6B 88C 2G"))
+    bea.press("right")
+    expect bea.is_visible("The latest rows, knots 84 to 131")
+    expect bea.attribute(css(`path[fill="#2f5d9bff"]`), "d") == "M21 0h6v1h-6z"
+    expect bea.attribute(css(".bracket"), "d") == "M21 -0.15v-0.25h6v0.25"
+    expect bea.count(css(`.row-part[x="17"][width="31"]`)) == 1
+    bea.click(css("#run-3"))
+    expect bea.is_visible("The latest rows, knots 153 to 200")
+  })
+}
+
 fn current_run(tab: BrowserTab) -> Text { tab.texts(css(".run[aria-current] .words")).join("") }
 
 test "a weaver's place in the row lasts through a reload, and not into the next turn" {
@@ -146,7 +159,7 @@ test "a weaver's place in the row lasts through a reload, and not into the next 
     bea.click(css("#run-2"))
     bea.reload()
     expect current_run(bea) == "2 blue" and bea.count(css(".run.tied")) == 2
-    expect bea.attribute(css(".bracket"), "d") == "M8 -0.1v-0.25h2v0.25"
+    expect bea.attribute(css(".bracket"), "d") == "M8 -0.15v-0.25h2v0.25"
 
     shop.unpick(shop.ana, 0)
     wait(2s)

@@ -4,7 +4,7 @@ import widgets/shortcuts { Command }
 import ../../src/history
 import ../../src/weaving { Bench }
 import ./bookmark { bookmark }
-import ./drawing { Bracket, Chart }
+import ./close_up { CloseUp }
 import ./hands_free { ReadAloudButton }
 import ./history_list { HistoryList }
 import ./layout { Shell }
@@ -30,7 +30,7 @@ view BenchScreen(id: Text) at "/weave/{id}" in Shell {
     on.keydown={if @keys.press(event, steps) is some(step) { @place.move_to(@place.tied + step) }}
   >
     <title>{@bench.title}</title>
-    <header class="row">
+    <header id="bench-top" class="row">
       <Heading bench={@bench}/>
       <div class="row">
         <ReadAloudButton bench={@bench} place={@place}/><UnpickButton bench={@bench}/>
@@ -43,17 +43,7 @@ view BenchScreen(id: Text) at "/weave/{id}" in Shell {
         <FinishBar key={id} bench={@bench}/>
       </div>
     }
-    <figure class="card">
-      <Chart
-        picture={@bench.recent}
-        label="The latest rows"
-        progress={@bench.progress}
-        skipped={@bench.skipped}
-      >
-        if @place.runs.get(@place.tied) is some(run) { <Bracket span={run.span}/> }
-      </Chart>
-      <figcaption>"The latest rows, to check against the loom."</figcaption>
-    </figure>
+    <CloseUp bench={@bench} run={@place.runs.get(@place.tied)}/>
     <HistoryList entries={@entries}/>
   </div>
 }
@@ -106,12 +96,14 @@ view FinishBar(bench: Bench) {
   task rest_after_new_row {
     restart on @turn
 
+    if @ready_for != @turn { Window.scroll_into_view("bench-top") }
     await sleep(rest)
     @ready_for = @turn
   }
 
   <button
-    class="primary finish"
+    class="finish"
+    class.primary={not @is_waiting}
     disabled={@is_waiting or @ready_for != @turn}
     on.click={await Server.weaving.finish(bench.id, @ready_for)}
   >

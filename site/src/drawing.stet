@@ -35,13 +35,14 @@ view Grid(picture: Picture, label: Str, progress: Progress?, skipped: Size, chil
   live length = picture.rows.size
 
   // The numbers grow with the rug, so that they're about the same size on any screen.
-  live font = F64(max(@width, @length)) / 38.0
+  live font = max(0.4, F64(max(@width, @length)) / 38.0)
   live margin = @font * 2.4
   live headroom = max(@font, 0.5)
 
   <svg
     class="chart"
     viewBox="{-@margin} {-@headroom} {F64(@width) + 2.0 * @margin} {F64(@length) + 2.0 * @headroom}"
+    style.max-width="{(@width + 2) * 40}px"
     role="img"
     aria-label={label}
   >
@@ -65,8 +66,8 @@ pub view LockedRows(picture: Picture, count: Size) {
 }
 
 // A bracket over some knots of a chart's top row.
-pub view Bracket(span: Span) {
-  <path class="bracket" d="M{span.start} -0.1v-0.25h{span.size()}v0.25"/>
+pub view Bracket(start: Size, end: Size) {
+  <path class="bracket" d="M{start} -0.15v-0.25h{end - start}v0.25"/>
 }
 
 // One path for each color keeps a rug of 300,000 knots to a few elements.
@@ -111,12 +112,10 @@ fn outlines(picture: Picture) -> Map<Letter, Text> {
   paths
 }
 
-// In a large rug, a line round every knot would hide the pattern, so there's one every ten.
 fn grid_lines(width: Size, length: Size) -> Text {
-  step = if max(width, length) > 120 { 10 } else { 1 }
   var lines = ""
-  for x in 0..=width by step { lines.add("M{x} 0v{length}") }
-  for y in 0..=length by step { lines.add("M0 {length - y}h{width}") }
+  for x in 0..=width { lines.add("M{x} 0v{length}") }
+  for y in 0..=length { lines.add("M0 {length - y}h{width}") }
   lines
 }
 

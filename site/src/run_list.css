@@ -30,4 +30,3 @@
 .run small { color: var(--muted-foreground) }
 .run[aria-current] { border-color: var(--primary); box-shadow: 0 0 0 3px var(--primary) }
 .run.tied { border-style: dashed; background: none; opacity: 0.55 }
-.run.tied .words { text-decoration: line-through }
