@@ -17,6 +17,8 @@
   background: conic-gradient(from 135deg at 50% 0, #9e2f28 90deg, #efe2c4 0) 0 0 / 4rem 2rem;
 }
 
+.welcome { display: flex; align-items: center; gap: 4rem; max-width: 54rem; min-height: 85dvh; margin-inline: auto; padding: 1rem }
+.welcome > * { flex: 1 }
 .sign-in { width: 100%; max-width: 24rem; margin-inline: auto }
 .signed-out { visibility: hidden }
 .sign-in-again { width: 26rem; border: 0; background: none; box-shadow: none }

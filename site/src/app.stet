@@ -10,7 +10,7 @@ import ./home_screen
 import ./people_screen
 import ./reset_screens
 import ./rug_screen
-import ./sign_in { SignInForm }
+import ./welcome { Welcome }
 
 const config = site.Config {}
 
@@ -21,9 +21,11 @@ with Voice = BrowserVoice {}
 view ErrorPage(error: CallError) at else in Porch {
   // If a session has just ended, the layout is already offering a sign-in.
   if error.kind is :signed_out and not Server.session_ended {
-    <SignInForm/>
+    <Welcome/>
   } else {
-    <h1>{error.message}</h1>
-    <a href="/">"Back to the rugs"</a>
+    <div class="empty">
+      <h1>{error.message}</h1>
+      <a href="/">"Back to the rugs"</a>
+    </div>
   }
 }

@@ -77,7 +77,7 @@ view YarnTable(rug: RugDetail) {
 
   <div class="stack">
     <h2>"Knots by color"</h2>
-    <data_table.Table table={@table} label="Knots by color" cards={false}>
+    <data_table.Table table={@table} label="Knots by color">
       view cell(yarn, field) {
         match field {
           "name" => <span class="row">
