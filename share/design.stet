@@ -23,7 +23,12 @@ pub data Design { rows: Pattern, yarns: Yarns }
 pub fn Design.width(self) -> Width { @rows[0].size }
 pub fn Design.length(self) -> Length { @rows.size }
 pub fn Design.size(self) -> (Int, Int) { (@width(), @length()) }
-pub fn Design.yarn(self, letter: Letter) -> read Yarn { @yarns[position(letter)] }
+
+pub fn Design.yarn(self, letter: Letter) -> read Yarn {
+  claim result == @yarns[letter - 'A']
+
+  @yarns[position(letter)]
+}
 
 // The letters that these rows use, in the order of the alphabet.
 pub fn letters_in(rows: [Row]) -> List<Letter> {

@@ -103,7 +103,7 @@ fn weave_a_rug(name: Str, designer: TestClient, weaver: TestClient, partner_id: 
   _ = designer.send(Server.looms.assign(rug, Edit.of(empty, seated)))
   designer.send(Server.looms.set_paused(rug, false))
 
-  weaver.send(Server.weaving.unpick(rug, weaver.send(Server.weaving.bench(rug)).turn, 0, name))
+  weaver.send(Server.weaving.unpick(rug, weaver.send(Server.weaving.bench(rug)).turn, 0))
   turn = weaver.send(Server.weaving.bench(rug)).turn
   weaver.send(Server.weaving.finish(rug, turn))
   weaver.send(Server.weaving.take_back(rug, turn))

@@ -53,6 +53,10 @@ pub fn middle(width: Width) -> Size { (width + 1) / 2 }
 pub fn Rug.size(self) -> (Int, Int) { (@width, @length) }
 
 pub fn Rug.is_managed_by(self, user_id: Str, rank: Int) -> Bool {
+  // The rules and the mutations both ask this, so only these claims would notice it being too lax.
+  claim if rank <= Role.weaver.rank() { not result }
+  claim if rank <= Role.designer.rank() and user_id != @designer_id { not result }
+
   rank >= Role.admin.rank() or (rank >= Role.designer.rank() and user_id == @designer_id)
 }
 

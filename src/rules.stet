@@ -1,5 +1,5 @@
-// What `State.rules` asks of a rug that has changed. These compare the rug before and after, and
-// share no code with the moves that they judge.
+// What `State.rules` asks of a rug that has changed. These compare the rug before and after,
+// without calling the moves that they judge.
 import ../share/design { Design }
 import ./rug { Rug }
 
