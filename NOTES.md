@@ -25,3 +25,15 @@ Weaving:
 - A rug's history is never rewritten.
 
 ## Other rules
+- A pattern is 2 to 400 knots wide and 1 to 800 rows long. Case, spaces and blank lines are ignored, and `5R` is saved as `RRRRR`.
+- Each letter starts with a usual color, which the designer can rename or shade for one rug. Two colors in one pattern can't have the same name.
+- Weaving begins as soon as two weavers are assigned. Anyone whose account isn't disabled can be assigned, including a designer.
+- A weaver can take back her mark until her partner finishes. After that, she reports the row as unpicked.
+- Unpicking always takes out the current row, along with the number of finished rows that's reported. A finished rug can be unpicked or lengthened.
+- The Finished button rests for two seconds when a new row arrives.
+- While a loom is paused, its weavers can report unpicking, but can't mark a part finished.
+- A new division applies from the next row, or at once if the current row isn't locked. Changing a rug's width puts it back in the middle.
+- A mark belongs to its side of the row, so it stays when a weaver is replaced or the two swap.
+- A rug can be deleted only while none of its rows is locked.
+- The run that a weaver has reached, and the side that she reads from, are kept on her device until she signs out.
+- A rug shows the latest twelve entries of its history.
