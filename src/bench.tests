@@ -182,12 +182,15 @@ test "a row is read aloud, and then each run that she steps to" with Voice = Sil
     ana.click("I've finished row 1")
     shop.finish(shop.bea)
     wait(2s)
+    shop.unpick(shop.bea, 1)
+    wait(2s)
     ana.click("Read aloud")
     expect Voice.say.calls.map(call => Text(call.args.words)) == [
       "Row 1. 5 red, then 3 blue.",
       "3 blue.",
       "Waiting for Bea.",
       "Row 2. 2 blue, then 6 cream.",
+      "Row 1 again. 5 red, then 3 blue.",
       "",
     ]
   })

@@ -32,3 +32,12 @@ test "the history says who unpicked what and why, and joins rows woven in a stre
     expect invited("Cy").0.send(Server.history.latest(shop.rug)) fails e and e.kind is :not_found
   })
 }
+
+test "only the latest twelve entries are sent" with scenarios {
+  play(() => {
+    shop = open_workshop()
+    for turn in 0..13 { shop.set_paused(turn % 2 == 0) }
+    entries = shop.ana.send(Server.history.latest(shop.rug))
+    expect entries.size == 12 and entries[0].text == "Dina paused the loom"
+  })
+}

@@ -35,11 +35,15 @@ test "a designer assigns two different weavers, and gives one a larger part" wit
   })
 }
 
-test "a new division waits for the next row, unless the loom is paused" {
+test "a new division waits for the next row, unless the loom is paused" with test_tabs {
   play(() => {
     shop = open_workshop()
     shop.assign(shop.ana_id, shop.bea_id, split: 3)
     expect shop.detail().progress.split == 8 and shop.detail().seating.split == 3
+    tab = shop.dina.open_tab("/rugs/{shop.rug}")
+    expect tab.is_visible("On the left, knots 1 to 8")
+    expect tab.is_visible("From the next row, the left weaver has 3 knots.")
+
     shop.set_paused(true)
     shop.assign(shop.ana_id, shop.bea_id, split: 4)
     expect shop.detail().progress.split == 4

@@ -67,6 +67,7 @@ test "the designer's figures and drawing follow the weavers" with scenarios, tes
     expect tab.texts(css(".stats dd")) == ["1 of 4", "36%", "38"]
     expect yarn_counts(tab) == ["red 12 12 24", "green 13 0 13", "cream 7 5 12", "blue 6 5 11"]
     expect tab.texts(css(".seats .status")) == ["On row 2", "Finished row 2"]
+    expect tab.attribute(css(".untied:not(.row-part)"), "height") == "2"
     faded = css(".row-part.untied")
     expect ["x", "y", "width"].map(name => tab.attribute(faded, name) else "") == ["0", "2", "8"]
 
