@@ -2,6 +2,7 @@
 
 ## Open questions
 - **Is the row that's on the loom "already woven"?** The app can't see how many of its knots are tied, so it's locked along with the finished rows. To correct it, the designer pauses the loom, which unlocks it unless one part of it is finished.
+- **May one weaver finish both parts of a row?** No, since the spec says "until both have finished". So once she has marked her part, the designer can't move her to the other side until the next row. If her partner has left, someone else has to take that seat.
 - **Which way up is a pattern?** The first line typed is row 1, and is woven first. It's drawn at the bottom, as it sits on an upright loom, so that the rug doesn't come out mirrored.
 - **Where is a row divided?** In the middle, unless the designer chooses another knot. The left weaver gets the odd one.
 - **Can a loom or a weaver have several rugs?** Yes. A loom's name is only a label, and nothing stops two rugs from having the same one.
@@ -16,7 +17,7 @@ Who may see and do what:
 Weaving:
 - The two weavers' parts cover every knot of a row exactly once, and each has at least one knot.
 - A loom's two weavers are different people.
-- Neither weaver gets the next row until both have finished this one.
+- Neither weaver gets the next row until both parts of this one have been marked finished, by two different people. Whoever marked one part is never seated at the other.
 - A repeated or late press never skips a row. A press counts only for the row that was on her screen, and not for the same row after it has been unpicked.
 - Unpicking moves both weavers back to the start of the same row. If both report the same unpicking, it counts once.
 - Nobody changes or removes a row that's woven or partly woven, or the colors that its letters stand for.
@@ -33,7 +34,7 @@ Weaving:
 - The Finished button rests for two seconds when a new row arrives.
 - While a loom is paused, its weavers can report unpicking, but can't mark a part finished.
 - A new division applies from the next row, or at once if the current row isn't locked. Changing a rug's width puts it back in the middle.
-- A mark belongs to its side of the row, so it stays when a weaver is replaced or the two swap.
+- A mark belongs to its side of the row, so it stays when its weaver is replaced. The newcomer needn't mark that part again, and can take the mark back.
 - A rug can be deleted only while none of its rows is locked.
 - The run that a weaver has reached, and the side that she reads from, are kept on her device until she signs out.
 - A rug shows the latest twelve entries of its history.

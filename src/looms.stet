@@ -50,6 +50,7 @@ export mutation assign(
   }
 
   loom = Loom { name: seating.loom_name, left_id: seating.left_id, right_id: seating.right_id }
+  check_row_stays_shared(db, rug, loom)
   db.rugs.put(id, Rug { ..divided(rug, seating.split), loom })
   history.record(edit db, edit tx, id, :assigned(seating.left_id, seating.right_id))
   seating
@@ -60,6 +61,18 @@ fn check_weaver(tx: Tx, member_id: Str, field: Str) {
   if member.disabled {
     fail calls.invalid("That weaver's account has been disabled.", field: field)
   }
+}
+
+// If the weaver who has finished moved to the other side, she could bring the next row by herself.
+fn check_row_stays_shared(db: State, rug: Rug, loom: Loom) {
+  (some(side), some(seats)) = (rug.place.finished, rug.loom) else return
+  finisher_id = rug.place.finished_by else seats.weaver_id(side)
+  if loom.weaver_id(side.other()) != finisher_id { return }
+  (name, row) = (account.name_of(db, finisher_id), rug.place.woven + 1)
+  fail calls.invalid(
+    "{name} has finished her part of row {row}, so she can't change sides until the next row.",
+    field: "{side.other().name}_id",
+  )
 }
 
 // Moving the division in the middle of a row would leave knots out, or have them tied twice. So a

@@ -3,6 +3,7 @@ import server/scenarios { wait }
 import ./account { signed_in }
 import ./main { play }
 import ./people { invited }
+import ./rug { seated_rug }
 import ./workshop { add_rug, open_workshop }
 
 with scenarios
@@ -48,6 +49,49 @@ test "a new division waits for the next row, unless the loom is paused" with tes
     shop.assign(shop.ana_id, shop.bea_id, split: 4)
     expect shop.detail().progress.split == 4
   })
+}
+
+const ana_stays =
+  "Ana has finished her part of row 1, so she can't change sides until the next row."
+
+test "a weaver who has finished her part can't swap sides until the next row" with test_tabs {
+  play(() => {
+    shop = open_workshop()
+    shop.finish(shop.ana)
+    tab = shop.dina.open_tab("/rugs/{shop.rug}")
+    tab.click("Assign weavers")
+    tab.type("Left weaver", "Bea (bea@example.com)")
+    tab.type("Right weaver", "Ana (ana@example.com)")
+    tab.click("Assign")
+    expect tab.is_visible(ana_stays)
+
+    shop.finish(shop.bea)
+    wait(2s)
+    tab.click("Assign")
+    expect shop.bench(shop.ana).turn.side is :right
+  })
+}
+
+test "a weaver who is replaced leaves her mark, and can't come back for the other part" {
+  play(() => {
+    (shop, (cy, cy_id)) = (open_workshop(), invited("Cy"))
+    shop.finish(shop.ana)
+    shop.assign(cy_id, shop.bea_id)
+    shop.finish(cy)
+    expect shop.assign(cy_id, shop.ana_id) fails e and e.message == ana_stays
+    shop.finish(shop.bea)
+    expect shop.bench(cy).progress.woven == 1
+  })
+}
+
+test "a mark that was saved with no name counts as that of the weaver on its side" {
+  swapped = Loom { name: "", left_id: "bea", right_id: "ana" }
+  expect check_row_stays_shared(
+    State {},
+    seated_rug(finished: each(:left, :right)),
+    swapped,
+  ) fails _
+  expect check_row_stays_shared(State {}, seated_rug(), swapped) succeeds
 }
 
 test "each weaver has to have a knot, and an account that works" {

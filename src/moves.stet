@@ -10,9 +10,11 @@ pub fn finish(rug: Rug, side: Side, turn: Int) -> Rug {
     result.place.woven == rug.place.woven + 1 and result.place.finished is none
   }
 
-  claim if succeeds and rug.place.finished != side.other() {
-    result.place == Place { ..rug.place, finished: side }
+  claim if succeeds and rug.place.finished is none {
+    result.place == Place { ..rug.place, finished: side, finished_by: rug.loom?.weaver_id(side) }
   }
+
+  claim if succeeds and rug.place.finished == side { result == rug }
 
   check_turn(rug, turn)
   if rug.stage() is :paused {
@@ -21,10 +23,12 @@ pub fn finish(rug: Rug, side: Side, turn: Int) -> Rug {
 
   if rug.stage() is not :weaving { fail calls.invalid("There's no row on the loom to finish.") }
 
+  if rug.place.finished == side { return rug }
   if rug.place.finished == side.other() {
     Rug { ..rug, place: rug.fresh_place(rug.place.woven + 1, :in_order) }
   } else {
-    Rug { ..rug, place: Place { ..rug.place, finished: side } }
+    finished_by = rug.loom?.weaver_id(side)
+    Rug { ..rug, place: Place { ..rug.place, finished: side, finished_by } }
   }
 }
 
@@ -32,7 +36,7 @@ pub fn finish(rug: Rug, side: Side, turn: Int) -> Rug {
 pub fn take_back(rug: Rug, side: Side, turn: Int) -> Rug {
   check_turn(rug, turn)
   if rug.place.finished != side { return rug }
-  Rug { ..rug, place: Place { ..rug.place, finished: none } }
+  Rug { ..rug, place: Place { ..rug.place, finished: none, finished_by: none } }
 }
 
 // Takes out whatever was tied of the current row, and this many finished rows below it.

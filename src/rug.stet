@@ -19,6 +19,7 @@ pub data Place {
   woven: Size = 0,  // How many rows are finished, which is also the index of the current one.
   split: Size,  // How many of the current row's knots are the left weaver's.
   finished: Side? = none,  // When the second part is finished, the next row begins.
+  finished_by: Text? = none,  // Who made that mark. The first release didn't save this.
 
   // This goes up whenever a row is begun, even the same row again. A press names its turn, so it
   // can't count for a later one.
@@ -39,6 +40,14 @@ pub data Rug {
   where 0 < place.split < width
     and 0 < next_split < width
     and (place.woven < length or (place.woven == length and place.finished is none))
+    and (place.finished_by is none or awaits_someone_else(place, loom))
+
+// Whoever marked one part of the row isn't seated at the other, so it takes two people to finish
+// it.
+fn awaits_someone_else(place: Place, loom: Loom?) -> Bool {
+  (some(side), some(seats)) = (place.finished, loom) else return false
+  place.finished_by != seats.weaver_id(side.other())
+}
 
 pub type Stage = weaving | paused | draft | finished
 
@@ -98,7 +107,7 @@ pub fn Rug.side_of(self, user_id: Str) -> Side? {
 
 // The place at the start of a new turn, with `woven` rows done and neither part finished.
 pub fn Rug.fresh_place(self, woven: Size, arrival: Arrival) -> Place {
-  Place { woven, split: @next_split, turn: @place.turn + 1, arrival }
+  Place { woven, split: @next_split, finished_by: none, turn: @place.turn + 1, arrival }
 }
 
 // Begins the current row again, after the designer has changed it. A rug with no weavers yet has

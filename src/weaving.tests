@@ -82,7 +82,9 @@ test "a repeated press doesn't finish the other part after the weavers swap side
     shop = open_workshop()
     press = Server.weaving.finish(shop.rug, shop.bench(shop.ana).turn)
     shop.ana.send(press)
+    shop.take_back(shop.ana)
     shop.assign(shop.bea_id, shop.ana_id)
+    shop.finish(shop.bea)
     expect shop.ana.send(press) fails e and e.message.contains("moved to the right side")
     expect shop.detail().progress == Progress { woven: 0, split: 8, finished: :left }
   })

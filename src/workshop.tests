@@ -61,6 +61,10 @@ pub fn Workshop.finish(self, weaver: TestClient) {
   weaver.send(Server.weaving.finish(@rug, @bench(weaver).turn))
 }
 
+pub fn Workshop.take_back(self, weaver: TestClient) {
+  weaver.send(Server.weaving.take_back(@rug, @bench(weaver).turn))
+}
+
 pub fn Workshop.unpick(self, weaver: TestClient, rows: Size) {
   weaver.send(Server.weaving.unpick(@rug, @bench(weaver).turn, rows))
 }
