@@ -18,8 +18,11 @@ fn design_of(text: Str) -> Design {
 const pause = Event { at: Moment.epoch(), by_id: "dina", what: :paused }
 const stripes = "5R\n5B\n5C"
 
-// Whether the rules let this person make this edit to a State that has one rug, whose id is "1".
-fn is_allowed(user_id: Str, start: Rug, make_edit: fn(edit State)) -> Bool {
+const allowed = "allowed"
+
+// The first rule that this person breaks by this edit to a State that has one rug, whose id is "1".
+// The tests name the rule that they expect, so that one rule can't cover for another.
+fn verdict(user_id: Str, start: Rug, make_edit: fn(edit State)) -> Text {
   var before = State {}
   before.rugs.insert("1", start)
   before.designs.insert("1", Private("1", design_of(stripes)))
@@ -28,21 +31,25 @@ fn is_allowed(user_id: Str, start: Rug, make_edit: fn(edit State)) -> Bool {
   var tx = saved_state.fake_tx(user_id, Moment.epoch(), role_of(user_id).rank())
   make_edit(edit after)
   saved_state.run_rules(before, after, edit tx)
-  tx.broken_rule is none
+  if tx.broken_rule is some(rule) { "{rule.text()}" } else { allowed }
 }
 
-// Whether this person may move the rug to `place`, from its second row.
-fn may_move(user_id: Str, finished: Side?, place: Place) -> Bool {
+fn saving(user_id: Str, start: Rug, rug: Rug) -> Text {
+  verdict(user_id, start, db => db.rugs.put("1", rug))
+}
+
+// Moves the rug to `place`, from its second row.
+fn moving(user_id: Str, finished: Side?, place: Place) -> Text {
   start = seated_rug(woven: 1, finished: finished)
-  is_allowed(user_id, start, db => db.rugs.put("1", Rug { ..start, place }))
+  saving(user_id, start, Rug { ..start, place })
 }
 
-fn may_redraw(user_id: Str, start: Rug, design: Design) -> Bool {
-  is_allowed(user_id, start, db => db.designs.put("1", Private("1", design)))
+fn redrawing(user_id: Str, start: Rug, design: Design) -> Text {
+  verdict(user_id, start, db => db.designs.put("1", Private("1", design)))
 }
 
-fn may_add(user_id: Str, rug: Rug) -> Bool {
-  is_allowed(user_id, seated_rug(), db => {
+fn adding(user_id: Str, rug: Rug) -> Text {
+  verdict(user_id, seated_rug(), db => {
     db.rugs.put("2", rug)
     db.designs.put("2", Private("2", design_of(stripes)))
   })
@@ -55,82 +62,91 @@ fn remove_rug(edit db: State) {
 }
 
 test "only staff can set someone else's name" {
-  expect is_allowed(each("ana", "dina"), seated_rug(), db => db.names.put("ana", "Ana"))
-  expect not is_allowed("bea", seated_rug(), db => db.names.put("ana", "Ana"))
+  rule = "only staff can set someone else's name"
+  expect verdict(each("ana", "dina"), seated_rug(), db => db.names.put("ana", "Ana")) == allowed
+  expect verdict("bea", seated_rug(), db => db.names.put("ana", "Ana")) == rule
 }
 
 test "a rug starts unwoven, and stays with the designer who added it" {
-  expect may_add("dina", Rug("Garden", "dina", 5, 3))
-  expect not may_add("dora", Rug("Garden", "dina", 5, 3))
-  expect not may_add("ana", Rug("Garden", "ana", 5, 3))
-  expect not may_add("dina", seated_rug(woven: 1))
-  doras = Rug { ..seated_rug(), designer_id: "dora" }
-  expect not is_allowed("dina", seated_rug(), db => db.rugs.put("1", doras))
+  rule = "a rug starts unwoven, and stays with the designer who added it"
+  expect adding("dina", Rug("Garden", "dina", 5, 3)) == allowed
+  expect adding("dora", Rug("Garden", "dina", 5, 3)) == rule
+  expect adding("ana", Rug("Garden", "ana", 5, 3)) == rule
+  expect adding("dina", seated_rug(woven: 1)) == rule
+  expect saving("dina", seated_rug(), Rug { ..seated_rug(), designer_id: "dora" }) == rule
 }
 
 test "only its designer or an admin sets up a rug" {
-  (who, paused) = (each("dina", "admin", "dora", "ana"), Rug { ..seated_rug(), is_paused: true })
-  may = who is "dina" | "admin"
-  expect is_allowed(who, seated_rug(), db => db.rugs.put("1", paused)) == may
-  expect may_redraw(who, seated_rug(), design_of("5R\n5B\n5G")) == may
+  who = each("dina", "admin", "dora", "ana")
+  expected = if who is "dina" | "admin" {
+    allowed
+  } else {
+    "only its designer or an admin sets up a rug"
+  }
+
+  expect saving(who, seated_rug(), Rug { ..seated_rug(), is_paused: true }) == expected
+  expect redrawing(who, seated_rug(), design_of("5R\n5B\n5G")) == expected
 }
 
 test "the next row comes only when both have finished this one" {
+  rule = "the next row comes only when both have finished this one"
   next = Place { woven: 2, split: 3, turn: 1 }
-  expect may_move("bea", :left, next)
-  expect not may_move("bea", none, next)
-  expect not may_move("ana", :left, next)
-  expect not may_move("bea", :left, Place { ..next, woven: 3 })
+  expect moving("bea", :left, next) == allowed
+  expect moving("bea", none, next) == rule
+  expect moving("ana", :left, next) == rule
+  expect moving("bea", :left, Place { ..next, woven: 3 }) == rule
 }
 
 test "both weavers start each row afresh, and together" {
-  back = Place { woven: 0, split: 3, turn: 1 }
-  expect may_move("ana", :right, back)
-  expect not may_move("ana", :right, Place { ..back, finished: :right })
-  expect not may_move("ana", none, Place { ..back, turn: each(0, -1) })
-  expect not may_move("ana", none, Place { woven: 1, split: 2 })
+  rule = "both weavers start each row afresh, and together"
+  back = Place { woven: 0, split: 3, turn: 1, arrival: :unpicked }
+  expect moving("ana", :right, back) == allowed
+  expect moving("ana", :right, Place { ..back, finished: :right }) == rule
+  expect moving("ana", none, Place { ..back, turn: each(0, -1) }) == rule
+  expect moving("ana", none, Place { woven: 1, split: 2 }) == rule
 }
 
+const own_work = "only its weavers move a rug, and each marks her own part"
+
 test "only its weavers move a rug, and each marks her own part" {
-  marked = Place { woven: 1, split: 3, finished: :left }
-  expect may_move("ana", none, marked)
-  expect not may_move(each("bea", "dina", "admin"), none, marked)
-  expect not may_move("bea", :left, Place { ..marked, finished: none })
-  expect not may_move("dina", none, Place { woven: 0, split: 3, turn: 1 })
-  expect not may_move("dina", none, Place { woven: 1, split: 2, turn: 1 })
+  marked = Place { woven: 1, split: 3, finished: :left, finished_by: "ana" }
+  expect moving("ana", none, marked) == allowed
+  expect moving(each("bea", "dina", "admin"), none, marked) == own_work
+  expect moving("bea", :left, Place { woven: 1, split: 3 }) == own_work
+  expect moving("dina", none, Place { woven: 0, split: 3, turn: 1 }) == own_work
+  expect moving("dina", none, Place { woven: 1, split: 2, turn: 1 }) == own_work
 }
 
 test "woven rows are never changed or removed" {
+  rule = "woven rows are never changed or removed"
   paused = Rug { ..seated_rug(woven: 1), is_paused: true }
   half_done = Rug { ..seated_rug(woven: 1, finished: :right), is_paused: true }
-  expect may_redraw("dina", paused, design_of("5R\n5G\n5C"))
-  expect not may_redraw("dina", seated_rug(woven: 1), design_of("5R\n5G\n5C"))
-  expect not may_redraw("dina", half_done, design_of("5R\n5G\n5C"))
-  expect not may_redraw("admin", paused, design_of("4RG\n5B\n5C"))
+  expect redrawing("dina", paused, design_of("5R\n5G\n5C")) == allowed
+  expect redrawing("dina", seated_rug(woven: 1), design_of("5R\n5G\n5C")) == rule
+  expect redrawing("dina", half_done, design_of("5R\n5G\n5C")) == rule
+  expect redrawing("admin", paused, design_of("4RG\n5B\n5C")) == rule
 
   var dyed = design_of(stripes)
   dyed.yarns[position('B')].name = "woad"
-  expect may_redraw("dina", paused, dyed)
+  expect redrawing("dina", paused, dyed) == allowed
   dyed.yarns[position('R')].color = usual_yarns[0].color
-  expect not may_redraw("dina", paused, dyed)
+  expect redrawing("dina", paused, dyed) == rule
 
-  expect is_allowed("dina", Rug("Garden", "dina", 5, 3), remove_rug)
-  expect not is_allowed("dina", paused, remove_rug)
+  expect verdict("dina", Rug("Garden", "dina", 5, 3), remove_rug) == allowed
+  expect verdict("dina", paused, remove_rug) == rule
 }
 
 test "a rug is the size of its design" {
-  expect not may_redraw("dina", seated_rug(), design_of("5R\n5B"))
-  expect not is_allowed("dina", seated_rug(), db => db.rugs.put("1", Rug {
-    ..seated_rug(),
-    width: 4,
-  }))
-
-  expect not is_allowed("dina", seated_rug(), db => db.rugs.remove("1"))
+  rule = "a rug is the size of its design"
+  expect redrawing("dina", seated_rug(), design_of("5R\n5B")) == rule
+  expect saving("dina", seated_rug(), Rug { ..seated_rug(), width: 4 }) == rule
+  expect verdict("dina", seated_rug(), db => db.rugs.remove("1")) == rule
 }
 
 test "a rug's history is never rewritten" {
+  rule = "a rug's history is never rewritten"
   resume = Event { ..pause, what: :resumed }
-  expect is_allowed("dina", seated_rug(), db => db.events.put(("1", "b"), resume))
-  expect not is_allowed("dina", seated_rug(), db => db.events.put(("1", "a"), resume))
-  expect not is_allowed("dina", seated_rug(), db => db.events.remove(("1", "a")))
+  expect verdict("dina", seated_rug(), db => db.events.put(("1", "b"), resume)) == allowed
+  expect verdict("dina", seated_rug(), db => db.events.put(("1", "a"), resume)) == rule
+  expect verdict("dina", seated_rug(), db => db.events.remove(("1", "a"))) == rule
 }
