@@ -22,6 +22,7 @@ Weaving:
 - Unpicking moves both weavers back to the start of the same row. If both report the same unpicking, it counts once.
 - Nobody changes or removes a row that's woven or partly woven, or the colors that its letters stand for.
 - While the loom is running, the designer can't change the row that's on it, or where it's divided.
+- Assigning, pausing and editing never move a rug forward or back, or touch a mark, even if the designer is one of its weavers.
 - The knots still needed in a color are all of its knots, less those in finished rows and in a finished part of the current row.
 - A rug's history is never rewritten.
 

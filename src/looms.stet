@@ -41,6 +41,8 @@ export mutation assign(
   id: Text,
   change: Edit<Seating>,
 ) -> Seating {
+  claim if succeeds { db.has_weaving_of(old db, id) }
+
   rug = access.rug_to_change(db, user, id)
   seating = change.over(seating_of(rug))
   check_weaver(tx, seating.left_id, "left_id")
@@ -91,6 +93,8 @@ fn divided(rug: Rug, split: Int) -> Rug {
 }
 
 export mutation set_paused(user: User, edit db: State, edit tx: Tx, id: Text, is_paused: Bool) {
+  claim if succeeds { db.has_weaving_of(old db, id) }
+
   rug = access.rug_to_change(db, user, id)
   if rug.stage() is :draft | :finished { fail calls.invalid("This rug isn't being woven.") }
   if is_paused == rug.is_paused { return }

@@ -10,6 +10,7 @@ import ../share/yarns { Yarns, usual_yarns }
 import ./access
 import ./history
 import ./rug { Place, Rug, Title, middle }
+import ./rules { has_same_knots }
 import ./state { State }
 
 // What the editor's form holds.
@@ -43,10 +44,12 @@ export mutation update(
   id: Text,
   change: Edit<Plan>,
 ) -> Plan {
+  claim if succeeds { db.has_weaving_of(old db, id) }
+
   (rug, before) = (access.rug_to_change(db, user, id), access.whole_design(db, user, id))
   plan = change.over(plan_from(rug.title, before))
   after = design_from(plan)
-  if lock_on(rug).objection(before, after) is some(reason) { fail calls.invalid(reason) }
+  check_locks(rug, before, after)
 
   db.rugs.put(id, Rug { ..refitted(rug, before, after), title: plan.title })
   if after != before {
@@ -55,6 +58,12 @@ export mutation update(
   }
 
   plan_from(plan.title, after)
+}
+
+fn check_locks(rug: Rug, before: Design, after: Design) {
+  claim succeeds == has_same_knots(before, after, rug.locked_rows())
+
+  if lock_on(rug).objection(before, after) is some(reason) { fail calls.invalid(reason) }
 }
 
 // The rug at its new design's size. If the current row has changed, the weavers begin it again.

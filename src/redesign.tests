@@ -2,9 +2,10 @@
 import calls { Edit, Seen }
 import test_tabs { css }
 import server/scenarios { wait }
+import ../share/progress { Progress }
 import ../share/yarns { position }
 import ./main { play }
-import ./people { invited }
+import ./people { id_of, invited }
 import ./plans { Plan }
 import ./workshop { Workshop, add_rug, garden, open_workshop, plan_of }
 import ./weaving
@@ -49,6 +50,29 @@ test "the row on the loom changes only in a pause, and an earlier press is then 
     shop.finish(shop.ana)
     shop.set_paused(true)
     expect save(shop, plan_of("4R\n4B")) fails e and e.message.starts_with("Row 2 is on the loom.")
+  })
+}
+
+test "a designer who weaves her own rug leaves the row in hand alone as she sets it up" {
+  play(() => {
+    shop = open_workshop(pattern: "4R\n4B\n4C")
+    dina_id = id_of(shop.dina, "Dina")
+    shop.weave(1)
+    shop.finish(shop.bea)
+    shop.assign(dina_id, shop.bea_id)
+    at_work = shop.bench(shop.dina)
+    expect at_work.progress == Progress { woven: 1, split: 2, finished: :right }
+
+    for is_paused in [true, false] {
+      shop.set_paused(is_paused)
+      shop.assign(dina_id, shop.bea_id, split: if is_paused { 1 } else { 3 })
+      save(shop, plan_of(if is_paused { "4R\n4B\n4G" } else { "4R\n4B\n4Y" }))
+      expect save(shop, plan_of("4R\n4G\n4G")) fails e and e.message.starts_with("Row 2 is on")
+    }
+
+    expect shop.bench(shop.dina) == at_work
+    shop.finish(shop.dina)
+    expect shop.detail().progress == Progress { woven: 2, split: 3, finished: none }
   })
 }
 

@@ -1,14 +1,16 @@
 // What `State.rules` asks of a rug that has changed. These compare the rug before and after,
 // without calling the moves that they judge.
 import ../share/design { Design }
-import ./rug { Rug }
+import ./rug { Place, Rug }
 
 // The rug goes forward by one row at most, and only when the weaver who hadn't finished says so.
 pub fn waits_for_both(before: Rug, after: Rug, user_id: Str) -> Bool {
   if after.place.woven <= before.place.woven { return true }
   side = before.side_of(user_id) else return false
   already = before.place.finished else return false
-  already != side and after.place.woven == before.place.woven + 1
+  already != side
+    and before.place.finished_by != user_id
+    and after.place.woven == before.place.woven + 1
 }
 
 // Whenever the row or its division changes, both weavers begin a turn that no earlier press names.
@@ -20,15 +22,32 @@ pub fn moves_together(before: Rug, after: Rug) -> Bool {
   }
 }
 
-// A weaver's mark is her own, and nobody else loses or gains any weaving for her.
-pub fn is_weavers_work(before: Rug, after: Rug, user_id: Str) -> Bool {
+// Setting a rug up neither loses nor gains any weaving, and doesn't touch a row that's in hand.
+pub fn leaves_weaving_alone(before: Rug, after: Rug) -> Bool {
   (was, now) = (before.place, after.place)
-  side = before.side_of(user_id) else {
-    if before.has_row_in_hand() { return now == was }
-    return now.woven == was.woven and now.finished is none
+  if now == was { return true }
+  not before.has_row_in_hand()
+    and now.woven == was.woven
+    and now.finished is none
+    and now.arrival is not :unpicked
+}
+
+// One of the rug's weavers marks her own part, takes that back, ends the row or reports unpicking.
+// A designer can have a seat too, so a change that also sets the rug up doesn't count.
+pub fn is_weavers_work(before: Rug, after: Rug, user_id: Str) -> Bool {
+  side = before.side_of(user_id) else return false
+  if not changes_only_place(before, after) { return false }
+  (was, now) = (before.place, after.place)
+  if now.turn != was.turn {
+    if now.split != before.next_split { return false }
+    if now.woven > was.woven { return now.arrival is :in_order and not before.is_paused }
+    return now.arrival is :unpicked
   }
 
-  now.turn != was.turn or (now.finished == side.other()) == (was.finished == side.other())
+  if was.finished == side { return now == Place { ..was, finished: none, finished_by: none } }
+  was.finished is none
+    and not before.is_paused
+    and now == Place { ..was, finished: side, finished_by: user_id }
 }
 
 pub fn changes_only_place(before: Rug, after: Rug) -> Bool {

@@ -9,7 +9,8 @@ import ./event { Event }
 import ./roles { Role }
 import ./rug { Rug }
 import ./rules {
-  changes_only_place, has_same_knots, is_weavers_work, moves_together, waits_for_both,
+  changes_only_place, has_same_knots, is_weavers_work, leaves_weaving_alone, moves_together,
+  waits_for_both,
 }
 
 // A form shows the message that follows each `where`.
@@ -93,7 +94,14 @@ pub State is saved_state.Stored {
     kept_together = tx.keeps_rule("both weavers start each row afresh, and together", together)
     proved require kept_together
 
-    own_work = all_edits(before, after, (was, now) => is_weavers_work(was, now, tx.user_id))
+    own_work = all_edits(before, after, (was, now) => {
+      leaves_weaving_alone(was, now) or is_weavers_work(was, now, tx.user_id)
+    })
+      and designs.all_changes(before.designs, (id, _, _) => {
+        (some(was), some(now)) = (before.rugs.get(id), rugs.get(id)) else return true
+        leaves_weaving_alone(was, now)
+      })
+
     kept_own_work =
       tx.keeps_rule("only its weavers move a rug, and each marks her own part", own_work)
     proved require kept_own_work
@@ -128,6 +136,15 @@ pub State is saved_state.Stored {
     kept_history_stays = tx.keeps_rule("a rug's history is never rewritten", history_stays)
     proved require kept_history_stays
   }
+}
+
+// What each of a designer's mutations claims. The rules can't tell which mutation made a change, so
+// they alone would let one of these unpick for a designer who has a seat.
+pub spec fn State.has_weaving_of(self, before: State, id: Str) -> Bool {
+  @rugs.differs_only_at(before.rugs, id)
+    and before.rugs.row(id) is some(was)
+    and @rugs.row(id) is some(now)
+    and leaves_weaving_alone(was, now)
 }
 
 // Tests each rug that was edited, as it was and as it is now.

@@ -3,7 +3,7 @@
 import ../share/pattern_text
 import ../share/runs { Side }
 import ../share/yarns { position, usual_yarns }
-import ./rug { Place, seated_rug }
+import ./rug { Loom, Place, seated_rug }
 
 table role_of(user_id: Str) -> Role {
   "admin"          => :admin
@@ -115,6 +115,51 @@ test "only its weavers move a rug, and each marks her own part" {
   expect moving("bea", :left, Place { woven: 1, split: 3 }) == own_work
   expect moving("dina", none, Place { woven: 0, split: 3, turn: 1 }) == own_work
   expect moving("dina", none, Place { woven: 1, split: 2, turn: 1 }) == own_work
+}
+
+test "a mark is in its weaver's name, and is only made while the loom is running" {
+  marked = Place { woven: 1, split: 3, finished: :left, finished_by: "ana" }
+  expect moving("ana", none, Place { ..marked, finished_by: "cy" }) == own_work
+  expect moving("ana", none, Place { ..marked, finished_by: none }) == own_work
+  expect moving("ana", :right, marked) == own_work
+
+  paused = Rug { ..seated_rug(woven: 1), is_paused: true }
+  half_done = Rug { ..paused, place: marked }
+  expect saving("ana", paused, half_done) == own_work
+  expect saving("ana", half_done, paused) == allowed
+  next = Place { woven: 2, split: 3, turn: 1 }
+  expect saving("bea", half_done, Rug { ..paused, place: next }) == own_work
+}
+
+// Dina sits on the left of her own rug, and Bea has finished her part of its second row.
+fn dinas_own() -> Rug {
+  loom = Loom { name: "", left_id: "dina", right_id: "bea" }
+  Rug { ..seated_rug(woven: 1, finished: :right), loom }
+}
+
+test "a designer who has a seat can't move the rug while she sets it up" {
+  place = each(
+    Place { woven: 0, split: 3, turn: 1, arrival: :unpicked },
+    Place { woven: 1, split: 3, turn: 1, arrival: :unpicked },
+    Place { woven: 2, split: 3, turn: 1 },
+  )
+  moved = Rug { ..dinas_own(), place }
+  expect saving("dina", dinas_own(), moved) == allowed
+
+  with_cy = Loom { name: "", left_id: "dina", right_id: "cy" }
+  expect saving("dina", dinas_own(), Rug { ..moved, loom: with_cy }) == own_work
+  expect saving("dina", dinas_own(), Rug { ..moved, next_split: 1 }) == own_work
+  expect saving("dina", dinas_own(), Rug { ..moved, is_paused: true }) == own_work
+  expect own_work == verdict("dina", dinas_own(), db => {
+    db.rugs.put("1", moved)
+    db.designs.put("1", Private("1", design_of("5R\n5B\n5G")))
+  })
+}
+
+test "a designer who has a seat can't begin the row in hand again, or move its division" {
+  expect saving("dina", dinas_own(), dinas_own().with_changed_row()) == own_work
+  place = Place { woven: 1, split: 1, turn: 1, arrival: :unpicked }
+  expect saving("dina", dinas_own(), Rug { ..dinas_own(), place }) == own_work
 }
 
 test "woven rows are never changed or removed" {
