@@ -24,7 +24,8 @@ Weaving:
 - While the loom is running, the designer can't change the row that's on it, or where it's divided.
 - Assigning, pausing and editing never move a rug forward or back, or touch a mark, even if the designer is one of its weavers.
 - The knots still needed in a color are all of its knots, less those in finished rows and in a finished part of the current row.
-- A rug's history is never rewritten.
+- A rug's history is never rewritten, and only goes when the rug is deleted.
+- Each woven row, unpicking, change of weavers or pattern, pause and resumption adds one entry to that history. It says what happened, when, and who did it.
 
 ## Other rules
 - A pattern is 2 to 400 knots wide and 1 to 800 rows long. Case, spaces and blank lines are ignored, and `5R` is saved as `RRRRR`.

@@ -1,6 +1,7 @@
 // What `State.rules` asks of a rug that has changed. These compare the rug before and after,
 // without calling the moves that they judge.
 import ../share/design { Design }
+import ./event { Happening }
 import ./rug { Place, Rug }
 
 // The rug goes forward by one row at most, and only when the weaver who hadn't finished says so.
@@ -64,4 +65,32 @@ pub fn has_same_knots(before: Design, after: Design, count: Size) -> Bool {
   locked.size <= after.rows.size
     and after.rows[..locked.size] == locked
     and locked.all(row => row.bytes.all(letter => after.yarn(letter) == before.yarn(letter)))
+}
+
+// Whether the rug's history has to say what happened.
+pub fn needs_entry(before: Rug, after: Rug) -> Bool {
+  after.place.woven != before.place.woven
+    or is_unpicking(before, after)
+    or after.loom != before.loom
+    or after.is_paused != before.is_paused
+}
+
+// Even if no finished row came out.
+fn is_unpicking(before: Rug, after: Rug) -> Bool {
+  after.place.turn != before.place.turn and after.place.arrival is :unpicked
+}
+
+// Whether a new entry in the rug's history says what this change did to it.
+pub fn describes(what: Happening, before: Rug, after: Rug) -> Bool {
+  (was, now) = (before.place, after.place)
+  match what {
+    :woven(row) => now.woven > was.woven and row == now.woven
+    :unpicked(rows, back_to, _) =>
+      is_unpicking(before, after) and rows == Int(was.woven) - now.woven and back_to == now.woven + 1
+    _ if not leaves_weaving_alone(before, after) => false
+    :assigned(left_id, right_id) => after.loom?.left_id == left_id and after.loom?.right_id == right_id
+    :paused => after.is_paused and not before.is_paused
+    :resumed => before.is_paused and not after.is_paused
+    :redrawn => true  // `State.rules` compares the designs.
+  }
 }

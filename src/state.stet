@@ -9,8 +9,8 @@ import ./event { Event }
 import ./roles { Role }
 import ./rug { Rug }
 import ./rules {
-  changes_only_place, has_same_knots, is_weavers_work, leaves_weaving_alone, moves_together,
-  waits_for_both,
+  changes_only_place, describes, has_same_knots, is_weavers_work, leaves_weaving_alone,
+  moves_together, needs_entry, waits_for_both,
 }
 
 // A form shows the message that follows each `where`.
@@ -135,6 +135,35 @@ pub State is saved_state.Stored {
     )
     kept_history_stays = tx.keeps_rule("a rug's history is never rewritten", history_stays)
     proved require kept_history_stays
+
+    is_signed = events.all_changes(before.events, (_, _, new_event) => {
+      entry = new_event else return true
+      entry.by_id == tx.user_id and entry.at == tx.now
+    })
+
+    kept_is_signed = tx.keeps_rule("an entry says who made the change, and when", is_signed)
+    proved require kept_is_signed
+
+    is_true = events.all_changes(before.events, ((id, _), _, new_event) => {
+      entry = new_event else return true
+      (some(was), some(now)) = (before.rugs.get(id), rugs.get(id)) else return false
+      describes(entry.what, was, now)
+        and (entry.what is not :redrawn or designs.get(id) != before.designs.get(id))
+    })
+
+    kept_is_true = tx.keeps_rule("an entry says what really happened", is_true)
+    proved require kept_is_true
+
+    is_recorded = rugs.all_changes(before.rugs, (id, old_rug, new_rug) => {
+      (some(was), some(now)) = (old_rug, new_rug) else return true
+      not needs_entry(was, now) or has_new_entry(before, after, id)
+    })
+      and designs.all_changes(before.designs, (id, old_design, new_design) => {
+        old_design is none or new_design is none or has_new_entry(before, after, id)
+      })
+
+    kept_is_recorded = tx.keeps_rule("a rug's history leaves nothing out", is_recorded)
+    proved require kept_is_recorded
   }
 }
 
@@ -153,4 +182,8 @@ fn all_edits(before: State, after: State, passes: fn(Rug, Rug) -> Bool) -> Bool 
     (some(was), some(now)) = (old_rug, new_rug) else return true
     passes(was, now)
   })
+}
+
+fn has_new_entry(before: State, after: State, rug_id: Str) -> Bool {
+  after.events.count_under(rug_id) == before.events.count_under(rug_id) + 1
 }

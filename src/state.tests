@@ -3,6 +3,7 @@
 import ../share/pattern_text
 import ../share/runs { Side }
 import ../share/yarns { position, usual_yarns }
+import ./event { Happening }
 import ./rug { Loom, Place, seated_rug }
 
 table role_of(user_id: Str) -> Role {
@@ -34,18 +35,30 @@ fn verdict(user_id: Str, start: Rug, make_edit: fn(edit State)) -> Text {
   if tx.broken_rule is some(rule) { "{rule.text()}" } else { allowed }
 }
 
-fn saving(user_id: Str, start: Rug, rug: Rug) -> Text {
-  verdict(user_id, start, db => db.rugs.put("1", rug))
+fn record(edit db: State, by_id: Str, entry: Happening?, at: Moment = Moment.epoch()) {
+  if entry is some(what) {
+    db.events.put(("1", "b{db.events.size()}"), Event { at, by_id, what })
+  }
+}
+
+fn saving(user_id: Str, start: Rug, rug: Rug, entry: Happening? = none) -> Text {
+  verdict(user_id, start, db => {
+    db.rugs.put("1", rug)
+    record(edit db, user_id, entry)
+  })
 }
 
 // Moves the rug to `place`, from its second row.
-fn moving(user_id: Str, finished: Side?, place: Place) -> Text {
+fn moving(user_id: Str, finished: Side?, place: Place, entry: Happening? = none) -> Text {
   start = seated_rug(woven: 1, finished: finished)
-  saving(user_id, start, Rug { ..start, place })
+  saving(user_id, start, Rug { ..start, place }, entry: entry)
 }
 
-fn redrawing(user_id: Str, start: Rug, design: Design) -> Text {
-  verdict(user_id, start, db => db.designs.put("1", Private("1", design)))
+fn redrawing(user_id: Str, start: Rug, design: Design, entry: Happening? = :redrawn) -> Text {
+  verdict(user_id, start, db => {
+    db.designs.put("1", Private("1", design))
+    record(edit db, user_id, entry)
+  })
 }
 
 fn adding(user_id: Str, rug: Rug) -> Text {
@@ -84,14 +97,15 @@ test "only its designer or an admin sets up a rug" {
     "only its designer or an admin sets up a rug"
   }
 
-  expect saving(who, seated_rug(), Rug { ..seated_rug(), is_paused: true }) == expected
+  expect saving(who, seated_rug(), Rug { ..seated_rug(), is_paused: true }, entry: :paused)
+    == expected
   expect redrawing(who, seated_rug(), design_of("5R\n5B\n5G")) == expected
 }
 
 test "the next row comes only when both have finished this one" {
   rule = "the next row comes only when both have finished this one"
   next = Place { woven: 2, split: 3, turn: 1 }
-  expect moving("bea", :left, next) == allowed
+  expect moving("bea", :left, next, entry: :woven(2)) == allowed
   expect moving("bea", none, next) == rule
   expect moving("ana", :left, next) == rule
   expect moving("bea", :left, Place { ..next, woven: 3 }) == rule
@@ -100,7 +114,7 @@ test "the next row comes only when both have finished this one" {
 test "both weavers start each row afresh, and together" {
   rule = "both weavers start each row afresh, and together"
   back = Place { woven: 0, split: 3, turn: 1, arrival: :unpicked }
-  expect moving("ana", :right, back) == allowed
+  expect moving("ana", :right, back, entry: :unpicked(1, 1, "")) == allowed
   expect moving("ana", :right, Place { ..back, finished: :right }) == rule
   expect moving("ana", none, Place { ..back, turn: each(0, -1) }) == rule
   expect moving("ana", none, Place { woven: 1, split: 2 }) == rule
@@ -138,13 +152,13 @@ fn dinas_own() -> Rug {
 }
 
 test "a designer who has a seat can't move the rug while she sets it up" {
-  place = each(
-    Place { woven: 0, split: 3, turn: 1, arrival: :unpicked },
-    Place { woven: 1, split: 3, turn: 1, arrival: :unpicked },
-    Place { woven: 2, split: 3, turn: 1 },
+  (place, entry) = each(
+    (Place { woven: 0, split: 3, turn: 1, arrival: :unpicked }, Happening.unpicked(1, 1, "")),
+    (Place { woven: 1, split: 3, turn: 1, arrival: :unpicked }, Happening.unpicked(0, 2, "")),
+    (Place { woven: 2, split: 3, turn: 1 }, Happening.woven(2)),
   )
   moved = Rug { ..dinas_own(), place }
-  expect saving("dina", dinas_own(), moved) == allowed
+  expect saving("dina", dinas_own(), moved, entry: entry) == allowed
 
   with_cy = Loom { name: "", left_id: "dina", right_id: "cy" }
   expect saving("dina", dinas_own(), Rug { ..moved, loom: with_cy }) == own_work
@@ -191,7 +205,49 @@ test "a rug is the size of its design" {
 test "a rug's history is never rewritten" {
   rule = "a rug's history is never rewritten"
   resume = Event { ..pause, what: :resumed }
-  expect verdict("dina", seated_rug(), db => db.events.put(("1", "b"), resume)) == allowed
+  expect verdict("dina", seated_rug(), db => record(edit db, "dina", :assigned("ana", "bea")))
+    == allowed
   expect verdict("dina", seated_rug(), db => db.events.put(("1", "a"), resume)) == rule
   expect verdict("dina", seated_rug(), db => db.events.remove(("1", "a"))) == rule
+}
+
+test "an entry says who made the change, and when" {
+  rule = "an entry says who made the change, and when"
+  (seats, later) = (Happening.assigned("ana", "bea"), Moment.epoch() + 1s)
+  expect verdict("admin", seated_rug(), db => record(edit db, "admin", seats)) == allowed
+  expect verdict("admin", seated_rug(), db => record(edit db, "dina", seats)) == rule
+  expect verdict("admin", seated_rug(), db => record(edit db, "admin", seats, at: later)) == rule
+}
+
+test "an entry says what really happened" {
+  rule = "an entry says what really happened"
+  entry: Happening = each(
+    :woven(1),
+    :unpicked(0, 1, ""),
+    :unpicked(0, 2, ""),
+    :unpicked(1, 2, ""),
+    :assigned("ana", "cy"),
+    :assigned("cy", "bea"),
+    :redrawn,
+    :paused,
+    :resumed,
+  )
+  back = Place { woven: 0, split: 3, turn: 1, arrival: :unpicked }
+  expect moving("ana", none, Place { woven: 1, split: 3 }, entry: entry) == rule
+  expect moving("ana", :right, Place { woven: 2, split: 3, turn: 1 }, entry: entry) == rule
+  expect moving("ana", none, back, entry: entry) == rule
+
+  // This is true of the seats, but mustn't stand in for the unpicking.
+  expect moving("ana", none, back, entry: :assigned("ana", "bea")) == rule
+  expect verdict("dina", seated_rug(), db => db.events.put(("no such rug", "a"), pause)) == rule
+}
+
+test "a rug's history leaves nothing out" {
+  rule = "a rug's history leaves nothing out"
+  back = Place { woven: each(0, 1), split: 3, turn: 1, arrival: :unpicked }
+  expect moving("ana", none, back) == rule
+  expect moving("ana", :right, Place { woven: 2, split: 3, turn: 1 }) == rule
+  expect saving("dina", Rug("Garden", "dina", 5, 3), seated_rug()) == rule
+  expect saving("dina", seated_rug(), Rug { ..seated_rug(), is_paused: true }) == rule
+  expect redrawing("dina", seated_rug(), design_of("5R\n5B\n5G"), entry: none) == rule
 }
