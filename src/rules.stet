@@ -45,7 +45,10 @@ pub fn is_weavers_work(before: Rug, after: Rug, user_id: Str) -> Bool {
     return now.arrival is :unpicked
   }
 
-  if was.finished == side { return now == Place { ..was, finished: none, finished_by: none } }
+  if was.finished == side {
+    return now == Place { ..was, finished: none, finished_by: none }
+  }
+
   was.finished is none
     and not before.is_paused
     and now == Place { ..was, finished: side, finished_by: user_id }
@@ -85,10 +88,12 @@ pub fn describes(what: Happening, before: Rug, after: Rug) -> Bool {
   (was, now) = (before.place, after.place)
   match what {
     :woven(row) => now.woven > was.woven and row == now.woven
-    :unpicked(rows, back_to, _) =>
-      is_unpicking(before, after) and rows == Int(was.woven) - now.woven and back_to == now.woven + 1
+    :unpicked(rows, back_to, _) => is_unpicking(before, after)
+      and rows == Int(was.woven) - now.woven
+      and back_to == now.woven + 1
     _ if not leaves_weaving_alone(before, after) => false
-    :assigned(left_id, right_id) => after.loom?.left_id == left_id and after.loom?.right_id == right_id
+    :assigned(left_id, right_id) =>
+      after.loom?.left_id == left_id and after.loom?.right_id == right_id
     :paused => after.is_paused and not before.is_paused
     :resumed => before.is_paused and not after.is_paused
     :redrawn => true  // `State.rules` compares the designs.

@@ -9,7 +9,7 @@ import ./account
 import ./event { Reason }
 import ./history
 import ./moves
-import ./rug { Arrival, Rug, Stage }
+import ./rug { Arrival, Place, Rug, Stage }
 import ./state { State }
 
 // The work that was on a weaver's screen. Each of her presses sends it back.
@@ -64,6 +64,20 @@ fn bench_at(db: State, user: User, id: Str) -> Bench {
 }
 
 export mutation finish(user: User, edit db: State, edit tx: Tx, id: Text, turn: Turn) {
+  claim succeeds
+    == (is_her_turn(old db, user, id, turn) and (old db).rugs.row(id)?.stage() == Stage.weaving)
+
+  claim if succeeds {
+    db.rugs.differs_only_at((old db).rugs, id)
+      and place_in(old db, id) is some(was)
+      and place_in(db, id) is some(now)
+      and match was.finished {
+        none => now == Place { ..was, finished: turn.side, finished_by: user.id }
+        some(side) if side == turn.side => now == was
+        some(_) => now.woven == was.woven + 1 and now.finished is none
+      }
+  }
+
   rug = rug_at(db, user, id, turn.side)
   moved = moves.finish(rug, turn.side, turn.number)
   if moved.place.woven > rug.place.woven {
@@ -74,6 +88,18 @@ export mutation finish(user: User, edit db: State, edit tx: Tx, id: Text, turn: 
 }
 
 export mutation take_back(user: User, edit db: State, id: Text, turn: Turn) {
+  claim succeeds == is_her_turn(old db, user, id, turn)
+  claim if succeeds {
+    db.rugs.differs_only_at((old db).rugs, id)
+      and place_in(old db, id) is some(was)
+      and place_in(db, id) is some(now)
+      and if was.finished == turn.side {
+        now == Place { ..was, finished: none, finished_by: none }
+      } else {
+        now == was
+      }
+  }
+
   rug = rug_at(db, user, id, turn.side)
   db.rugs.put(id, moves.take_back(rug, turn.side, turn.number))
 }
@@ -87,6 +113,19 @@ export mutation unpick(
   rows: Size,
   reason: Reason = "",
 ) {
+  claim succeeds
+    == (is_her_turn(old db, user, id, turn)
+      and (old db).rugs.row(id) is some(hers)
+      and 0 <= hers.place.woven - rows < hers.length)
+
+  claim if succeeds {
+    db.rugs.differs_only_at((old db).rugs, id)
+      and place_in(old db, id) is some(was)
+      and place_in(db, id) is some(now)
+      and now.woven == was.woven - rows
+      and now.finished is none
+  }
+
   rug = rug_at(db, user, id, turn.side)
   moved = moves.unpick(rug, rows, turn.number)
   history.record(edit db, edit tx, id, :unpicked(rows, moved.place.woven + 1, reason))
@@ -102,3 +141,12 @@ fn rug_at(db: State, user: User, id: Str, shown_side: Side) -> Rug {
 
   rug
 }
+
+// She has a seat at this rug, and neither it nor the turn has changed since her screen showed them.
+spec fn is_her_turn(db: State, user: User, id: Str, turn: Turn) -> Bool {
+  db.rugs.row(id) is some(rug)
+    and rug.side_of(user.id) == turn.side
+    and rug.place.turn == turn.number
+}
+
+spec fn place_in(db: State, id: Str) -> Place? { db.rugs.row(id)?.place }

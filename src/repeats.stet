@@ -1,0 +1,53 @@
+// Proves that a repeated or late press does no harm, for the mutations that the page calls. Nothing
+// runs this code.
+import server/backend { Tx, User }
+import ./event { Reason }
+import ./state { State }
+import ./weaving { Turn }
+
+pub type Press = finish | take_back | unpick(rows: Size, reason: Reason)
+
+fn send(user: User, edit db: State, edit tx: Tx, id: Text, turn: Turn, press: Press) {
+  match press {
+    :finish => weaving.finish(user, edit db, edit tx, id, turn)
+    :take_back => weaving.take_back(user, edit db, id, turn)
+    :unpick(rows, reason) => weaving.unpick(user, edit db, edit tx, id, turn, rows, reason: reason)
+  }
+}
+
+// Neither the rug nor its history changes, whether the second is accepted or refused.
+pub fn the_same_press_again_changes_nothing(
+  user: User,
+  edit db: State,
+  edit tx: Tx,
+  id: Text,
+  turn: Turn,
+  press: Press,
+) -> ProofOnly<Bool> fails nothing {
+  claim result
+
+  send(user, edit db, edit tx, id, turn, press) catch _ { return proof_only(true) }
+  once = copy db
+  send(user, edit db, edit tx, id, turn, press) catch _ {}
+  proof_only(db.rugs.row(id) == once.rugs.row(id) and identical(db.events, once.events))
+}
+
+// Once a row is woven or unpicked, nobody's press from that turn counts. So if both weavers report
+// the same unpicking, they go back once.
+pub fn a_late_press_is_refused(
+  first: (User, Turn, Press),
+  late: (User, Turn, Press),
+  edit db: State,
+  edit tx: Tx,
+  id: Text,
+) -> Bool fails nothing {
+  claim result
+
+  ((user, turn, press), (late_user, late_turn, late_press)) = (first, late)
+  if late_turn.number > turn.number { return true }
+  woven = db.rugs.get(id)?.place.woven
+  send(user, edit db, edit tx, id, turn, press) catch _ { return true }
+  if press is not :unpick(_, _) and db.rugs.get(id)?.place.woven == woven { return true }
+  send(late_user, edit db, edit tx, id, late_turn, late_press) catch _ { return true }
+  false
+}
