@@ -48,7 +48,8 @@ pub fn rug_to_change(db: State, user: User, id: Str) -> Rug {
 }
 
 pub fn whole_design(db: State, user: User, id: Str) -> Design {
-  claim if succeeds { user.role >= Role.designer.rank() }
+  claim succeeds == (user.role >= Role.designer.rank() and db.design(id) is not none)
+  claim if succeeds { db.design(id) == result }
 
   check_designer(user)
   saved_design(db, id)
@@ -73,7 +74,9 @@ pub fn rows_so_far(db: State, user: User, id: Str) -> Picture {
   claim if succeeds {
     db.rugs.row(id) is some(hers)
       and hers.side_of(user.id) is not none
-      and result.rows.size <= hers.place.woven + 1
+      and db.design(id) is some(whole)
+      and result.rows == whole.rows[..min(hers.place.woven + 1, whole.rows.size)]
+      and result.yarns == whole.yarns
   }
 
   (rug, _) = seat(db, user, id)

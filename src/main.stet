@@ -23,6 +23,7 @@ claim never uses private_rows.read_as except [
   access.whole_design,
   access.rows_so_far,
   state.State.rules,
+  state.State.invariants,
 ]
 
 fn main() {

@@ -117,18 +117,6 @@ pub State is saved_state.Stored {
     kept_stays_woven = tx.keeps_rule("woven rows are never changed or removed", stays_woven)
     proved require kept_stays_woven
 
-    // A rug has a copy of its design's size, so that a press needn't read the design.
-    is_paired = rugs.all_changes(before.rugs, (id, old_rug, new_rug) => {
-      size = new_rug?.size()
-      size == old_rug?.size() or size == designs.get(id)?.read(private_rows.read_as(id))?.size()
-    })
-      and designs.all_changes(before.designs, (id, _, new_design) => {
-        new_design?.read(private_rows.read_as(id))?.size() == rugs.get(id)?.size()
-      })
-
-    kept_is_paired = tx.keeps_rule("a rug is the size of its design", is_paired)
-    proved require kept_is_paired
-
     history_stays = events.all_changes(
       before.events,
       (key, old_event, _) => old_event is none or not rugs.has(key.0),
@@ -165,6 +153,36 @@ pub State is saved_state.Stored {
     kept_is_recorded = tx.keeps_rule("a rug's history leaves nothing out", is_recorded)
     proved require kept_is_recorded
   }
+
+  // A new release also runs this on the rows that it starts with.
+  fn invariants(before: State, after: State, edit checks: saved_state.Checks) {
+    State { rugs, designs, .. } = after
+
+    // A rug has a copy of its design's size, so that a press needn't read the design.
+    is_paired = rugs.all_changes(before.rugs, (id, old_rug, new_rug) => {
+      size = new_rug?.size()
+      size == old_rug?.size() or size == designs.get(id)?.read(private_rows.read_as(id))?.size()
+    })
+      and designs.all_changes(before.designs, (id, _, new_design) => {
+        new_design?.read(private_rows.read_as(id))?.size() == rugs.get(id)?.size()
+      })
+
+    kept_is_paired = checks.keeps_rule("a rug is the size of its design", is_paired)
+    proved require kept_is_paired
+    proved require if before.is_valid() and checks.have_passed() { after.is_valid() }
+  }
+}
+
+// This is true of every State that the server can have, so claims about its replies may assume it.
+pub spec fn State.is_valid(self) -> Bool {
+  every id: Text { @design(id)?.size() == @rugs.row(id)?.size() }
+}
+
+pub proof fn new_state_is_valid() { claim State {}.is_valid() }
+
+// Only claims can call this. Code gets a design from access.stet.
+pub spec fn State.design(self, id: Str) -> Design? {
+  @designs.row(id)?.read(private_rows.read_as(id))
 }
 
 // What each of a designer's mutations claims. The rules can't tell which mutation made a change, so
