@@ -35,6 +35,24 @@ pub proof fn each_knot_has_one_weaver(split: Size, width: Size, knot: Int) {
 
 pub data Run { letter: Letter, span: Span }
 
+// Each knot of this part is in just one of the runs, which has its color, and no other knot is in
+// any.
+pub spec fn are_runs_of(runs: [Run], row: Row, span: Span) -> Bool {
+  (every knot: Int {
+    times_tied(runs, knot) == (if span.start <= knot < span.end { 1 } else { 0 })
+  }) and have_colors_of(runs, row)
+}
+
+pub spec fn times_tied(runs: [Run], knot: Int) -> Int {
+  runs.count(run => run.span.start <= knot < run.span.end)
+}
+
+pub spec fn have_colors_of(runs: [Run], row: Row) -> Bool {
+  every run in runs {
+    every knot in run.span.start..run.span.end { row.bytes.get(knot) == run.letter }
+  }
+}
+
 // The runs in one part of a row, from left to right.
 pub fn runs_in(row: Row, span: Span) -> List<Run> {
   require span.end <= row.size
@@ -50,6 +68,9 @@ pub fn runs_in(row: Row, span: Span) -> List<Run> {
   }
 
   claim every i in 1..result.size { result[i - 1].letter != result[i].letter }
+
+  // So no knot is left out, tied twice or tied in the wrong color.
+  claim are_runs_of(result, row, span)
 
   var runs = List<Run>(), start = span.start
   while start < span.end {

@@ -3,7 +3,7 @@ import calls
 import server/backend { Tx, User }
 import ../share/picture { Picture }
 import ../share/progress { Progress }
-import ../share/runs { Run, Side, Span, part, runs_in }
+import ../share/runs { Run, Side, Span, are_runs_of, part, runs_in }
 import ./access
 import ./account
 import ./event { Reason }
@@ -35,13 +35,52 @@ pub data Bench {
 const recent_rows = 12
 
 export query mine(user: User, db: State) -> List<Bench> {
+  claim if succeeds {
+    every listed in result { listed.is_true_for(db, user) }
+  }
+
+  claim if db.is_valid() { succeeds }
+  claim if succeeds {
+    every rug_id: Text {
+      if db.rugs.row(rug_id)?.side_of(user.id) is not none {
+        any listed in result { listed.id == rug_id }
+      }
+    }
+  }
+
   benches = access.assigned_rug_ids(db, user).map(id => bench_at(db, user, id))
   benches.sorted_by(it => Int(it.stage))
 }
 
-export query bench(user: User, db: State, id: Text) -> Bench { bench_at(db, user, id) }
+export query bench(user: User, db: State, id: Text) -> Bench {
+  claim if db.is_valid() { succeeds == (db.rugs.row(id)?.side_of(user.id) is not none) }
+  claim if succeeds { result.id == id and result.is_true_for(db, user) }
+
+  bench_at(db, user, id)
+}
+
+// This is her own part of the row that's on the loom, in the design's yarns.
+spec fn Bench.is_true_for(self, db: State, user: User) -> Bool {
+  (some(rug), some(design)) = (db.rugs.row(@id), db.design(@id)) else return false
+  Place { woven, split, finished, turn, .. } = rug.place
+  rug.side_of(user.id) == @turn.side
+    and (@progress.woven, @progress.split, @progress.finished, @turn.number)
+      == (woven, split, finished, turn)
+    and (@part.start, @part.end)
+      == (if @turn.side is :left { (0, split) } else { (split, rug.width) })
+    and (if design.rows.get(woven) is some(row) {
+      are_runs_of(@runs, row, @part)
+    } else {
+      @runs.is_empty()
+    })
+    and @recent.yarns == design.yarns
+    and @skipped + @recent.rows.size == min(woven + 1, design.rows.size)
+    and every i in 0..@recent.rows.size { @recent.rows[i] == design.rows[@skipped + i] }
+}
 
 fn bench_at(db: State, user: User, id: Str) -> Bench {
+  claim if succeeds { result.id == id and result.is_true_for(db, user) }
+
   (rug, side) = access.seat(db, user, id)
   so_far = access.rows_so_far(db, user, id)
   span = part(side, rug.place.split, rug.width)
