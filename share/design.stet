@@ -32,5 +32,11 @@ pub fn Design.yarn(self, letter: Letter) -> read Yarn {
 
 // The letters that these rows use, in the order of the alphabet.
 pub fn letters_in(rows: [Row]) -> List<Letter> {
+  claim every letter: Letter {
+    result.has(letter) == any row in rows { row.bytes.has(letter) }
+  }
+
+  claim every i in 1..result.size { result[i - 1] < result[i] }
+
   alphabet.filter(letter => rows.any(row => row.bytes.has(letter)))
 }

@@ -29,11 +29,11 @@ pub fn Progress.knots_needed(self, rows: [Row], letter: Letter) -> Int {
   count_in(untied, letter) + count_knots(rows[@woven + 1..], letter)
 }
 
-spec fn knots_in(rows: [Row], letter: Letter) -> Int {
+pub spec fn knots_in(rows: [Row], letter: Letter) -> Int {
   rows.sum(row => row.bytes.count(knot => knot == letter))
 }
 
-spec fn Progress.knots_tied(self, rows: [Row], letter: Letter) -> Int {
+pub spec fn Progress.knots_tied(self, rows: [Row], letter: Letter) -> Int {
   in_finished_rows = knots_in(rows[..min(@woven, rows.size)], letter)
   current = rows.get(@woven) else return in_finished_rows
   side = @finished else return in_finished_rows

@@ -3,12 +3,13 @@ import fields
 import server/backend { User }
 import ../share/design { Design, letters_in }
 import ../share/picture { Picture }
-import ../share/progress { Progress, count_knots }
+import ../share/progress { Progress, count_knots, knots_in }
 import ../share/runs { Side, Span, part }
 import ../share/yarns { Letter }
 import ./access
 import ./account
 import ./looms { Seating, seating_of }
+import ./roles { Role }
 import ./rug { Rug, Stage }
 import ./state { State }
 
@@ -57,6 +58,19 @@ pub data RugDetail {
 }
 
 export query detail(user: User, db: State, id: Text) -> RugDetail {
+  claim if db.is_valid() {
+    succeeds == (user.role >= Role.designer.rank() and db.rugs.has(id))
+  }
+
+  claim if succeeds {
+    db.rugs.row(id)?.place is some(place)
+      and result.progress
+        == Progress { woven: place.woven, split: place.split, finished: place.finished }
+      and db.design(id) is some(saved)
+      and result.picture.rows == saved.rows
+      and are_counts_of(result.yarns, saved, result.progress)
+  }
+
   (rug, design) = (access.rug_to_view(db, user, id), access.whole_design(db, user, id))
   RugDetail {
     id,
@@ -82,8 +96,33 @@ fn seats_at(db: State, rug: Rug) -> List<Seat> {
 }
 
 fn count_yarns(design: Design, progress: Progress) -> List<YarnCount> {
+  claim are_counts_of(result, design, progress)
+
+  // Nobody buys yarn for a finished rug, or more than the whole rug takes.
+  claim every yarn in result { 0 <= yarn.needed <= yarn.total }
+  claim if progress.woven == design.rows.size {
+    every yarn in result { yarn.needed == 0 }
+  }
+
+  // Nor does anyone run out of a color that a later row needs.
+  claim every row in progress.woven + 1..design.rows.size {
+    every knot in design.rows[row].bytes {
+      any yarn in result { yarn.letter == knot and yarn.needed > 0 }
+    }
+  }
+
   letters_in(design.rows).map(letter => {
     (total, needed) = (count_knots(design.rows, letter), progress.knots_needed(design.rows, letter))
     YarnCount { letter, name: design.yarn(letter).name, needed, tied: total - needed, total }
   })
+}
+
+// Each of the pattern's colors is listed once, and needs all of its knots but those that are tied.
+spec fn are_counts_of(counts: [YarnCount], design: Design, progress: Progress) -> Bool {
+  counts.map(yarn => yarn.letter) == letters_in(design.rows) and every yarn in counts {
+    yarn.name == design.yarn(yarn.letter).name
+      and yarn.total == knots_in(design.rows, yarn.letter)
+      and yarn.tied == progress.knots_tied(design.rows, yarn.letter)
+      and yarn.needed == yarn.total - yarn.tied
+  }
 }
