@@ -1,7 +1,7 @@
 # Notes
 
 ## Open questions
-- **Is the row that's on the loom "already woven"?** The app can't see how many of its knots are tied, so it's locked along with the finished rows. To correct it, the designer pauses the loom, which unlocks it unless one part of it is finished.
+- **Is the row that's on the loom "already woven"?** The app can't see how many of its knots are tied, so it's locked along with the finished rows. To correct it, the designer pauses the loom, which unlocks it unless one part of it is marked finished. So a row with some knots in it can be changed or divided anew in a pause, and the weavers are then asked to check those knots. If it's the first row, the rug can be deleted.
 - **May one weaver finish both parts of a row?** No, since the spec says "until both have finished". So once she has marked her part, the designer can't move her to the other side until the next row. If her partner has left, someone else has to take that seat.
 - **Which way up is a pattern?** The first line typed is row 1, and is woven first. It's drawn at the bottom, as it sits on an upright loom, so that the rug doesn't come out mirrored.
 - **Where is a row divided?** In the middle, unless the designer chooses another knot. The left weaver gets the odd one.
@@ -20,8 +20,9 @@ Weaving:
 - Neither weaver gets the next row until both parts of this one have been marked finished, by two different people. Whoever marked one part is never seated at the other.
 - A repeated or late press never skips a row. A press counts only for the row that was on her screen, and not for the same row after it has been unpicked.
 - Unpicking moves both weavers back to the start of the same row. If both report the same unpicking, it counts once.
-- Nobody changes or removes a row that's woven or partly woven, or the colors that its letters stand for.
+- Nobody changes or removes a row that's finished, or that has one part marked finished, or the colors that its letters stand for.
 - While the loom is running, the designer can't change the row that's on it, or where it's divided.
+- If she changes that row or its colors in a pause, its weavers are told, and no press from before the change counts.
 - Assigning, pausing and editing never move a rug forward or back, or touch a mark, even if the designer is one of its weavers.
 - The knots still needed in a color are all of its knots, less those in finished rows and in a finished part of the current row.
 - A rug's history is never rewritten, and only goes when the rug is deleted.

@@ -49,7 +49,7 @@ pub fn rug_to_change(db: State, user: User, id: Str) -> Rug {
 
 pub fn whole_design(db: State, user: User, id: Str) -> Design {
   claim succeeds == (user.role >= Role.designer.rank() and db.design(id) is not none)
-  claim if succeeds { db.design(id) == result }
+  claim if succeeds { db.design(id) is some(saved) and identical(saved, result) }
 
   check_designer(user)
   saved_design(db, id)

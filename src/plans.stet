@@ -10,7 +10,7 @@ import ../share/yarns { Yarns, usual_yarns }
 import ./access
 import ./history
 import ./rug { Place, Rug, Title, middle }
-import ./rules { has_same_knots }
+import ./rules { has_same_knots, leaves_weaving_alone, tells_of_changed_row }
 import ./state { State }
 
 // What the editor's form holds.
@@ -45,6 +45,16 @@ export mutation update(
   change: Edit<Plan>,
 ) -> Plan {
   claim if succeeds { db.has_weaving_of(old db, id) }
+  claim if succeeds {
+    db.designs.differs_only_at((old db).designs, id)
+      and (old db).rugs.row(id) is some(old_rug)
+      and db.rugs.row(id) is some(new_rug)
+      and (old db).design(id) is some(was)
+      and db.design(id) is some(now)
+      and new_rug.size() == now.size()
+      and has_same_knots(was, now, old_rug.locked_rows())
+      and tells_of_changed_row(old_rug, new_rug, was, now)
+  }
 
   (rug, before) = (access.rug_to_change(db, user, id), access.whole_design(db, user, id))
   plan = change.over(plan_from(rug.title, before))
@@ -68,6 +78,9 @@ fn check_locks(rug: Rug, before: Design, after: Design) {
 
 // The rug at its new design's size. If the current row has changed, the weavers begin it again.
 fn refitted(rug: Rug, before: Design, after: Design) -> Rug {
+  claim result.size() == after.size() and leaves_weaving_alone(rug, result)
+  claim tells_of_changed_row(rug, result, before, after)
+
   (width, length) = (after.width(), after.length())
   if rug.has_row_in_hand() { return Rug { ..rug, width, length } }
   if width != rug.width {

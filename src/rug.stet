@@ -79,7 +79,8 @@ pub fn Rug.progress(self) -> Progress {
   Progress { woven: @place.woven, split: @place.split, finished: @place.finished }
 }
 
-// Whether some of the current row may have been tied.
+// Whether the current row is locked. A paused row with no mark isn't, though it may have knots in
+// it.
 pub fn Rug.has_row_in_hand(self) -> Bool { @stage() is :weaving or @place.finished is not none }
 
 // How many rows, counting from the first, the designer can't change.

@@ -62,6 +62,14 @@ pub fn changes_only_place(before: Rug, after: Rug) -> Bool {
     and after.next_split == before.next_split
 }
 
+// A pause unlocks the row on the loom, though it may have knots in it. So if that row changes, the
+// weavers' screens have to say so, and no earlier press may count.
+pub fn tells_of_changed_row(before: Rug, after: Rug, was: Design, now: Design) -> Bool {
+  if before.loom is none or before.has_row_in_hand() { return true }
+  (after.place.turn > before.place.turn and after.place.arrival is :changed)
+    or has_same_knots(was, now, before.place.woven + 1)
+}
+
 // Every knot of the first `count` rows has the same letter and the same yarn.
 pub fn has_same_knots(before: Design, after: Design, count: Size) -> Bool {
   locked = before.rows[..min(count, before.rows.size)]

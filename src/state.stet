@@ -10,7 +10,7 @@ import ./roles { Role }
 import ./rug { Rug }
 import ./rules {
   changes_only_place, describes, has_same_knots, is_weavers_work, leaves_weaving_alone,
-  moves_together, needs_entry, waits_for_both,
+  moves_together, needs_entry, tells_of_changed_row, waits_for_both,
 }
 
 // A form shows the message that follows each `where`.
@@ -116,6 +116,17 @@ pub State is saved_state.Stored {
 
     kept_stays_woven = tx.keeps_rule("woven rows are never changed or removed", stays_woven)
     proved require kept_stays_woven
+
+    are_told = designs.all_changes(before.designs, (id, old_design, new_design) => {
+      (some(old_rug), some(new_rug)) = (before.rugs.get(id), rugs.get(id)) else return true
+      reader = private_rows.read_as(id)
+      was = old_design?.read(reader) else return true
+      now = new_design?.read(reader) else return true
+      tells_of_changed_row(old_rug, new_rug, was, now)
+    })
+
+    kept_are_told = tx.keeps_rule("if the row on the loom changes, its weavers are told", are_told)
+    proved require kept_are_told
 
     history_stays = events.all_changes(
       before.events,

@@ -54,8 +54,15 @@ fn moving(user_id: Str, finished: Side?, place: Place, entry: Happening? = none)
   saving(user_id, start, Rug { ..start, place }, entry: entry)
 }
 
-fn redrawing(user_id: Str, start: Rug, design: Design, entry: Happening? = :redrawn) -> Text {
+fn redrawing(
+  user_id: Str,
+  start: Rug,
+  design: Design,
+  place: Place? = none,
+  entry: Happening? = :redrawn,
+) -> Text {
   verdict(user_id, start, db => {
+    db.rugs.put("1", Rug { ..start, place: place else start.place })
     db.designs.put("1", Private("1", design))
     record(edit db, user_id, entry)
   })
@@ -180,19 +187,34 @@ test "woven rows are never changed or removed" {
   rule = "woven rows are never changed or removed"
   paused = Rug { ..seated_rug(woven: 1), is_paused: true }
   half_done = Rug { ..seated_rug(woven: 1, finished: :right), is_paused: true }
-  expect redrawing("dina", paused, design_of("5R\n5G\n5C")) == allowed
+  told = paused.fresh_place(1, :changed)
+  expect redrawing("dina", paused, design_of("5R\n5G\n5C"), place: told) == allowed
   expect redrawing("dina", seated_rug(woven: 1), design_of("5R\n5G\n5C")) == rule
   expect redrawing("dina", half_done, design_of("5R\n5G\n5C")) == rule
   expect redrawing("admin", paused, design_of("4RG\n5B\n5C")) == rule
 
   var dyed = design_of(stripes)
   dyed.yarns[position('B')].name = "woad"
-  expect redrawing("dina", paused, dyed) == allowed
+  expect redrawing("dina", paused, dyed, place: told) == allowed
   dyed.yarns[position('R')].color = usual_yarns[0].color
   expect redrawing("dina", paused, dyed) == rule
 
   expect verdict("dina", Rug("Garden", "dina", 5, 3), remove_rug) == allowed
   expect verdict("dina", paused, remove_rug) == rule
+}
+
+test "if the row on the loom changes, its weavers are told" {
+  rule = "if the row on the loom changes, its weavers are told"
+  paused = Rug { ..seated_rug(woven: 1), is_paused: true }
+  var dyed = design_of(stripes)
+  dyed.yarns[position('B')].name = "woad"
+  design = each(design_of("5R\n5G\n5C"), dyed)
+  expect redrawing("dina", paused, design, place: paused.fresh_place(1, :changed)) == allowed
+  expect redrawing("dina", paused, design, place: paused.fresh_place(1, :in_order)) == rule
+  expect redrawing("dina", paused, design, place: Place { ..paused.place, arrival: :changed })
+    == rule
+  expect redrawing("dina", paused, design) == rule
+  expect redrawing("dina", paused, design_of("5R\n5B\n5G")) == allowed
 }
 
 test "a rug is the size of its design" {
