@@ -88,6 +88,14 @@ pub fn rows_so_far(db: State, user: User, id: Str) -> Picture {
 
 // A rug's history, newest first.
 pub fn events(db: State, user: User, id: Str) -> List<Event> {
+  claim succeeds
+    == (user.role >= Role.designer.rank() or db.rugs.row(id)?.side_of(user.id) is not none)
+  claim if succeeds {
+    every event in result {
+      any key: (Text, Text) { key.0 == id and db.events.row(key) == event }
+    }
+  }
+
   if not is_designer(user) { _ = seat(db, user, id) }
   db.events.all().under(id).reversed().values()
 }

@@ -15,6 +15,7 @@ import server/saved_state
 import ./access
 import ./coverage
 import ./people
+import ./privacy
 import ./repeats
 import ./routes
 import ./state { database }

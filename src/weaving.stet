@@ -36,7 +36,7 @@ const recent_rows = 12
 
 export query mine(user: User, db: State) -> List<Bench> {
   claim if succeeds {
-    every listed in result { listed.is_true_for(db, user) }
+    every listed in result { listed.is_true_for(db, user) and listed.is_sent_to(db, user) }
   }
 
   claim if db.is_valid() { succeeds }
@@ -57,6 +57,11 @@ export query bench(user: User, db: State, id: Text) -> Bench {
   claim if succeeds { result.id == id and result.is_true_for(db, user) }
 
   bench_at(db, user, id)
+}
+
+spec fn Bench.is_sent_to(self, db: State, user: User) -> Bool {
+  sent = bench(user, db, @id) catch _ { return false }
+  self == sent
 }
 
 // This is her own part of the row that's on the loom, in the design's yarns.
@@ -82,14 +87,19 @@ fn bench_at(db: State, user: User, id: Str) -> Bench {
   claim if succeeds { result.id == id and result.is_true_for(db, user) }
 
   (rug, side) = access.seat(db, user, id)
-  so_far = access.rows_so_far(db, user, id)
+  partner = account.name_of(db, rug.loom?.weaver_id(side.other()) else "")
+  bench_from(id, rug, side, partner, access.rows_so_far(db, user, id))
+}
+
+// This isn't given the State, so it has no later row to give away.
+fn bench_from(id: Str, rug: Rug, side: Side, partner: Str, so_far: Picture) -> Bench {
   span = part(side, rug.place.split, rug.width)
   skipped = max(0, so_far.rows.size - recent_rows)
   Bench {
     id,
     title: rug.title,
     loom_name: rug.loom?.name else "",
-    partner: account.name_of(db, rug.loom?.weaver_id(side.other()) else ""),
+    partner,
     stage: rug.stage(),
     turn: Turn { number: rug.place.turn, side },
     arrival: rug.place.arrival,
