@@ -1,4 +1,5 @@
 import calls { Edit, Seen }
+import json
 import server/access_test { Customer }
 import server/scenarios { TestClient, anonymous }
 import server/two_worlds
@@ -6,13 +7,16 @@ import ./account { joined, signed_in }
 import ./looms { Seating }
 import ./main { play }
 import ./people { id_of, invited }
-import ./workshop { add_rug, garden, open_workshop, plan_of }
+import ./workshop { Workshop, add_rug, garden, open_workshop, plan_of }
 import ./plans
 import ./rugs
 import ./weaving
 
 // This fails if a user can see or change what's another's, or use what's only for staff. It finds
 // each export by itself.
+//
+// It notes that no plan worked with two yarns, and that rugs/list shows a weaver nothing. Both are
+// as they should be, and have scenes below.
 test "each route keeps users apart" with scenarios {
   set_time_limit(5m)
   access_test.run(play, set_up_users, [
@@ -21,7 +25,7 @@ test "each route keeps users apart" with scenarios {
   ])
 }
 
-// The test above lets a `:shared` route send anything. This one plays a scene twice, changing only
+// The first test lets a `:shared` route send anything. This one plays a scene twice, changing only
 // a secret, and fails if any route then sends an outsider something different.
 test "only staff can tell what a member's email address is" with scenarios {
   set_time_limit(5m)
@@ -53,6 +57,47 @@ test "a weaver who has finished her part can't tell what the next row is" with s
   }, except: plan_writes)
 }
 
+test "a weaver can't tell that another rug is being woven" with scenarios {
+  set_time_limit(5m)
+  two_worlds.run(play, worlds => {
+    shop = open_workshop()
+    dina_id = id_of(shop.dina, "Dina")
+    added = worlds.secretly(owner: shop.bea, outsiders: [shop.ana, anonymous()], () => {
+      reply = shop.dina.post_call(Server.plans.add(plan_of("RRYY\nYYRR", title: "Runner")))
+      other = Workshop { ..shop, rug: json.decode<Text>(reply.body) }
+      other.assign(dina_id, shop.bea_id)
+      other.finish(shop.dina)
+      other.finish(shop.bea)
+      reply
+    })
+
+    send_plans(shop.ana, json.decode<Text>(added.body))
+  }, except: plan_writes)
+}
+
+test "a weaver's list of the workshop's rugs is empty, even if she was once their designer"
+    with scenarios {
+  play(() => {
+    (shop, admin) = (open_workshop(), signed_in("admin"))
+    expect shop.dina.send(Server.rugs.list()).size == 1
+    admin.send(Server.people.set_role(id_of(admin, "Dina"), :weaver))
+    for weaver in [copy shop.ana, copy shop.dina] {
+      expect weaver.send(Server.rugs.list()).is_empty()
+      expect weaver.send(Server.rugs.detail(shop.rug)) fails e and e.kind is :forbidden
+      expect weaver.send(Server.plans.saved(shop.rug)) fails e and e.kind is :forbidden
+    }
+  })
+}
+
+test "a plan is refused unless it has a yarn for each letter" with scenarios {
+  play(() => {
+    (admin, count) = (signed_in("admin"), each(2, 25, 26))
+    yarns = List.filled(count, json.fill_raw(`{"name": "red", "color": ?}`, "#ad2e27"))
+    body = json.fill(`{"plan": {"title": "Mat", "pattern": "ZZ", "yarns": ?}}`, yarns)
+    expect admin.post("/_calls/plans/add", body).status() == if count == 26 { 200 } else { 400 }
+  })
+}
+
 // A plan has over 50 inputs. That's too many for `two_worlds` to vary one at a time, and it can't
 // make up a valid one, so each scene has its outsider send these herself.
 const plan_writes: [Str] = [
@@ -79,9 +124,14 @@ const only_for_admins = """
 fn set_up_users(name: Str) -> Customer {
   (user, signed_out, admin) = (joined(name), joined("old-{name}"), signed_in("admin"))
   expect signed_out.post("/_calls/sign_out", "").status() == 204
-  ((clerk, _), (leaver, leaver_id)) =
+  ((clerk, clerk_id), (leaver, leaver_id)) =
     (invited("clerk-{name}", :designer), invited("left-{name}", :designer))
-  weave_a_rug(name, admin, user, leaver_id)
+
+  // She sits on each side. The leaver's rug is second, since the test repeats the first one's
+  // requests, and nobody can be assigned once they've left.
+  user_id = id_of(admin, name)
+  weave_a_rug(name, admin, user, clerk_id, user_id)
+  weave_a_rug(name, admin, user, user_id, leaver_id)
   Customer {
     people: [user],
     staff: [copy admin, copy clerk],  // They may see every user's data.
@@ -92,15 +142,16 @@ fn set_up_users(name: Str) -> Customer {
 }
 
 // Sends one request that works to each route that writes.
-fn weave_a_rug(name: Str, designer: TestClient, weaver: TestClient, partner_id: Str) {
+fn weave_a_rug(name: Str, designer: TestClient, weaver: TestClient, left_id: Str, right_id: Str) {
   plan = plan_of(garden, title: name)
   designer.send(Server.plans.delete(add_rug(designer, title: name), Seen.of(plan)))
   rug = add_rug(designer, title: name)
   _ = designer.send(Server.plans.update(rug, Edit.of(plan, plan)))
 
   empty = designer.send(Server.rugs.detail(rug)).seating
-  seated = Seating { ..empty, left_id: id_of(designer, name), right_id: partner_id }
+  seated = Seating { ..empty, left_id, right_id }
   _ = designer.send(Server.looms.assign(rug, Edit.of(empty, seated)))
+  _ = designer.send(Server.looms.assign(rug, Edit.of(seated, seated)))  // This one can be repeated.
   designer.send(Server.looms.set_paused(rug, false))
 
   weaver.send(Server.weaving.unpick(rug, weaver.send(Server.weaving.bench(rug)).turn, 0))
