@@ -1,0 +1,228 @@
+// A plain model of one loom, written from SPEC.md and NOTES.md, and a test that the server agrees
+// with it. Dina is the rug's designer, and may weave it too.
+import calls { Edit }
+import server/scenarios { TestClient }
+import ../share/runs { Side }
+import ./looms { Seating }
+import ./main { play }
+import ./people { id_of }
+import ./plans
+import ./weaving { Turn }
+import ./workshop { Workshop, open_workshop, plan_of }
+
+pub type Person = ana | bea | dina
+pub type Few = Int where 0 <= it <= 2
+
+pub type Step =
+  | finish(Person)
+  | take_back(Person)
+  | unpick(Person, rows: Few)
+  | assign(left: Person, right: Person, extra_knots: Few)
+  | set_paused(Bool)
+  | reverse_row(Few)
+  | resize(extra_rows: Few)
+
+const full_pattern: List<Text> = ["RRBC", "GBBB", "CYYR"]
+
+// What a weaver last saw. It's behind once another row, or the same one again, has been begun.
+data Screen { side: Side = :left, is_behind: Bool = false }
+
+pub data Model {
+  rows: List<Text> = full_pattern,
+  seats: List<Person> = [:ana, :bea],
+  marks: List<Person?> = [none, none],
+  woven: Int = 0,
+  split: Int = 2,
+  next_split: Int = 2,
+  is_paused: Bool = false,
+  screens: List<Screen> = [Screen {}, Screen { side: :right }, Screen {}],
+}
+
+// Returns whether the step is accepted.
+pub fn Model.apply(edit self, step: Step) -> Bool {
+  match step {
+    :finish(who) => {
+      seat = @seat_as_seen(who) else return false
+      if @is_paused or @woven == @rows.size { return false }
+      if @marks[seat] is none { @marks[seat] = who }
+      if @marks.all(mark => mark is not none) { @begin_row(@woven + 1) }
+    }
+    :take_back(who) => {
+      seat = @seat_as_seen(who) else return false
+      @marks[seat] = none
+    }
+    :unpick(who, rows) => {
+      if @seat_as_seen(who) is none or not (0 <= @woven - rows < @rows.size) { return false }
+      @begin_row(@woven - rows)
+    }
+    :assign(left, right, extra_knots) => {
+      if left == right or @marks[0] == right or @marks[1] == left { return false }
+      @seats = [left, right]
+      @next_split = 1 + extra_knots
+      if not @is_row_locked() and @split != @next_split { @begin_row(@woven) }
+    }
+    :set_paused(is_paused) => {
+      if @woven == @rows.size { return false }
+      @is_paused = is_paused
+    }
+    :reverse_row(_) | :resize(_) => {
+      rows = redrawn(@rows, step)
+      locked = @woven + (if @is_row_locked() { 1 } else { 0 })
+      if rows.size < locked or rows[..locked] != @rows[..locked] { return false }
+      if @woven < @rows.size and rows.get(@woven) != @rows[@woven] { @begin_row(@woven) }
+      @rows = rows
+    }
+  }
+
+  true
+}
+
+fn Model.seat_as_seen(self, who: Person) -> Int? {
+  Screen { side, is_behind } = @screens[Int(who)]
+  if is_behind or @seats[Int(side)] != who { none } else { Int(side) }
+}
+
+fn Model.is_row_locked(self) -> Bool {
+  @marks.any(mark => mark is not none) or (not @is_paused and @woven < @rows.size)
+}
+
+fn Model.begin_row(edit self, woven: Int) {
+  (@woven, @split) = (woven, @next_split)
+  @marks = [none, none]
+  for edit screen in @screens { screen.is_behind = true }
+}
+
+// The knots of one side's part of the current row.
+fn Model.knots_for(self, seat: Int) -> Text {
+  row = @rows.get(@woven) else return ""
+  if seat == 0 { row[..@split] } else { row[@split..] }
+}
+
+fn Model.untied_knots(self) -> Text {
+  parts = [0, 1].filter(seat => @marks[seat] is none).map(seat => @knots_for(seat))
+  parts.join("") + @rows[min(@woven + 1, @rows.size)..].join("")
+}
+
+fn redrawn(rows: [Text], step: Step) -> List<Text> {
+  var changed: List<Text> = rows + full_pattern[rows.size..]
+  if step is :reverse_row(index) {
+    changed[index] = changed[index].bytes.reversed().utf8_lossy()
+  }
+
+  changed.truncate(if step is :resize(extra_rows) { 1 + extra_rows } else { rows.size })
+  changed
+}
+
+// The real loom, and the turn that's on each person's screen.
+pub data RealLoom { shop: Workshop, clients: List<TestClient>, ids: List<Text>, turns: List<Turn> }
+
+pub fn open_loom() -> RealLoom {
+  shop = open_workshop(pattern: full_pattern.join("\n"))
+  (left, right) = (shop.bench(shop.ana).turn, shop.bench(shop.bea).turn)
+  RealLoom {
+    clients: [shop.ana, shop.bea, shop.dina],
+    ids: [shop.ana_id, shop.bea_id, id_of(shop.dina, "Dina")],
+    turns: [left, right, left],
+    shop,
+  }
+}
+
+// Returns whether the step is accepted. `model` has what's on the designer's screen.
+pub fn RealLoom.send(self, step: Step, model: Model) -> Bool {
+  (rug, dina) = (@shop.rug, @shop.dina)
+  reply = match step {
+    :finish(who) => @clients[Int(who)].post_call(Server.weaving.finish(rug, @turns[Int(who)]))
+    :take_back(who) => @clients[Int(who)].post_call(Server.weaving.take_back(rug, @turns[Int(who)]))
+    :unpick(who, rows) =>
+      @clients[Int(who)].post_call(Server.weaving.unpick(rug, @turns[Int(who)], rows))
+    :assign(left, right, extra_knots) => {
+      was = @seating(model.seats[0], model.seats[1], model.next_split)
+      dina.post_call(Server.looms.assign(rug, Edit.of(was, @seating(left, right, 1 + extra_knots))))
+    }
+    :set_paused(is_paused) => dina.post_call(Server.looms.set_paused(rug, is_paused))
+    :reverse_row(_) | :resize(_) => {
+      (was, now) = (model.rows.join("\n"), redrawn(model.rows, step).join("\n"))
+      dina.post_call(Server.plans.update(rug, Edit.of(plan_of(was), plan_of(now))))
+    }
+  }
+
+  expect reply.status() is 200 | 400 | 404
+  reply.status() == 200
+}
+
+fn RealLoom.seating(self, left: Person, right: Person, split: Int) -> Seating {
+  Seating { loom_name: "Window loom", left_id: @ids[Int(left)], right_id: @ids[Int(right)], split }
+}
+
+pub fn RealLoom.take_step(self, edit model: Model, step: Step) {
+  is_accepted = @send(step, model)
+  expect is_accepted == model.apply(step)
+}
+
+pub fn RealLoom.refresh_screens(edit self, edit model: Model) {
+  for side in Side.all {
+    who = Int(model.seats[Int(side)])
+    @turns[who] = @shop.bench(@clients[who]).turn
+    model.screens[who] = Screen { side }
+  }
+}
+
+// What people rely on, from the designer's screen and the two weavers'.
+pub data Sight {
+  rows: Text,
+  woven: Int,
+  is_paused: Bool,
+  seats: List<Person>,
+  are_marked: List<Bool>,
+  parts: List<Text>,
+  needed: List<u8>,
+}
+
+pub fn Model.sight(self) -> Sight {
+  Sight {
+    rows: @rows.join(" "),
+    woven: @woven,
+    is_paused: @is_paused and @woven < @rows.size,
+    seats: @seats,
+    are_marked: @marks.map(mark => mark is not none),
+    parts: [@knots_for(0), @knots_for(1)],
+    needed: @untied_knots().bytes.sorted(),
+  }
+}
+
+pub fn RealLoom.sight(self) -> Sight {
+  rug = @shop.detail()
+  seated = [rug.seating.left_id, rug.seating.right_id].filter_map(id => @ids.find(id))
+  Sight {
+    rows: rug.picture.rows.join(" "),
+    woven: rug.progress.woven,
+    is_paused: rug.stage is :paused,
+    seats: seated.map(who => Person.all[who]),
+    are_marked: Side.all.map(side => rug.progress.finished == side),
+    parts: seated.map(who => {
+      runs = @shop.bench(@clients[who]).runs
+      runs.map(run => "{Char(run.letter)}".repeat(run.span.size())).join("")
+    }),
+    needed: rug.yarns.flat_map(yarn => List.filled(yarn.needed, u8(yarn.letter))),
+  }
+}
+
+// Steps at random seldom get far into a rug, so `whole_row` has both weavers finish.
+type Move = prompt(Step) | from_old_screen(Step) | whole_row
+type Moves = List<Move> where 10 <= it.size <= 30
+
+test "the server agrees with a plain model of a loom" (moves: Moves) with scenarios {
+  set_time_limit(2m)
+  play(() => {
+    var loom = open_loom(), model = Model {}
+    for move in moves {
+      if move is not :from_old_screen(_) { loom.refresh_screens(edit model) }
+      match move {
+        :prompt(step) | :from_old_screen(step) => loom.take_step(edit model, step)
+        :whole_row => for who in copy model.seats { loom.take_step(edit model, :finish(who)) }
+      }
+
+      expect loom.sight() == model.sight()
+    }
+  })
+}
