@@ -1,41 +1,48 @@
 // Weavers who call the server directly, as anyone could.
 import tasks
-import server/scenarios { anonymous, kill, start }
+import server/scenarios { anonymous, kill, start, wait }
 import ./account { signed_in }
+import ./history
 import ./main { play }
 import ./people { invited }
 import ./workshop { open_workshop }
 
 with scenarios
 
-test "many presses at once from both weavers finish just one row" {
+// A scene is long, so `simulate` tries few orders of it. Each set of delays is another simulation.
+type Delay = Int where 0 <= it <= 5
+
+test "many presses at once from both weavers finish just one row" (delays: [Delay; 8]) {
+  set_time_limit(5m)
   play(() => {
-    simulate(only: [], () => {
-      shop = open_workshop()
-      weavers = [copy shop.ana, copy shop.bea]
-      turns = weavers.map(weaver => shop.bench(weaver).turn)
-      _ = tasks.map_index(
-        8,
-        i => weavers[i % 2].post_call(Server.weaving.finish(shop.rug, turns[i % 2])),
-      )
-      expect shop.detail().progress == Progress { woven: 1, split: 8, finished: none }
-    })
+    shop = open_workshop()
+    weavers = [copy shop.ana, copy shop.bea]
+    turns = weavers.map(weaver => shop.bench(weaver).turn)
+    statuses = simulate(only: [], () => tasks.map_index(8, i => {
+      wait(1ms * delays[i])
+      weavers[i % 2].post_call(Server.weaving.finish(shop.rug, turns[i % 2])).status()
+    }))
+
+    expect statuses.all(status => status is 200 | 400)
+    expect shop.detail().progress == Progress { woven: 1, split: 8, finished: none }
+    expect shop.dina.send(Server.history.latest(shop.rug))[0].text == "Row 1 was woven"
   })
 }
 
 test "if both report the same unpicking at once, it counts once" {
+  delays = [each(0..=3), each(0..=3)]
   play(() => {
-    simulate(only: [], () => {
-      shop = open_workshop()
-      shop.weave(3)
-      weavers = [copy shop.ana, copy shop.bea]
-      turns = weavers.map(weaver => shop.bench(weaver).turn)
-      _ = tasks.map_index(
-        2,
-        i => weavers[i].post_call(Server.weaving.unpick(shop.rug, turns[i], 1)),
-      )
-      expect shop.detail().progress.woven == 2
-    })
+    shop = open_workshop()
+    shop.weave(3)
+    weavers = [copy shop.ana, copy shop.bea]
+    turns = weavers.map(weaver => shop.bench(weaver).turn)
+    statuses = simulate(only: [], () => tasks.map_index(2, i => {
+      wait(1ms * delays[i])
+      weavers[i].post_call(Server.weaving.unpick(shop.rug, turns[i], 1)).status()
+    }))
+
+    expect statuses.sorted() == [200, 400]
+    expect shop.detail().progress.woven == 2
   })
 }
 
