@@ -9,6 +9,8 @@ pub table Side.other(self) -> Side {
   :right => :left
 }
 
+claim every side: Side { side.other() != side }
+
 // The knots from `start` up to but not including `end`, counted from 0 at the left edge.
 pub data Span { start: Size, end: Size } where start < end
 

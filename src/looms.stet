@@ -67,6 +67,11 @@ fn check_weaver(tx: Tx, member_id: Str, field: Str) {
 
 // If the weaver who has finished moved to the other side, she could bring the next row by herself.
 fn check_row_stays_shared(db: State, rug: Rug, loom: Loom) {
+  claim if rug.place.finished is none { succeeds }
+  claim if rug.place.finished_by is some(her) {
+    succeeds == (her != if rug.place.finished == :left { loom.right_id } else { loom.left_id })
+  }
+
   (some(side), some(seats)) = (rug.place.finished, rug.loom) else return
   finisher_id = rug.place.finished_by else seats.weaver_id(side)
   if loom.weaver_id(side.other()) != finisher_id { return }

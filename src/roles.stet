@@ -11,6 +11,9 @@ pub table Role.rank(self) -> Int {
   :admin    => 5
 }
 
+// Someone who has just joined has rank 0, and so is a weaver.
+claim 0 == Role.weaver.rank() and Role.weaver.rank() < Role.designer.rank() < Role.admin.rank()
+
 pub fn with_rank(rank: Int) -> Role {
   Role.all.filter(role => role.rank() <= rank).max_by(role => role.rank()) else :weaver
 }

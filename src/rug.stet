@@ -62,14 +62,19 @@ pub fn middle(width: Width) -> Size { (width + 1) / 2 }
 pub fn Rug.size(self) -> (Int, Int) { (@width, @length) }
 
 pub fn Rug.is_managed_by(self, user_id: Str, rank: Int) -> Bool {
-  // The rules and the mutations both ask this, so only these claims would notice it being too lax.
+  // The rules and the mutations both ask this, so only these claims would notice a mistake in it.
   claim if rank <= Role.weaver.rank() { not result }
   claim if rank <= Role.designer.rank() and user_id != @designer_id { not result }
+  claim if rank == Role.designer.rank() and user_id == @designer_id { result }
+  claim if rank == Role.admin.rank() { result }
 
   rank >= Role.admin.rank() or (rank >= Role.designer.rank() and user_id == @designer_id)
 }
 
 pub fn Rug.stage(self) -> Stage {
+  claim (result is :finished) == (@place.woven == @length)
+  claim (result is :weaving) == (@loom is not none and not @is_paused and @place.woven < @length)
+
   if @place.woven == @length { return :finished }
   if @loom is none { return :draft }
   if @is_paused { :paused } else { :weaving }
@@ -81,7 +86,13 @@ pub fn Rug.progress(self) -> Progress {
 
 // Whether the current row is locked. A paused row with no mark isn't, though it may have knots in
 // it.
-pub fn Rug.has_row_in_hand(self) -> Bool { @stage() is :weaving or @place.finished is not none }
+pub fn Rug.has_row_in_hand(self) -> Bool {
+  claim result
+    == (@place.finished is not none
+      or (@loom is not none and not @is_paused and @place.woven < @length))
+
+  @stage() is :weaving or @place.finished is not none
+}
 
 // How many rows, counting from the first, the designer can't change.
 pub fn Rug.locked_rows(self) -> Size {
