@@ -48,6 +48,8 @@ test "a new division waits for the next row, unless the loom is paused" with tes
     shop.set_paused(true)
     shop.assign(shop.ana_id, shop.bea_id, split: 4)
     expect shop.detail().progress.split == 4
+    shop.set_paused(false)
+    expect shop.bea.open_tab("/weave/{shop.rug}").has_text(css(".alert"), "Check any knots")
   })
 }
 
