@@ -85,6 +85,26 @@ test "a weaver who pressed too soon takes it back" {
   })
 }
 
+test "a press that she has taken back doesn't bring the next row when it's repeated" {
+  play(() => {
+    shop = open_workshop()
+    (tablet, _) = open_benches(shop)
+    tablet.set_network(:offline)
+    tablet.click("I've finished row 1")
+
+    // The tablet keeps trying. She presses again on her phone, and then sees a missing knot.
+    shop.finish(shop.ana)
+    shop.take_back(shop.ana)
+    shop.finish(shop.bea)
+    tablet.set_network(:ok)
+    wait(20s)
+    expect shop.detail().progress == Progress { woven: 0, split: 8, finished: :right }
+
+    tablet.click("I've finished row 1")
+    expect shop.detail().progress == Progress { woven: 1, split: 8, finished: none }
+  })
+}
+
 test "unpicking moves both back, and the other weaver can't report it again by mistake" {
   play(() => {
     shop = open_workshop()
