@@ -24,7 +24,8 @@ pub type Step =
 
 const full_pattern: List<Text> = ["RRBC", "GBBB", "CYYR"]
 
-// What a weaver last saw. It's behind once another row, or the same one again, has been begun.
+// What a weaver last saw. It's behind once another row, or the same one again, has been begun, or
+// once the mark on its side has been taken back.
 data Screen { side: Side = :left, is_behind: Bool = false }
 
 pub data Model {
@@ -49,7 +50,11 @@ pub fn Model.apply(edit self, step: Step) -> Bool {
     }
     :take_back(who) => {
       seat = @seat_as_seen(who) else return false
+      if @marks[seat] is none { return true }
       @marks[seat] = none
+      for edit screen in @screens {
+        if Int(screen.side) == seat { screen.is_behind = true }
+      }
     }
     :unpick(who, rows) => {
       if @seat_as_seen(who) is none or not (0 <= @woven - rows < @rows.size) { return false }

@@ -32,6 +32,29 @@ pub fn the_same_press_again_changes_nothing(
   proof_only(db.rugs.row(id) == once.rugs.row(id) and identical(db.events, once.events))
 }
 
+// A press that has counted never counts again, whatever anyone has pressed in between.
+pub fn a_press_counts_only_once(
+  first: (User, Turn, Press),
+  between: [(User, Turn, Press)],
+  edit db: State,
+  edit tx: Tx,
+  id: Text,
+) -> Bool fails nothing {
+  claim result
+
+  (user, turn, press) = first
+  start = db.rugs.get(id)?.place
+  send(user, edit db, edit tx, id, turn, press) catch _ { return true }
+  if db.rugs.get(id)?.place == start { return true }
+  for (other_user, other_turn, other_press) in between {
+    send(other_user, edit db, edit tx, id, other_turn, other_press) catch _ {}
+  }
+
+  before_repeat = db.rugs.get(id)?.place
+  send(user, edit db, edit tx, id, turn, press) catch _ { return true }
+  db.rugs.get(id)?.place == before_repeat
+}
+
 // Once a row is woven or unpicked, nobody's press from that turn counts. So if both weavers report
 // the same unpicking, they go back once.
 pub fn a_late_press_is_refused(
