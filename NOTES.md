@@ -18,7 +18,7 @@ Weaving:
 - The two weavers' parts cover every knot of a row exactly once, and each has at least one knot.
 - A loom's two weavers are different people.
 - Neither weaver gets the next row until both parts of this one have been marked finished, by two different people. Whoever marked one part is never seated at the other.
-- A repeated or late press never skips a row. A press counts only for the row that was on her screen, and not for the same row after it has been unpicked.
+- A repeated or late press never skips a row. A press counts only for the row that was on her screen, and not for the same row after it has been unpicked or her mark has been taken back.
 - Unpicking moves both weavers back to the start of the same row. If both report the same unpicking, it counts once.
 - Nobody changes or removes a row that's finished, or that has one part marked finished, or the colors that its letters stand for.
 - While the loom is running, the designer can't change the row that's on it, or where it's divided.
@@ -34,7 +34,7 @@ Weaving:
 - Weaving begins as soon as two weavers are assigned. Anyone whose account isn't disabled can be assigned, including a designer.
 - A weaver can take back her mark until her partner finishes. After that, she reports the row as unpicked.
 - Unpicking always takes out the current row, along with the number of finished rows that's reported. A finished rug can be unpicked or lengthened.
-- The Finished button rests for two seconds when a new row arrives.
+- The Finished button rests for two seconds when a new row arrives, and when she takes her mark back.
 - While a loom is paused, its weavers can report unpicking, but can't mark a part finished.
 - A new division applies from the next row, or at once if the current row isn't locked. Changing a rug's width puts it back in the middle.
 - A mark belongs to its side of the row, so it stays when its weaver is replaced. The newcomer needn't mark that part again, and can take the mark back.

@@ -22,7 +22,7 @@ Run `stet prove --thorough` and `stet test --thorough --scripts`. The tests need
 |-|-|-|
 | The two parts cover every knot exactly once | The runs that the two weavers are sent have each knot of the current row just once between them, in the pattern's color | That the page shows and speaks those runs, and that a typed pattern is read rightly |
 | Neither gets the next row until both have finished | No mutation moves a rug on except by one row, by the weaver of the unmarked part, who isn't the one that marked the other. The rows that a weaver is sent are the design's own, and end with the one on the loom | |
-| A repeated press never skips a row | Sending a finish, a taking back or an unpicking twice in a row does no more than sending it once. A press from another turn or side is refused, and every change of row begins a later turn. A press for the current row of a running loom is accepted | That the page sends the turn that it showed, and ignores a double tap. Calls that overlap, and crashes |
+| A repeated press never skips a row | A finish, a taking back or an unpicking that has counted never counts again, whatever has happened in between. A press from another turn or side is refused, and every change of row begins a later turn. A press from an up-to-date screen at a running loom is accepted | That the page sends the turn that it showed, and ignores a double tap. Calls that overlap, and crashes |
 | Each marks only her own part | No mutation lets her mark or take back the other part. Taking back clears her part's mark, and leaves the rest of their place as it was | |
 | Unpicking moves both back | It goes back by just the rows reported and clears any mark, and a second report from that turn is refused, whoever sends it | That the dialog sends what was entered |
 | Woven rows can't change | No mutation changes or removes a finished row, one with a part marked, or the row on a running loom, or their colors. If a paused loom's row changes, a new turn begins and is flagged as changed | That the other rows can be changed, and that the page warns of a changed row |

@@ -35,15 +35,13 @@ pub fn finish(rug: Rug, side: Side, turn: Int) -> Rug {
 // For a weaver who pressed too soon, while her partner is still on the row.
 pub fn take_back(rug: Rug, side: Side, turn: Int) -> Rug {
   claim succeeds == (turn == rug.place.turn)
-  claim if succeeds and rug.place.finished == side {
-    result.place == Place { ..rug.place, finished: none, finished_by: none }
-  }
+  claim if succeeds and rug.place.finished == side { result.place == rug.place.unmarked(side) }
 
   claim if succeeds and rug.place.finished != side { result == rug }
 
   check_turn(rug, turn)
   if rug.place.finished != side { return rug }
-  Rug { ..rug, place: Place { ..rug.place, finished: none, finished_by: none } }
+  Rug { ..rug, place: rug.place.unmarked(side) }
 }
 
 // Takes out whatever was tied of the current row, and this many finished rows below it.

@@ -2,6 +2,8 @@
 // runs this code.
 import server/backend { Tx, User }
 import ./event { Reason }
+import ./rug { Place, Rug }
+import ./rules { is_weavers_work, leaves_weaving_alone, moves_together }
 import ./state { State }
 import ./weaving { Turn }
 
@@ -47,12 +49,35 @@ pub fn a_press_counts_only_once(
   send(user, edit db, edit tx, id, turn, press) catch _ { return true }
   if db.rugs.get(id)?.place == start { return true }
   for (other_user, other_turn, other_press) in between {
+    invariant db.rugs.row(id) is some(rug) and is_spent(turn, press, rug.place)
+
     send(other_user, edit db, edit tx, id, other_turn, other_press) catch _ {}
   }
 
   before_repeat = db.rugs.get(id)?.place
   send(user, edit db, edit tx, id, turn, press) catch _ { return true }
   db.rugs.get(id)?.place == before_repeat
+}
+
+// Sending this press now would be refused, or would find its mark already made.
+spec fn is_spent(turn: Turn, press: Press, place: Place) -> Bool {
+  if place.turn != turn.number { return place.turn > turn.number }
+  take_backs = place.take_backs_on(turn.side)
+  if take_backs != turn.take_backs { return take_backs > turn.take_backs }
+  press is :finish and place.finished == turn.side
+}
+
+// Nor can any other change that `State.rules` allows, such as a designer's, make it count again.
+pub proof fn a_spent_press_stays_spent(
+  turn: Turn,
+  press: Press,
+  before: Rug,
+  after: Rug,
+  user_id: Str,
+) {
+  require moves_together(before, after)
+  require leaves_weaving_alone(before, after) or is_weavers_work(before, after, user_id)
+  claim if is_spent(turn, press, before.place) { is_spent(turn, press, after.place) }
 }
 
 // Once a row is woven or unpicked, nobody's press from that turn counts. So if both weavers report

@@ -25,6 +25,25 @@ pub data Place {
   // can't count for a later one.
   turn: Int = 0,
   arrival: Arrival = :in_order,
+
+  // How often the left and the right mark have been taken back in this turn. A press names its own
+  // side's count too, so taking back voids her earlier presses and not her partner's.
+  take_backs: (Int, Int) = (0, 0),
+}
+
+pub fn Place.take_backs_on(self, side: Side) -> Int {
+  if side is :left { @take_backs.0 } else { @take_backs.1 }
+}
+
+// The place once this side's mark has been taken back.
+pub fn Place.unmarked(self, side: Side) -> Place {
+  claim result == Place { ..self, finished: none, finished_by: none, take_backs: result.take_backs }
+  claim result.take_backs_on(side) == @take_backs_on(side) + 1
+  claim result.take_backs_on(side.other()) == @take_backs_on(side.other())
+
+  (left, right) = @take_backs
+  take_backs = if side is :left { (left + 1, right) } else { (left, right + 1) }
+  Place { ..self, finished: none, finished_by: none, take_backs }
 }
 
 pub data Rug {
@@ -119,7 +138,14 @@ pub fn Rug.side_of(self, user_id: Str) -> Side? {
 
 // The place at the start of a new turn, with `woven` rows done and neither part finished.
 pub fn Rug.fresh_place(self, woven: Size, arrival: Arrival) -> Place {
-  Place { woven, split: @next_split, finished_by: none, turn: @place.turn + 1, arrival }
+  Place {
+    woven,
+    split: @next_split,
+    finished_by: none,
+    turn: @place.turn + 1,
+    arrival,
+    take_backs: (0, 0),
+  }
 }
 
 // Begins the current row again, after the designer has changed it. A rug with no weavers yet has

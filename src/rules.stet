@@ -28,6 +28,7 @@ pub fn leaves_weaving_alone(before: Rug, after: Rug) -> Bool {
   (was, now) = (before.place, after.place)
   if now == was { return true }
   not before.has_row_in_hand()
+    and now.turn > was.turn
     and now.woven == was.woven
     and now.finished is none
     and now.arrival is not :unpicked
@@ -45,10 +46,7 @@ pub fn is_weavers_work(before: Rug, after: Rug, user_id: Str) -> Bool {
     return now.arrival is :unpicked
   }
 
-  if was.finished == side {
-    return now == Place { ..was, finished: none, finished_by: none }
-  }
-
+  if was.finished == side { return now == was.unmarked(side) }
   was.finished is none
     and not before.is_paused
     and now == Place { ..was, finished: side, finished_by: user_id }

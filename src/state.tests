@@ -147,7 +147,9 @@ test "a mark is in its weaver's name, and is only made while the loom is running
   paused = Rug { ..seated_rug(woven: 1), is_paused: true }
   half_done = Rug { ..paused, place: marked }
   expect saving("ana", paused, half_done) == own_work
-  expect saving("ana", half_done, paused) == allowed
+  taken_back = Place { woven: 1, split: 3, take_backs: (1, 0) }
+  expect saving("ana", half_done, Rug { ..paused, place: taken_back }) == allowed
+  expect saving("ana", half_done, paused) == own_work
   next = Place { woven: 2, split: 3, turn: 1 }
   expect saving("bea", half_done, Rug { ..paused, place: next }) == own_work
 }
@@ -212,7 +214,7 @@ test "if the row on the loom changes, its weavers are told" {
   expect redrawing("dina", paused, design, place: paused.fresh_place(1, :changed)) == allowed
   expect redrawing("dina", paused, design, place: paused.fresh_place(1, :in_order)) == rule
   expect redrawing("dina", paused, design, place: Place { ..paused.place, arrival: :changed })
-    == rule
+    == own_work
   expect redrawing("dina", paused, design) == rule
   expect redrawing("dina", paused, design_of("5R\n5B\n5G")) == allowed
 }

@@ -13,7 +13,7 @@ import ./rug { Arrival, Place, Rug, Stage }
 import ./state { State }
 
 // The work that was on a weaver's screen. Each of her presses sends it back.
-pub data Turn { number: Int, side: Side }
+pub data Turn { number: Int, side: Side, take_backs: Int }
 
 // The loom from one weaver's seat.
 pub data Bench {
@@ -71,6 +71,7 @@ spec fn Bench.is_true_for(self, db: State, user: User) -> Bool {
   rug.side_of(user.id) == @turn.side
     and (@progress.woven, @progress.split, @progress.finished, @turn.number)
       == (woven, split, finished, turn)
+    and @turn.take_backs == rug.place.take_backs_on(@turn.side)
     and (@part.start, @part.end)
       == (if @turn.side is :left { (0, split) } else { (split, rug.width) })
     and (if design.rows.get(woven) is some(row) {
@@ -101,7 +102,7 @@ fn bench_from(id: Str, rug: Rug, side: Side, partner: Str, so_far: Picture) -> B
     loom_name: rug.loom?.name else "",
     partner,
     stage: rug.stage(),
-    turn: Turn { number: rug.place.turn, side },
+    turn: Turn { number: rug.place.turn, side, take_backs: rug.place.take_backs_on(side) },
     arrival: rug.place.arrival,
     progress: rug.progress(),
     length: rug.length,
@@ -127,7 +128,7 @@ export mutation finish(user: User, edit db: State, edit tx: Tx, id: Text, turn: 
       }
   }
 
-  rug = rug_at(db, user, id, turn.side)
+  rug = rug_at(db, user, id, turn)
   moved = moves.finish(rug, turn.side, turn.number)
   if moved.place.woven > rug.place.woven {
     history.record(edit db, edit tx, id, :woven(moved.place.woven))
@@ -142,14 +143,10 @@ export mutation take_back(user: User, edit db: State, id: Text, turn: Turn) {
     db.rugs.differs_only_at((old db).rugs, id)
       and place_in(old db, id) is some(was)
       and place_in(db, id) is some(now)
-      and if was.finished == turn.side {
-        now == Place { ..was, finished: none, finished_by: none }
-      } else {
-        now == was
-      }
+      and if was.finished == turn.side { now == was.unmarked(turn.side) } else { now == was }
   }
 
-  rug = rug_at(db, user, id, turn.side)
+  rug = rug_at(db, user, id, turn)
   db.rugs.put(id, moves.take_back(rug, turn.side, turn.number))
 }
 
@@ -175,17 +172,22 @@ export mutation unpick(
       and now.finished is none
   }
 
-  rug = rug_at(db, user, id, turn.side)
+  rug = rug_at(db, user, id, turn)
   moved = moves.unpick(rug, rows, turn.number)
   history.record(edit db, edit tx, id, :unpicked(rows, moved.place.woven + 1, reason))
   db.rugs.put(id, moved)
 }
 
-// The rug, if this weaver still sits where her screen said.
-fn rug_at(db: State, user: User, id: Str, shown_side: Side) -> Rug {
+// The rug, if this weaver still sits where her screen said, and her mark hasn't been taken back
+// since.
+fn rug_at(db: State, user: User, id: Str, shown: Turn) -> Rug {
   (rug, side) = access.seat(db, user, id)
-  if side != shown_side {
+  if side != shown.side {
     fail calls.invalid("You've been moved to the {side.name} side. Your press wasn't counted.")
+  }
+
+  if shown.number == rug.place.turn and shown.take_backs != rug.place.take_backs_on(side) {
+    fail calls.invalid("Your mark has been taken back since then. Your press wasn't counted.")
   }
 
   rug
@@ -196,6 +198,7 @@ spec fn is_her_turn(db: State, user: User, id: Str, turn: Turn) -> Bool {
   db.rugs.row(id) is some(rug)
     and rug.side_of(user.id) == turn.side
     and rug.place.turn == turn.number
+    and rug.place.take_backs_on(turn.side) == turn.take_backs
 }
 
 spec fn place_in(db: State, id: Str) -> Place? { db.rugs.row(id)?.place }

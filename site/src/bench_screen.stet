@@ -84,7 +84,8 @@ view News(bench: Bench) {
 }
 
 // When the second weaver finishes, the next row arrives at once. The server would take the other
-// half of a double tap for a press on that row, so the button rests for this long first.
+// half of a double tap for a press on that row, so the button rests for this long first. It
+// also rests after she takes her mark back.
 const rest = 2s
 
 view FinishBar(bench: Bench) {
@@ -96,7 +97,10 @@ view FinishBar(bench: Bench) {
   task rest_after_new_row {
     restart on @turn
 
-    if @ready_for != @turn { Window.scroll_into_view("bench-top") }
+    if (@ready_for.number, @ready_for.side) != (@turn.number, @turn.side) {
+      Window.scroll_into_view("bench-top")
+    }
+
     await sleep(rest)
     @ready_for = @turn
   }
