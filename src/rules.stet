@@ -14,6 +14,18 @@ pub fn waits_for_both(before: Rug, after: Rug, user_id: Str) -> Bool {
     and after.place.woven == before.place.woven + 1
 }
 
+// For as long as a mark stands, it's known whose it is, and she isn't seated at the other part.
+pub fn remembers_marker(before: Rug, after: Rug) -> Bool {
+  (some(her_id), some(side)) = (marker_id(before), after.place.finished) else return true
+  marker_id(after) == her_id and after.side_of(her_id) != side.other()
+}
+
+// A mark that the first release saved has no name, and is that of the weaver on its side.
+fn marker_id(rug: Rug) -> Text? {
+  side = try rug.place.finished
+  if rug.place.finished_by is some(her_id) { her_id } else { rug.loom?.weaver_id(side) }
+}
+
 // Whenever the row or its division changes, both weavers begin a turn that no earlier press names.
 pub fn moves_together(before: Rug, after: Rug) -> Bool {
   if after.place.turn == before.place.turn {

@@ -10,7 +10,7 @@ import ./roles { Role }
 import ./rug { Rug }
 import ./rules {
   changes_only_place, describes, has_same_knots, is_weavers_work, leaves_weaving_alone,
-  moves_together, needs_entry, tells_of_changed_row, waits_for_both,
+  moves_together, needs_entry, remembers_marker, tells_of_changed_row, waits_for_both,
 }
 
 // A form shows the message that follows each `where`.
@@ -105,6 +105,11 @@ pub State is saved_state.Stored {
     kept_own_work =
       tx.keeps_rule("only its weavers move a rug, and each marks her own part", own_work)
     proved require kept_own_work
+
+    same_marker = all_edits(before, after, remembers_marker)
+    kept_same_marker =
+      tx.keeps_rule("whoever marked one part can't be given the other", same_marker)
+    proved require kept_same_marker
 
     stays_woven = designs.all_changes(before.designs, (id, old_design, new_design) => {
       locked = before.rugs.get(id)?.locked_rows() else 0

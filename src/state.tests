@@ -185,6 +185,16 @@ test "a designer who has a seat can't begin the row in hand again, or move its d
   expect saving("dina", dinas_own(), Rug { ..dinas_own(), place }) == own_work
 }
 
+test "whoever marked one part can't be given the other" {
+  rule = "whoever marked one part can't be given the other"
+  nameless = seated_rug(finished: :left)
+  signed = Rug { ..nameless, place: Place { ..nameless.place, finished_by: "ana" } }
+  (loom, entry) =
+    (Loom { name: "", left_id: "cy", right_id: "bea" }, Happening.assigned("cy", "bea"))
+  expect saving("dina", signed, Rug { ..signed, loom }, entry: entry) == allowed
+  expect saving("dina", nameless, Rug { ..nameless, loom }, entry: entry) == rule
+}
+
 test "woven rows are never changed or removed" {
   rule = "woven rows are never changed or removed"
   paused = Rug { ..seated_rug(woven: 1), is_paused: true }
