@@ -35,7 +35,7 @@ Where the proofs stop:
 - **The server knows marks, and not knots.** A paused row with no mark can be changed even if some of it is tied. NOTES.md has that as an open question.
 - **Nothing about the page is proved.** Its tests check the words that are read aloud, but not a device's voice, or that its screen stays on.
 - **Some rules are checked at run time,** each time that a rug is built: that its weavers are two people, that each has a knot, and that whoever marked one part isn't seated at the other. The proofs rest on those checks, and cover only calls that don't panic. That no request panics is only tested.
-- **A mark that the first release saved has no name.** Its weaver can't swap sides, but for that one row she could be replaced and then seated at the other part.
+- **A mark that the first release saved has no name.** It's taken to be that of the weaver on its side.
 - **A weaver is sent her rug's length and all 26 of its yarns,** even those that only later rows use. A designer who weaves can see the whole pattern.
 - **They trust Stet's sign-in and its store.** What's said of "no mutation" also covers any that's added later, but a new query has to be added to src/privacy.stet.
 

@@ -74,12 +74,21 @@ fn check_row_stays_shared(db: State, rug: Rug, loom: Loom) {
 
   (some(side), some(seats)) = (rug.place.finished, rug.loom) else return
   finisher_id = rug.place.finished_by else seats.weaver_id(side)
-  if loom.weaver_id(side.other()) != finisher_id { return }
   (name, row) = (account.name_of(db, finisher_id), rug.place.woven + 1)
-  fail calls.invalid(
-    "{name} has finished her part of row {row}, so she can't change sides until the next row.",
-    field: "{side.other().name}_id",
-  )
+  if loom.weaver_id(side.other()) == finisher_id {
+    fail calls.invalid(
+      "{name} has finished her part of row {row}, so she can't change sides until the next row.",
+      field: "{side.other().name}_id",
+    )
+  }
+
+  // If her mark has no name, only her seat says that it's hers.
+  if rug.place.finished_by is none and loom.weaver_id(side) != finisher_id {
+    fail calls.invalid(
+      "{name} has finished her part of row {row}, so she can't be replaced until the next row.",
+      field: "{side.name}_id",
+    )
+  }
 }
 
 // Moving the division in the middle of a row would leave knots out, or have them tied twice. So a

@@ -96,12 +96,13 @@ test "a mark that was saved with no name counts as that of the weaver on its sid
   expect check_row_stays_shared(State {}, seated_rug(), swapped) succeeds
 }
 
-test "a weaver whose mark has no name can't reach the other part by way of a stand-in" {
+test "a weaver whose mark has no name keeps her seat, and her partner can still be replaced" {
   rug = seated_rug(finished: :left)
   stand_in = Loom { name: "", left_id: "cy", right_id: "bea" }
-  check_row_stays_shared(State {}, rug, stand_in) catch _ { return }
-  back_again = Loom { ..stand_in, right_id: "ana" }
-  expect check_row_stays_shared(State {}, Rug { ..rug, loom: stand_in }, back_again) fails _
+  expect check_row_stays_shared(State {}, rug, stand_in) fails e
+    and e.message.contains("can't be replaced")
+  new_partner = Loom { name: "", left_id: "ana", right_id: "cy" }
+  expect check_row_stays_shared(State {}, rug, new_partner) succeeds
 }
 
 test "each weaver has to have a knot, and an account that works" {
