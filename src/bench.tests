@@ -47,6 +47,23 @@ test "a double tap doesn't mark the row that the first tap brought" {
   })
 }
 
+test "a double tap doesn't strike out the runs that the first tap put under her finger" {
+  play(() => {
+    shop = open_workshop(pattern: "40R\n" + "RB".repeat(20))
+    shop.finish(shop.ana)
+    (_, bea) = open_benches(shop)
+    bea.point_at("I've finished row 1", 300.0, 30.0)
+    for _ in 0..2 {
+      bea.pointer_down()
+      bea.pointer_up()
+      wait(300ms)
+    }
+
+    expect bea.count(css(".run")) == 20 and bea.count(css(".run.tied")) == 0
+    expect bea.is_disabled("From the right")
+  })
+}
+
 test "a press counts once, whatever the network does" {
   play(() => {
     shop = open_workshop()
@@ -184,6 +201,18 @@ test "a weaver's place in the row lasts through a reload, and not into the next 
     shop.unpick(shop.ana, 0)
     wait(2s)
     expect current_run(bea) == "1 red"
+  })
+}
+
+test "paging down a paused screen doesn't move her place" {
+  play(() => {
+    shop = open_workshop()
+    shop.set_paused(true)
+    (_, bea) = open_benches(shop)
+    bea.press("pagedown")
+    shop.set_paused(false)
+    wait(2s)
+    expect current_run(bea) == "2 blue"
   })
 }
 
