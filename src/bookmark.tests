@@ -1,0 +1,73 @@
+// Whatever happens at the loom, the runs that are struck out on Ana's screen are those that she has
+// stepped past while she could see them.
+import test_tabs { css }
+import server/scenarios { wait }
+import ./main { play }
+import ./workshop { open_workshop }
+
+const runs_in_part = 4
+
+type Index = Int where 0 <= it < runs_in_part
+
+type Act =
+  | pedal(is_forward: Bool)
+  | tap(Index)
+  | double_tap_finish(second_lands_on: Index)
+  | take_back
+  | reload
+  | partner_finishes
+  | partner_unpicks
+  | pause_or_resume
+
+type Acts = List<Act> where 10 <= it.size <= 30
+
+test "her place in the row matches a plain model" (acts: Acts) with scenarios, test_tabs {
+  set_time_limit(2m)
+  play(() => {
+    shop = open_workshop(pattern: "RBCG 4Y\n".repeat(16))
+    ana = shop.ana.open_tab("/weave/{shop.rug}")
+    var reached = 0, is_marked = false, is_partner_marked = false, is_paused = false
+    for act in acts {
+      is_tying = not is_paused and not is_marked
+      match act {
+        :pedal(is_forward) => {
+          ana.press(if is_forward { "pagedown" } else { "pageup" })
+          step = if is_forward { 1 } else { -1 }
+          if is_tying { reached = (reached + step).clamp(0, runs_in_part - 1) }
+        }
+        :tap(index) if not is_paused => {
+          ana.click(css("#run-{index}"))
+          if is_tying { reached = index }
+        }
+        :double_tap_finish(index) if is_tying => {
+          ana.click(css(".finish"))
+          if ana.is_enabled(css("#run-{index}")) { ana.click(css("#run-{index}")) }
+          is_marked = true
+        }
+        :take_back => {
+          shop.take_back(shop.ana)
+          is_marked = false
+        }
+        :reload => ana.reload()
+        :partner_finishes if not is_paused => {
+          shop.finish(shop.bea)
+          is_partner_marked = true
+        }
+        :partner_unpicks => shop.unpick(shop.bea, 0)
+        :pause_or_resume => {
+          is_paused = not is_paused
+          shop.set_paused(is_paused)
+        }
+        else => continue
+      }
+
+      if act is :partner_unpicks or (is_marked and is_partner_marked) {
+        (reached, is_marked, is_partner_marked) = (0, false, false)
+      }
+
+      wait(5s)
+      struck_out = if is_marked { runs_in_part } else { reached }
+      expect is_paused or ana.count(css(".run.tied")) == struck_out
+    }
+  })
+}
