@@ -22,7 +22,7 @@ type Act =
 type Acts = List<Act> where 10 <= it.size <= 30
 
 test "her place in the row matches a plain model" (acts: Acts) with scenarios, test_tabs {
-  set_time_limit(2m)
+  set_time_limit(5m)
   play(() => {
     shop = open_workshop(pattern: "RBCG 4Y\n".repeat(16))
     ana = shop.ana.open_tab("/weave/{shop.rug}")

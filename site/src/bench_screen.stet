@@ -2,7 +2,7 @@
 import icons { Icon }
 import widgets/shortcuts { Command }
 import ../../src/history
-import ../../src/weaving { Bench }
+import ../../src/weaving { Bench, Turn }
 import ./bookmark { bookmark }
 import ./close_up { CloseUp }
 import ./hands_free { ReadAloudButton }
@@ -27,7 +27,7 @@ view BenchScreen(id: Text) at "/weave/{id}" in Shell {
 
   <div
     class="stack bench"
-    on.keydown={if @keys.press(event, steps) is some(step) { @place.move_to(@place.tied + step) }}
+    on.keydown={if @place.can_move and @keys.press(event, steps) is some(step) { @place.move_to(@place.tied + step) }}
   >
     <title>{@bench.title}</title>
     <header id="bench-top" class="row">
@@ -37,12 +37,7 @@ view BenchScreen(id: Text) at "/weave/{id}" in Shell {
       </div>
     </header>
     <News bench={@bench}/>
-    if @bench.stage is :weaving {
-      <div class="stack">
-        <RunList bench={@bench} place={@place}/>
-        <FinishBar key={id} bench={@bench}/>
-      </div>
-    }
+    if @bench.stage is :weaving { <HerPart key={id} bench={@bench} place={@place}/> }
     <CloseUp bench={@bench} run={@place.runs.get(@place.tied)}/>
     <HistoryList entries={@entries}/>
   </div>
@@ -83,15 +78,13 @@ view News(bench: Bench) {
   }
 }
 
-// When the second weaver finishes, the next row arrives at once. The server would take the other
-// half of a double tap for a press on that row, so the button rests for this long first. It
-// also rests after she takes her mark back.
+// When the second weaver finishes, the next row arrives at once. The other half of a double tap would
+// mark that row, or land on one of its runs, so the buttons rest for this long first. They also rest
+// after she takes her mark back.
 const rest = 2s
 
-view FinishBar(bench: Bench) {
+view HerPart(bench: Bench, place: bookmark) {
   live turn = bench.turn
-  live row = bench.progress.woven + 1
-  live is_waiting = bench.progress.finished == @turn.side
   var ready_for = bench.turn
 
   task rest_after_new_row {
@@ -105,11 +98,22 @@ view FinishBar(bench: Bench) {
     @ready_for = @turn
   }
 
+  <div class="stack">
+    <RunList bench={bench} place={place} is_resting={@ready_for != @turn}/>
+    <FinishBar bench={bench} ready_for={@ready_for}/>
+  </div>
+}
+
+view FinishBar(bench: Bench, ready_for: Turn) {
+  live turn = bench.turn
+  live row = bench.progress.woven + 1
+  live is_waiting = bench.progress.finished == @turn.side
+
   <button
     class="finish"
     class.primary={not @is_waiting}
-    disabled={@is_waiting or @ready_for != @turn}
-    on.click={await Server.weaving.finish(bench.id, @ready_for)}
+    disabled={@is_waiting or ready_for != @turn}
+    on.click={await Server.weaving.finish(bench.id, ready_for)}
   >
     if @is_waiting {
       <Icon name={icons.hourglass}/>"Waiting for {bench.partner}"

@@ -26,7 +26,11 @@ pub helper bookmark(bench: Bench) {
     0
   }
 
+  // In a pause, or once her part is marked, she couldn't see that her place had moved.
+  pub live can_move: Bool = bench.stage is :weaving and @tied < @runs.size
+
   pub fn move_to(index: Int) {
+    if not @can_move { return }
     run = @runs.get(index) else return
     @saved.set(Mark {
       turn: bench.turn.number,

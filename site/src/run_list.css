@@ -29,4 +29,5 @@
 .words b { font-size: 1.7em }
 .run small { color: var(--muted-foreground) }
 .run[aria-current] { border-color: var(--primary); box-shadow: 0 0 0 3px var(--primary) }
+.run:disabled { opacity: 1 }
 .run.tied { border-style: dashed; background: none; opacity: 0.55 }

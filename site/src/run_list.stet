@@ -4,7 +4,7 @@ import ../../src/weaving { Bench }
 import ./bookmark { bookmark }
 import ./parts { Swatch, knots_text }
 
-pub view RunList(bench: Bench, place: bookmark) {
+pub view RunList(bench: Bench, place: bookmark, is_resting: Bool) {
   <div class="row">
     <hgroup class="grow">
       <h2>"Your part: {knots_text(bench.part)}, on the {bench.turn.side.name}"</h2>
@@ -14,10 +14,10 @@ pub view RunList(bench: Bench, place: bookmark) {
       </p>
     </hgroup>
     <div class="segmented" role="group" aria-label="Direction">
-      <button aria-pressed={not place.is_from_right} on.click={place.start_from(false)}>
+      <button aria-pressed={not place.is_from_right} disabled={is_resting} on.click={place.start_from(false)}>
         <Icon name={icons.arrow_right}/>"From the left"
       </button>
-      <button aria-pressed={place.is_from_right} on.click={place.start_from(true)}>
+      <button aria-pressed={place.is_from_right} disabled={is_resting} on.click={place.start_from(true)}>
         <Icon name={icons.arrow_left}/>"From the right"
       </button>
     </div>
@@ -31,6 +31,7 @@ pub view RunList(bench: Bench, place: bookmark) {
           class="plain run"
           class.tied={index < place.tied}
           aria-current={if index == place.tied { "step" }}
+          disabled={is_resting}
           on.click={place.move_to(index)}
         >
           <Swatch color={yarn.color}/>
