@@ -216,9 +216,9 @@ test "paging down a paused screen doesn't move her place" {
   })
 }
 
-data SilentVoice {}
+pub data SilentVoice {}
 
-SilentVoice is Voice {
+pub SilentVoice is Voice {
   fn say(self, _words: Str) {}
 }
 
