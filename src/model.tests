@@ -28,6 +28,9 @@ const full_pattern: List<Text> = ["RRBC", "GBBB", "CYYR"]
 // once the mark on its side has been taken back.
 data Screen { side: Side = :left, is_behind: Bool = false }
 
+// What the weavers need to know about the row that they're on.
+pub type News = unpicked | changed
+
 pub data Model {
   rows: List<Text> = full_pattern,
   seats: List<Person> = [:ana, :bea],
@@ -36,6 +39,8 @@ pub data Model {
   split: Int = 2,
   next_split: Int = 2,
   is_paused: Bool = false,
+  rows_begun: Int = 0,
+  news: News? = none,
   screens: List<Screen> = [Screen {}, Screen { side: :right }, Screen {}],
 }
 
@@ -46,7 +51,7 @@ pub fn Model.apply(edit self, step: Step) -> Bool {
       seat = @seat_as_seen(who) else return false
       if @is_paused or @woven == @rows.size { return false }
       if @marks[seat] is none { @marks[seat] = who }
-      if @marks.all(mark => mark is not none) { @begin_row(@woven + 1) }
+      if @marks.all(mark => mark is not none) { @begin_row(@woven + 1, none) }
     }
     :take_back(who) => {
       seat = @seat_as_seen(who) else return false
@@ -58,13 +63,15 @@ pub fn Model.apply(edit self, step: Step) -> Bool {
     }
     :unpick(who, rows) => {
       if @seat_as_seen(who) is none or not (0 <= @woven - rows < @rows.size) { return false }
-      @begin_row(@woven - rows)
+      @begin_row(@woven - rows, :unpicked)
     }
     :assign(left, right, extra_knots) => {
       if left == right or @marks[0] == right or @marks[1] == left { return false }
       @seats = [left, right]
       @next_split = 1 + extra_knots
-      if not @is_row_locked() and @split != @next_split { @begin_row(@woven) }
+      if not @is_row_locked() and @split != @next_split {
+        @begin_row(@woven, if @woven < @rows.size { some(:changed) } else { @news })
+      }
     }
     :set_paused(is_paused) => {
       if @woven == @rows.size { return false }
@@ -74,7 +81,7 @@ pub fn Model.apply(edit self, step: Step) -> Bool {
       rows = redrawn(@rows, step)
       locked = @woven + (if @is_row_locked() { 1 } else { 0 })
       if rows.size < locked or rows[..locked] != @rows[..locked] { return false }
-      if @woven < @rows.size and rows.get(@woven) != @rows[@woven] { @begin_row(@woven) }
+      if @woven < @rows.size and rows.get(@woven) != @rows[@woven] { @begin_row(@woven, :changed) }
       @rows = rows
     }
   }
@@ -91,8 +98,9 @@ fn Model.is_row_locked(self) -> Bool {
   @marks.any(mark => mark is not none) or (not @is_paused and @woven < @rows.size)
 }
 
-fn Model.begin_row(edit self, woven: Int) {
-  (@woven, @split) = (woven, @next_split)
+fn Model.begin_row(edit self, woven: Int, news: News?) {
+  (@woven, @split, @news) = (woven, @next_split, news)
+  @rows_begun += 1
   @marks = [none, none]
   for edit screen in @screens { screen.is_behind = true }
 }

@@ -80,6 +80,14 @@ pub fn tells_of_changed_row(before: Rug, after: Rug, was: Design, now: Design) -
     or has_same_knots(was, now, before.place.woven + 1)
 }
 
+// If the designer has a paused row begun again, as by dividing it anew, it's flagged as changed.
+// Otherwise there's no row on the loom, so she neither raises that flag nor clears it.
+pub fn flags_only_real_changes(before: Rug, after: Rug) -> Bool {
+  if after.place == before.place or not leaves_weaving_alone(before, after) { return true }
+  (after.place.arrival is :changed)
+    == (before.stage() is :paused or before.place.arrival is :changed)
+}
+
 // Every knot of the first `count` rows has the same letter and the same yarn.
 pub fn has_same_knots(before: Design, after: Design, count: Size) -> Bool {
   locked = before.rows[..min(count, before.rows.size)]

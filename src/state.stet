@@ -9,8 +9,9 @@ import ./event { Event }
 import ./roles { Role }
 import ./rug { Rug }
 import ./rules {
-  changes_only_place, describes, has_same_knots, is_weavers_work, leaves_weaving_alone,
-  moves_together, needs_entry, remembers_marker, tells_of_changed_row, waits_for_both,
+  changes_only_place, describes, flags_only_real_changes, has_same_knots, is_weavers_work,
+  leaves_weaving_alone, moves_together, needs_entry, remembers_marker, tells_of_changed_row,
+  waits_for_both,
 }
 
 // A form shows the message that follows each `where`.
@@ -128,7 +129,7 @@ pub State is saved_state.Stored {
       was = old_design?.read(reader) else return true
       now = new_design?.read(reader) else return true
       tells_of_changed_row(old_rug, new_rug, was, now)
-    })
+    }) and all_edits(before, after, flags_only_real_changes)
 
     kept_are_told = tx.keeps_rule("if the row on the loom changes, its weavers are told", are_told)
     proved require kept_are_told

@@ -229,6 +229,14 @@ test "if the row on the loom changes, its weavers are told" {
   expect redrawing("dina", paused, design_of("5R\n5B\n5G")) == allowed
 }
 
+test "a new division is flagged if there's a row on the loom, and not otherwise" {
+  rule = "if the row on the loom changes, its weavers are told"
+  start = Rug { ..seated_rug(woven: each(1, 3)), is_paused: true, next_split: 1 }
+  place = start.fresh_place(start.place.woven, each(:changed, :in_order))
+  is_right = (place.arrival is :changed) == (place.woven == 1)
+  expect saving("dina", start, Rug { ..start, place }) == if is_right { allowed } else { rule }
+}
+
 test "a rug is the size of its design" {
   rule = "a rug is the size of its design"
   expect redrawing("dina", seated_rug(), design_of("5R\n5B")) == rule

@@ -5,6 +5,7 @@ import server/scenarios { wait }
 import ../site/src/hands_free { Voice }
 import ./bench { SilentVoice }
 import ./main { play }
+import ./model { Model, Step, open_loom }
 import ./workshop { Workshop, open_workshop, plan_of }
 import ./plans
 
@@ -58,5 +59,52 @@ test "she hears each unpicking of a row, and not just the first" with Voice = Si
     }
 
     expect Voice.say.calls.count(call => call.args.words.contains("again")) == 2
+  })
+}
+
+fn expected_warning(model: Model) -> Text? {
+  row = model.woven + 1
+  if model.marks[0] is not none { return none }
+  match try model.news {
+    :unpicked => "Unpicking was reported. You both start row {row} again."
+    :changed if row > model.rows.size =>
+      "The designer has removed row {row}. Take out any knots that you'd already tied in it."
+    :changed => "The designer has changed row {row}. Check any knots that you'd already tied in it."
+  }
+}
+
+// Most changes to a row need a pause, which steps at random seldom have.
+type Move = alone(Step) | in_pause(Step) | whole_row
+type Moves = List<Move> where 5 <= it.size <= 15
+
+fn steps_of(move: Move) -> List<Step> {
+  match move {
+    :alone(step) => [step]
+    :in_pause(step) => [:set_paused(true), step, :set_paused(false)]
+    :whole_row => [:finish(:ana), :finish(:bea)]
+  }
+}
+
+test "Ana sees and hears just the warnings that the model has for her" (moves: Moves)
+    with Voice = SilentVoice {} {
+  set_time_limit(5m)
+  play(() => {
+    var loom = open_loom(), model = Model {}
+    ana = loom.shop.ana.open_tab("/weave/{loom.shop.rug}")
+    ana.click("Read aloud")
+    for drawn in moves.flat_map(steps_of) {
+      step: Step = if drawn is :assign(_, _, knots) { :assign(:ana, :bea, knots) } else { drawn }
+      (rows_begun, times_spoken) = (model.rows_begun, Voice.say.calls.size)
+      loom.refresh_screens(edit model)
+      loom.take_step(edit model, step)
+      wait(3s)
+
+      warning = expected_warning(model) else ""
+      shown = ana.texts(css(".alert.warning")).filter(text => not text.contains("has paused"))
+      expect shown.join(" ") == warning
+      if model.rows_begun > rows_begun {
+        expect Voice.say.calls[times_spoken..].any(call => call.args.words.contains(warning))
+      }
+    }
   })
 }
