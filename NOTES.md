@@ -19,10 +19,10 @@ Weaving:
 - A loom's two weavers are different people.
 - Neither weaver gets the next row until both parts of this one have been marked finished, by two different people. Whoever marked one part is never seated at the other.
 - A repeated or late press never skips a row. A press counts only for the row that was on her screen, and not for the same row after it has been unpicked or her mark has been taken back.
-- Unpicking moves both weavers back to the start of the same row. If both report the same unpicking, it counts once.
+- Unpicking moves both weavers back to the start of the same row. If both open the dialog before either has reported, only the first report counts. Whoever opens it later in that row is warned that there's been one.
 - Nobody changes or removes a row that's finished, or that has one part marked finished, or the colors that its letters stand for.
 - While the loom is running, the designer can't change the row that's on it, or where it's divided.
-- If she changes that row or its colors in a pause, its weavers are told, and no press from before the change counts.
+- If she changes, redivides or removes that row in a pause, or changes its colors, its weavers are told, and no press from before the change counts.
 - Assigning, pausing and editing never move a rug forward or back, or touch a mark, even if the designer is one of its weavers.
 - The knots still needed in a color are all of its knots, less those in finished rows and in a finished part of the current row.
 - A rug's history is never rewritten, and only goes when the rug is deleted.

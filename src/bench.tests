@@ -239,7 +239,7 @@ test "a row is read aloud, and then each run that she steps to" with Voice = Sil
       "3 blue.",
       "Waiting for Bea.",
       "Row 2. 2 blue, then 6 cream.",
-      "Row 1 again. 5 red, then 3 blue.",
+      "Unpicking was reported. You both start row 1 again. 5 red, then 3 blue.",
       "",
     ]
   })

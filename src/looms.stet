@@ -102,7 +102,7 @@ fn divided(rug: Rug, split: Int) -> Rug {
   if rug.has_row_in_hand() or split == rug.place.split {
     planned
   } else {
-    planned.with_changed_row()
+    Rug { ..planned, place: rug.changed_place(split) }
   }
 }
 

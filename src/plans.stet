@@ -9,7 +9,7 @@ import ../share/pattern_text
 import ../share/yarns { Yarns, usual_yarns }
 import ./access
 import ./history
-import ./rug { Place, Rug, Title, middle }
+import ./rug { Rug, Title, middle }
 import ./rules { has_same_knots, leaves_weaving_alone, tells_of_changed_row }
 import ./state { State }
 
@@ -85,13 +85,15 @@ fn refitted(rug: Rug, before: Design, after: Design) -> Rug {
   if rug.has_row_in_hand() { return Rug { ..rug, width, length } }
   if width != rug.width {
     split = middle(width)
-    place = Place { ..rug.place, split }
-    return Rug { ..rug, width, length, place, next_split: split }.with_changed_row()
+    return Rug { ..rug, width, length, place: rug.changed_place(split), next_split: split }
   }
 
-  resized = Rug { ..rug, length }
   is_same_row = first_difference(before, after, rug.place.woven + 1) is none
-  if is_same_row { resized } else { resized.with_changed_row() }
+  Rug {
+    ..rug,
+    length,
+    place: if is_same_row { rug.place } else { rug.changed_place(rug.next_split) },
+  }
 }
 
 export mutation delete(user: User, edit db: State, id: Text, seen: Seen<Plan>) {

@@ -148,11 +148,9 @@ pub fn Rug.fresh_place(self, woven: Size, arrival: Arrival) -> Place {
   }
 }
 
-// Begins the current row again, after the designer has changed it. A rug with no weavers yet has
-// nobody to tell.
-pub fn Rug.with_changed_row(self) -> Rug {
-  Rug {
-    ..self,
-    place: @fresh_place(@place.woven, if @loom is none { :in_order } else { :changed }),
-  }
+// The place once the designer has changed the current row, which is now divided at `split`. A rug
+// that's finished, or has no weavers yet, has no row on the loom to warn them about.
+pub fn Rug.changed_place(self, split: Size) -> Place {
+  is_flagged = @stage() is :paused or @place.arrival is :changed
+  Place { ..@fresh_place(@place.woven, if is_flagged { :changed } else { :in_order }), split }
 }

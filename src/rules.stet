@@ -75,7 +75,7 @@ pub fn changes_only_place(before: Rug, after: Rug) -> Bool {
 // A pause unlocks the row on the loom, though it may have knots in it. So if that row changes, the
 // weavers' screens have to say so, and no earlier press may count.
 pub fn tells_of_changed_row(before: Rug, after: Rug, was: Design, now: Design) -> Bool {
-  if before.loom is none or before.has_row_in_hand() { return true }
+  if before.stage() is not :paused or before.has_row_in_hand() { return true }
   (after.place.turn > before.place.turn and after.place.arrival is :changed)
     or has_same_knots(was, now, before.place.woven + 1)
 }

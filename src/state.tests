@@ -180,7 +180,8 @@ test "a designer who has a seat can't move the rug while she sets it up" {
 }
 
 test "a designer who has a seat can't begin the row in hand again, or move its division" {
-  expect saving("dina", dinas_own(), dinas_own().with_changed_row()) == own_work
+  begun_again = Rug { ..dinas_own(), place: dinas_own().fresh_place(1, :changed) }
+  expect saving("dina", dinas_own(), begun_again) == own_work
   place = Place { woven: 1, split: 1, turn: 1, arrival: :unpicked }
   expect saving("dina", dinas_own(), Rug { ..dinas_own(), place }) == own_work
 }

@@ -10,6 +10,7 @@ import ./history_list { HistoryList }
 import ./layout { Shell }
 import ./run_list { RunList }
 import ./unpick_dialog { UnpickButton }
+import ./warnings { warning_for }
 
 // Each id is how many runs to move by. A page turner's pedal sends these keys too.
 const steps: List<Command<Int>> = [
@@ -27,7 +28,11 @@ view BenchScreen(id: Text) at "/weave/{id}" in Shell {
 
   <div
     class="stack bench"
-    on.keydown={if @place.can_move and @keys.press(event, steps) is some(step) { @place.move_to(@place.tied + step) }}
+    on.keydown={
+      if @place.can_move and @keys.press(event, steps) is some(step) {
+        @place.move_to(@place.tied + step)
+      }
+    }
   >
     <title>{@bench.title}</title>
     <header id="bench-top" class="row">
@@ -58,29 +63,19 @@ view Heading(bench: Bench) {
 }
 
 view News(bench: Bench) {
-  live row = bench.progress.woven + 1
-
-  match (bench.stage, bench.arrival) {
-    (:finished, _) => <p class="alert success" role="status">
-      "You and {bench.partner} have tied every knot."
-    </p>
-    (:paused, _) => <p class="alert warning" role="status">
+  if bench.stage is :finished {
+    <p class="alert success" role="status">"You and {bench.partner} have tied every knot."</p>
+  } else if bench.stage is :paused {
+    <p class="alert warning" role="status">
       "The designer has paused this loom. Your place is kept, but this row may change."
     </p>
-    _ if bench.progress.finished == bench.turn.side => {}
-    (_, :unpicked) => <p class="alert warning" role="status">
-      "Unpicking was reported. You both start row {@row} again."
-    </p>
-    (_, :changed) => <p class="alert warning" role="status">
-      "The designer has changed row {@row}. Check any knots that you'd already tied in it."
-    </p>
-    (_, :in_order) => {}
   }
+  if warning_for(bench) is some(words) { <p class="alert warning" role="status">{words}</p> }
 }
 
-// When the second weaver finishes, the next row arrives at once. The other half of a double tap would
-// mark that row, or land on one of its runs, so the buttons rest for this long first. They also rest
-// after she takes her mark back.
+// When the second weaver finishes, the next row arrives at once. The other half of a double tap
+// would mark that row, or land on one of its runs, so the buttons rest for this long first. They
+// also rest after she takes her mark back.
 const rest = 2s
 
 view HerPart(bench: Bench, place: bookmark) {

@@ -6,6 +6,7 @@ import tab
 import ../../share/runs { Run }
 import ../../src/weaving { Bench }
 import ./bookmark { bookmark }
+import ./warnings { warning_for }
 
 // This is a port so that a test can hear what's said.
 pub port Voice {
@@ -28,10 +29,11 @@ pub BrowserVoice is Voice {
 pub view ReadAloudButton(bench: Bench, place: bookmark) {
   var is_on = false
   live words = announcement(bench, place.runs, place.tied)
+  live turn = bench.turn
 
   task speak {
     run while @is_on
-    restart on @words
+    restart on @words, @turn  // A row that's begun again may have the same words.
 
     Voice.say(@words)
   }
@@ -49,13 +51,17 @@ pub view ReadAloudButton(bench: Bench, place: bookmark) {
 
 // She hears her whole part as a row begins, and then each run as she steps to it.
 fn announcement(bench: Bench, runs: [Run], tied: Size) -> Text {
-  if bench.stage is :finished { return "The rug is finished." }
-  if bench.stage is :paused { return "The loom is paused." }
+  warning = warning_for(bench)
+  if bench.stage is not :weaving {
+    status = if bench.stage is :finished { "The rug is finished." } else { "The loom is paused." }
+    return if warning is some(words) { "{status} {words}" } else { status }
+  }
+
   current = runs.get(tied) else return "Waiting for {bench.partner}."
   if tied > 0 { return "{in_words(bench, current)}." }
-  again = if bench.arrival is :in_order { "" } else { " again" }
+  opening = warning else "Row {bench.progress.woven + 1}."
   whole_part = runs.map(run => in_words(bench, run)).join(", then ")
-  "Row {bench.progress.woven + 1}{again}. {whole_part}."
+  "{opening} {whole_part}."
 }
 
 fn in_words(bench: Bench, run: Run) -> Text {

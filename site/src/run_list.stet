@@ -14,10 +14,18 @@ pub view RunList(bench: Bench, place: bookmark, is_resting: Bool) {
       </p>
     </hgroup>
     <div class="segmented" role="group" aria-label="Direction">
-      <button aria-pressed={not place.is_from_right} disabled={is_resting} on.click={place.start_from(false)}>
+      <button
+        aria-pressed={not place.is_from_right}
+        disabled={is_resting}
+        on.click={place.start_from(false)}
+      >
         <Icon name={icons.arrow_right}/>"From the left"
       </button>
-      <button aria-pressed={place.is_from_right} disabled={is_resting} on.click={place.start_from(true)}>
+      <button
+        aria-pressed={place.is_from_right}
+        disabled={is_resting}
+        on.click={place.start_from(true)}
+      >
         <Icon name={icons.arrow_left}/>"From the right"
       </button>
     </div>
