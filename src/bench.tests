@@ -102,6 +102,16 @@ test "a weaver who pressed too soon takes it back" {
   })
 }
 
+test "she can take her mark back in a pause" {
+  play(() => {
+    shop = open_workshop()
+    shop.finish(shop.ana)
+    shop.set_paused(true)
+    open_benches(shop).0.click("I pressed too soon")
+    expect shop.detail().progress.finished is none
+  })
+}
+
 test "a press that she has taken back doesn't bring the next row when it's repeated" {
   play(() => {
     shop = open_workshop()
