@@ -1,4 +1,4 @@
-// What a weaver is told when her row is unpicked, changed or removed.
+// What a weaver is told when her row is unpicked, changed or removed, and what she can do then.
 import calls { Edit }
 import test_tabs { css }
 import server/scenarios { wait }
@@ -73,6 +73,11 @@ fn expected_warning(model: Model) -> Text? {
   }
 }
 
+fn would_count(model: Model, step: Step) -> Bool {
+  var after = copy model
+  after.apply(step) and after != model
+}
+
 // Most changes to a row need a pause, which steps at random seldom have.
 type Move = alone(Step) | in_pause(Step) | whole_row
 type Moves = List<Move> where 5 <= it.size <= 15
@@ -85,7 +90,7 @@ fn steps_of(move: Move) -> List<Step> {
   }
 }
 
-test "Ana sees and hears just the warnings that the model has for her" (moves: Moves)
+test "Ana has just the warnings and the buttons that the model has for her" (moves: Moves)
     with Voice = SilentVoice {} {
   set_time_limit(5m)
   play(() => {
@@ -95,7 +100,6 @@ test "Ana sees and hears just the warnings that the model has for her" (moves: M
     for drawn in moves.flat_map(steps_of) {
       step: Step = if drawn is :assign(_, _, knots) { :assign(:ana, :bea, knots) } else { drawn }
       (rows_begun, times_spoken) = (model.rows_begun, Voice.say.calls.size)
-      loom.refresh_screens(edit model)
       loom.take_step(edit model, step)
       wait(3s)
 
@@ -105,6 +109,12 @@ test "Ana sees and hears just the warnings that the model has for her" (moves: M
       if model.rows_begun > rows_begun {
         expect Voice.say.calls[times_spoken..].any(call => call.args.words.contains(warning))
       }
+
+      loom.refresh_screens(edit model)
+      expect ana.is_visible("I pressed too soon") == would_count(model, :take_back(:ana))
+      expect ana.is_visible("I've finished row {model.woven + 1}")
+        == would_count(model, :finish(:ana))
+      expect ana.is_enabled("Report unpicking")
     }
   })
 }
