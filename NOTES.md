@@ -35,7 +35,7 @@ Weaving:
 - A weaver can take back her mark until her partner finishes. After that, she reports the row as unpicked.
 - Unpicking always takes out the current row, along with the number of finished rows that's reported. A finished rug can be unpicked or lengthened.
 - The Finished button, the runs and the choice of direction take no taps for two seconds when a new row arrives, and when she takes her mark back.
-- While a loom is paused, its weavers can report unpicking, but can't mark a part finished.
+- While a loom is paused, its weavers can report unpicking or take a mark back, but can't mark a part finished.
 - A new division applies from the next row, or at once if the current row isn't locked. Changing a rug's width puts it back in the middle.
 - A mark belongs to its side of the row, so it stays when its weaver is replaced. The newcomer needn't mark that part again, and can take the mark back. But if the first release saved that mark, its weaver can't be replaced until the next row.
 - A rug can be deleted only while none of its rows is locked.

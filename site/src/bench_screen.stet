@@ -43,6 +43,9 @@ view BenchScreen(id: Text) at "/weave/{id}" in Shell {
     </header>
     <News bench={@bench}/>
     if @bench.stage is :weaving { <HerPart key={id} bench={@bench} place={@place}/> }
+    if @bench.stage is :paused and @bench.progress.finished == @bench.turn.side {
+      <div class="row partner"><HerMark bench={@bench}/></div>
+    }
     <CloseUp bench={@bench} run={@place.runs.get(@place.tied)}/>
     <HistoryList entries={@entries}/>
   </div>
@@ -118,14 +121,18 @@ view FinishBar(bench: Bench, ready_for: Turn) {
   </button>
   <div class="row partner" role="status">
     if @is_waiting {
-      "Your part of row {@row} is marked finished."
-      <button class="link" on.click={await Server.weaving.take_back(bench.id, @turn)}>
-        "I pressed too soon"
-      </button>
+      <HerMark bench={bench}/>
     } else if bench.progress.finished is not none {
       <span class="status success">"{bench.partner} has finished, and is waiting for you."</span>
     } else {
       <span class="status">"{bench.partner} is weaving the {@turn.side.other().name} part."</span>
     }
   </div>
+}
+
+view HerMark(bench: Bench) {
+  "Your part of row {bench.progress.woven + 1} is marked finished."
+  <button class="link" on.click={await Server.weaving.take_back(bench.id, bench.turn)}>
+    "I pressed too soon"
+  </button>
 }
