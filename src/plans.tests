@@ -1,5 +1,5 @@
-import test_tabs { css }
-import server/scenarios { anonymous }
+import test_tabs { BrowserTab, css }
+import server/scenarios { anonymous, wait }
 import ../share/yarns { position }
 import ./account { joined }
 import ./main { play }
@@ -68,5 +68,44 @@ test "a designer mirrors a corner into a whole rug, and can undo that" with test
     expect tab.value("Pattern") == "RRR\nRBR\nRRR"
     tab.click("Undo")
     expect tab.value("Pattern") == "RRR\nRBR"
+  })
+}
+
+fn begin_rug(pattern: Str) -> BrowserTab {
+  tab = invited("Dina", :designer).0.open_tab("/rugs/new")
+  tab.type("Name of the rug", "Mat")
+  tab.type("Pattern", pattern)
+  tab
+}
+
+test "undoing a mirror doesn't throw away the rows that she has typed since" with test_tabs {
+  play(() => {
+    tab = begin_rug("RG")
+    tab.click("Mirror across")
+    tab.type("Pattern", "RGR\nBBB")
+    if tab.is_visible("Undo") { tab.click("Undo") }
+    expect tab.value("Pattern") == "RGR\nBBB"
+  })
+}
+
+test "her colors are still hers after a reload" with test_tabs {
+  play(() => {
+    tab = begin_rug("RG")
+    tab.type("Name of G", "moss")
+    tab.type("Pattern", "RG\nGR")
+    wait(3s)
+    tab.reload()
+    expect tab.value("Pattern") == "RG\nGR" and tab.value("Name of G") == "moss"
+  })
+}
+
+test "a blank name doesn't stop the save once its color has left the pattern" with test_tabs {
+  play(() => {
+    tab = begin_rug("RG")
+    tab.type("Name of G", "")
+    tab.type("Pattern", "RB")
+    if tab.is_visible("Name of G") { tab.type("Name of G", "green") }
+    tab.click("Save the rug")
+    expect tab.is_visible("Knots by color")
   })
 }
