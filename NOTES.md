@@ -31,6 +31,8 @@ Weaving:
 ## Other rules
 - A pattern is 2 to 400 knots wide and 1 to 800 rows long. Case, spaces and blank lines are ignored, and `5R` is saved as `RRRRR`.
 - Each letter starts with a usual color, which the designer can rename or shade for one rug. Two colors in one pattern can't have the same name.
+- A color's name that's blank or too long goes back to the usual one when its letter leaves the pattern.
+- An unsaved pattern and its colors are kept on the designer's device until she saves, cancels or is signed out. A mirror or a flip can be undone until she types in the pattern again.
 - Weaving begins as soon as two weavers are assigned. Anyone whose account isn't disabled can be assigned, including a designer.
 - A weaver can take back her mark until her partner finishes. After that, she reports the row as unpicked.
 - Unpicking always takes out the current row, along with the number of finished rows that's reported. A finished rug can be unpicked or lengthened.

@@ -1,7 +1,7 @@
 import test_tabs { BrowserTab, css }
 import server/scenarios { anonymous, wait }
 import ../share/yarns { position }
-import ./account { joined }
+import ./account { joined, sign_in_by_form }
 import ./main { play }
 import ./people { invited }
 import ./rugs
@@ -104,8 +104,35 @@ test "a blank name doesn't stop the save once its color has left the pattern" wi
     tab = begin_rug("RG")
     tab.type("Name of G", "")
     tab.type("Pattern", "RB")
-    if tab.is_visible("Name of G") { tab.type("Name of G", "green") }
     tab.click("Save the rug")
     expect tab.is_visible("Knots by color")
+  })
+}
+
+test "a new rug's draft goes when she saves, cancels or signs out" with test_tabs {
+  ending = each("Save the rug", "Cancel", "Sign out")
+  play(() => {
+    tab = begin_rug("RG")
+    wait(3s)
+    if ending == "Sign out" { tab.click("Your account") }
+    tab.click(ending)
+    if ending == "Sign out" { sign_in_by_form(tab, "dina", "a-password") }
+    tab.visit("/rugs/new")
+    expect tab.value("Pattern") == "" and not tab.screen().contains("Mat")
+  })
+}
+
+test "changes to a saved rug last through a reload, until she cancels" with test_tabs {
+  play(() => {
+    (dina, _) = invited("Dina", :designer)
+    tab = dina.open_tab("/rugs/{add_rug(dina, pattern: "RG")}/edit")
+    tab.type("Name of G", "moss")
+    tab.click("Mirror across")
+    wait(3s)
+    tab.reload()
+    expect tab.value("Pattern") == "RGR" and tab.value("Name of G") == "moss"
+    tab.click("Cancel")
+    tab.click("Edit the pattern")
+    expect tab.value("Pattern") == "RG" and tab.value("Name of G") == "green"
   })
 }

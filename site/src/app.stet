@@ -12,7 +12,8 @@ import ./reset_screens
 import ./rug_screen
 import ./welcome { Welcome }
 
-const config = site.Config {}
+// So that an unsaved pattern isn't left on a shared device.
+const config = site.Config { erase_unsent_at_sign_out: true }
 
 with Voice = BrowserVoice {}
 

@@ -1,5 +1,6 @@
 // The screens where a designer types a pattern.
 import calls
+import drafts
 import editing { Draft }
 import icons { Icon }
 import router
@@ -25,9 +26,10 @@ view NewRugScreen() at "/rugs/new" in Shell {
       router.push("/rugs/{id}")
     }
   >
+    <drafts.Autosave name="plan"/>
     <PlanFields plan={edit @draft}>
       <button class="primary">"Save the rug"</button>
-      <button type="button" on.click={router.push("/")}>"Cancel"</button>
+      <button type="button" on.click={form.reset(); router.push("/")}>"Cancel"</button>
     </PlanFields>
   </form>
 }
@@ -59,9 +61,10 @@ view EditRugScreen(id: Text) at "/rugs/{id}/edit" in Shell {
       router.push("/rugs/{id}")
     }
   >
+    <drafts.Autosave name="plan"/>
     <PlanFields plan={edit @draft} locked={@locked} warning={@warning}>
       <button class="primary">"Save changes"</button>
-      <button type="button" on.click={router.push("/rugs/{id}")}>"Cancel"</button>
+      <button type="button" on.click={form.reset(); router.push("/rugs/{id}")}>"Cancel"</button>
     </PlanFields>
   </form>
 }

@@ -1,5 +1,6 @@
 // What the screens share.
 import avatar { Avatar }
+import drafts
 import icons { Icon }
 import router
 import widgets/dialog
@@ -23,7 +24,7 @@ pub view Layout(children: view()) {
 // Goes around the screens that a visitor can see.
 pub view Porch(children: view()) in Layout {
   <div class="woven-band"></div>
-  <main class="flow narrow">children()</main>
+  <main class="flow narrow">children()<drafts.UnsavedDrafts/></main>
 }
 
 // Goes around the screens that need an account.
@@ -49,7 +50,7 @@ pub view Shell(children: view()) in Layout {
       }
       <div class="row end"><AccountMenu name={@name}/></div>
     </header>
-    <main class="flow">children()</main>
+    <main class="flow">children()<drafts.UnsavedDrafts/></main>
   </div>
   <dialog.ConfirmDialog/>
   <toasts.ToastList/>

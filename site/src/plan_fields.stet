@@ -6,7 +6,7 @@ import ../../share/design { Pattern, Row, letters_in }
 import ../../share/pattern_text { Mistake }
 import ../../share/pattern_tools { Tool }
 import ../../share/picture { Picture }
-import ../../share/yarns { Letter, Yarn, Yarns, letter_count, position, usual_yarns }
+import ../../share/yarns { Letter, Yarn, Yarns, alphabet, letter_count, position, usual_yarns }
 import ../../src/plans { Plan }
 import ./drawing { Chart, LockedRows }
 import ./layout { Field }
@@ -18,6 +18,12 @@ fn read_pattern(text: Str) -> Reading {
   :valid(pattern_text.parse(text) catch mistake { return :invalid(mistake) })
 }
 
+fn unused_letters(reading: Reading) -> List<Letter> {
+  :valid(rows) = reading else return []
+  used = letters_in(rows)
+  alphabet.filter(letter => not used.has(letter))
+}
+
 // `locked` is how many rows can't be changed, and `children` are the form's buttons.
 pub view PlanFields(
   edit plan: Draft<Plan>,
@@ -26,6 +32,16 @@ pub view PlanFields(
   children: view(),
 ) {
   live reading = read_pattern(@plan.pattern.text())
+  live unused = unused_letters(@reading)
+
+  // An unused letter has no field, so a bad name that it was left with would stop every save.
+  task mend_hidden_names {
+    restart on @unused
+
+    for index in @unused.map(position) {
+      if @plan.yarns[index].name.value() is none { @plan.yarns[index].name.set(usual_yarns[index].name) }
+    }
+  }
 
   <div class="halves">
     <div class="stack">
@@ -65,14 +81,25 @@ view PatternField(edit pattern: Draft<Text>, reading: Reading) {
 }
 
 view PatternTools(edit pattern: Draft<Text>, reading: Reading) {
+  var redrawn = ""
+  live has_typed_since = @pattern.text() != @redrawn
+
   action rewrite(rows: List<Row>) {
     restart if running
 
     typed = Text(@pattern.text())
-    @pattern.set(pattern_text.write(rows))
+    @redrawn = pattern_text.write(rows)
+    @pattern.set(@redrawn)
     if await toasts.show_with_button("The pattern has been redrawn.", "Undo") {
       @pattern.set(typed)
     }
+  }
+
+  // Undo would throw that typing away too.
+  task withdraw_undo {
+    run while @has_typed_since
+
+    rewrite.stop()
   }
 
   <div class="row">
