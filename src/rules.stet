@@ -109,8 +109,11 @@ fn is_unpicking(before: Rug, after: Rug) -> Bool {
   after.place.turn != before.place.turn and after.place.arrival is :unpicked
 }
 
-// Whether a new entry in the rug's history says what this change did to it.
+// Whether a new entry in the rug's history says what this change did to it. A change has only one,
+// so something else that's true can't stand in for what happened.
 pub fn describes(what: Happening, before: Rug, after: Rug) -> Bool {
+  if after.loom != before.loom and what is not :assigned(_, _) { return false }
+  if after.is_paused != before.is_paused and what is not :paused | :resumed { return false }
   (was, now) = (before.place, after.place)
   match what {
     :woven(row) => now.woven > was.woven and row == now.woven

@@ -153,7 +153,7 @@ pub State is saved_state.Stored {
       entry = new_event else return true
       (some(was), some(now)) = (before.rugs.get(id), rugs.get(id)) else return false
       describes(entry.what, was, now)
-        and (entry.what is not :redrawn or designs.get(id) != before.designs.get(id))
+        and (entry.what is :redrawn) == (designs.get(id) != before.designs.get(id))
     })
 
     kept_is_true = tx.keeps_rule("an entry says what really happened", is_true)

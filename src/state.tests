@@ -285,6 +285,15 @@ test "an entry says what really happened" {
   expect verdict("dina", seated_rug(), db => db.events.put(("no such rug", "a"), pause)) == rule
 }
 
+test "an entry about one thing can't stand in for another" {
+  rule = "an entry says what really happened"
+  (rug, seats) = (seated_rug(), Happening.assigned("ana", "bea"))
+  expect saving("dina", rug, Rug { ..rug, is_paused: true }, entry: seats) == rule
+  expect redrawing("dina", rug, design_of("5R\n5B\n5G"), entry: seats) == rule
+  loom = Loom { name: "", left_id: "cy", right_id: "bea" }
+  expect saving("dina", rug, Rug { ..rug, loom, is_paused: true }, entry: :paused) == rule
+}
+
 test "a rug's history leaves nothing out" {
   rule = "a rug's history leaves nothing out"
   back = Place { woven: each(0, 1), split: 3, turn: 1, arrival: :unpicked }
