@@ -1,4 +1,6 @@
 // Assigning two weavers to a rug's loom, and pausing it.
+must only panic explicitly
+
 import calls { Edit }
 import server/backend { Staff, Tx, User }
 import ./access
@@ -42,6 +44,11 @@ export mutation assign(
   change: Edit<Seating>,
 ) -> Seating {
   claim if succeeds { db.has_weaving_of(old db, id) }
+  claim if succeeds {
+    (old db).rugs.row(id) is some(was)
+      and db.rugs.row(id) is some(now)
+      and is_seated_as_sent(was, now, change)
+  }
 
   rug = access.rug_to_change(db, user, id)
   seating = change.over(seating_of(rug))
@@ -56,6 +63,13 @@ export mutation assign(
   db.rugs.put(id, Rug { ..divided(rug, seating.split), loom })
   history.record(edit db, edit tx, id, :assigned(seating.left_id, seating.right_id))
   seating
+}
+
+spec fn is_seated_as_sent(was: Rug, now: Rug, change: Edit<Seating>) -> Bool {
+  sent = change.over(seating_of(was)) catch _ { return false }
+  now.loom is some(loom)
+    and (loom.name, loom.left_id, loom.right_id) == (sent.loom_name, sent.left_id, sent.right_id)
+    and now.next_split == sent.split
 }
 
 fn check_weaver(tx: Tx, member_id: Str, field: Str) {
@@ -108,6 +122,7 @@ fn divided(rug: Rug, split: Int) -> Rug {
 
 export mutation set_paused(user: User, edit db: State, edit tx: Tx, id: Text, is_paused: Bool) {
   claim if succeeds { db.has_weaving_of(old db, id) }
+  claim if succeeds { db.rugs.row(id)?.is_paused == is_paused }
 
   rug = access.rug_to_change(db, user, id)
   if rug.stage() is :draft | :finished { fail calls.invalid("This rug isn't being woven.") }

@@ -1,4 +1,6 @@
 // The three things that a weaver can do to her place in a rug. Each returns the rug as it then is.
+must only panic explicitly
+
 import calls
 import ../share/runs { Side }
 import ./rug { Place, Rug }

@@ -23,6 +23,12 @@ export query starting_yarns(user: User) -> Yarns {
 }
 
 export mutation add(user: User, edit db: State, edit tx: Tx, plan: Plan) -> Text {
+  claim if succeeds {
+    db.rugs.row(result) is some(rug)
+      and db.design(result) is some(added)
+      and follows_plan(plan, rug, added)
+  }
+
   access.check_designer(user)
   (id, design) = (tx.new_id(), design_from(plan))
   db.rugs.insert(id, Rug(plan.title, user.id, design.width(), design.length()))
@@ -54,6 +60,7 @@ export mutation update(
       and new_rug.size() == now.size()
       and has_same_knots(was, now, old_rug.locked_rows())
       and tells_of_changed_row(old_rug, new_rug, was, now)
+      and is_saved_as_sent(change, plan_from(old_rug.title, was), new_rug, now)
   }
 
   (rug, before) = (access.rug_to_change(db, user, id), access.whole_design(db, user, id))
@@ -68,6 +75,16 @@ export mutation update(
   }
 
   plan_from(plan.title, after)
+}
+
+spec fn is_saved_as_sent(change: Edit<Plan>, was: Plan, rug: Rug, design: Design) -> Bool {
+  sent = change.over(was) catch _ { return false }
+  follows_plan(sent, rug, design)
+}
+
+spec fn follows_plan(plan: Plan, rug: Rug, design: Design) -> Bool {
+  rows = pattern_text.parse(plan.pattern) catch _ { return false }
+  rug.title == plan.title and design.rows == rows and design.yarns == plan.yarns
 }
 
 fn check_locks(rug: Rug, before: Design, after: Design) {

@@ -71,6 +71,7 @@ spec fn Bench.is_true_for(self, db: State, user: User) -> Bool {
   rug.side_of(user.id) == @turn.side
     and (@progress.woven, @progress.split, @progress.finished, @turn.number)
       == (woven, split, finished, turn)
+    and (@stage, @arrival, @length) == (rug.stage(), rug.place.arrival, rug.length)
     and @turn.take_backs == rug.place.take_backs_on(@turn.side)
     and (@part.start, @part.end)
       == (if @turn.side is :left { (0, split) } else { (split, rug.width) })

@@ -29,7 +29,15 @@ view NewRugScreen() at "/rugs/new" in Shell {
     <drafts.Autosave name="plan"/>
     <PlanFields plan={edit @draft}>
       <button class="primary">"Save the rug"</button>
-      <button type="button" on.click={form.reset(); router.push("/")}>"Cancel"</button>
+      <button
+        type="button"
+        on.click={
+          form.reset()
+          router.push("/")
+        }
+      >
+        "Cancel"
+      </button>
     </PlanFields>
   </form>
 }
@@ -64,7 +72,15 @@ view EditRugScreen(id: Text) at "/rugs/{id}/edit" in Shell {
     <drafts.Autosave name="plan"/>
     <PlanFields plan={edit @draft} locked={@locked} warning={@warning}>
       <button class="primary">"Save changes"</button>
-      <button type="button" on.click={form.reset(); router.push("/rugs/{id}")}>"Cancel"</button>
+      <button
+        type="button"
+        on.click={
+          form.reset()
+          router.push("/rugs/{id}")
+        }
+      >
+        "Cancel"
+      </button>
     </PlanFields>
   </form>
 }

@@ -39,7 +39,9 @@ pub view PlanFields(
     restart on @unused
 
     for index in @unused.map(position) {
-      if @plan.yarns[index].name.value() is none { @plan.yarns[index].name.set(usual_yarns[index].name) }
+      if @plan.yarns[index].name.value() is none {
+        @plan.yarns[index].name.set(usual_yarns[index].name)
+      }
     }
   }
 
