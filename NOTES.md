@@ -1,7 +1,13 @@
 # Notes
 
 ## Open questions
-- **Is the row that's on the loom "already woven"?** The app can't see how many of its knots are tied, so it's locked along with the finished rows. To correct it, the designer pauses the loom, which unlocks it unless one part of it is marked finished. So a row with some knots in it can be changed or divided anew in a pause, and the weavers are then asked to check those knots. If it's the first row, the rug can be deleted.
+- **May a designer seat herself at her own rug?** Today she may, and that's a way round "the designer can't change rows that are already woven". She can report every row unpicked, or take back the mark of the weaver she replaced, and then change those rows. She can even delete a finished rug that way, and its history goes with it. The alternative is to refuse her a seat, or to have the other weaver confirm. Please settle this and the next before a release.
+- **Is the row that's on the loom "already woven"?** The app can't see how many of its knots are tied, so it's locked along with the finished rows. To correct it, the designer pauses the loom, which unlocks it unless one part of it is marked finished. So a row with some knots in it can be changed or divided anew in a pause, and the weavers are then asked to check those knots. If it's the first row, the editor says that nothing has been woven, and the rug can be deleted. The alternative is to keep the row locked until a weaver reports it unpicked.
+- **Should a mistaken unpicking be undoable?** It isn't. After a report of 200 rows in place of 2, the only way forward is for both weavers to finish each row again, and the designer can change those rows meanwhile. The alternative is an undo that lasts until the next mark or change.
+- **May weavers change seats partway through a row?** Today they may. Each is shown her new part from its first knot, with no warning that some of it may be tied. The alternative is to warn them, or to wait for the next row, as a new division does.
+- **Should a space end a number in a pattern?** Spaces are ignored, so `5 3B` is 53 blue, and `R5 B3 C` is 1 red, 5 blue and 3 cream. Only the drawing or a row of another width would show the mistake. The alternative is to refuse both.
+- **How much may a weaver learn of later rows?** She's sent the rug's length and all of its yarns, and its history says whenever the pattern has changed. The alternative is to send only the yarns used so far.
+- **Should a rug's history have a limit?** It has none, so a seated weaver with a script could fill the server's memory with reports of unpicking. The alternative is a limit on each person's calls.
 - **May one weaver finish both parts of a row?** No, since the spec says "until both have finished". So once she has marked her part, the designer can't move her to the other side until the next row. If her partner has left, someone else has to take that seat.
 - **Which way up is a pattern?** The first line typed is row 1, and is woven first. It's drawn at the bottom, as it sits on an upright loom, so that the rug doesn't come out mirrored.
 - **Where is a row divided?** In the middle, unless the designer chooses another knot. The left weaver gets the odd one.

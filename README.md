@@ -20,32 +20,32 @@ Run `stet prove --thorough` and `stet test --thorough --scripts`. The tests need
 
 | Rule | Proved | Only tested |
 |-|-|-|
-| The two parts cover every knot exactly once | The runs that the two weavers are sent have each knot of the current row just once between them, in the pattern's color | That the page shows and speaks those runs, and that a typed pattern is read rightly |
+| The two parts cover every knot exactly once | The runs that the two weavers are sent have each knot of the current row just once between them, in the pattern's color | That the page shows and speaks those runs and keeps her place among them, and that a typed pattern is read rightly |
 | Neither gets the next row until both have finished | No mutation moves a rug on except by one row, by the weaver of the unmarked part, who isn't the one that marked the other. The rows that a weaver is sent are the design's own, and end with the one on the loom | |
 | A repeated press never skips a row | A finish, a taking back or an unpicking that has counted never counts again, whatever has happened in between. A press from another turn or side is refused, and every change of row begins a later turn. A press from an up-to-date screen at a running loom is accepted | That the page sends the turn that it showed, and ignores a double tap. Calls that overlap, and crashes |
 | Each marks only her own part | No mutation lets her mark or take back the other part. Taking back clears her part's mark, and leaves the rest of their place as it was | |
-| Unpicking moves both back | It goes back by just the rows reported and clears any mark, and a second report from that turn is refused, whoever sends it | That the dialog sends what was entered |
-| Woven rows can't change | No mutation changes or removes a finished row, one with a part marked, or the row on a running loom, or their colors. If a paused loom's row changes, a new turn begins and is flagged as changed | That the other rows can be changed, and that the page warns of a changed row |
-| Who may change a rug | Only its weavers move it forward or back, and only its designer or an admin sets it up. Assigning, pausing and editing never move it, touch a mark or divide a locked row anew, even for a designer who has a seat | That a designer's fair changes are accepted, and saved as she sent them |
+| Unpicking moves both back | It goes back by just the rows reported and clears any mark, and a second report from that turn is refused, whoever sends it | That the dialog sends what was entered, and that both weavers are warned. A second report that's made after that warning counts |
+| Woven rows can't change | No mutation changes or removes a finished row, one with a part marked, or the row on a running loom, or their colors. If a paused loom's row is changed, redivided or removed, a new turn begins, and its weavers are sent it flagged as changed | That the other rows can be changed, and that the page warns of a changed row |
+| Who may change a rug | Only its weavers move it forward or back, and only its designer or an admin sets it up. Assigning, pausing and editing never move it, touch a mark or divide a locked row anew, even for a designer who has a seat. A change that's accepted is saved as she sent it | That a designer's fair changes are accepted |
 | Who may see a rug | A weaver's bench doesn't depend on a later row, or on a rug where she has no seat. Her list has the benches of just her own rugs. She's refused another rug's history as if that rug didn't exist, and the designers' queries about rugs give her the same answer whatever is saved | That nothing leaks through the order of her list, her own rugs' histories or a mutation's reply. That a visitor sees nothing, and that only staff see email addresses |
 | Knots still needed | The designer is sent each of the pattern's colors once, with all of its knots less those in finished rows and a marked part | The table and totals that show it |
 | The history is true | No mutation changes an entry, or removes one while its rug exists. Each woven row, unpicking, change of weavers or pattern, pause and resumption adds one, with the right rows, the caller's name and the time | Its order and wording on the screen, and the reason for an unpicking |
 
 Where the proofs stop:
-- **The server knows marks, and not knots.** A paused row with no mark can be changed even if some of it is tied. NOTES.md has that as an open question.
+- **The server knows marks, and not knots.** A paused row with no mark can be changed even if some of it is tied. So can any row that's reported unpicked, even by a designer who has seated herself. NOTES.md has both as open questions.
 - **Nothing about the page is proved.** Its tests check the words that are read aloud, but not a device's voice, or that its screen stays on.
-- **Some rules are checked at run time,** each time that a rug is built: that its weavers are two people, that each has a knot, and that whoever marked one part isn't seated at the other. The proofs rest on those checks, and cover only calls that don't panic. That no request panics is only tested.
+- **Some rules are checked at run time,** each time that a rug is built: that its weavers are two people, that each has a knot, and that whoever marked one part isn't seated at the other. The proofs rest on those checks, and cover only calls that don't panic. It's proved that assigning, pausing and the weavers' presses never fail them. Beyond that, it's only tested that no request panics.
 - **A mark that the first release saved has no name.** It's taken to be that of the weaver on its side.
 - **A weaver is sent her rug's length and all 26 of its yarns,** even those that only later rows use. A designer who weaves can see the whole pattern.
 - **They trust Stet's sign-in and its store.** What's said of "no mutation" also covers any that's added later, but a new query has to be added to src/privacy.stet.
 
-src/model.tests compares the whole server with a plain model of a loom, and src/races.tests does so while both weavers and the designer act at once.
+src/model.tests compares the whole server with a plain model of a loom, and src/races.tests does so while both weavers and the designer act at once. src/bookmark.tests, src/warnings.tests and src/editor.tests compare the page with models too.
 
 ## Reading the code
 
 Start with src/rug.stet and src/moves.stet, which keep the weavers' place. src/state.stet and src/rules.stet have the rules that each change has to pass, and src/access.stet says who may see what. src/coverage.stet, src/repeats.stet and src/privacy.stet are only there to be proved. share/ has patterns and runs, and site/ is the page. NOTES.md lists the rules and the open questions.
 
-The page uses Stet's look, data tables, code field, zoomable frame, dialogs, menus, toasts and shortcuts. Rugs are tiles and not a data table, since people know a rug by its picture. Weavers are chosen in a plain select and not a combobox, since a workshop has few. The editor has no resizable panes, since its halves have to stack on a phone.
+The page uses Stet's look, data tables, code field, saved drafts, zoomable frame, dialogs, menus, toasts and shortcuts. Rugs are tiles and not a data table, since people know a rug by its picture. Weavers are chosen in a plain select and not a combobox, since a workshop has few. The editor has no resizable panes, since its halves have to stack on a phone.
 
 ## Putting it online
 Stet's pages are experimental, and `stet doc KNOWN.pages` lists their known bugs.
