@@ -2,20 +2,11 @@
 
 ## Open questions
 - **May a designer seat herself at her own rug?** Today she may, and that's a way round "the designer can't change rows that are already woven". She can report every row unpicked, or take back the mark of the weaver she replaced, and then change those rows. She can even delete a finished rug that way, and its history goes with it. The alternative is to refuse her a seat, or to have the other weaver confirm. Please settle this and the next before a release.
-- **Is the row that's on the loom "already woven"?** The app can't see how many of its knots are tied, so it's locked along with the finished rows. To correct it, the designer pauses the loom, which unlocks it unless one part of it is marked finished. So a row with some knots in it can be changed or divided anew in a pause, and the weavers are then asked to check those knots. If it's the first row, the editor says that nothing has been woven, and the rug can be deleted. The alternative is to keep the row locked until a weaver reports it unpicked.
-- **Should a mistaken unpicking be undoable?** It isn't. After a report of 200 rows in place of 2, the only way forward is for both weavers to finish each row again, and the designer can change those rows meanwhile. The alternative is an undo that lasts until the next mark or change.
-- **May weavers change seats partway through a row?** Today they may. Each is shown her new part from its first knot, with no warning that some of it may be tied. The alternative is to warn them, or to wait for the next row, as a new division does.
 - **Should a space end a number in a pattern?** Spaces are ignored, so `5 3B` is 53 blue, and `R5 B3 C` is 1 red, 5 blue and 3 cream. Only the drawing or a row of another width would show the mistake. The alternative is to refuse both.
-- **How much may a weaver learn of later rows?** She's sent the rug's length and all of its yarns, and its history says whenever the pattern has changed. The alternative is to send only the yarns used so far.
-- **Should a rug's history have a limit?** It has none, so a seated weaver with a script could fill the server's memory with reports of unpicking. The alternative is a limit on each person's calls.
-- **May one weaver finish both parts of a row?** No, since the spec says "until both have finished". So once she has marked her part, the designer can't move her to the other side until the next row. If her partner has left, someone else has to take that seat.
-- **Which way up is a pattern?** The first line typed is row 1, and is woven first. It's drawn at the bottom, as it sits on an upright loom, so that the rug doesn't come out mirrored.
-- **Where is a row divided?** In the middle, unless the designer chooses another knot. The left weaver gets the odd one.
-- **Can a loom or a weaver have several rugs?** Yes. A loom's name is only a label, and nothing stops two rugs from having the same one.
 
 ## Rules that always hold
 Who may see and do what:
-- A weaver sees only the rugs that she's assigned to, and none of their rows beyond the one on the loom.
+- A weaver sees only the rugs that she's assigned to, and none of their rows beyond the one on the loom. She may know a rug's length and its yarns.
 - Only a rug's two weavers move it forward or back, and each marks only her own part finished.
 - A designer sees every rug in the workshop, but changes only her own. An admin may change any.
 - Someone who has just joined is a weaver with no rugs. A visitor sees nothing.
@@ -23,29 +14,36 @@ Who may see and do what:
 Weaving:
 - The two weavers' parts cover every knot of a row exactly once, and each has at least one knot.
 - A loom's two weavers are different people.
-- Neither weaver gets the next row until both parts of this one have been marked finished, by two different people. Whoever marked one part is never seated at the other.
-- A repeated or late press never skips a row. A press counts only for the row that was on her screen, and not for the same row after it has been unpicked or her mark has been taken back.
+- Neither weaver gets the next row until both parts of this one have been marked finished, by two different people. Whoever marked one part is never seated at the other, so one weaver can't finish both.
+- The only other way forward is to withdraw a report of unpicking. That only ever returns a rug to where it stood just before that report, with the same pattern and weavers.
+- A repeated or late press, a withdrawal included, never skips a row. A press counts only for the row that was on her screen, and not for the same row after it has been unpicked or her mark has been taken back. No press from before a withdrawal counts after it.
 - Unpicking moves both weavers back to the start of the same row. If both open the dialog before either has reported, only the first report counts. Whoever opens it later in that row is warned that there's been one.
 - Nobody changes or removes a row that's finished, or that has one part marked finished, or the colors that its letters stand for.
 - While the loom is running, the designer can't change the row that's on it, or where it's divided.
-- If she changes, redivides or removes that row in a pause, or changes its colors, its weavers are told, and no press from before the change counts.
+- A row with no mark isn't woven yet, so a pause unlocks it. If she changes, redivides or removes that row in a pause, or changes its colors, its weavers are told, and no press from before the change counts.
 - Assigning, pausing and editing never move a rug forward or back, or touch a mark, even if the designer is one of its weavers.
 - The knots still needed in a color are all of its knots, less those in finished rows and in a finished part of the current row.
 - A rug's history is never rewritten, and only goes when the rug is deleted.
-- Each woven row, unpicking, change of weavers or pattern, pause and resumption adds one entry to that history. It says what happened, when, and who did it.
+- Each woven row, unpicking, withdrawal, change of weavers or pattern, pause and resumption adds one entry to that history. It says what happened, when, and who did it.
 
 ## Other rules
 - A pattern is 2 to 400 knots wide and 1 to 800 rows long. Case, spaces and blank lines are ignored, and `5R` is saved as `RRRRR`.
+- The first line typed is row 1. It's woven first, and is drawn at the bottom.
+- A row is divided in the middle, unless the designer chooses another knot. The left weaver gets the odd one.
+- A loom's name is only a label, so two rugs may have the same one. A weaver may have several rugs.
 - Each letter starts with a usual color, which the designer can rename or shade for one rug. Two colors in one pattern can't have the same name.
 - A color's name that's blank or too long goes back to the usual one when its letter leaves the pattern.
 - An unsaved pattern and its colors are kept on the designer's device until she saves, cancels or is signed out. A mirror or a flip can be undone until she types in the pattern again.
 - Weaving begins as soon as two weavers are assigned. Anyone whose account isn't disabled can be assigned, including a designer.
 - A weaver can take back her mark until her partner finishes. After that, she reports the row as unpicked.
 - Unpicking always takes out the current row, along with the number of finished rows that's reported. A finished rug can be unpicked or lengthened.
+- Only the weaver who made a rug's latest report can withdraw it, and only once. She can until a part is marked, another report is made, or the pattern, its colors, the weavers or the division is changed. Pausing, resuming, restarting the server, and renaming the rug or its loom don't end that. A report from an earlier release can't be withdrawn.
+- A withdrawal brings back the row's division, its mark and its warnings. Both weavers are told of it until a row is begun, even one whose part is marked.
+- A weaver who is given a side that someone else had is warned, while that part isn't marked, that some of it may be tied. That lasts until she marks it or a row is begun, which includes the same row after it's unpicked or changed.
 - The Finished button, the runs and the choice of direction take no taps for two seconds when a new row arrives, and when she takes her mark back.
-- While a loom is paused, its weavers can report unpicking or take a mark back, but can't mark a part finished.
+- While a loom is paused, its weavers can report unpicking, withdraw a report or take a mark back, but can't mark a part finished.
 - A new division applies from the next row, or at once if the current row isn't locked. Changing a rug's width puts it back in the middle.
 - A mark belongs to its side of the row, so it stays when its weaver is replaced. The newcomer needn't mark that part again, and can take the mark back. But if the first release saved that mark, its weaver can't be replaced until the next row.
 - A rug can be deleted only while none of its rows is locked.
 - The run that a weaver has reached, and the side that she reads from, are kept on her device until she signs out. She can't move to another run in a pause, or while her part is marked. If she changes direction, she stays on the run that she has chosen.
-- A rug shows the latest twelve entries of its history.
+- A rug's history has no limit, and its latest twelve entries are shown.

@@ -14,6 +14,8 @@ Open http://127.0.0.1:8081 and sign in. Invite two weavers under People, and ope
 
 Anyone can also join by herself, as a weaver with no rugs, unless share/joining.stet says otherwise. Designers can invite and disable weavers. Admins can demote or disable each other.
 
+A rug's history has no limit, and the server keeps all of it in memory.
+
 ## What's proved and what's tested
 
 Run `stet prove --thorough` and `stet test --thorough --scripts`. The tests need Chromium and Python 3.
