@@ -13,6 +13,15 @@ test "a number repeats the letter after it" {
   expect write(parse("5R 3B c 11N")) == "RRRRRBBBCNNNNNNNNNNN"
 }
 
+test "a count has to touch the letter after it" {
+  expect parse(each("5 3B", "R5 B3 C", "5 R")) fails Mistake { line: 1, .. }
+  expect problem("RR\n\n2\tB")
+    == "Line 3 has a space after a count. Put each count right before its letter, as in 5R 3B."
+  expect write(parse("5R 3B")) == "RRRRRBBB"
+  expect write(parse("R R B")) == "RRB"
+  expect write(parse("R5B")) == "RBBBBB"
+}
+
 test "each mistake is explained, with its line" {
   expect problem(" \n") == "Type at least one row of color letters."
   expect problem("RRR\n\nBB") == "Line 3 has 2 knots, but the first row has 3."
