@@ -45,4 +45,36 @@ test "a pattern reads back as it was written" (
   expect rest.size >= max_length or write(parse(text)) == text
 }
 
+type Count = Int where 1 <= it <= 20
+type Gap = nothing | space | tab
+
+// A designer may slip, and leave out a run's letter or put a gap before it.
+data TypedRun { count: Count?, inner_gap: Gap, letter: Letter?, gap_after: Gap }
+type TypedRuns = List<TypedRun> where it.size <= 4
+
+table spacing(gap: Gap) -> Str {
+  :nothing => ""
+  :space   => " "
+  :tab     => "\t"
+}
+
+test "a line is read as just the runs that were meant, or else is refused" (runs: TypedRuns) {
+  var typed = "WW", meant = "WW", has_loose_count = false
+  for run in runs {
+    letter = run.letter.map(it => "{Char(it)}") else " "
+    digits = run.count.map(it => "{it}") else ""
+    typed += "{digits}{spacing(run.inner_gap)}{letter}{spacing(run.gap_after)}"
+    meant += letter.trim().repeat(run.count else 1)
+    if run.count is not none and (run.letter is none or run.inner_gap is not :nothing) {
+      has_loose_count = true
+    }
+  }
+
+  if has_loose_count {
+    expect problem(typed).starts_with("Line 1 ") and problem(typed).contains("as in 5R")
+  } else {
+    expect write(parse(typed)) == meant
+  }
+}
+
 test "any text is read or explained" (text: Text) { expect not problem(text).is_empty() }
