@@ -2,7 +2,6 @@
 
 ## Open questions
 - **May a designer seat herself at her own rug?** Today she may, and that's a way round "the designer can't change rows that are already woven". She can report every row unpicked, or take back the mark of the weaver she replaced, and then change those rows. She can even delete a finished rug that way, and its history goes with it. The alternative is to refuse her a seat, or to have the other weaver confirm. Please settle this and the next before a release.
-- **Should a space end a number in a pattern?** Spaces are ignored, so `5 3B` is 53 blue, and `R5 B3 C` is 1 red, 5 blue and 3 cream. Only the drawing or a row of another width would show the mistake. The alternative is to refuse both.
 
 ## Rules that always hold
 Who may see and do what:
@@ -27,7 +26,7 @@ Weaving:
 - Each woven row, unpicking, withdrawal, change of weavers or pattern, pause and resumption adds one entry to that history. It says what happened, when, and who did it.
 
 ## Other rules
-- A pattern is 2 to 400 knots wide and 1 to 800 rows long. Case, spaces and blank lines are ignored, and `5R` is saved as `RRRRR`.
+- A pattern is 2 to 400 knots wide and 1 to 800 rows long. A count has to touch the letter after it, and `5R` is saved as `RRRRR`. Other spaces, case and blank lines are ignored.
 - The first line typed is row 1. It's woven first, and is drawn at the bottom.
 - A row is divided in the middle, unless the designer chooses another knot. The left weaver gets the odd one.
 - A loom's name is only a label, so two rugs may have the same one. A weaver may have several rugs.

@@ -1,5 +1,5 @@
 // Reads a pattern as a designer types it: a line for each row, and a letter for each knot. A number
-// repeats the letter after it, so "5R 3B" is RRRRRBBB.
+// repeats the letter right after it, so "5R 3B" is RRRRRBBB.
 import ./design { Pattern, Row, max_length, max_width }
 
 // Lines count from 1, and include the blank ones.
@@ -30,6 +30,10 @@ pub fn parse(text: Str) -> Pattern fails Mistake {
 }
 
 fn parse_row(typed: Str, line: Size) -> Row fails Mistake {
+  if typed.trim().bytes.last() is some('0'..='9') {
+    fail mistake(line, "ends in a number. Put it before its letter, as in 5R")
+  }
+
   var knots = ""
   var count: Int? = none
   for char in typed.upper_ascii().chars {
@@ -42,11 +46,12 @@ fn parse_row(typed: Str, line: Size) -> Row fails Mistake {
       for _ in 0..repeats { knots.push_char(char) }
     } else if not char.is_space() {
       fail mistake(line, "has “{char}”, which isn't a color letter from A to Z")
+    } else if count is not none {
+      fail mistake(
+        line,
+        "has a space after a count. Put each count right before its letter, as in 5R 3B",
+      )
     }
-  }
-
-  if count is not none {
-    fail mistake(line, "ends in a number. Put it before its letter, as in 5R")
   }
 
   Row.of(knots) else panic("only letters were added")
