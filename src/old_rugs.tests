@@ -5,8 +5,9 @@ import codec
 import server/backend
 import server/private_rows { Private }
 import ../share/design { Design, Row }
+import ../share/runs { Side }
 import ../share/yarns { usual_yarns }
-import ./rug { Rug }
+import ./rug { Arrival, Loom, Place, Rug, seated_rug }
 import ./state { State }
 import ./weaving { Bench }
 
@@ -35,4 +36,59 @@ test "a finished rug that was divided anew has no warning, and one that lost a r
   expect redivided.stage is :finished and redivided.arrival is :in_order
   shortened = anas_bench(opened_hex(last_row_removed))
   expect shortened.stage is :finished and shortened.arrival is :changed
+}
+
+// A rug as commit 14867cf laid it out.
+data OldPlace {
+  woven: Size,
+  split: Size,
+  finished: Side?,
+  finished_by: Text?,
+  turn: Int,
+  arrival: Arrival,
+}
+
+data OldRug {
+  title: Text,
+  designer_id: Text,
+  width: Int,
+  length: Int,
+  loom: Loom?,
+  is_paused: Bool,
+  place: OldPlace,
+  next_split: Size,
+}
+
+fn in_old_layout(rug: Rug) -> List<u8> {
+  Rug { title, designer_id, width, length, loom, is_paused, next_split, .. } = rug
+  Place { woven, split, finished, finished_by, turn, arrival, .. } = rug.place
+  place = OldPlace { woven, split, finished, finished_by, turn, arrival }
+  var row = List<u8>()
+  bytes.write_row(
+    OldRug { title, designer_id, width, length, loom, is_paused, place, next_split },
+    edit row,
+  )
+  row
+}
+
+test "any old rug opens as it was, but with no warning about a row that was never on the loom" {
+  woven = each(0..=3)
+  finished: Side? = if woven < 3 { each(none, :left, :right) } else { none }
+  start = seated_rug(woven: woven, finished: finished)
+  place = Place { ..start.place, turn: 7, arrival: each(:in_order, :unpicked, :changed) }
+  saved = Rug { ..start, place, is_paused: each(false, true), next_split: 2 }
+  rug = opened(in_old_layout(saved))
+
+  // Only a running loom can be woven to its end, and only a paused one can lose its row.
+  was_woven_to_end = woven == 3 and not saved.is_paused
+  arrival: Arrival = if was_woven_to_end and place.arrival is :changed {
+    :in_order
+  } else {
+    place.arrival
+  }
+
+  expect anas_bench(rug).arrival == arrival
+
+  // A flag that was only hidden would come back when a row is added.
+  expect rug == Rug { ..saved, place: Place { ..place, arrival } }
 }
