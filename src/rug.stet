@@ -1,5 +1,6 @@
 // A rug, and the weavers' place in it. Its design is saved apart, since that's large and seldom
 // changes.
+import server/store
 import ../share/design { Length, Width }
 import ../share/progress { Progress }
 import ../share/runs { Side }
@@ -154,3 +155,35 @@ pub fn Rug.changed_place(self, split: Size) -> Place {
   is_flagged = @stage() is :paused or @place.arrival is :changed
   Place { ..@fresh_place(@place.woven, if is_flagged { :changed } else { :in_order }), split }
 }
+
+// ## Rugs that earlier releases saved
+
+pub Rug is store.Row {
+  version = 2
+
+  // One release flagged a finished rug as changed when it was divided anew. A rug that has really
+  // lost its row is still paused, since a finished one can't be resumed.
+  fn upgrade(take old: RugV1) -> Rug {
+    RugV1 { title, designer_id, width, length, loom, is_paused, place, next_split } = take old
+    is_false_flag = place.arrival is :changed and place.woven == length and not is_paused
+    mended = if is_false_flag { Place { ..place, arrival: :in_order } } else { place }
+    Rug { title, designer_id, width, length, loom, is_paused, place: mended, next_split }
+  }
+}
+
+data RugV1 {
+  title: Title,
+  designer_id: Text,
+  width: Width,
+  length: Length,
+  loom: Loom? = none,
+  is_paused: Bool = false,
+  place: Place,
+  next_split: Size,
+}
+  where 0 < place.split < width
+    and 0 < next_split < width
+    and (place.woven < length or (place.woven == length and place.finished is none))
+    and (place.finished_by is none or awaits_someone_else(place, loom))
+
+pub RugV1 is store.Row
