@@ -16,6 +16,8 @@ pub const garden = """
   GGGGGGGGGGGGGRR
   """
 
+pub const stripes = "6R\n6B\n6G"
+
 pub fn plan_of(pattern: Str, title: Str = "Garden") -> Plan {
   Plan { title, pattern, yarns: usual_yarns }
 }
