@@ -48,6 +48,7 @@ export mutation assign(
     (old db).rugs.row(id) is some(was)
       and db.rugs.row(id) is some(now)
       and is_seated_as_sent(was, now, change)
+      and seats_no_manager(was, now, old tx)
   }
 
   rug = access.rug_to_change(db, user, id)
@@ -70,6 +71,15 @@ spec fn is_seated_as_sent(was: Rug, now: Rug, change: Edit<Seating>) -> Bool {
   now.loom is some(loom)
     and (loom.name, loom.left_id, loom.right_id) == (sent.loom_name, sent.left_id, sent.right_id)
     and now.next_split == sent.split
+}
+
+// Whoever has a seat that she didn't have before may not change the pattern.
+spec fn seats_no_manager(was: Rug, now: Rug, tx: Tx) -> Bool {
+  every her_id: Text {
+    if now.side_of(her_id) is some(side) and was.side_of(her_id) != side {
+      tx.members.get(her_id) is some(her) and not was.is_managed_by(her_id, her.role)
+    }
+  }
 }
 
 fn check_weaver(tx: Tx, member_id: Str, field: Str) {

@@ -26,6 +26,15 @@ fn marker_id(rug: Rug) -> Text? {
   if rug.place.finished_by is some(her_id) { her_id } else { rug.loom?.weaver_id(side) }
 }
 
+// Every finished row is still finished, and so is a part that's marked in any name but hers.
+pub fn keeps_others_work(before: Rug, after: Rug, user_id: Str) -> Bool {
+  (was, now) = (before.place, after.place)
+  if now.woven != was.woven { return now.woven > was.woven }
+  was.finished is none
+    or was.finished_by == user_id
+    or (now.finished == was.finished and now.finished_by == was.finished_by)
+}
+
 // Whenever the row or its division changes, both weavers begin a turn that no earlier press names.
 pub fn moves_together(before: Rug, after: Rug) -> Bool {
   if after.place.turn == before.place.turn {

@@ -10,8 +10,8 @@ import ./roles { Role }
 import ./rug { Rug }
 import ./rules {
   changes_only_place, describes, flags_only_real_changes, has_same_knots, is_weavers_work,
-  leaves_weaving_alone, moves_together, needs_entry, remembers_marker, tells_of_changed_row,
-  waits_for_both,
+  keeps_others_work, leaves_weaving_alone, moves_together, needs_entry, remembers_marker,
+  tells_of_changed_row, waits_for_both,
 }
 
 // A form shows the message that follows each `where`.
@@ -111,6 +111,14 @@ pub State is saved_state.Stored {
     kept_same_marker =
       tx.keeps_rule("whoever marked one part can't be given the other", same_marker)
     proved require kept_same_marker
+
+    stays_locked = all_edits(before, after, (was, now) => {
+      not was.is_managed_by(tx.user_id, tx.role) or keeps_others_work(was, now, tx.user_id)
+    })
+
+    kept_stays_locked =
+      tx.keeps_rule("whoever may change a rug can't unlock what's woven", stays_locked)
+    proved require kept_stays_locked
 
     stays_woven = designs.all_changes(before.designs, (id, old_design, new_design) => {
       locked = before.rugs.get(id)?.locked_rows() else 0

@@ -160,6 +160,21 @@ fn dinas_own() -> Rug {
   Rug { ..seated_rug(woven: 1, finished: :right), loom }
 }
 
+const stays_locked = "whoever may change a rug can't unlock what's woven"
+
+test "whoever may change a rug can't unlock what's woven" {
+  who = each("dina", "admin", "dora")
+  expected = if who == "dora" { allowed } else { stays_locked }
+  start = Rug { ..seated_rug(woven: 1), loom: Loom { name: "", left_id: who, right_id: "bea" } }
+  back = Rug { ..start, place: start.fresh_place(0, :unpicked) }
+  expect saving(who, start, back, entry: :unpicked(1, 1, "")) == expected
+
+  finished_by: Text? = each(Text(who), "ana", none)
+  marked = Rug { ..start, place: Place { ..start.place, finished: :left, finished_by } }
+  expect saving(who, marked, Rug { ..marked, place: marked.place.unmarked(:left) })
+    == if finished_by == who { allowed } else { expected }
+}
+
 test "a designer who has a seat can't move the rug while she sets it up" {
   (place, entry) = each(
     (Place { woven: 0, split: 3, turn: 1, arrival: :unpicked }, Happening.unpicked(1, 1, "")),
@@ -167,7 +182,8 @@ test "a designer who has a seat can't move the rug while she sets it up" {
     (Place { woven: 2, split: 3, turn: 1 }, Happening.woven(2)),
   )
   moved = Rug { ..dinas_own(), place }
-  expect saving("dina", dinas_own(), moved, entry: entry) == allowed
+  expect saving("dina", dinas_own(), moved, entry: entry)
+    == if entry is :woven(_) { allowed } else { stays_locked }
 
   with_cy = Loom { name: "", left_id: "dina", right_id: "cy" }
   expect saving("dina", dinas_own(), Rug { ..moved, loom: with_cy }) == own_work
