@@ -1,13 +1,14 @@
 # Notes
 
 ## Open questions
-- **May a designer seat herself at her own rug?** Today she may, and that's a way round "the designer can't change rows that are already woven". She can report every row unpicked, or take back the mark of the weaver she replaced, and then change those rows. She can even delete a finished rug that way, and its history goes with it. The alternative is to refuse her a seat, or to have the other weaver confirm. Please settle this and the next before a release.
+None.
 
 ## Rules that always hold
 Who may see and do what:
 - A weaver sees only the rugs that she's assigned to, and none of their rows beyond the one on the loom. She may know a rug's length and its yarns.
 - Only a rug's two weavers move it forward or back, and each marks only her own part finished.
 - A designer sees every rug in the workshop, but changes only her own. An admin may change any.
+- Nobody who may change a rug's pattern can unlock a finished row, or a part that someone else marked.
 - Someone who has just joined is a weaver with no rugs. A visitor sees nothing.
 
 Weaving:
@@ -33,7 +34,8 @@ Weaving:
 - Each letter starts with a usual color, which the designer can rename or shade for one rug. Two colors in one pattern can't have the same name.
 - A color's name that's blank or too long goes back to the usual one when its letter leaves the pattern.
 - An unsaved pattern and its colors are kept on the designer's device until she saves, cancels or is signed out. A mirror or a flip can be undone until she types in the pattern again.
-- Weaving begins as soon as two weavers are assigned. Anyone whose account isn't disabled can be assigned, including a designer.
+- Weaving begins as soon as two weavers are assigned. Anyone whose account isn't disabled can be assigned, including another designer, but not the rug's own designer or an admin.
+- If one of those already has a seat, from saved data or a change of role, she may keep it, mark her part and take back her own mark. She can't change sides, report unpicking, or take back a mark that's someone else's or has no name.
 - A weaver can take back her mark until her partner finishes. After that, she reports the row as unpicked.
 - Unpicking always takes out the current row, along with the number of finished rows that's reported. A finished rug can be unpicked or lengthened.
 - Only the weaver who made a rug's latest report can withdraw it, and only once. She can until a part is marked, another report is made, or the pattern, its colors, the weavers or the division is changed. Pausing, resuming, restarting the server, and renaming the rug or its loom don't end that. A report from an earlier release can't be withdrawn.
@@ -42,7 +44,7 @@ Weaving:
 - The Finished button, the runs and the choice of direction take no taps for two seconds when a new row arrives, and when she takes her mark back.
 - While a loom is paused, its weavers can report unpicking, withdraw a report or take a mark back, but can't mark a part finished.
 - A new division applies from the next row, or at once if the current row isn't locked. Changing a rug's width puts it back in the middle.
-- A mark belongs to its side of the row, so it stays when its weaver is replaced. The newcomer needn't mark that part again, and can take the mark back. But if the first release saved that mark, its weaver can't be replaced until the next row.
+- A mark belongs to its side of the row, so it stays when its weaver is replaced. The newcomer needn't mark that part again, and can take the mark back unless she may change the pattern. But if the first release saved that mark, its weaver can't be replaced until the next row.
 - A rug can be deleted only while none of its rows is locked.
 - The run that a weaver has reached, and the side that she reads from, are kept on her device until she signs out. She can't move to another run in a pause, or while her part is marked. If she changes direction, she stays on the run that she has chosen.
 - A rug's history has no limit, and its latest twelve entries are shown.

@@ -6,6 +6,8 @@ A web app for a rug workshop. It reads out each row of a rug as runs of colored 
 - **A weaver** sees her part of the row as "5 red, 3 blue", or has it read aloud. She taps a run to keep her place, marks her part finished, and reports any unpicking.
 - **An admin** can do all that a designer can, to anyone's rug, and gives out the roles.
 
+Whoever may change a rug's pattern, which is its designer or any admin, can't be given a seat at it.
+
 ## Starting it
 
     ADMIN_EMAIL=you@example.com ADMIN_PASSWORD=a-long-password stet run --watch
@@ -34,7 +36,8 @@ Run `stet prove --thorough` and `stet test --thorough --scripts`. The tests need
 | The history is true | No mutation changes an entry, or removes one while its rug exists. Each woven row, unpicking, change of weavers or pattern, pause and resumption adds one, with the right rows, the caller's name and the time | Its order and wording on the screen, and the reason for an unpicking |
 
 Where the proofs stop:
-- **The server knows marks, and not knots.** A paused row with no mark can be changed even if some of it is tied. So can any row that's reported unpicked, even by a designer who has seated herself. NOTES.md has both as open questions.
+- **The server knows marks, and not knots.** A paused row with no mark can be changed even if some of it is tied. So can any row that a weaver reports unpicked.
+- **The app can't tell when one person has two accounts.** A designer who weaves her rug under a second one can report its rows unpicked, and then change them.
 - **Nothing about the page is proved.** Its tests check the words that are read aloud, but not a device's voice, or that its screen stays on.
 - **Some rules are checked at run time,** each time that a rug is built: that its weavers are two people, that each has a knot, and that whoever marked one part isn't seated at the other. The proofs rest on those checks, and cover only calls that don't panic. It's proved that assigning, pausing and the weavers' presses never fail them. Beyond that, it's only tested that no request panics.
 - **A mark that the first release saved has no name.** It's taken to be that of the weaver on its side.

@@ -69,6 +69,19 @@ pub fn seat(db: State, user: User, id: Str) -> (Rug, Side) {
   (rug, side)
 }
 
+// Whoever may change the pattern gets no seat, but keeps one that she already has.
+pub fn may_sit(member_id: Str, rank: Int, rug: Rug, side: Side) -> Bool {
+  not rug.is_managed_by(member_id, rank) or rug.side_of(member_id) == side
+}
+
+// She could otherwise unlock woven rows, and then change them.
+pub fn may_unpick(user: User, rug: Rug) -> Bool { not may_change(user, rug) }
+
+// A mark with no name may be that of a weaver whom she replaced.
+pub fn may_take_back(user: User, rug: Rug) -> Bool {
+  not may_change(user, rug) or rug.place.finished_by == user.id
+}
+
 // A weaver sees the rows that are woven and the one on the loom, and never the next.
 pub fn rows_so_far(db: State, user: User, id: Str) -> Picture {
   claim if succeeds {

@@ -61,12 +61,12 @@ test "a weaver can't tell that another rug is being woven" with scenarios {
   set_time_limit(5m)
   two_worlds.run(play, worlds => {
     shop = open_workshop()
-    dina_id = id_of(shop.dina, "Dina")
+    (cy, cy_id) = invited("Cy")
     added = worlds.secretly(owner: shop.bea, outsiders: [shop.ana, anonymous()], () => {
       reply = shop.dina.post_call(Server.plans.add(plan_of("RRYY\nYYRR", title: "Runner")))
       other = Workshop { ..shop, rug: json.decode<Text>(reply.body) }
-      other.assign(dina_id, shop.bea_id)
-      other.finish(shop.dina)
+      other.assign(cy_id, shop.bea_id)
+      other.finish(cy)
       other.finish(shop.bea)
       reply
     })

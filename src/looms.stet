@@ -3,6 +3,7 @@ must only panic explicitly
 
 import calls { Edit }
 import server/backend { Staff, Tx, User }
+import ../share/runs { Side }
 import ./access
 import ./account
 import ./history
@@ -53,8 +54,8 @@ export mutation assign(
 
   rug = access.rug_to_change(db, user, id)
   seating = change.over(seating_of(rug))
-  check_weaver(tx, seating.left_id, "left_id")
-  check_weaver(tx, seating.right_id, "right_id")
+  check_weaver(db, tx, rug, seating.left_id, :left)
+  check_weaver(db, tx, rug, seating.right_id, :right)
   if seating.left_id == seating.right_id {
     fail calls.invalid("Choose two different weavers.", field: "right_id")
   }
@@ -75,17 +76,26 @@ spec fn is_seated_as_sent(was: Rug, now: Rug, change: Edit<Seating>) -> Bool {
 
 // Whoever has a seat that she didn't have before may not change the pattern.
 spec fn seats_no_manager(was: Rug, now: Rug, tx: Tx) -> Bool {
-  every her_id: Text {
-    if now.side_of(her_id) is some(side) and was.side_of(her_id) != side {
+  every side: Side {
+    if now.loom?.weaver_id(side) is some(her_id) and was.loom?.weaver_id(side) != her_id {
       tx.members.get(her_id) is some(her) and not was.is_managed_by(her_id, her.role)
     }
   }
 }
 
-fn check_weaver(tx: Tx, member_id: Str, field: Str) {
+fn check_weaver(db: State, tx: Tx, rug: Rug, member_id: Str, side: Side) {
+  field = "{side.name}_id"
   member = tx.members.get(member_id) else fail calls.invalid("Choose a weaver.", field: field)
   if member.disabled {
     fail calls.invalid("That weaver's account has been disabled.", field: field)
+  }
+
+  if not access.may_sit(member_id, member.role, rug, side) {
+    name = account.name_of(db, member_id)
+    fail calls.invalid(
+      "{name} may change this rug's pattern, so can't be given a seat at it.",
+      field: field,
+    )
   }
 }
 

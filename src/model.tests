@@ -1,16 +1,18 @@
 // A plain model of one loom, written from SPEC.md and NOTES.md, and a test that the server agrees
-// with it. Dina is the rug's designer, and may weave it too.
+// with it. Dina is the rug's designer, and anyone may be made an admin.
 import calls { Edit }
 import server/scenarios { TestClient }
 import ../share/runs { Side }
+import ./account { signed_in }
 import ./looms { Seating }
 import ./main { play }
-import ./people { id_of }
+import ./people { id_of, invited }
 import ./plans
+import ./roles { Role }
 import ./weaving { Turn }
 import ./workshop { Workshop, open_workshop, plan_of }
 
-pub type Person = ana | bea | dina
+pub type Person = ana | bea | cy | dina
 pub type Few = Int where 0 <= it <= 2
 
 pub type Step =
@@ -19,6 +21,7 @@ pub type Step =
   | unpick(Person, rows: Few)
   | assign(left: Person, right: Person, extra_knots: Few)
   | set_paused(Bool)
+  | set_admin(Person, Bool)
   | reverse_row(Few)
   | resize(extra_rows: Few)
 
@@ -34,6 +37,7 @@ pub type News = unpicked | changed
 pub data Model {
   rows: List<Text> = full_pattern,
   seats: List<Person> = [:ana, :bea],
+  are_admins: List<Bool> = [false, false, false, false],
   marks: List<Person?> = [none, none],
   woven: Int = 0,
   split: Int = 2,
@@ -41,7 +45,7 @@ pub data Model {
   is_paused: Bool = false,
   rows_begun: Int = 0,
   news: News? = none,
-  screens: List<Screen> = [Screen {}, Screen { side: :right }, Screen {}],
+  screens: List<Screen> = [Screen {}, Screen { side: :right }, Screen {}, Screen {}],
 }
 
 // Returns whether the step is accepted.
@@ -56,6 +60,7 @@ pub fn Model.apply(edit self, step: Step) -> Bool {
     :take_back(who) => {
       seat = @seat_as_seen(who) else return false
       if @marks[seat] is none { return true }
+      if @may_change_pattern(who) and @marks[seat] != who { return false }
       @marks[seat] = none
       for edit screen in @screens {
         if Int(screen.side) == seat { screen.is_behind = true }
@@ -63,10 +68,15 @@ pub fn Model.apply(edit self, step: Step) -> Bool {
     }
     :unpick(who, rows) => {
       if @seat_as_seen(who) is none or not (0 <= @woven - rows < @rows.size) { return false }
+      if @may_change_pattern(who) { return false }
       @begin_row(@woven - rows, :unpicked)
     }
     :assign(left, right, extra_knots) => {
       if left == right or @marks[0] == right or @marks[1] == left { return false }
+      for seat, who in [left, right] {
+        if @may_change_pattern(who) and @seats[seat] != who { return false }
+      }
+
       @seats = [left, right]
       @next_split = 1 + extra_knots
       if not @is_row_locked() and @split != @next_split {
@@ -77,6 +87,7 @@ pub fn Model.apply(edit self, step: Step) -> Bool {
       if @woven == @rows.size { return false }
       @is_paused = is_paused
     }
+    :set_admin(who, is_admin) => @are_admins[Int(who)] = is_admin
     :reverse_row(_) | :resize(_) => {
       rows = redrawn(@rows, step)
       locked = @woven + (if @is_row_locked() { 1 } else { 0 })
@@ -88,6 +99,8 @@ pub fn Model.apply(edit self, step: Step) -> Bool {
 
   true
 }
+
+pub fn Model.may_change_pattern(self, who: Person) -> Bool { who is :dina or @are_admins[Int(who)] }
 
 fn Model.seat_as_seen(self, who: Person) -> Int? {
   Screen { side, is_behind } = @screens[Int(who)]
@@ -127,15 +140,23 @@ fn redrawn(rows: [Text], step: Step) -> List<Text> {
 }
 
 // The real loom, and the turn that's on each person's screen.
-pub data RealLoom { shop: Workshop, clients: List<TestClient>, ids: List<Text>, turns: List<Turn> }
+pub data RealLoom {
+  shop: Workshop,
+  admin: TestClient,
+  clients: List<TestClient>,
+  ids: List<Text>,
+  turns: List<Turn>,
+}
 
 pub fn open_loom() -> RealLoom {
   shop = open_workshop(pattern: full_pattern.join("\n"))
   (left, right) = (shop.bench(shop.ana).turn, shop.bench(shop.bea).turn)
+  (cy, cy_id) = invited("Cy")
   RealLoom {
-    clients: [shop.ana, shop.bea, shop.dina],
-    ids: [shop.ana_id, shop.bea_id, id_of(shop.dina, "Dina")],
-    turns: [left, right, left],
+    admin: signed_in("admin"),
+    clients: [shop.ana, shop.bea, cy, shop.dina],
+    ids: [shop.ana_id, shop.bea_id, cy_id, id_of(shop.dina, "Dina")],
+    turns: [left, right, left, left],
     shop,
   }
 }
@@ -153,13 +174,18 @@ pub fn RealLoom.send(self, step: Step, model: Model) -> Bool {
       dina.post_call(Server.looms.assign(rug, Edit.of(was, @seating(left, right, 1 + extra_knots))))
     }
     :set_paused(is_paused) => dina.post_call(Server.looms.set_paused(rug, is_paused))
+    :set_admin(who, is_admin) => {
+      role: Role = if is_admin { :admin } else if who is :dina { :designer } else { :weaver }
+      @admin.post_call(Server.people.set_role(@ids[Int(who)], role))
+    }
     :reverse_row(_) | :resize(_) => {
       (was, now) = (model.rows.join("\n"), redrawn(model.rows, step).join("\n"))
       dina.post_call(Server.plans.update(rug, Edit.of(plan_of(was), plan_of(now))))
     }
   }
 
-  expect reply.status() is 200 | 400 | 404
+  is_forbidden = step is :take_back(who) | :unpick(who, _) and model.may_change_pattern(who)
+  expect reply.status() is 200 | 400 | 404 or (is_forbidden and reply.status() == 403)
   reply.status() == 200
 }
 

@@ -4,6 +4,8 @@ import test_tabs { css }
 import server/scenarios { wait }
 import ../share/progress { Progress }
 import ../share/yarns { position }
+import ./account { signed_in }
+import ./looms { Seating }
 import ./main { play }
 import ./people { id_of, invited }
 import ./plans { Plan }
@@ -59,7 +61,16 @@ test "a designer who weaves her own rug leaves the row in hand alone as she sets
     dina_id = id_of(shop.dina, "Dina")
     shop.weave(1)
     shop.finish(shop.bea)
-    shop.assign(dina_id, shop.bea_id)
+
+    // She can only be given the seat while she isn't a designer.
+    (admin, seating) = (signed_in("admin"), shop.detail().seating)
+    admin.send(Server.people.set_role(dina_id, :weaver))
+    _ = admin.send(Server.looms.assign(shop.rug, Edit.of(seating, Seating {
+      ..seating,
+      left_id: dina_id,
+    })))
+
+    admin.send(Server.people.set_role(dina_id, :designer))
     at_work = shop.bench(shop.dina)
     expect at_work.progress == Progress { woven: 1, split: 2, finished: :right }
 

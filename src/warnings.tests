@@ -114,7 +114,9 @@ test "Ana has just the warnings and the buttons that the model has for her" (mov
       expect ana.is_visible("I pressed too soon") == would_count(model, :take_back(:ana))
       expect ana.is_visible("I've finished row {model.woven + 1}")
         == would_count(model, :finish(:ana))
-      expect ana.is_enabled("Report unpicking")
+      may_report = not model.may_change_pattern(:ana)
+      expect ana.is_visible("Report unpicking") == may_report
+      expect not may_report or ana.is_enabled("Report unpicking")
     }
   })
 }

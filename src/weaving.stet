@@ -30,6 +30,8 @@ pub data Bench {
   runs: List<Run>,  // There are none once the rug is finished.
   recent: Picture,  // The current row, and a few of those below it.
   skipped: Size,    // How many rows come before those.
+  may_unpick: Bool,
+  may_take_back: Bool,  // If her part is marked.
 }
 
 const recent_rows = 12
@@ -90,11 +92,11 @@ fn bench_at(db: State, user: User, id: Str) -> Bench {
 
   (rug, side) = access.seat(db, user, id)
   partner = account.name_of(db, rug.loom?.weaver_id(side.other()) else "")
-  bench_from(id, rug, side, partner, access.rows_so_far(db, user, id))
+  bench_from(id, rug, user, side, partner, access.rows_so_far(db, user, id))
 }
 
 // This isn't given the State, so it has no later row to give away.
-fn bench_from(id: Str, rug: Rug, side: Side, partner: Str, so_far: Picture) -> Bench {
+fn bench_from(id: Str, rug: Rug, user: User, side: Side, partner: Str, so_far: Picture) -> Bench {
   span = part(side, rug.place.split, rug.width)
   skipped = max(0, so_far.rows.size - recent_rows)
   Bench {
@@ -111,6 +113,8 @@ fn bench_from(id: Str, rug: Rug, side: Side, partner: Str, so_far: Picture) -> B
     runs: if so_far.rows.get(rug.place.woven) is some(row) { runs_in(row, span) } else { [] },
     recent: Picture { rows: so_far.rows[skipped..], yarns: so_far.yarns },
     skipped,
+    may_unpick: access.may_unpick(user, rug),
+    may_take_back: access.may_take_back(user, rug),
   }
 }
 
@@ -139,7 +143,13 @@ export mutation finish(user: User, edit db: State, edit tx: Tx, id: Text, turn: 
 }
 
 export mutation take_back(user: User, edit db: State, id: Text, turn: Turn) {
-  claim succeeds == is_her_turn(old db, user, id, turn)
+  claim succeeds
+    == (is_her_turn(old db, user, id, turn)
+      and (old db).rugs.row(id) is some(hers)
+      and (not hers.is_managed_by(user.id, user.role)
+        or hers.place.finished != turn.side
+        or hers.place.finished_by == user.id))
+
   claim if succeeds {
     db.rugs.differs_only_at((old db).rugs, id)
       and place_in(old db, id) is some(was)
@@ -148,6 +158,12 @@ export mutation take_back(user: User, edit db: State, id: Text, turn: Turn) {
   }
 
   rug = rug_at(db, user, id, turn)
+  if rug.place.finished == turn.side and not access.may_take_back(user, rug) {
+    fail calls.forbidden(
+      "You may change this rug's pattern, so you can't take back someone else's mark."
+    )
+  }
+
   db.rugs.put(id, moves.take_back(rug, turn.side, turn.number))
 }
 
@@ -163,6 +179,7 @@ export mutation unpick(
   claim succeeds
     == (is_her_turn(old db, user, id, turn)
       and (old db).rugs.row(id) is some(hers)
+      and not hers.is_managed_by(user.id, user.role)
       and 0 <= hers.place.woven - rows < hers.length)
 
   claim if succeeds {
@@ -174,6 +191,10 @@ export mutation unpick(
   }
 
   rug = rug_at(db, user, id, turn)
+  if not access.may_unpick(user, rug) {
+    fail calls.forbidden("You may change this rug's pattern, so you can't report unpicking.")
+  }
+
   moved = moves.unpick(rug, rows, turn.number)
   history.record(edit db, edit tx, id, :unpicked(rows, moved.place.woven + 1, reason))
   db.rugs.put(id, moved)

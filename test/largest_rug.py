@@ -3,6 +3,7 @@
 import http.cookiejar
 import json
 import os
+import re
 import subprocess
 import time
 import urllib.request
@@ -10,47 +11,75 @@ import uuid
 
 WIDTH, LENGTH = 400, 800
 URL = os.environ["URL"].rstrip("/")
-opener = urllib.request.build_opener(urllib.request.HTTPCookieProcessor(http.cookiejar.CookieJar()))
+PASSWORD = "a-long-password"
+LOG = "server.log"
 
 
-def call(route, **arguments):
-    headers = {"content-type": "application/json", "origin": URL, "idempotency-key": uuid.uuid4().hex}
-    request = urllib.request.Request(f"{URL}/_calls/{route}", json.dumps(arguments).encode(), headers)
-    with opener.open(request, timeout=30) as reply:
-        return json.loads(reply.read() or "null")
+def new_client():
+    opener = urllib.request.build_opener(urllib.request.HTTPCookieProcessor(http.cookiejar.CookieJar()))
+
+    def call(route, **arguments):
+        headers = {"content-type": "application/json", "origin": URL, "idempotency-key": uuid.uuid4().hex}
+        request = urllib.request.Request(f"{URL}/_calls/{route}", json.dumps(arguments).encode(), headers)
+        with opener.open(request, timeout=30) as reply:
+            return json.loads(reply.read() or "null")
+
+    return call
 
 
 def wait_until_serving():
     for _ in range(300):
         try:
-            return opener.open(f"{URL}/healthz", timeout=5).close()
+            return urllib.request.urlopen(f"{URL}/healthz", timeout=5).close()
         except OSError:
             time.sleep(0.1)
     raise SystemExit("the server didn't start")
 
 
+def mailed_code(log):
+    printed = ""
+    for _ in range(300):
+        printed += log.read()
+        if link := re.search(r"https?://\S+#([\w.~-]+)[^\w.~-]", printed):
+            return link[1]
+        time.sleep(0.1)
+    raise SystemExit(f"no invitation was printed in: {printed}")
+
+
+def invited(admin, name):
+    weaver, email = new_client(), f"{name.lower()}@example.com"
+    with open(LOG) as log:
+        log.seek(0, os.SEEK_END)
+        admin("people/invite", name=name, email=email, role="weaver")
+        weaver("reset/set_password", code=mailed_code(log), password=PASSWORD)
+    weaver("account/sign_in", email=email, password=PASSWORD)
+    return weaver
+
+
 def weave_largest_rug():
-    call("account/sign_in", email="admin@example.com", password="a-long-password")
-    call("people/invite", name="Bea", email="bea@example.com", role="weaver")
-    admin, bea = (person["id"] for person in call("looms/candidates"))
+    admin = new_client()
+    admin("account/sign_in", email="admin@example.com", password=PASSWORD)
+    ana, bea = invited(admin, "Ana"), invited(admin, "Bea")
+    _, ana_id, bea_id = (person["id"] for person in admin("looms/candidates"))
 
     # Every knot is a run of its own.
     pattern = "\n".join(["RB" * (WIDTH // 2)] * LENGTH)
-    plan = {"title": "Palace", "pattern": pattern, "yarns": call("plans/starting_yarns")}
-    rug = call("plans/add", plan=plan)
-    empty = call("rugs/detail", id=rug)["seating"]
-    call("looms/assign", id=rug, change={"was": empty, "now": {**empty, "left_id": admin, "right_id": bea}})
-    call("plans/update", id=rug, change={"was": plan, "now": {**plan, "pattern": pattern[:-1] + "G"}})
+    plan = {"title": "Palace", "pattern": pattern, "yarns": admin("plans/starting_yarns")}
+    rug = admin("plans/add", plan=plan)
+    empty = admin("rugs/detail", id=rug)["seating"]
+    admin("looms/assign", id=rug, change={"was": empty, "now": {**empty, "left_id": ana_id, "right_id": bea_id}})
+    admin("plans/update", id=rug, change={"was": plan, "now": {**plan, "pattern": pattern[:-1] + "G"}})
 
-    bench = call("weaving/bench", id=rug)
-    assert len(bench["runs"]) == WIDTH // 2
-    call("weaving/finish", id=rug, turn=bench["turn"])
-    needed = {yarn["name"]: yarn["needed"] for yarn in call("rugs/detail", id=rug)["yarns"]}
+    bench = ana("weaving/bench", id=rug)
+    assert len(bench["runs"]) == len(bea("weaving/bench", id=rug)["runs"]) == WIDTH // 2
+    ana("weaving/finish", id=rug, turn=bench["turn"])
+    needed = {yarn["name"]: yarn["needed"] for yarn in admin("rugs/detail", id=rug)["yarns"]}
     assert needed == {"red": 159_900, "blue": 159_899, "green": 1}, needed
 
 
-settings = {"ADMIN_EMAIL": "admin@example.com", "ADMIN_PASSWORD": "a-long-password", "SMTP": "log"}
-server = subprocess.Popen([os.environ["PROGRAM"]], env={**os.environ, **settings})
+settings = {"ADMIN_EMAIL": "admin@example.com", "ADMIN_PASSWORD": PASSWORD, "SMTP": "log"}
+with open(LOG, "w") as output:
+    server = subprocess.Popen([os.environ["PROGRAM"]], env={**os.environ, **settings}, stdout=output, stderr=output)
 try:
     wait_until_serving()
     weave_largest_rug()

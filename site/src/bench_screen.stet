@@ -38,7 +38,8 @@ view BenchScreen(id: Text) at "/weave/{id}" in Shell {
     <header id="bench-top" class="row">
       <Heading bench={@bench}/>
       <div class="row">
-        <ReadAloudButton bench={@bench} place={@place}/><UnpickButton bench={@bench}/>
+        <ReadAloudButton bench={@bench} place={@place}/>
+        if @bench.may_unpick { <UnpickButton bench={@bench}/> }
       </div>
     </header>
     <News bench={@bench}/>
@@ -74,6 +75,11 @@ view News(bench: Bench) {
     </p>
   }
   if warning_for(bench) is some(words) { <p class="alert warning" role="status">{words}</p> }
+  if not bench.may_unpick {
+    <p class="muted">
+      "You may change this rug's pattern, so you can't report unpicking or take back someone else's mark."
+    </p>
+  }
 }
 
 // When the second weaver finishes, the next row arrives at once. The other half of a double tap
@@ -132,7 +138,9 @@ view FinishBar(bench: Bench, ready_for: Turn) {
 
 view HerMark(bench: Bench) {
   "Your part of row {bench.progress.woven + 1} is marked finished."
-  <button class="link" on.click={await Server.weaving.take_back(bench.id, bench.turn)}>
-    "I pressed too soon"
-  </button>
+  if bench.may_take_back {
+    <button class="link" on.click={await Server.weaving.take_back(bench.id, bench.turn)}>
+      "I pressed too soon"
+    </button>
+  }
 }
