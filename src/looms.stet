@@ -7,7 +7,7 @@ import ../share/runs { Side }
 import ./access
 import ./account
 import ./history
-import ./rug { Loom, LoomName, Rug }
+import ./rug { Loom, LoomName, Place, Rug }
 import ./state { database, State }
 
 // What the form holds. An id is "" until a weaver is chosen.
@@ -62,7 +62,7 @@ export mutation assign(
 
   loom = Loom { name: seating.loom_name, left_id: seating.left_id, right_id: seating.right_id }
   check_row_stays_shared(db, rug, loom)
-  db.rugs.put(id, Rug { ..divided(rug, seating.split), loom })
+  db.rugs.put(id, seated(divided(rug, seating.split), loom))
   history.record(edit db, edit tx, id, :assigned(seating.left_id, seating.right_id))
   seating
 }
@@ -138,6 +138,17 @@ fn divided(rug: Rug, split: Int) -> Rug {
   } else {
     Rug { ..planned, place: rug.changed_place(split) }
   }
+}
+
+// A rug that has had no weavers, or is finished, has no half-tied part to take over.
+fn seated(rug: Rug, loom: Loom) -> Rug {
+  var place = rug.place
+  if rug.loom is some(was) and rug.stage() is not :finished {
+    if loom.left_id != was.left_id { place.taken_over.0 = true }
+    if loom.right_id != was.right_id { place.taken_over.1 = true }
+  }
+
+  Rug { ..rug, loom, place }
 }
 
 export mutation set_paused(user: User, edit db: State, edit tx: Tx, id: Text, is_paused: Bool) {

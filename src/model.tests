@@ -39,6 +39,7 @@ pub data Model {
   seats: List<Person> = [:ana, :bea],
   are_admins: List<Bool> = [false, false, false, false],
   marks: List<Person?> = [none, none],
+  are_newcomers: List<Bool> = [false, false],
   woven: Int = 0,
   split: Int = 2,
   next_split: Int = 2,
@@ -54,7 +55,7 @@ pub fn Model.apply(edit self, step: Step) -> Bool {
     :finish(who) => {
       seat = @seat_as_seen(who) else return false
       if @is_paused or @woven == @rows.size { return false }
-      if @marks[seat] is none { @marks[seat] = who }
+      if @marks[seat] is none { (@marks[seat], @are_newcomers[seat]) = (who, false) }
       if @marks.all(mark => mark is not none) { @begin_row(@woven + 1, none) }
     }
     :take_back(who) => {
@@ -77,10 +78,14 @@ pub fn Model.apply(edit self, step: Step) -> Bool {
         if @may_change_pattern(who) and @seats[seat] != who { return false }
       }
 
-      @seats = [left, right]
       @next_split = 1 + extra_knots
       if not @is_row_locked() and @split != @next_split {
         @begin_row(@woven, if @woven < @rows.size { some(:changed) } else { @news })
+      }
+
+      for seat, who in [left, right] {
+        if @seats[seat] != who and @woven < @rows.size { @are_newcomers[seat] = true }
+        @seats[seat] = who
       }
     }
     :set_paused(is_paused) => {
@@ -115,6 +120,7 @@ fn Model.begin_row(edit self, woven: Int, news: News?) {
   (@woven, @split, @news) = (woven, @next_split, news)
   @rows_begun += 1
   @marks = [none, none]
+  @are_newcomers = [false, false]
   for edit screen in @screens { screen.is_behind = true }
 }
 
@@ -213,6 +219,7 @@ pub data Sight {
   is_paused: Bool,
   seats: List<Person>,
   are_marked: List<Bool>,
+  are_newcomers: List<Bool>,
   parts: List<Text>,
   needed: List<u8>,
 }
@@ -224,6 +231,7 @@ pub fn Model.sight(self) -> Sight {
     is_paused: @is_paused and @woven < @rows.size,
     seats: @seats,
     are_marked: @marks.map(mark => mark is not none),
+    are_newcomers: @are_newcomers,
     parts: [@knots_for(0), @knots_for(1)],
     needed: @untied_knots().bytes.sorted(),
   }
@@ -232,15 +240,16 @@ pub fn Model.sight(self) -> Sight {
 pub fn RealLoom.sight(self) -> Sight {
   rug = @shop.detail()
   seated = [rug.seating.left_id, rug.seating.right_id].filter_map(id => @ids.find(id))
+  benches = seated.map(who => @shop.bench(@clients[who]))
   Sight {
     rows: rug.picture.rows.join(" "),
     woven: rug.progress.woven,
     is_paused: rug.stage is :paused,
     seats: seated.map(who => Person.all[who]),
     are_marked: Side.all.map(side => rug.progress.finished == side),
-    parts: seated.map(who => {
-      runs = @shop.bench(@clients[who]).runs
-      runs.map(run => "{Char(run.letter)}".repeat(run.span.size())).join("")
+    are_newcomers: benches.map(bench => bench.is_taken_over),
+    parts: benches.map(bench => {
+      bench.runs.map(run => "{Char(run.letter)}".repeat(run.span.size())).join("")
     }),
     needed: rug.yarns.flat_map(yarn => List.filled(yarn.needed, u8(yarn.letter))),
   }

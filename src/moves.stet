@@ -3,7 +3,7 @@ must only panic explicitly
 
 import calls
 import ../share/runs { Side }
-import ./rug { Place, Rug }
+import ./rug { Rug }
 
 // Marks one part finished. `turn` is the one that was on the weaver's screen.
 pub fn finish(rug: Rug, side: Side, turn: Int) -> Rug {
@@ -13,7 +13,7 @@ pub fn finish(rug: Rug, side: Side, turn: Int) -> Rug {
   }
 
   claim if succeeds and rug.place.finished is none {
-    result.place == Place { ..rug.place, finished: side, finished_by: rug.loom?.weaver_id(side) }
+    result.place == rug.place.marked(side, rug.loom?.weaver_id(side))
   }
 
   claim if succeeds and rug.place.finished == side { result == rug }
@@ -29,8 +29,7 @@ pub fn finish(rug: Rug, side: Side, turn: Int) -> Rug {
   if rug.place.finished == side.other() {
     Rug { ..rug, place: rug.fresh_place(rug.place.woven + 1, :in_order) }
   } else {
-    finished_by = rug.loom?.weaver_id(side)
-    Rug { ..rug, place: Place { ..rug.place, finished: side, finished_by } }
+    Rug { ..rug, place: rug.place.marked(side, rug.loom?.weaver_id(side)) }
   }
 }
 

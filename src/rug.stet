@@ -30,10 +30,29 @@ pub data Place {
   // How often the left and the right mark have been taken back in this turn. A press names its own
   // side's count too, so taking back voids her earlier presses and not her partner's.
   take_backs: (Int, Int) = (0, 0),
+
+  // Whether the left and the right side have changed hands in this turn, since they were last
+  // marked.
+  taken_over: (Bool, Bool) = (false, false),
+}
+
+pub fn Place.is_taken_over(self, side: Side) -> Bool {
+  if side is :left { @taken_over.0 } else { @taken_over.1 }
 }
 
 pub fn Place.take_backs_on(self, side: Side) -> Int {
   if side is :left { @take_backs.0 } else { @take_backs.1 }
+}
+
+// The place once this side's part has been marked, while the other isn't.
+pub fn Place.marked(self, side: Side, finished_by: Text?) -> Place {
+  claim result == Place { ..self, finished: side, finished_by, taken_over: result.taken_over }
+  claim not result.is_taken_over(side)
+  claim result.is_taken_over(side.other()) == @is_taken_over(side.other())
+
+  (left, right) = @taken_over
+  taken_over = if side is :left { (false, right) } else { (left, false) }
+  Place { ..self, finished: side, finished_by, taken_over }
 }
 
 // The place once this side's mark has been taken back.
@@ -146,6 +165,7 @@ pub fn Rug.fresh_place(self, woven: Size, arrival: Arrival) -> Place {
     turn: @place.turn + 1,
     arrival,
     take_backs: (0, 0),
+    taken_over: (false, false),
   }
 }
 

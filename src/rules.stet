@@ -1,6 +1,7 @@
 // What `State.rules` asks of a rug that has changed. These compare the rug before and after,
 // without calling the moves that they judge.
 import ../share/design { Design }
+import ../share/runs { Side }
 import ./event { Happening }
 import ./rug { Place, Rug }
 
@@ -47,7 +48,7 @@ pub fn moves_together(before: Rug, after: Rug) -> Bool {
 // Setting a rug up neither loses nor gains any weaving, and doesn't touch a row that's in hand.
 pub fn leaves_weaving_alone(before: Rug, after: Rug) -> Bool {
   (was, now) = (before.place, after.place)
-  if now == was { return true }
+  if now == Place { ..was, taken_over: now.taken_over } { return true }
   not before.has_row_in_hand()
     and now.turn > was.turn
     and now.woven == was.woven
@@ -70,7 +71,7 @@ pub fn is_weavers_work(before: Rug, after: Rug, user_id: Str) -> Bool {
   if was.finished == side { return now == was.unmarked(side) }
   was.finished is none
     and not before.is_paused
-    and now == Place { ..was, finished: side, finished_by: user_id }
+    and now == was.marked(side, user_id)
 }
 
 pub fn changes_only_place(before: Rug, after: Rug) -> Bool {
@@ -92,9 +93,20 @@ pub fn tells_of_changed_row(before: Rug, after: Rug, was: Design, now: Design) -
 // If the designer has a paused row begun again, as by dividing it anew, it's flagged as changed.
 // Otherwise there's no row on the loom, so she neither raises that flag nor clears it.
 pub fn flags_only_real_changes(before: Rug, after: Rug) -> Bool {
-  if after.place == before.place or not leaves_weaving_alone(before, after) { return true }
+  if after.place.turn == before.place.turn or not leaves_weaving_alone(before, after) { return true }
   (after.place.arrival is :changed)
     == (before.stage() is :paused or before.place.arrival is :changed)
+}
+
+// A side is flagged from when it changes hands with a row on the loom, until it's marked or a row
+// is begun, and at no other time.
+pub fn flags_takeover(before: Rug, after: Rug, side: Side) -> Bool {
+  (was, now) = (before.place, after.place)
+  changes_hands = before.loom is some(seats)
+    and after.side_of(seats.weaver_id(side)) != side
+    and now.woven < after.length
+  ends = now.turn != was.turn or (now.finished == side and was.finished != side)
+  now.is_taken_over(side) == (changes_hands or (was.is_taken_over(side) and not ends))
 }
 
 // Every knot of the first `count` rows has the same letter and the same yarn.

@@ -9,9 +9,9 @@ import ./event { Event }
 import ./roles { Role }
 import ./rug { Rug }
 import ./rules {
-  changes_only_place, describes, flags_only_real_changes, has_same_knots, is_weavers_work,
-  keeps_others_work, leaves_weaving_alone, moves_together, needs_entry, remembers_marker,
-  tells_of_changed_row, waits_for_both,
+  changes_only_place, describes, flags_only_real_changes, flags_takeover, has_same_knots,
+  is_weavers_work, keeps_others_work, leaves_weaving_alone, moves_together, needs_entry,
+  remembers_marker, tells_of_changed_row, waits_for_both,
 }
 
 // A form shows the message that follows each `where`.
@@ -141,6 +141,13 @@ pub State is saved_state.Stored {
 
     kept_are_told = tx.keeps_rule("if the row on the loom changes, its weavers are told", are_told)
     proved require kept_are_told
+
+    is_warned = all_edits(before, after, (was, now) => {
+      flags_takeover(was, now, :left) and flags_takeover(was, now, :right)
+    })
+
+    kept_is_warned = tx.keeps_rule("just the weaver who takes over a part is warned", is_warned)
+    proved require kept_is_warned
 
     history_stays = events.all_changes(
       before.events,

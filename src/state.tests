@@ -208,7 +208,8 @@ test "whoever marked one part can't be given the other" {
   signed = Rug { ..nameless, place: Place { ..nameless.place, finished_by: "ana" } }
   (loom, entry) =
     (Loom { name: "", left_id: "cy", right_id: "bea" }, Happening.assigned("cy", "bea"))
-  expect saving("dina", signed, Rug { ..signed, loom }, entry: entry) == allowed
+  place = Place { ..signed.place, taken_over: (true, false) }
+  expect saving("dina", signed, Rug { ..signed, loom, place }, entry: entry) == allowed
   expect saving("dina", nameless, Rug { ..nameless, loom }, entry: entry) == rule
 }
 
@@ -252,6 +253,14 @@ test "a new division is flagged if there's a row on the loom, and not otherwise"
   place = start.fresh_place(start.place.woven, each(:changed, :in_order))
   is_right = (place.arrival is :changed) == (place.woven == 1)
   expect saving("dina", start, Rug { ..start, place }) == if is_right { allowed } else { rule }
+}
+
+test "just the weaver who takes over a part is warned" {
+  rule = "just the weaver who takes over a part is warned"
+  (start, loom) = (seated_rug(woven: each(1, 3)), Loom { name: "", left_id: "cy", right_id: "bea" })
+  place = Place { ..start.place, taken_over: (each(false, true), each(false, true)) }
+  expect saving("dina", start, Rug { ..start, loom, place }, entry: :assigned("cy", "bea"))
+    == if place.taken_over == (place.woven == 1, false) { allowed } else { rule }
 }
 
 test "a rug is the size of its design" {
@@ -307,7 +316,8 @@ test "an entry about one thing can't stand in for another" {
   expect saving("dina", rug, Rug { ..rug, is_paused: true }, entry: seats) == rule
   expect redrawing("dina", rug, design_of("5R\n5B\n5G"), entry: seats) == rule
   loom = Loom { name: "", left_id: "cy", right_id: "bea" }
-  expect saving("dina", rug, Rug { ..rug, loom, is_paused: true }, entry: :paused) == rule
+  place = Place { ..rug.place, taken_over: (true, false) }
+  expect saving("dina", rug, Rug { ..rug, loom, place, is_paused: true }, entry: :paused) == rule
 }
 
 test "a rug's history leaves nothing out" {

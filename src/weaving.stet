@@ -24,6 +24,7 @@ pub data Bench {
   stage: Stage,
   turn: Turn,
   arrival: Arrival,
+  is_taken_over: Bool,  // Someone else may have tied some of her part.
   progress: Progress,
   length: Size,
   part: Span,
@@ -75,6 +76,7 @@ spec fn Bench.is_true_for(self, db: State, user: User) -> Bool {
       == (woven, split, finished, turn)
     and (@stage, @arrival, @length) == (rug.stage(), rug.place.arrival, rug.length)
     and @turn.take_backs == rug.place.take_backs_on(@turn.side)
+    and @is_taken_over == rug.place.is_taken_over(@turn.side)
     and (@part.start, @part.end)
       == (if @turn.side is :left { (0, split) } else { (split, rug.width) })
     and (if design.rows.get(woven) is some(row) {
@@ -107,6 +109,7 @@ fn bench_from(id: Str, rug: Rug, user: User, side: Side, partner: Str, so_far: P
     stage: rug.stage(),
     turn: Turn { number: rug.place.turn, side, take_backs: rug.place.take_backs_on(side) },
     arrival: rug.place.arrival,
+    is_taken_over: rug.place.is_taken_over(side),
     progress: rug.progress(),
     length: rug.length,
     part: span,
@@ -127,7 +130,7 @@ export mutation finish(user: User, edit db: State, edit tx: Tx, id: Text, turn: 
       and place_in(old db, id) is some(was)
       and place_in(db, id) is some(now)
       and match was.finished {
-        none => now == Place { ..was, finished: turn.side, finished_by: user.id }
+        none => now == was.marked(turn.side, user.id)
         some(side) if side == turn.side => now == was
         some(_) => now.woven == was.woven + 1 and now.finished is none
       }

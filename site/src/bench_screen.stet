@@ -10,7 +10,7 @@ import ./history_list { HistoryList }
 import ./layout { Shell }
 import ./run_list { RunList }
 import ./unpick_dialog { UnpickButton }
-import ./warnings { warning_for }
+import ./warnings { warnings_for }
 
 // Each id is how many runs to move by. A page turner's pedal sends these keys too.
 const steps: List<Command<Int>> = [
@@ -74,7 +74,7 @@ view News(bench: Bench) {
       "The designer has paused this loom. Your place is kept, but this row may change."
     </p>
   }
-  if warning_for(bench) is some(words) { <p class="alert warning" role="status">{words}</p> }
+  for words in warnings_for(bench) { <p class="alert warning" role="status">{words}</p> }
   if not bench.may_unpick {
     <p class="muted">
       "You may change this rug's pattern, so you can't report unpicking or take back someone else's mark."

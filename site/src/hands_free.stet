@@ -6,7 +6,7 @@ import tab
 import ../../share/runs { Run }
 import ../../src/weaving { Bench }
 import ./bookmark { bookmark }
-import ./warnings { warning_for }
+import ./warnings { warnings_for }
 
 // This is a port so that a test can hear what's said.
 pub port Voice {
@@ -31,11 +31,18 @@ pub view ReadAloudButton(bench: Bench, place: bookmark) {
   live words = announcement(bench, place.runs, place.tied)
   live turn = bench.turn
 
+  // She may be partway through her runs when these come, so she hears them once, and not at each
+  // step.
+  live news: List<Text> = if bench.is_taken_over { warnings_for(bench) } else { [] }
+  var heard: List<Text> = []
+
   task speak {
     run while @is_on
-    restart on @words, @turn  // A row that's begun again may have the same words.
+    restart on @words, @news, @turn  // A row that's begun again may have the same words.
 
-    Voice.say(@words)
+    unheard = @news.filter(item => not @heard.has(item) and not @words.contains(item))
+    Voice.say((unheard + [@words]).join(" "))
+    @heard = @news
   }
 
   <button
@@ -51,15 +58,15 @@ pub view ReadAloudButton(bench: Bench, place: bookmark) {
 
 // She hears her whole part as a row begins, and then each run as she steps to it.
 fn announcement(bench: Bench, runs: [Run], tied: Size) -> Text {
-  warning = warning_for(bench)
+  warnings = warnings_for(bench).join(" ")
   if bench.stage is not :weaving {
     status = if bench.stage is :finished { "The rug is finished." } else { "The loom is paused." }
-    return if warning is some(words) { "{status} {words}" } else { status }
+    return if warnings.is_empty() { status } else { "{status} {warnings}" }
   }
 
   current = runs.get(tied) else return "Waiting for {bench.partner}."
   if tied > 0 { return "{in_words(bench, current)}." }
-  opening = warning else "Row {bench.progress.woven + 1}."
+  opening = if warnings.is_empty() { "Row {bench.progress.woven + 1}." } else { warnings }
   whole_part = runs.map(run => in_words(bench, run)).join(", then ")
   "{opening} {whole_part}."
 }

@@ -1,8 +1,19 @@
 // What a weaver has to know before she goes on. Her screen and its voice both use these words.
 import ../../src/weaving { Bench }
 
-pub fn warning_for(bench: Bench) -> Text? {
-  if bench.progress.finished == bench.turn.side { return none }
+pub fn warnings_for(bench: Bench) -> List<Text> {
+  var warnings = List<Text>()
+  if bench.progress.finished == bench.turn.side { return warnings }
+  if arrival_warning(bench) is some(words) { warnings.push(words) }
+  if bench.is_taken_over {
+    (side, row) = (bench.turn.side.name, bench.progress.woven + 1)
+    warnings.push("You've taken over the {side} part of row {row}. Some of it may already be tied.")
+  }
+
+  warnings
+}
+
+fn arrival_warning(bench: Bench) -> Text? {
   row = bench.progress.woven + 1
   match bench.arrival {
     :in_order => none
