@@ -132,7 +132,8 @@ fn divided(rug: Rug, split: Int) -> Rug {
     fail calls.invalid("Give the left weaver from 1 to {rug.width - 1} knots.", field: "split")
   }
 
-  planned = Rug { ..rug, next_split: split }
+  report = if split == rug.next_split { rug.report } else { none }
+  planned = Rug { ..rug, next_split: split, report }
   if rug.has_row_in_hand() or split == rug.place.split {
     planned
   } else {
@@ -140,20 +141,22 @@ fn divided(rug: Rug, split: Int) -> Rug {
   }
 }
 
-// A rug that has had no weavers, or is finished, has no half-tied part to take over.
 fn seated(rug: Rug, loom: Loom) -> Rug {
+  was = rug.loom else return Rug { ..rug, loom, report: none }
+  if (loom.left_id, loom.right_id) == (was.left_id, was.right_id) { return Rug { ..rug, loom } }
   var place = rug.place
-  if rug.loom is some(was) and rug.stage() is not :finished {
+  if rug.stage() is not :finished {
     if loom.left_id != was.left_id { place.taken_over.0 = true }
     if loom.right_id != was.right_id { place.taken_over.1 = true }
   }
 
-  Rug { ..rug, loom, place }
+  Rug { ..rug, loom, place, report: none }
 }
 
 export mutation set_paused(user: User, edit db: State, edit tx: Tx, id: Text, is_paused: Bool) {
   claim if succeeds { db.has_weaving_of(old db, id) }
   claim if succeeds { db.rugs.row(id)?.is_paused == is_paused }
+  claim db.rugs.row(id)?.report == (old db).rugs.row(id)?.report
 
   rug = access.rug_to_change(db, user, id)
   if rug.stage() is :draft | :finished { fail calls.invalid("This rug isn't being woven.") }

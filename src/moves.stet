@@ -3,7 +3,7 @@ must only panic explicitly
 
 import calls
 import ../share/runs { Side }
-import ./rug { Rug }
+import ./rug { Report, Rug }
 
 // Marks one part finished. `turn` is the one that was on the weaver's screen.
 pub fn finish(rug: Rug, side: Side, turn: Int) -> Rug {
@@ -27,9 +27,9 @@ pub fn finish(rug: Rug, side: Side, turn: Int) -> Rug {
 
   if rug.place.finished == side { return rug }
   if rug.place.finished == side.other() {
-    Rug { ..rug, place: rug.fresh_place(rug.place.woven + 1, :in_order) }
+    Rug { ..rug, place: rug.fresh_place(rug.place.woven + 1, :in_order), report: none }
   } else {
-    Rug { ..rug, place: rug.place.marked(side, rug.loom?.weaver_id(side)) }
+    Rug { ..rug, place: rug.place.marked(side, rug.loom?.weaver_id(side)), report: none }
   }
 }
 
@@ -46,7 +46,7 @@ pub fn take_back(rug: Rug, side: Side, turn: Int) -> Rug {
 }
 
 // Takes out whatever was tied of the current row, and this many finished rows below it.
-pub fn unpick(rug: Rug, rows: Size, turn: Int) -> Rug {
+pub fn unpick(rug: Rug, by_id: Str, rows: Size, turn: Int) -> Rug {
   claim succeeds == (turn == rug.place.turn and 0 <= rug.place.woven - rows < rug.length)
   claim if succeeds {
     result.place.woven == rug.place.woven - rows and result.place.finished is none
@@ -59,7 +59,11 @@ pub fn unpick(rug: Rug, rows: Size, turn: Int) -> Rug {
   }
 
   if woven - rows == rug.length { fail calls.invalid("Say how many rows were unpicked.") }
-  Rug { ..rug, place: rug.fresh_place(woven - rows, :unpicked) }
+  Rug {
+    ..rug,
+    place: rug.fresh_place(woven - rows, :unpicked),
+    report: Report { by_id, place: rug.place },
+  }
 }
 
 fn check_turn(rug: Rug, turn: Int) {
@@ -85,11 +89,16 @@ pub fn a_second_press_changes_nothing(rug: Rug, side: Side, turn: Int) -> Bool f
   twice == once
 }
 
-pub fn a_second_report_is_refused(rug: Rug, rows: Size, again: Size, turn: Int) -> Bool
-    fails nothing {
+pub fn a_second_report_is_refused(
+  rug: Rug,
+  ids: (Text, Text),
+  rows: Size,
+  again: Size,
+  turn: Int,
+) -> Bool fails nothing {
   claim result
 
-  once = unpick(rug, rows, turn) catch _ { return true }
-  _ = unpick(once, again, turn) catch _ { return true }
+  once = unpick(rug, ids.0, rows, turn) catch _ { return true }
+  _ = unpick(once, ids.1, again, turn) catch _ { return true }
   false
 }

@@ -8,7 +8,7 @@ test "the next row comes only when both have finished, in either order" {
 }
 
 test "a late press doesn't count for the same row after it's been unpicked" {
-  again = unpick(seated_rug(woven: 1, finished: :left), 0, 0)
+  again = unpick(seated_rug(woven: 1, finished: :left), "ana", 0, 0)
   expect again.place.woven == 1 and again.place.finished is none
   expect finish(again, :right, 0) fails e and e.message.contains("both back at row 2")
 }
@@ -22,9 +22,9 @@ test "a weaver takes back her own mark, and not her partner's" {
 test "a finished rug has no row to finish, but can be unpicked" {
   rug = seated_rug(woven: 3)
   expect finish(rug, :left, 0) fails e and e.message == "There's no row on the loom to finish."
-  expect unpick(rug, 0, 0) fails e and e.message == "Say how many rows were unpicked."
-  expect unpick(rug, 4, 0) fails e and e.message == "This rug has only 3 finished rows."
-  expect unpick(rug, 1, 0).stage() is :weaving
+  expect unpick(rug, "ana", 0, 0) fails e and e.message == "Say how many rows were unpicked."
+  expect unpick(rug, "ana", 4, 0) fails e and e.message == "This rug has only 3 finished rows."
+  expect unpick(rug, "ana", 1, 0).stage() is :weaving
 }
 
 type Step = look(Side) | press(Side) | undo(Side) | report(Side, is_whole_row: Bool)
@@ -47,7 +47,7 @@ test "the place matches a plain model, however far behind the screens are" (step
       }
       :report(side, is_whole_row) => {
         rows = if is_whole_row { 1 } else { 0 }
-        rug = unpick(rug, rows, shown[Int(side)]) catch _ { rug }
+        rug = unpick(rug, "ana", rows, shown[Int(side)]) catch _ { rug }
         if not is_behind[Int(side)] and 0 <= row - rows < 3 {
           (done, is_behind) = ([row - rows, row - rows], [true, true])
         }

@@ -94,20 +94,23 @@ fn check_locks(rug: Rug, before: Design, after: Design) {
 }
 
 // The rug at its new design's size. If the current row has changed, the weavers begin it again.
+// After any change, a report of unpicking can't be withdrawn.
 fn refitted(rug: Rug, before: Design, after: Design) -> Rug {
   claim result.size() == after.size() and leaves_weaving_alone(rug, result)
   claim tells_of_changed_row(rug, result, before, after)
 
   (width, length) = (after.width(), after.length())
-  if rug.has_row_in_hand() { return Rug { ..rug, width, length } }
+  if after == before and rug.size() == after.size() { return rug }
+  redrawn = Rug { ..rug, report: none }
+  if rug.has_row_in_hand() { return Rug { ..redrawn, width, length } }
   if width != rug.width {
     split = middle(width)
-    return Rug { ..rug, width, length, place: rug.changed_place(split), next_split: split }
+    return Rug { ..redrawn, width, length, place: rug.changed_place(split), next_split: split }
   }
 
   is_same_row = first_difference(before, after, rug.place.woven + 1) is none
   Rug {
-    ..rug,
+    ..redrawn,
     length,
     place: if is_same_row { rug.place } else { rug.changed_place(rug.next_split) },
   }

@@ -66,6 +66,9 @@ pub fn Place.unmarked(self, side: Side) -> Place {
   Place { ..self, finished: none, finished_by: none, take_backs }
 }
 
+// A report of unpicking: who made it, and where the weavers were just before.
+pub data Report { by_id: Text, place: Place }
+
 pub data Rug {
   title: Title,
   designer_id: Text,
@@ -75,11 +78,21 @@ pub data Rug {
   is_paused: Bool = false,
   place: Place,
   next_split: Size,  // Where rows will be divided from the next turn on.
+  report: Report? = none,  // The latest one, for as long as it can be withdrawn.
 }
-  where 0 < place.split < width
+  where fits(place, width, length, loom)
     and 0 < next_split < width
+    and (report is none or (report is some(latest)
+      and fits(latest.place, width, length, loom)
+      and place.woven <= latest.place.woven
+      and place.split == next_split
+      and place.finished is none))
+
+fn fits(place: Place, width: Int, length: Int, loom: Loom?) -> Bool {
+  0 < place.split < width
     and (place.woven < length or (place.woven == length and place.finished is none))
     and (place.finished_by is none or awaits_someone_else(place, loom))
+}
 
 // Whoever marked one part of the row isn't seated at the other, so it takes two people to finish
 // it.
@@ -187,7 +200,7 @@ pub Rug is store.Row {
     RugV1 { title, designer_id, width, length, loom, is_paused, place, next_split } = take old
     is_false_flag = place.arrival is :changed and place.woven == length and not is_paused
     mended = if is_false_flag { Place { ..place, arrival: :in_order } } else { place }
-    Rug { title, designer_id, width, length, loom, is_paused, place: mended, next_split }
+    Rug { title, designer_id, width, length, loom, is_paused, place: mended, next_split, report: none }
   }
 }
 
@@ -201,9 +214,6 @@ data RugV1 {
   place: Place,
   next_split: Size,
 }
-  where 0 < place.split < width
-    and 0 < next_split < width
-    and (place.woven < length or (place.woven == length and place.finished is none))
-    and (place.finished_by is none or awaits_someone_else(place, loom))
+  where fits(place, width, length, loom) and 0 < next_split < width
 
 pub RugV1 is store.Row

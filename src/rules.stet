@@ -3,7 +3,7 @@
 import ../share/design { Design }
 import ../share/runs { Side }
 import ./event { Happening }
-import ./rug { Place, Rug }
+import ./rug { Place, Report, Rug }
 
 // The rug goes forward by one row at most, and only when the weaver who hadn't finished says so.
 pub fn waits_for_both(before: Rug, after: Rug, user_id: Str) -> Bool {
@@ -107,6 +107,20 @@ pub fn flags_takeover(before: Rug, after: Rug, side: Side) -> Bool {
     and now.woven < after.length
   ends = now.turn != was.turn or (now.finished == side and was.finished != side)
   now.is_taken_over(side) == (changes_hands or (was.is_taken_over(side) and not ends))
+}
+
+// A report is saved with its weaver and the place that it left. It's only kept while the place, the
+// weavers and the division stay as they are.
+pub fn remembers_report(before: Rug, after: Rug, user_id: Str) -> Bool {
+  if is_unpicking(before, after) {
+    return after.report == Report { by_id: user_id, place: before.place }
+  }
+
+  if after.report is none { return true }
+  after.report == before.report
+    and after.place == before.place
+    and (after.loom?.left_id, after.loom?.right_id) == (before.loom?.left_id, before.loom?.right_id)
+    and after.next_split == before.next_split
 }
 
 // Every knot of the first `count` rows has the same letter and the same yarn.

@@ -11,7 +11,7 @@ import ./rug { Rug }
 import ./rules {
   changes_only_place, describes, flags_only_real_changes, flags_takeover, has_same_knots,
   is_weavers_work, keeps_others_work, leaves_weaving_alone, moves_together, needs_entry,
-  remembers_marker, tells_of_changed_row, waits_for_both,
+  remembers_marker, remembers_report, tells_of_changed_row, waits_for_both,
 }
 
 // A form shows the message that follows each `where`.
@@ -67,6 +67,7 @@ pub State is saved_state.Stored {
       tx.role >= Role.designer.rank()
         and added.designer_id == tx.user_id
         and added.locked_rows() == 0
+        and added.report is none
     })
 
     kept_starts_bare =
@@ -184,6 +185,13 @@ pub State is saved_state.Stored {
 
     kept_is_recorded = tx.keeps_rule("a rug's history leaves nothing out", is_recorded)
     proved require kept_is_recorded
+
+    is_current = all_edits(before, after, (was, now) => remembers_report(was, now, tx.user_id))
+      and designs.all_changes(before.designs, (id, _, _) => rugs.get(id)?.report is none)
+
+    kept_is_current =
+      tx.keeps_rule("a saved report is true, and nothing has changed since it", is_current)
+    proved require kept_is_current
   }
 
   // A new release also runs this on the rows that it starts with.

@@ -4,7 +4,7 @@ import ../share/pattern_text
 import ../share/runs { Side }
 import ../share/yarns { position, usual_yarns }
 import ./event { Happening }
-import ./rug { Loom, Place, seated_rug }
+import ./rug { Loom, Place, Report, seated_rug }
 
 table role_of(user_id: Str) -> Role {
   "admin"          => :admin
@@ -51,7 +51,18 @@ fn saving(user_id: Str, start: Rug, rug: Rug, entry: Happening? = none) -> Text 
 // Moves the rug to `place`, from its second row.
 fn moving(user_id: Str, finished: Side?, place: Place, entry: Happening? = none) -> Text {
   start = seated_rug(woven: 1, finished: finished)
-  saving(user_id, start, Rug { ..start, place }, entry: entry)
+  is_report = place.arrival is :unpicked and place.finished is none
+  report: Report? = if is_report { Report { by_id: user_id, place: start.place } } else { none }
+  saving(user_id, start, Rug { ..start, place, report }, entry: entry)
+}
+
+// The rug once all of it has been reported unpicked.
+fn reported(start: Rug, by_id: Str) -> Rug {
+  Rug {
+    ..start,
+    place: start.fresh_place(0, :unpicked),
+    report: Report { by_id, place: start.place },
+  }
 }
 
 fn redrawing(
@@ -93,6 +104,7 @@ test "a rug starts unwoven, and stays with the designer who added it" {
   expect adding("dora", Rug("Garden", "dina", 5, 3)) == rule
   expect adding("ana", Rug("Garden", "ana", 5, 3)) == rule
   expect adding("dina", seated_rug(woven: 1)) == rule
+  expect adding("dina", reported(Rug("Garden", "dina", 5, 3), "ana")) == rule
   expect saving("dina", seated_rug(), Rug { ..seated_rug(), designer_id: "dora" }) == rule
 }
 
@@ -166,8 +178,7 @@ test "whoever may change a rug can't unlock what's woven" {
   who = each("dina", "admin", "dora")
   expected = if who == "dora" { allowed } else { stays_locked }
   start = Rug { ..seated_rug(woven: 1), loom: Loom { name: "", left_id: who, right_id: "bea" } }
-  back = Rug { ..start, place: start.fresh_place(0, :unpicked) }
-  expect saving(who, start, back, entry: :unpicked(1, 1, "")) == expected
+  expect saving(who, start, reported(start, who), entry: :unpicked(1, 1, "")) == expected
 
   finished_by: Text? = each(Text(who), "ana", none)
   marked = Rug { ..start, place: Place { ..start.place, finished: :left, finished_by } }
@@ -328,4 +339,24 @@ test "a rug's history leaves nothing out" {
   expect saving("dina", Rug("Garden", "dina", 5, 3), seated_rug()) == rule
   expect saving("dina", seated_rug(), Rug { ..seated_rug(), is_paused: true }) == rule
   expect redrawing("dina", seated_rug(), design_of("5R\n5B\n5G"), entry: none) == rule
+}
+
+test "a saved report is true, and nothing has changed since it" {
+  rule = "a saved report is true, and nothing has changed since it"
+  (start, entry) = (seated_rug(woven: 1), Happening.unpicked(1, 1, ""))
+  rug = reported(start, "ana")
+  untrue = each(
+    Report { by_id: "bea", place: start.place },
+    Report { by_id: "ana", place: Place { ..start.place, woven: 2 } },
+  )
+  expect saving("ana", start, rug, entry: entry) == allowed
+  expect saving("ana", start, Rug { ..rug, report: none }, entry: entry) == rule
+  expect saving("ana", start, Rug { ..rug, report: untrue }, entry: entry) == rule
+  expect saving("ana", rug, Rug { ..rug, report: untrue }) == rule
+
+  expect saving("dina", rug, Rug { ..rug, is_paused: true }, entry: :paused) == allowed
+  expect redrawing("dina", rug, design_of("5R\n5B\n5G")) == rule
+  loom = Loom { name: "", left_id: "ana", right_id: "cy" }
+  place = Place { ..rug.place, taken_over: (false, true) }
+  expect saving("dina", rug, Rug { ..rug, loom, place }, entry: :assigned("ana", "cy")) == rule
 }

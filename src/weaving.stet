@@ -198,7 +198,7 @@ export mutation unpick(
     fail calls.forbidden("You may change this rug's pattern, so you can't report unpicking.")
   }
 
-  moved = moves.unpick(rug, rows, turn.number)
+  moved = moves.unpick(rug, user.id, rows, turn.number)
   history.record(edit db, edit tx, id, :unpicked(rows, moved.place.woven + 1, reason))
   db.rugs.put(id, moved)
 }
