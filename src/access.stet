@@ -82,6 +82,9 @@ pub fn may_take_back(user: User, rug: Rug) -> Bool {
   not may_change(user, rug) or rug.place.finished_by == user.id
 }
 
+// This unlocks nothing, so she may even if she has since been made an admin.
+pub fn may_withdraw(user: User, rug: Rug) -> Bool { rug.report?.by_id == user.id }
+
 // A weaver sees the rows that are woven and the one on the loom, and never the next.
 pub fn rows_so_far(db: State, user: User, id: Str) -> Picture {
   claim if succeeds {

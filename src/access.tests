@@ -53,6 +53,8 @@ test "a weaver who has finished her part can't tell what the next row is" with s
       () => shop.dina.post_call(Server.plans.update(shop.rug, Edit.of(was, plan_of("RRBB\nGGGG")))),
       () => shop.dina.post_call(Server.plans.update(shop.rug, Edit.of(was, plan_of("RRBB\nRYRY")))),
     )
+    shop.unpick(shop.ana, 0)
+    shop.withdraw(shop.ana)
     send_plans(shop.ana, shop.rug)
   }, except: plan_writes)
 }
@@ -155,6 +157,7 @@ fn weave_a_rug(name: Str, designer: TestClient, weaver: TestClient, left_id: Str
   designer.send(Server.looms.set_paused(rug, false))
 
   weaver.send(Server.weaving.unpick(rug, weaver.send(Server.weaving.bench(rug)).turn, 0))
+  weaver.send(Server.weaving.withdraw(rug, weaver.send(Server.weaving.bench(rug)).turn))
   turn = weaver.send(Server.weaving.bench(rug)).turn
   weaver.send(Server.weaving.finish(rug, turn))
   weaver.send(Server.weaving.take_back(rug, turn))

@@ -10,5 +10,6 @@ pub type Happening =
   | redrawn
   | paused
   | resumed
+  | withdrawn(back_to: Int?)  // There's no row if the rug is finished again.
 
 pub data Event { at: Moment, by_id: Text, what: Happening }

@@ -43,6 +43,8 @@ fn describe(db: State, event: Event) -> Text {
     :unpicked(0, row, _) => "{who} reported row {row} unpicked before it was finished"
     :unpicked(rows, row, _) =>
       "{who} reported {rows.with_noun("row", "rows")} unpicked, back to row {row}"
+    :withdrawn(some(row)) => "{who} withdrew her report, and returned to row {row}"
+    :withdrawn(none) => "{who} withdrew her report, and the rug was finished again"
     :redrawn => "{who} changed the pattern"
     :paused => "{who} paused the loom"
     :resumed => "{who} resumed the weaving"

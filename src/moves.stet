@@ -1,9 +1,9 @@
-// The three things that a weaver can do to her place in a rug. Each returns the rug as it then is.
+// The four things that a weaver can do to her place in a rug. Each returns the rug as it then is.
 must only panic explicitly
 
 import calls
 import ../share/runs { Side }
-import ./rug { Report, Rug }
+import ./rug { Place, Report, Rug }
 
 // Marks one part finished. `turn` is the one that was on the weaver's screen.
 pub fn finish(rug: Rug, side: Side, turn: Int) -> Rug {
@@ -66,11 +66,25 @@ pub fn unpick(rug: Rug, by_id: Str, rows: Size, turn: Int) -> Rug {
   }
 }
 
+// Undoes the latest report of unpicking. It begins a new turn, so that no earlier press counts.
+pub fn withdraw(rug: Rug, turn: Int) -> Rug {
+  claim succeeds == (turn == rug.place.turn and rug.report is not none)
+
+  check_turn(rug, turn)
+  report = rug.report else fail calls.invalid(
+    "That report can no longer be withdrawn, since a part has been marked or the rug has changed.",
+  )
+
+  restored_from = report.place.restored_from else report.place.turn
+  Rug { ..rug, place: Place { ..report.place, turn: rug.place.turn + 1, restored_from }, report: none }
+}
+
 fn check_turn(rug: Rug, turn: Int) {
   if turn == rug.place.turn { return }
   row = rug.place.woven + 1
   news: Text = match rug.place.arrival {
     _ if rug.stage() is :finished => "The rug is already finished."
+    _ if rug.place.restored_from is not none => "A report has just been withdrawn, and you're both on row {row}."
     :in_order => "The loom has already moved on to row {row}."
     :unpicked => "Unpicking has just been reported, and you're both back at row {row}."
     :changed => "The designer has just changed row {row}."

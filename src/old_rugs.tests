@@ -7,6 +7,7 @@ import server/private_rows { Private }
 import ../share/design { Design, Row }
 import ../share/runs { Side }
 import ../share/yarns { usual_yarns }
+import ./moves
 import ./rug { Arrival, Loom, Place, Rug, seated_rug }
 import ./state { State }
 import ./weaving { Bench }
@@ -16,6 +17,9 @@ const redivided_when_finished = "888b0051196c2d037e53b1c5b52afa98fb004464696e614
 
 // Here she paused it on its third row, and removed that row.
 const last_row_removed = "888b0051196c2d037e53b1c5b52afa98fb014464696e614647617264656e03835106df300564436265614043616e6102863143316dca9bfaa85baa42db0302c0b2aee003e006"
+
+// And here two rows had just been reported unpicked.
+const just_unpicked = "888b0051196c2d037e53b1c5b52afa98fb004464696e614647617264656e03835106df300564436265614043616e6103863143316dca9bfaa85baa42db0300c0c083e003e006"
 
 fn opened(row: [u8]) -> Rug {
   bytes.read_row<Rug>(row) else panic("an old rug has to open")
@@ -36,6 +40,12 @@ test "a finished rug that was divided anew has no warning, and one that lost a r
   expect redivided.stage is :finished and redivided.arrival is :in_order
   shortened = anas_bench(opened_hex(last_row_removed))
   expect shortened.stage is :finished and shortened.arrival is :changed
+}
+
+test "a report from an earlier release can't be withdrawn" {
+  rug = opened_hex(just_unpicked)
+  expect rug.place.arrival is :unpicked
+  expect moves.withdraw(rug, rug.place.turn) fails _
 }
 
 // A rug as commit 14867cf laid it out.

@@ -14,7 +14,7 @@ import ./weaving
 
 with scenarios
 
-fn save(shop: Workshop, plan: Plan) {
+pub fn save(shop: Workshop, plan: Plan) {
   was = shop.dina.send(Server.plans.saved(shop.rug)).plan
   _ = shop.dina.send(Server.plans.update(shop.rug, Edit.of(was, plan)))
 }

@@ -7,13 +7,14 @@ import ./rules { is_weavers_work, leaves_weaving_alone, moves_together }
 import ./state { State }
 import ./weaving { Turn }
 
-pub type Press = finish | take_back | unpick(rows: Size, reason: Reason)
+pub type Press = finish | take_back | unpick(rows: Size, reason: Reason) | withdraw
 
 fn send(user: User, edit db: State, edit tx: Tx, id: Text, turn: Turn, press: Press) {
   match press {
     :finish => weaving.finish(user, edit db, edit tx, id, turn)
     :take_back => weaving.take_back(user, edit db, id, turn)
     :unpick(rows, reason) => weaving.unpick(user, edit db, edit tx, id, turn, rows, reason: reason)
+    :withdraw => weaving.withdraw(user, edit db, edit tx, id, turn)
   }
 }
 
@@ -80,8 +81,8 @@ pub proof fn a_spent_press_stays_spent(
   claim if is_spent(turn, press, before.place) { is_spent(turn, press, after.place) }
 }
 
-// Once a row is woven or unpicked, nobody's press from that turn counts. So if both weavers report
-// the same unpicking, they go back once.
+// Once a row is woven or unpicked, or a report is withdrawn, nobody's press from before that counts.
+// So if both weavers report the same unpicking, they go back once.
 pub fn a_late_press_is_refused(
   first: (User, Turn, Press),
   late: (User, Turn, Press),
@@ -95,7 +96,7 @@ pub fn a_late_press_is_refused(
   if late_turn.number > turn.number { return true }
   woven = db.rugs.get(id)?.place.woven
   send(user, edit db, edit tx, id, turn, press) catch _ { return true }
-  if press is not :unpick(_, _) and db.rugs.get(id)?.place.woven == woven { return true }
+  if press is :finish | :take_back and db.rugs.get(id)?.place.woven == woven { return true }
   send(late_user, edit db, edit tx, id, late_turn, late_press) catch _ { return true }
   false
 }

@@ -34,6 +34,9 @@ pub data Place {
   // Whether the left and the right side have changed hands in this turn, since they were last
   // marked.
   taken_over: (Bool, Bool) = (false, false),
+
+  // If a withdrawal brought them back here, this is the turn in which the row was begun.
+  restored_from: Int? = none,
 }
 
 pub fn Place.is_taken_over(self, side: Side) -> Bool {
@@ -179,6 +182,7 @@ pub fn Rug.fresh_place(self, woven: Size, arrival: Arrival) -> Place {
     arrival,
     take_backs: (0, 0),
     taken_over: (false, false),
+    restored_from: none,
   }
 }
 

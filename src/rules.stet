@@ -6,13 +6,24 @@ import ./event { Happening }
 import ./rug { Place, Report, Rug }
 
 // The rug goes forward by one row at most, and only when the weaver who hadn't finished says so.
+// A withdrawal only takes them to where they've already been.
 pub fn waits_for_both(before: Rug, after: Rug, user_id: Str) -> Bool {
+  if is_withdrawal(before, after) { return undoes_report(before, after, user_id) }
   if after.place.woven <= before.place.woven { return true }
   side = before.side_of(user_id) else return false
   already = before.place.finished else return false
   already != side
     and before.place.finished_by != user_id
     and after.place.woven == before.place.woven + 1
+}
+
+// The weaver who made the saved report uses it up, and both are just where it found them.
+fn undoes_report(before: Rug, after: Rug, user_id: Str) -> Bool {
+  report = before.report else return false
+  Place { turn, restored_from, .. } = after.place
+  report.by_id == user_id
+    and after.report is none
+    and after.place == Place { ..report.place, turn, restored_from }
 }
 
 // For as long as a mark stands, it's known whose it is, and she isn't seated at the other part.
@@ -41,7 +52,7 @@ pub fn moves_together(before: Rug, after: Rug) -> Bool {
   if after.place.turn == before.place.turn {
     after.place.woven == before.place.woven and after.place.split == before.place.split
   } else {
-    after.place.turn > before.place.turn and after.place.finished is none
+    after.place.turn > before.place.turn and (after.place.finished is none or is_withdrawal(before, after))
   }
 }
 
@@ -54,13 +65,16 @@ pub fn leaves_weaving_alone(before: Rug, after: Rug) -> Bool {
     and now.woven == was.woven
     and now.finished is none
     and now.arrival is not :unpicked
+    and not is_withdrawal(before, after)
 }
 
-// One of the rug's weavers marks her own part, takes that back, ends the row or reports unpicking.
-// A designer can have a seat too, so a change that also sets the rug up doesn't count.
+// One of the rug's weavers marks her own part, takes that back, ends the row, reports unpicking or
+// withdraws that. A designer can have a seat too, so a change that also sets the rug up doesn't
+// count.
 pub fn is_weavers_work(before: Rug, after: Rug, user_id: Str) -> Bool {
   side = before.side_of(user_id) else return false
   if not changes_only_place(before, after) { return false }
+  if is_withdrawal(before, after) { return undoes_report(before, after, user_id) }
   (was, now) = (before.place, after.place)
   if now.turn != was.turn {
     if now.split != before.next_split { return false }
@@ -99,8 +113,9 @@ pub fn flags_only_real_changes(before: Rug, after: Rug) -> Bool {
 }
 
 // A side is flagged from when it changes hands with a row on the loom, until it's marked or a row
-// is begun, and at no other time.
+// is begun, and at no other time. A withdrawal brings back the flags with the rest of the place.
 pub fn flags_takeover(before: Rug, after: Rug, side: Side) -> Bool {
+  if is_withdrawal(before, after) { return true }
   (was, now) = (before.place, after.place)
   changes_hands = before.loom is some(seats)
     and after.side_of(seats.weaver_id(side)) != side
@@ -135,13 +150,19 @@ pub fn has_same_knots(before: Design, after: Design, count: Size) -> Bool {
 pub fn needs_entry(before: Rug, after: Rug) -> Bool {
   after.place.woven != before.place.woven
     or is_unpicking(before, after)
+    or is_withdrawal(before, after)
     or after.loom != before.loom
     or after.is_paused != before.is_paused
 }
 
 // Even if no finished row came out.
 fn is_unpicking(before: Rug, after: Rug) -> Bool {
-  after.place.turn != before.place.turn and after.place.arrival is :unpicked
+  after.place.turn != before.place.turn and after.place.arrival is :unpicked and not is_withdrawal(before, after)
+}
+
+// `waits_for_both` asks any change that looks like one to undo the saved report.
+fn is_withdrawal(before: Rug, after: Rug) -> Bool {
+  after.place.turn != before.place.turn and after.place.restored_from is not none
 }
 
 // Whether a new entry in the rug's history says what this change did to it. A change has only one,
@@ -149,12 +170,15 @@ fn is_unpicking(before: Rug, after: Rug) -> Bool {
 pub fn describes(what: Happening, before: Rug, after: Rug) -> Bool {
   if after.loom != before.loom and what is not :assigned(_, _) { return false }
   if after.is_paused != before.is_paused and what is not :paused | :resumed { return false }
+  if is_withdrawal(before, after) != (what is :withdrawn(_)) { return false }
   (was, now) = (before.place, after.place)
   match what {
     :woven(row) => now.woven > was.woven and row == now.woven
     :unpicked(rows, back_to, _) => is_unpicking(before, after)
       and rows == Int(was.woven) - now.woven
       and back_to == now.woven + 1
+    :withdrawn(some(row)) => row == now.woven + 1 and row <= after.length
+    :withdrawn(none) => now.woven == after.length
     _ if not leaves_weaving_alone(before, after) => false
     :assigned(left_id, right_id) =>
       after.loom?.left_id == left_id and after.loom?.right_id == right_id

@@ -360,3 +360,27 @@ test "a saved report is true, and nothing has changed since it" {
   place = Place { ..rug.place, taken_over: (false, true) }
   expect saving("dina", rug, Rug { ..rug, loom, place }, entry: :assigned("ana", "cy")) == rule
 }
+
+test "a withdrawal is by the report's weaver, to just where they were, and is recorded" {
+  rule = "the next row comes only when both have finished this one"
+  start = seated_rug(woven: 2, finished: :left)
+  rug = reported(start, "bea")
+  back = Rug { ..start, place: Place { ..start.place, turn: 2, restored_from: 0 } }
+  entry = Happening.withdrawn(3)
+  expect saving("bea", rug, back, entry: entry) == allowed
+  expect saving("ana", rug, back, entry: entry) == rule
+  expect saving("bea", Rug { ..rug, report: none }, back, entry: entry) == rule
+  place = each(
+    Place { ..back.place, woven: 1 },
+    Place { ..back.place, split: 2 },
+    Place { ..back.place, finished: :right },
+  )
+  expect saving("bea", rug, Rug { ..back, place }, entry: entry) == rule
+  expect saving("bea", rug, Rug { ..back, place: Place { ..back.place, turn: 0 } }, entry: entry)
+    == "both weavers start each row afresh, and together"
+
+  expect saving("bea", rug, back) == "a rug's history leaves nothing out"
+  for untrue in [Happening.woven(2), :withdrawn(2), :withdrawn(none)] {
+    expect saving("bea", rug, back, entry: untrue) == "an entry says what really happened"
+  }
+}

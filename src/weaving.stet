@@ -203,6 +203,31 @@ export mutation unpick(
   db.rugs.put(id, moved)
 }
 
+// Withdraws her mistaken report of unpicking.
+export mutation withdraw(user: User, edit db: State, edit tx: Tx, id: Text, turn: Turn) {
+  claim succeeds
+    == (is_her_turn(old db, user, id, turn) and (old db).rugs.row(id)?.report?.by_id == user.id)
+
+  claim if succeeds {
+    db.rugs.differs_only_at((old db).rugs, id)
+      and (old db).rugs.row(id)?.report is some(hers)
+      and place_in(db, id) is some(now)
+      and now == Place { ..hers.place, turn: now.turn, restored_from: now.restored_from }
+      and now.turn > turn.number
+      and now.restored_from is not none
+  }
+
+  rug = rug_at(db, user, id, turn)
+  moved = moves.withdraw(rug, turn.number)
+  if not access.may_withdraw(user, rug) {
+    fail calls.forbidden("Only the weaver who made the latest report can withdraw it.")
+  }
+
+  back_to: Int? = if moved.stage() is :finished { none } else { moved.place.woven + 1 }
+  history.record(edit db, edit tx, id, :withdrawn(back_to))
+  db.rugs.put(id, moved)
+}
+
 // The rug, if this weaver still sits where her screen said, and her mark hasn't been taken back
 // since.
 fn rug_at(db: State, user: User, id: Str, shown: Turn) -> Rug {

@@ -108,6 +108,7 @@ test "only a rug's two weavers can see its bench or move it" {
       expect other.send(Server.weaving.finish(id, turn)) fails e and e.kind is :not_found
       expect other.send(Server.weaving.take_back(id, turn)) fails e and e.kind is :not_found
       expect other.send(Server.weaving.unpick(id, turn, 0)) fails e and e.kind is :not_found
+      expect other.send(Server.weaving.withdraw(id, turn)) fails e and e.kind is :not_found
     }
 
     expect anonymous().send(Server.weaving.finish(id, turn)) fails e and e.kind is :signed_out

@@ -71,6 +71,10 @@ pub fn Workshop.unpick(self, weaver: TestClient, rows: Size) {
   weaver.send(Server.weaving.unpick(@rug, @bench(weaver).turn, rows))
 }
 
+pub fn Workshop.withdraw(self, weaver: TestClient) {
+  weaver.send(Server.weaving.withdraw(@rug, @bench(weaver).turn))
+}
+
 pub fn Workshop.weave(self, rows: Int) {
   for _ in 0..rows {
     @finish(@ana)

@@ -1,0 +1,153 @@
+// A weaver withdraws a mistaken report of unpicking.
+import calls { Edit }
+import server/scenarios { kill, start }
+import ../share/progress { Progress }
+import ../share/yarns { position }
+import ./account { signed_in }
+import ./history
+import ./looms { Seating }
+import ./main { play }
+import ./people { invited }
+import ./redesign { save }
+import ./weaving
+import ./workshop { Workshop, open_workshop, plan_of, stripes }
+
+with scenarios
+
+fn knots_needed(shop: Workshop) -> Text {
+  shop.detail().yarns.map(yarn => "{yarn.needed} {yarn.name}").join(", ")
+}
+
+test "both return to their row with its mark, and no press from before that counts" {
+  play(() => {
+    shop = open_workshop(pattern: stripes)
+    shop.weave(2)
+    shop.finish(shop.ana)
+    before_report = shop.bench(shop.bea).turn
+    shop.unpick(shop.bea, 2)
+    after_report = shop.bench(shop.bea).turn
+    expect knots_needed(shop) == "6 blue, 6 green, 6 red"
+    expect shop.withdraw(shop.ana) fails e and e.kind is :forbidden
+
+    shop.withdraw(shop.bea)
+    expect shop.withdraw(shop.bea) fails e and e.message.contains("can no longer be withdrawn")
+    expect shop.assign(shop.bea_id, shop.ana_id) fails e
+      and e.message.starts_with("Ana has finished")
+    for turn in [before_report, after_report] {
+      expect shop.bea.send(Server.weaving.finish(shop.rug, turn)) fails e
+        and e.message.starts_with("A report has just been withdrawn, and you're both on row 3.")
+    }
+
+    expect shop.detail().progress == Progress { woven: 2, split: 3, finished: :left }
+    expect knots_needed(shop) == "0 blue, 3 green, 0 red"
+    shop.finish(shop.bea)
+    expect shop.detail().stage is :finished
+    expect shop.dina.send(Server.history.latest(shop.rug)).map(entry => entry.text) == [
+      "Row 3 was woven",
+      "Bea withdrew her report, and returned to row 3",
+      "Bea reported 2 rows unpicked, back to row 1",
+      "Rows 1 to 2 were woven",
+      "Dina assigned Ana and Bea",
+    ]
+  })
+}
+
+test "the row is divided as it was, and a new division still waits for the next" {
+  play(() => {
+    shop = open_workshop(pattern: stripes)
+    shop.weave(1)
+    shop.assign(shop.ana_id, shop.bea_id, split: 1)
+    shop.unpick(shop.bea, 1)
+    expect shop.detail().progress == Progress { woven: 0, split: 1, finished: none }
+    shop.withdraw(shop.bea)
+    expect shop.detail().progress == Progress { woven: 1, split: 3, finished: none }
+    shop.weave(1)
+    expect shop.detail().progress == Progress { woven: 2, split: 1, finished: none }
+  })
+}
+
+test "a finished rug is finished again" {
+  play(() => {
+    shop = open_workshop(pattern: stripes)
+    shop.weave(3)
+    shop.unpick(shop.ana, 3)
+    shop.set_paused(each(false, true))
+    shop.withdraw(shop.ana)
+    expect shop.detail().stage is :finished
+    expect shop.dina.send(Server.history.latest(shop.rug))[0].text
+      == "Ana withdrew her report, and the rug was finished again"
+  })
+}
+
+// They were on row 3, and Ana has reported one row.
+fn after_anas_report() -> Workshop {
+  shop = open_workshop(pattern: stripes)
+  shop.weave(2)
+  shop.unpick(shop.ana, 1)
+  shop
+}
+
+type Ending = mark | mark_taken_back | pattern | color | new_partner | swap | division
+
+test "it's too late once a part is marked or the rug is changed, even if that's undone" {
+  play(() => {
+    shop = after_anas_report()
+    match Ending.all[each(0..Ending.all.size)] {
+      :mark => shop.finish(shop.bea)
+      :mark_taken_back => {
+        shop.finish(shop.bea)
+        shop.take_back(shop.bea)
+      }
+      :pattern => for pattern in ["6R\n6B\n6Y", stripes] { save(shop, plan_of(pattern)) }
+      :color => {
+        var plan = plan_of(stripes)
+        plan.yarns[position('G')].name = "moss"
+        save(shop, plan)
+      }
+      :new_partner => shop.assign(shop.ana_id, invited("Cy").1)
+      :swap => shop.assign(shop.bea_id, shop.ana_id)
+      :division => for split in [2, 3] { shop.assign(shop.ana_id, shop.bea_id, split: split) }
+    }
+
+    expect shop.withdraw(shop.ana) fails e and e.message.contains("can no longer be withdrawn")
+    expect shop.detail().progress.woven == 1
+  })
+}
+
+test "a pause, a restart, new names and a new role don't end it, and a paused loom stays paused" {
+  play(() => {
+    shop = after_anas_report()
+    for is_paused in [true, false, true] { shop.set_paused(is_paused) }
+    save(shop, plan_of(stripes, title: "Orchard"))
+    seating = shop.detail().seating
+    renaming = Edit.of(seating, Seating { ..seating, loom_name: "Door loom" })
+    _ = shop.dina.send(Server.looms.assign(shop.rug, renaming))
+    signed_in("admin").send(Server.people.set_role(shop.ana_id, :admin))
+    kill()
+    start([])
+    shop.withdraw(shop.ana)
+    expect shop.detail().progress.woven == 2 and shop.detail().stage is :paused
+  })
+}
+
+test "only the latest of two reports can be withdrawn" {
+  play(() => {
+    shop = after_anas_report()
+    shop.unpick(shop.bea, 1)
+    expect shop.withdraw(shop.ana) fails e and e.kind is :forbidden
+    shop.withdraw(shop.bea)
+    expect shop.withdraw(shop.ana) fails e and e.message.contains("can no longer be withdrawn")
+    expect shop.detail().progress.woven == 1
+  })
+}
+
+test "a repeated withdrawal doesn't undo her later report" {
+  play(() => {
+    shop = after_anas_report()
+    press = Server.weaving.withdraw(shop.rug, shop.bench(shop.ana).turn)
+    shop.ana.send(press)
+    shop.unpick(shop.ana, 1)
+    expect shop.ana.send(press) fails e and e.message.ends_with("Your press wasn't counted.")
+    expect shop.detail().progress.woven == 1
+  })
+}
