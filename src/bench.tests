@@ -8,7 +8,7 @@ import ./workshop { Workshop, open_workshop }
 
 with scenarios, test_tabs
 
-fn open_benches(shop: Workshop) -> (BrowserTab, BrowserTab) {
+pub fn open_benches(shop: Workshop) -> (BrowserTab, BrowserTab) {
   (shop.ana.open_tab("/weave/{shop.rug}"), shop.bea.open_tab("/weave/{shop.rug}"))
 }
 

@@ -25,6 +25,7 @@ pub data Bench {
   turn: Turn,
   arrival: Arrival,
   is_taken_over: Bool,  // Someone else may have tied some of her part.
+  restored_from: Int?,  // If a withdrawal brought them back, the turn in which this row was begun.
   progress: Progress,
   length: Size,
   part: Span,
@@ -33,6 +34,9 @@ pub data Bench {
   skipped: Size,    // How many rows come before those.
   may_unpick: Bool,
   may_take_back: Bool,  // If her part is marked.
+
+  // If she can withdraw a report, this is how many rows were finished before it.
+  woven_before_report: Size?,
 }
 
 const recent_rows = 12
@@ -77,6 +81,9 @@ spec fn Bench.is_true_for(self, db: State, user: User) -> Bool {
     and (@stage, @arrival, @length) == (rug.stage(), rug.place.arrival, rug.length)
     and @turn.take_backs == rug.place.take_backs_on(@turn.side)
     and @is_taken_over == rug.place.is_taken_over(@turn.side)
+    and @restored_from == rug.place.restored_from
+    and @woven_before_report
+      == (if rug.report is some(hers) and hers.by_id == user.id { some(hers.place.woven) } else { none })
     and (@part.start, @part.end)
       == (if @turn.side is :left { (0, split) } else { (split, rug.width) })
     and (if design.rows.get(woven) is some(row) {
@@ -110,6 +117,7 @@ fn bench_from(id: Str, rug: Rug, user: User, side: Side, partner: Str, so_far: P
     turn: Turn { number: rug.place.turn, side, take_backs: rug.place.take_backs_on(side) },
     arrival: rug.place.arrival,
     is_taken_over: rug.place.is_taken_over(side),
+    restored_from: rug.place.restored_from,
     progress: rug.progress(),
     length: rug.length,
     part: span,
@@ -118,6 +126,7 @@ fn bench_from(id: Str, rug: Rug, user: User, side: Side, partner: Str, so_far: P
     skipped,
     may_unpick: access.may_unpick(user, rug),
     may_take_back: access.may_take_back(user, rug),
+    woven_before_report: if access.may_withdraw(user, rug) { rug.report?.place.woven } else { none },
   }
 }
 

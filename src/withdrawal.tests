@@ -1,14 +1,18 @@
 // A weaver withdraws a mistaken report of unpicking.
 import calls { Edit }
-import server/scenarios { kill, start }
+import test_tabs { css }
+import server/scenarios { kill, start, wait }
 import ../share/progress { Progress }
 import ../share/yarns { position }
+import ../site/src/hands_free { Voice }
 import ./account { signed_in }
+import ./bench { SilentVoice, open_benches }
 import ./history
 import ./looms { Seating }
 import ./main { play }
 import ./people { invited }
 import ./redesign { save }
+import ./takeover { warnings_on }
 import ./weaving
 import ./workshop { Workshop, open_workshop, plan_of, stripes }
 
@@ -149,5 +153,77 @@ test "a repeated withdrawal doesn't undo her later report" {
     shop.unpick(shop.ana, 1)
     expect shop.ana.send(press) fails e and e.message.ends_with("Your press wasn't counted.")
     expect shop.detail().progress.woven == 1
+  })
+}
+
+const withdrawn = "The latest report of unpicking was withdrawn."
+
+test "only her screen offers it, and says where they'd return to" with test_tabs {
+  play(() => {
+    (woven, outcome, news) = each(
+      (2, "you'll both return to row 3", Text("{withdrawn} You're both on row 3.")),
+      (3, "the rug will be finished again", Text(withdrawn)),
+    )
+    shop = open_workshop(pattern: stripes)
+    shop.weave(woven)
+    (ana, bea) = open_benches(shop)
+    bea.click("Report unpicking")
+    bea.type("Finished rows taken out", "2")
+    bea.click("Move us both back")
+    expect bea.is_disabled("Withdraw my report")  // So a double tap doesn't undo the report.
+    wait(3s)
+    expect bea.is_visible("If your report was a mistake, withdraw it, and {outcome}.")
+    expect not ana.is_visible("Withdraw my report")
+
+    bea.set_network(each(:ok, :lost_reply(1), :repeat(5s)))
+    bea.click("Withdraw my report")
+    wait(45s)
+    expect warnings_on(ana) == [news] and warnings_on(bea) == [news]
+    expect not bea.is_visible("Withdraw my report") and shop.detail().progress.woven == woven
+  })
+}
+
+test "a weaver whose mark comes back is told too, each time"
+    with test_tabs, Voice = SilentVoice {} {
+  play(() => {
+    shop = open_workshop(pattern: stripes)
+    shop.weave(2)
+    shop.finish(shop.ana)
+    (ana, _) = open_benches(shop)
+    ana.click("Read aloud")
+    news = "{withdrawn} You're both on row 3."
+    for times in 1..=2 {
+      // Her screen never sees the report.
+      ana.set_network(:offline)
+      shop.unpick(shop.bea, 2)
+      shop.withdraw(shop.bea)
+      ana.set_network(:ok)
+      wait(45s)
+      expect warnings_on(ana) == [news]
+      expect Voice.say.calls.count(call => call.args.words == "{news} Waiting for Bea.") == times
+    }
+
+    shop.finish(shop.bea)
+    expect warnings_on(ana).is_empty()
+  })
+}
+
+test "the row's other warnings come back with it" with test_tabs {
+  play(() => {
+    shop = open_workshop(pattern: stripes)
+    shop.weave(1)
+    shop.set_paused(true)
+    shop.assign(shop.bea_id, shop.ana_id, split: 2)
+    shop.unpick(shop.bea, 1)
+    shop.withdraw(shop.bea)
+    (ana, _) = open_benches(shop)
+    for words in [
+      withdrawn,
+      "has paused",
+      "has changed row 2",
+      "taken over the right part of row 2",
+    ] {
+      expect ana.has_text(css("main"), words)
+    }
   })
 }

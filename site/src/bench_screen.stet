@@ -42,6 +42,8 @@ view BenchScreen(id: Text) at "/weave/{id}" in Shell {
         if @bench.may_unpick { <UnpickButton bench={@bench}/> }
       </div>
     </header>
+    // The news takes its place once it's pressed, so a second tap lands on no other button.
+    <WithdrawOffer key={id} bench={@bench}/>
     <News bench={@bench}/>
     if @bench.stage is :weaving { <HerPart key={id} bench={@bench} place={@place}/> }
     if @bench.stage is :paused and @bench.progress.finished == @bench.turn.side {
@@ -105,6 +107,33 @@ view HerPart(bench: Bench, place: bookmark) {
   <div class="stack">
     <RunList bench={bench} place={place} is_resting={@ready_for != @turn}/>
     <FinishBar bench={bench} ready_for={@ready_for}/>
+  </div>
+}
+
+// This appears as her report's dialog closes, so it rests too.
+view WithdrawOffer(bench: Bench) {
+  live turn = bench.turn
+  var ready_for = bench.turn
+
+  task rest_after_report {
+    restart on @turn
+
+    await sleep(rest)
+    @ready_for = @turn
+  }
+
+  woven = bench.woven_before_report else return
+  <div class="row">
+    <p class="grow">
+      if woven == bench.length {
+        "If your report was a mistake, withdraw it, and the rug will be finished again."
+      } else {
+        "If your report was a mistake, withdraw it, and you'll both return to row {woven + 1}."
+      }
+    </p>
+    <button disabled={@ready_for != @turn} on.click={await Server.weaving.withdraw(bench.id, @ready_for)}>
+      <Icon name={icons.undo_2}/>"Withdraw my report"
+    </button>
   </div>
 }
 

@@ -2,11 +2,17 @@
 import ../../src/weaving { Bench }
 
 pub fn warnings_for(bench: Bench) -> List<Text> {
+  row = bench.progress.woven + 1
   var warnings = List<Text>()
+  if bench.restored_from is not none {
+    news = "The latest report of unpicking was withdrawn."
+    warnings.push(if bench.stage is :finished { news } else { "{news} You're both on row {row}." })
+  }
+
   if bench.progress.finished == bench.turn.side { return warnings }
   if arrival_warning(bench) is some(words) { warnings.push(words) }
   if bench.is_taken_over {
-    (side, row) = (bench.turn.side.name, bench.progress.woven + 1)
+    side = bench.turn.side.name
     warnings.push("You've taken over the {side} part of row {row}. Some of it may already be tied.")
   }
 
@@ -17,6 +23,7 @@ fn arrival_warning(bench: Bench) -> Text? {
   row = bench.progress.woven + 1
   match bench.arrival {
     :in_order => none
+    :unpicked if bench.restored_from is not none => "An earlier report, back to row {row}, still stands."
     :unpicked => "Unpicking was reported. You both start row {row} again."
     :changed if bench.stage is :finished =>
       "The designer has removed row {row}. Take out any knots that you'd already tied in it."
