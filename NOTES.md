@@ -39,9 +39,9 @@ Weaving:
 - A weaver can take back her mark until her partner finishes. After that, she reports the row as unpicked.
 - Unpicking always takes out the current row, along with the number of finished rows that's reported. A finished rug can be unpicked or lengthened.
 - Only the weaver who made a rug's latest report can withdraw it, and only once. She can until a part is marked, another report is made, or the pattern, its colors, the weavers or the division is changed. Pausing, resuming, restarting the server, and renaming the rug or its loom don't end that. A report from an earlier release can't be withdrawn.
-- A withdrawal brings back the row's division, its mark and its warnings. Both weavers are told of it until a row is begun, even one whose part is marked.
+- A withdrawal brings back the row's division, its mark and its warnings. Both weavers are told of it until a row is begun, even one whose part is marked. Each is back on her run too, unless she has stepped to another since the report.
 - A weaver who is given a side that someone else had is warned, while that part isn't marked, that some of it may be tied. That lasts until she marks it or a row is begun, which includes the same row after it's unpicked or changed.
-- The Finished button, the runs and the choice of direction take no taps for two seconds when a new row arrives, and when she takes her mark back.
+- The Finished button, the runs and the choice of direction take no taps for two seconds when a new row arrives, and when she takes her mark back. Nor does Withdraw, after her report.
 - While a loom is paused, its weavers can report unpicking, withdraw a report or take a mark back, but can't mark a part finished.
 - A new division applies from the next row, or at once if the current row isn't locked. Changing a rug's width puts it back in the middle.
 - A mark belongs to its side of the row, so it stays when its weaver is replaced. The newcomer needn't mark that part again, and can take the mark back unless she may change the pattern. But if the first release saved that mark, its weaver can't be replaced until the next row.

@@ -17,6 +17,7 @@ type Act =
   | reload
   | partner_finishes
   | partner_unpicks
+  | partner_reports_by_mistake
   | pause_or_resume
 
 type Acts = List<Act> where 10 <= it.size <= 30
@@ -54,6 +55,11 @@ test "her place in the row matches a plain model" (acts: Acts) with scenarios, t
           is_partner_marked = true
         }
         :partner_unpicks => shop.unpick(shop.bea, 0)
+        :partner_reports_by_mistake => {
+          shop.unpick(shop.bea, 0)
+          wait(3s)
+          shop.withdraw(shop.bea)
+        }
         :pause_or_resume => {
           is_paused = not is_paused
           shop.set_paused(is_paused)

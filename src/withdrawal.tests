@@ -227,3 +227,24 @@ test "the row's other warnings come back with it" with test_tabs {
     }
   })
 }
+
+test "she's back on her run, and hears of it once" with test_tabs, Voice = SilentVoice {} {
+  play(() => {
+    shop = open_workshop(pattern: "6R\nRBG 3Y")
+    shop.weave(1)
+    (ana, _) = open_benches(shop)
+    ana.press("right")
+    ana.click("Read aloud")
+    shop.unpick(shop.bea, 1)
+    wait(3s)
+    shop.withdraw(shop.bea)
+    wait(3s)
+    ana.press("right")
+    expect Voice.say.calls.map(call => Text(call.args.words)) == [
+      "1 blue.",
+      "Unpicking was reported. You both start row 1 again. 3 red.",
+      "{withdrawn} You're both on row 2. 1 blue.",
+      "1 green.",
+    ]
+  })
+}

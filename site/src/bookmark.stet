@@ -4,13 +4,15 @@ import storage
 import ../../share/runs { Run }
 import ../../src/weaving { Bench }
 
-// The first knot of the run that she's tying. It means nothing in a later turn.
+// The first knot of the run that she's tying. It means nothing in a later turn, unless a withdrawal
+// brings that row back.
 data Mark { turn: Int = -1, knot: Int = 0, is_from_right: Bool = false }
 
 Mark is Json
 
 pub helper bookmark(bench: Bench) {
   live saved = storage.slot("bookmark-{bench.id}", Mark {})
+  live turn = bench.restored_from else bench.turn.number
 
   pub live is_from_right: Bool = @saved.value.is_from_right
 
@@ -20,7 +22,7 @@ pub helper bookmark(bench: Bench) {
   // How many of those she has tied.
   pub live tied: Size = if bench.progress.finished == bench.turn.side {
     @runs.size
-  } else if @saved.value.turn == bench.turn.number {
+  } else if @saved.value.turn == @turn {
     @runs.find_where(run => run.span.start == @saved.value.knot) else 0
   } else {
     0
@@ -33,7 +35,7 @@ pub helper bookmark(bench: Bench) {
     if not @can_move { return }
     run = @runs.get(index) else return
     @saved.set(Mark {
-      turn: bench.turn.number,
+      turn: @turn,
       knot: run.span.start,
       is_from_right: @is_from_right,
     })
