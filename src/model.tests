@@ -19,6 +19,7 @@ pub type Step =
   | finish(Person)
   | take_back(Person)
   | unpick(Person, rows: Few)
+  | withdraw(Person)
   | assign(left: Person, right: Person, extra_knots: Few)
   | set_paused(Bool)
   | set_admin(Person, Bool)
@@ -34,6 +35,16 @@ data Screen { side: Side = :left, is_behind: Bool = false }
 // What the weavers need to know about the row that they're on.
 pub type News = unpicked | changed
 
+// Who made the latest report, and how things stood just before it.
+data Undo {
+  who: Person,
+  woven: Int,
+  split: Int,
+  marks: List<Person?>,
+  are_newcomers: List<Bool>,
+  news: News?,
+}
+
 pub data Model {
   rows: List<Text> = full_pattern,
   seats: List<Person> = [:ana, :bea],
@@ -46,11 +57,20 @@ pub data Model {
   is_paused: Bool = false,
   rows_begun: Int = 0,
   news: News? = none,
+  undo: Undo? = none,
+  has_returned: Bool = false,
   screens: List<Screen> = [Screen {}, Screen { side: :right }, Screen {}, Screen {}],
 }
 
 // Returns whether the step is accepted.
 pub fn Model.apply(edit self, step: Step) -> Bool {
+  set_up = (copy @rows, copy @seats, @next_split)
+  is_accepted = @carry_out(step)
+  if set_up != (@rows, @seats, @next_split) or @marks.any(mark => mark is not none) { @undo = none }
+  is_accepted
+}
+
+fn Model.carry_out(edit self, step: Step) -> Bool {
   match step {
     :finish(who) => {
       seat = @seat_as_seen(who) else return false
@@ -70,7 +90,23 @@ pub fn Model.apply(edit self, step: Step) -> Bool {
     :unpick(who, rows) => {
       if @seat_as_seen(who) is none or not (0 <= @woven - rows < @rows.size) { return false }
       if @may_change_pattern(who) { return false }
+      @undo = Undo {
+        who,
+        woven: @woven,
+        split: @split,
+        marks: @marks,
+        are_newcomers: @are_newcomers,
+        news: @news,
+      }
+
       @begin_row(@woven - rows, :unpicked)
+    }
+    :withdraw(who) => {
+      if @seat_as_seen(who) is none or @undo?.who != who { return false }
+      undo = @undo.take() else return false
+      @begin_row(undo.woven, undo.news)
+      (@split, @marks, @are_newcomers) = (undo.split, undo.marks, undo.are_newcomers)
+      @has_returned = true
     }
     :assign(left, right, extra_knots) => {
       if left == right or @marks[0] == right or @marks[1] == left { return false }
@@ -119,6 +155,7 @@ fn Model.is_row_locked(self) -> Bool {
 fn Model.begin_row(edit self, woven: Int, news: News?) {
   (@woven, @split, @news) = (woven, @next_split, news)
   @rows_begun += 1
+  @has_returned = false
   @marks = [none, none]
   @are_newcomers = [false, false]
   for edit screen in @screens { screen.is_behind = true }
@@ -175,6 +212,7 @@ pub fn RealLoom.send(self, step: Step, model: Model) -> Bool {
     :take_back(who) => @clients[Int(who)].post_call(Server.weaving.take_back(rug, @turns[Int(who)]))
     :unpick(who, rows) =>
       @clients[Int(who)].post_call(Server.weaving.unpick(rug, @turns[Int(who)], rows))
+    :withdraw(who) => @clients[Int(who)].post_call(Server.weaving.withdraw(rug, @turns[Int(who)]))
     :assign(left, right, extra_knots) => {
       was = @seating(model.seats[0], model.seats[1], model.next_split)
       dina.post_call(Server.looms.assign(rug, Edit.of(was, @seating(left, right, 1 + extra_knots))))
@@ -190,8 +228,9 @@ pub fn RealLoom.send(self, step: Step, model: Model) -> Bool {
     }
   }
 
-  is_forbidden = step is :take_back(who) | :unpick(who, _) and model.may_change_pattern(who)
-  expect reply.status() is 200 | 400 | 404 or (is_forbidden and reply.status() == 403)
+  may_be_forbidden = step is :withdraw(_)
+    or (step is :take_back(who) | :unpick(who, _) and model.may_change_pattern(who))
+  expect reply.status() is 200 | 400 | 404 or (may_be_forbidden and reply.status() == 403)
   reply.status() == 200
 }
 
@@ -220,6 +259,7 @@ pub data Sight {
   seats: List<Person>,
   are_marked: List<Bool>,
   are_newcomers: List<Bool>,
+  returns_offered: List<Int?>,
   parts: List<Text>,
   needed: List<u8>,
 }
@@ -232,6 +272,7 @@ pub fn Model.sight(self) -> Sight {
     seats: @seats,
     are_marked: @marks.map(mark => mark is not none),
     are_newcomers: @are_newcomers,
+    returns_offered: @seats.map(who => if @undo?.who == who { @undo?.woven } else { none }),
     parts: [@knots_for(0), @knots_for(1)],
     needed: @untied_knots().bytes.sorted(),
   }
@@ -248,6 +289,7 @@ pub fn RealLoom.sight(self) -> Sight {
     seats: seated.map(who => Person.all[who]),
     are_marked: Side.all.map(side => rug.progress.finished == side),
     are_newcomers: benches.map(bench => bench.is_taken_over),
+    returns_offered: benches.map(bench => bench.woven_before_report.map(rows => Int(rows))),
     parts: benches.map(bench => {
       bench.runs.map(run => "{Char(run.letter)}".repeat(run.span.size())).join("")
     }),
@@ -255,8 +297,14 @@ pub fn RealLoom.sight(self) -> Sight {
   }
 }
 
-// Steps at random seldom get far into a rug, so `whole_row` has both weavers finish.
-type Move = prompt(Step) | from_old_screen(Step) | whole_row
+// Steps at random seldom get far into a rug, so `whole_row` has both weavers finish. In a
+// `mistake`, one of them reports unpicking and then tries to withdraw it.
+type Move =
+  | prompt(Step)
+  | from_old_screen(Step)
+  | whole_row
+  | mistake(Side, rows: Few, between: Step?)
+
 type Moves = List<Move> where 10 <= it.size <= 30
 
 test "the server agrees with a plain model of a loom" (moves: Moves) with scenarios {
@@ -268,6 +316,14 @@ test "the server agrees with a plain model of a loom" (moves: Moves) with scenar
       match move {
         :prompt(step) | :from_old_screen(step) => loom.take_step(edit model, step)
         :whole_row => for who in copy model.seats { loom.take_step(edit model, :finish(who)) }
+        :mistake(side, rows, between) => {
+          who = model.seats[Int(side)]
+          loom.take_step(edit model, :unpick(who, rows))
+          loom.refresh_screens(edit model)
+          if between is some(step) { loom.take_step(edit model, step) }
+          loom.refresh_screens(edit model)
+          loom.take_step(edit model, :withdraw(who))
+        }
       }
 
       expect loom.sight() == model.sight()

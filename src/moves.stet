@@ -72,11 +72,15 @@ pub fn withdraw(rug: Rug, turn: Int) -> Rug {
 
   check_turn(rug, turn)
   report = rug.report else fail calls.invalid(
-    "That report can no longer be withdrawn, since a part has been marked or the rug has changed.",
+    "That report can no longer be withdrawn, since a part has been marked or the rug has changed."
   )
 
   restored_from = report.place.restored_from else report.place.turn
-  Rug { ..rug, place: Place { ..report.place, turn: rug.place.turn + 1, restored_from }, report: none }
+  Rug {
+    ..rug,
+    place: Place { ..report.place, turn: rug.place.turn + 1, restored_from },
+    report: none,
+  }
 }
 
 fn check_turn(rug: Rug, turn: Int) {
@@ -84,7 +88,8 @@ fn check_turn(rug: Rug, turn: Int) {
   row = rug.place.woven + 1
   news: Text = match rug.place.arrival {
     _ if rug.stage() is :finished => "The rug is already finished."
-    _ if rug.place.restored_from is not none => "A report has just been withdrawn, and you're both on row {row}."
+    _ if rug.place.restored_from is not none =>
+      "A report has just been withdrawn, and you're both on row {row}."
     :in_order => "The loom has already moved on to row {row}."
     :unpicked => "Unpicking has just been reported, and you're both back at row {row}."
     :changed => "The designer has just changed row {row}."

@@ -81,8 +81,8 @@ pub proof fn a_spent_press_stays_spent(
   claim if is_spent(turn, press, before.place) { is_spent(turn, press, after.place) }
 }
 
-// Once a row is woven or unpicked, or a report is withdrawn, nobody's press from before that counts.
-// So if both weavers report the same unpicking, they go back once.
+// Once a row is woven or unpicked, or a report is withdrawn, nobody's press from before that
+// counts. So if both weavers report the same unpicking, they go back once.
 pub fn a_late_press_is_refused(
   first: (User, Turn, Press),
   late: (User, Turn, Press),

@@ -80,16 +80,17 @@ pub data Rug {
   loom: Loom? = none,
   is_paused: Bool = false,
   place: Place,
-  next_split: Size,  // Where rows will be divided from the next turn on.
+  next_split: Size,        // Where rows will be divided from the next turn on.
   report: Report? = none,  // The latest one, for as long as it can be withdrawn.
 }
   where fits(place, width, length, loom)
     and 0 < next_split < width
-    and (report is none or (report is some(latest)
-      and fits(latest.place, width, length, loom)
-      and place.woven <= latest.place.woven
-      and place.split == next_split
-      and place.finished is none))
+    and (report is none
+      or (report is some(latest)
+        and fits(latest.place, width, length, loom)
+        and place.woven <= latest.place.woven
+        and place.split == next_split
+        and place.finished is none))
 
 fn fits(place: Place, width: Int, length: Int, loom: Loom?) -> Bool {
   0 < place.split < width
@@ -204,7 +205,17 @@ pub Rug is store.Row {
     RugV1 { title, designer_id, width, length, loom, is_paused, place, next_split } = take old
     is_false_flag = place.arrival is :changed and place.woven == length and not is_paused
     mended = if is_false_flag { Place { ..place, arrival: :in_order } } else { place }
-    Rug { title, designer_id, width, length, loom, is_paused, place: mended, next_split, report: none }
+    Rug {
+      title,
+      designer_id,
+      width,
+      length,
+      loom,
+      is_paused,
+      place: mended,
+      next_split,
+      report: none,
+    }
   }
 }
 
@@ -217,7 +228,6 @@ data RugV1 {
   is_paused: Bool = false,
   place: Place,
   next_split: Size,
-}
-  where fits(place, width, length, loom) and 0 < next_split < width
+} where fits(place, width, length, loom) and 0 < next_split < width
 
 pub RugV1 is store.Row

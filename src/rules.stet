@@ -52,7 +52,8 @@ pub fn moves_together(before: Rug, after: Rug) -> Bool {
   if after.place.turn == before.place.turn {
     after.place.woven == before.place.woven and after.place.split == before.place.split
   } else {
-    after.place.turn > before.place.turn and (after.place.finished is none or is_withdrawal(before, after))
+    after.place.turn > before.place.turn
+      and (after.place.finished is none or is_withdrawal(before, after))
   }
 }
 
@@ -83,9 +84,7 @@ pub fn is_weavers_work(before: Rug, after: Rug, user_id: Str) -> Bool {
   }
 
   if was.finished == side { return now == was.unmarked(side) }
-  was.finished is none
-    and not before.is_paused
-    and now == was.marked(side, user_id)
+  was.finished is none and not before.is_paused and now == was.marked(side, user_id)
 }
 
 pub fn changes_only_place(before: Rug, after: Rug) -> Bool {
@@ -107,7 +106,10 @@ pub fn tells_of_changed_row(before: Rug, after: Rug, was: Design, now: Design) -
 // If the designer has a paused row begun again, as by dividing it anew, it's flagged as changed.
 // Otherwise there's no row on the loom, so she neither raises that flag nor clears it.
 pub fn flags_only_real_changes(before: Rug, after: Rug) -> Bool {
-  if after.place.turn == before.place.turn or not leaves_weaving_alone(before, after) { return true }
+  if after.place.turn == before.place.turn or not leaves_weaving_alone(before, after) {
+    return true
+  }
+
   (after.place.arrival is :changed)
     == (before.stage() is :paused or before.place.arrival is :changed)
 }
@@ -157,7 +159,9 @@ pub fn needs_entry(before: Rug, after: Rug) -> Bool {
 
 // Even if no finished row came out.
 fn is_unpicking(before: Rug, after: Rug) -> Bool {
-  after.place.turn != before.place.turn and after.place.arrival is :unpicked and not is_withdrawal(before, after)
+  after.place.turn != before.place.turn
+    and after.place.arrival is :unpicked
+    and not is_withdrawal(before, after)
 }
 
 // `waits_for_both` asks any change that looks like one to undo the saved report.

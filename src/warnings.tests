@@ -5,7 +5,7 @@ import server/scenarios { wait }
 import ../site/src/hands_free { Voice }
 import ./bench { SilentVoice }
 import ./main { play }
-import ./model { Model, Step, open_loom }
+import ./model { Few, Model, Step, open_loom }
 import ./workshop { Workshop, open_workshop, plan_of }
 import ./plans
 
@@ -62,10 +62,17 @@ test "she hears each unpicking of a row, and not just the first" with Voice = Si
   })
 }
 
+fn expected_news_of_withdrawal(model: Model) -> Text? {
+  if not model.has_returned { return none }
+  news = "The latest report of unpicking was withdrawn."
+  if model.woven == model.rows.size { news } else { "{news} You're both on row {model.woven + 1}." }
+}
+
 fn expected_warning(model: Model) -> Text? {
   row = model.woven + 1
   if model.marks[0] is not none { return none }
   match try model.news {
+    :unpicked if model.has_returned => "An earlier report, back to row {row}, still stands."
     :unpicked => "Unpicking was reported. You both start row {row} again."
     :changed if row > model.rows.size =>
       "The designer has removed row {row}. Take out any knots that you'd already tied in it."
@@ -79,7 +86,7 @@ fn would_count(model: Model, step: Step) -> Bool {
 }
 
 // Most changes to a row need a pause, which steps at random seldom have.
-type Move = alone(Step) | in_pause(Step) | whole_row
+type Move = alone(Step) | in_pause(Step) | whole_row | mistake(rows: Few)
 type Moves = List<Move> where 5 <= it.size <= 15
 
 fn steps_of(move: Move) -> List<Step> {
@@ -87,6 +94,7 @@ fn steps_of(move: Move) -> List<Step> {
     :alone(step) => [step]
     :in_pause(step) => [:set_paused(true), step, :set_paused(false)]
     :whole_row => [:finish(:ana), :finish(:bea)]
+    :mistake(rows) => [:unpick(:ana, rows), :withdraw(:ana)]
   }
 }
 
@@ -103,7 +111,8 @@ test "Ana has just the warnings and the buttons that the model has for her" (mov
       loom.take_step(edit model, step)
       wait(3s)
 
-      warning = expected_warning(model) else ""
+      warning =
+        [expected_news_of_withdrawal(model), expected_warning(model)].filter_map(it => it).join(" ")
       shown = ana.texts(css(".alert.warning")).filter(text => not text.contains("has paused"))
       expect shown.join(" ") == warning
       if model.rows_begun > rows_begun {
@@ -114,6 +123,7 @@ test "Ana has just the warnings and the buttons that the model has for her" (mov
       expect ana.is_visible("I pressed too soon") == would_count(model, :take_back(:ana))
       expect ana.is_visible("I've finished row {model.woven + 1}")
         == would_count(model, :finish(:ana))
+      expect ana.is_visible("Withdraw my report") == would_count(model, :withdraw(:ana))
       may_report = not model.may_change_pattern(:ana)
       expect ana.is_visible("Report unpicking") == may_report
       expect not may_report or ana.is_enabled("Report unpicking")

@@ -83,7 +83,11 @@ spec fn Bench.is_true_for(self, db: State, user: User) -> Bool {
     and @is_taken_over == rug.place.is_taken_over(@turn.side)
     and @restored_from == rug.place.restored_from
     and @woven_before_report
-      == (if rug.report is some(hers) and hers.by_id == user.id { some(hers.place.woven) } else { none })
+      == (if rug.report is some(hers) and hers.by_id == user.id {
+        some(hers.place.woven)
+      } else {
+        none
+      })
     and (@part.start, @part.end)
       == (if @turn.side is :left { (0, split) } else { (split, rug.width) })
     and (if design.rows.get(woven) is some(row) {
@@ -126,7 +130,11 @@ fn bench_from(id: Str, rug: Rug, user: User, side: Side, partner: Str, so_far: P
     skipped,
     may_unpick: access.may_unpick(user, rug),
     may_take_back: access.may_take_back(user, rug),
-    woven_before_report: if access.may_withdraw(user, rug) { rug.report?.place.woven } else { none },
+    woven_before_report: if access.may_withdraw(user, rug) {
+      rug.report?.place.woven
+    } else {
+      none
+    },
   }
 }
 

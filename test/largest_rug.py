@@ -73,6 +73,8 @@ def weave_largest_rug():
     bench = ana("weaving/bench", id=rug)
     assert len(bench["runs"]) == len(bea("weaving/bench", id=rug)["runs"]) == WIDTH // 2
     ana("weaving/finish", id=rug, turn=bench["turn"])
+    bea("weaving/unpick", id=rug, turn=bea("weaving/bench", id=rug)["turn"], rows=0, reason="")
+    bea("weaving/withdraw", id=rug, turn=bea("weaving/bench", id=rug)["turn"])
     needed = {yarn["name"]: yarn["needed"] for yarn in admin("rugs/detail", id=rug)["yarns"]}
     assert needed == {"red": 159_900, "blue": 159_899, "green": 1}, needed
 

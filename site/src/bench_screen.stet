@@ -123,6 +123,7 @@ view WithdrawOffer(bench: Bench) {
   }
 
   woven = bench.woven_before_report else return
+
   <div class="row">
     <p class="grow">
       if woven == bench.length {
@@ -131,7 +132,10 @@ view WithdrawOffer(bench: Bench) {
         "If your report was a mistake, withdraw it, and you'll both return to row {woven + 1}."
       }
     </p>
-    <button disabled={@ready_for != @turn} on.click={await Server.weaving.withdraw(bench.id, @ready_for)}>
+    <button
+      disabled={@ready_for != @turn}
+      on.click={await Server.weaving.withdraw(bench.id, @ready_for)}
+    >
       <Icon name={icons.undo_2}/>"Withdraw my report"
     </button>
   </div>

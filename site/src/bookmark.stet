@@ -34,11 +34,7 @@ pub helper bookmark(bench: Bench) {
   pub fn move_to(index: Int) {
     if not @can_move { return }
     run = @runs.get(index) else return
-    @saved.set(Mark {
-      turn: @turn,
-      knot: run.span.start,
-      is_from_right: @is_from_right,
-    })
+    @saved.set(Mark { turn: @turn, knot: run.span.start, is_from_right: @is_from_right })
 
     Window.scroll_into_view("run-{index}")
   }

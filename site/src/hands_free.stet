@@ -33,14 +33,20 @@ pub view ReadAloudButton(bench: Bench, place: bookmark) {
 
   // These may find her partway through her runs, or waiting. She then hears them once, and not at
   // each step.
-  live news: List<Text> = if bench.is_taken_over or bench.restored_from is not none { warnings_for(bench) } else { [] }
+  live news: List<Text> = if bench.is_taken_over or bench.restored_from is not none {
+    warnings_for(bench)
+  } else {
+    []
+  }
+
   var heard: List<(Int, Text)> = []  // Each with the turn that it was about.
 
   task speak {
     run while @is_on
     restart on @words, @news, @turn  // A row that's begun again may have the same words.
 
-    unheard = @news.filter(item => not @heard.has((@turn.number, item)) and not @words.contains(item))
+    unheard =
+      @news.filter(item => not @heard.has((@turn.number, item)) and not @words.contains(item))
     Voice.say((unheard + [@words]).join(" "))
     @heard = @news.map(item => (@turn.number, item))
   }

@@ -23,7 +23,8 @@ fn arrival_warning(bench: Bench) -> Text? {
   row = bench.progress.woven + 1
   match bench.arrival {
     :in_order => none
-    :unpicked if bench.restored_from is not none => "An earlier report, back to row {row}, still stands."
+    :unpicked if bench.restored_from is not none =>
+      "An earlier report, back to row {row}, still stands."
     :unpicked => "Unpicking was reported. You both start row {row} again."
     :changed if bench.stage is :finished =>
       "The designer has removed row {row}. Take out any knots that you'd already tied in it."
