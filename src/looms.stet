@@ -141,7 +141,12 @@ fn divided(rug: Rug, split: Int) -> Rug {
   }
 }
 
+// New weavers take over the row as it is, and nobody can then withdraw a report.
 fn seated(rug: Rug, loom: Loom) -> Rug {
+  proved require if rug.place.finished is some(side) {
+    rug.place.finished_by != loom.weaver_id(side.other())
+  }
+
   was = rug.loom else return Rug { ..rug, loom, report: none }
   if (loom.left_id, loom.right_id) == (was.left_id, was.right_id) { return Rug { ..rug, loom } }
   var place = rug.place

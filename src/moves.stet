@@ -3,7 +3,7 @@ must only panic explicitly
 
 import calls
 import ../share/runs { Side }
-import ./rug { Place, Report, Rug }
+import ./rug { Report, Rug }
 
 // Marks one part finished. `turn` is the one that was on the weaver's screen.
 pub fn finish(rug: Rug, side: Side, turn: Int) -> Rug {
@@ -75,12 +75,7 @@ pub fn withdraw(rug: Rug, turn: Int) -> Rug {
     "That report can no longer be withdrawn, since a part has been marked or the rug has changed."
   )
 
-  restored_from = report.place.restored_from else report.place.turn
-  Rug {
-    ..rug,
-    place: Place { ..report.place, turn: rug.place.turn + 1, restored_from },
-    report: none,
-  }
+  Rug { ..rug, place: rug.restored_place(report.place), report: none }
 }
 
 fn check_turn(rug: Rug, turn: Int) {

@@ -2,6 +2,7 @@
 // runs this code.
 import server/backend { Tx, User }
 import ./event { Reason }
+import ./looms
 import ./rug { Place, Rug }
 import ./rules { is_weavers_work, leaves_weaving_alone, moves_together }
 import ./state { State }
@@ -99,4 +100,36 @@ pub fn a_late_press_is_refused(
   if press is :finish | :take_back and db.rugs.get(id)?.place.woven == woven { return true }
   send(late_user, edit db, edit tx, id, late_turn, late_press) catch _ { return true }
   false
+}
+
+// However often the loom is paused and resumed after her report, she can withdraw it. The rug is
+// then as it was, in a turn that no earlier press names.
+pub fn a_withdrawal_undoes_just_her_report(
+  user: User,
+  turn: Turn,
+  rows: Size,
+  pauses: [(User, Bool)],
+  edit db: State,
+  edit tx: Tx,
+  id: Text,
+) -> Bool fails nothing {
+  claim result
+
+  was = db.rugs.get(id) else return true
+  weaving.unpick(user, edit db, edit tx, id, turn, rows) catch _ { return true }
+  spec reported = db.rugs.row(id)
+  for (designer, is_paused) in pauses {
+    invariant reported is some(first)
+      and db.rugs.row(id) is some(rug)
+      and (rug.place, rug.report, rug.loom) == (first.place, first.report, first.loom)
+
+    looms.set_paused(designer, edit db, edit tx, id, is_paused) catch _ {}
+  }
+
+  shown = Turn { number: turn.number + 1, side: turn.side, take_backs: 0 }
+  weaving.withdraw(user, edit db, edit tx, id, shown) catch _ { return false }
+  now = db.rugs.get(id) else return false
+  (now.progress(), now.place.finished_by, now.loom)
+      == (was.progress(), was.place.finished_by, was.loom)
+    and now.place.turn > shown.number
 }

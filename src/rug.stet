@@ -194,6 +194,12 @@ pub fn Rug.changed_place(self, split: Size) -> Place {
   Place { ..@fresh_place(@place.woven, if is_flagged { :changed } else { :in_order }), split }
 }
 
+// An earlier place, just as it was, but in a new turn.
+pub fn Rug.restored_place(self, earlier: Place) -> Place {
+  turn = @fresh_place(earlier.woven, earlier.arrival).turn
+  Place { ..earlier, turn, restored_from: earlier.restored_from else earlier.turn }
+}
+
 // ## Rugs that earlier releases saved
 
 pub Rug is store.Row {
