@@ -1,7 +1,8 @@
 # Notes
 
 ## Open questions
-None.
+- **May someone who can change the pattern take back a mark with no name?** The first release saved no names, so it may be hers, or that of a weaver whom she replaced. She's refused, since she must never unlock someone else's part. Her partner can report the row unpicked instead.
+- **Should replacing a weaver in a pause bring in a division that's waiting for the next row?** It does, since the form sends both. The row is then begun again, so the partner who stayed is told that it has changed, and loses her run. The alternative is to leave the division waiting.
 
 ## Rules that always hold
 Who may see and do what:
@@ -40,7 +41,8 @@ Weaving:
 - Unpicking always takes out the current row, along with the number of finished rows that's reported. A finished rug can be unpicked or lengthened.
 - Only the weaver who made a rug's latest report can withdraw it, and only once. She can until a part is marked, another report is made, or the pattern, its colors, the weavers or the division is changed. Pausing, resuming, restarting the server, and renaming the rug or its loom don't end that. A report from an earlier release can't be withdrawn.
 - A withdrawal brings back the row's division, its mark and its warnings. Both weavers are told of it until a row is begun, even one whose part is marked. Each is back on her run too, unless she has stepped to another since the report.
-- A weaver who is given a side that someone else had is warned, while that part isn't marked, that some of it may be tied. That lasts until she marks it or a row is begun, which includes the same row after it's unpicked or changed.
+- If a withdrawal finishes a rug in a pause, a row that's added later finds the loom still paused.
+- A weaver who is given a side that someone else had is warned, while that part isn't marked, that some of it may be tied. So she's also warned if she takes back the mark that she found there. That lasts until she marks it or a row is begun, which includes the same row after it's unpicked or changed.
 - The Finished button, the runs and the choice of direction take no taps for two seconds when a new row arrives, and when she takes her mark back. Nor does Withdraw, after her report.
 - While a loom is paused, its weavers can report unpicking, withdraw a report or take a mark back, but can't mark a part finished.
 - A new division applies from the next row, or at once if the current row isn't locked. Changing a rug's width puts it back in the middle.

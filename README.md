@@ -3,7 +3,7 @@
 A web app for a rug workshop. It reads out each row of a rug as runs of colored knots, and divides it between the two weavers who share the loom.
 
 - **A designer** types a pattern as rows of color letters, sees it drawn, and assigns two weavers. She follows the rug's progress and the knots still needed in each color, and can change the rows that aren't woven yet.
-- **A weaver** sees her part of the row as "5 red, 3 blue", or has it read aloud. She taps a run to keep her place, marks her part finished, and reports any unpicking.
+- **A weaver** sees her part of the row as "5 red, 3 blue", or has it read aloud. She taps a run to keep her place, marks her part finished, and reports any unpicking. She can withdraw a mistaken report, and is warned if she takes over a part that may be half tied.
 - **An admin** can do all that a designer can, to anyone's rug, and gives out the roles.
 
 Whoever may change a rug's pattern, which is its designer or any admin, can't be given a seat at it.
@@ -25,22 +25,26 @@ Run `stet prove --thorough` and `stet test --thorough --scripts`. The tests need
 | Rule | Proved | Only tested |
 |-|-|-|
 | The two parts cover every knot exactly once | The runs that the two weavers are sent have each knot of the current row just once between them, in the pattern's color | That the page shows and speaks those runs and keeps her place among them, and that a typed pattern is read rightly |
-| Neither gets the next row until both have finished | No mutation moves a rug on except by one row, by the weaver of the unmarked part, who isn't the one that marked the other. The rows that a weaver is sent are the design's own, and end with the one on the loom | |
-| A repeated press never skips a row | A finish, a taking back or an unpicking that has counted never counts again, whatever has happened in between. A press from another turn or side is refused, and every change of row begins a later turn. A press from an up-to-date screen at a running loom is accepted | That the page sends the turn that it showed, and ignores a double tap. Calls that overlap, and crashes |
+| Neither gets the next row until both have finished | Apart from a withdrawal, no mutation moves a rug on except by one row, by the weaver of the unmarked part, who isn't the one that marked the other. The rows that a weaver is sent are the design's own, and end with the one on the loom | |
+| A repeated press never skips a row | A finish, a taking back, an unpicking or a withdrawal that has counted never counts again, whatever has happened in between. A press from another turn or side is refused, and every change of row begins a later turn. A finish from an up-to-date screen at a running loom is accepted | That the page sends the turn that it showed, and ignores a double tap. Calls that overlap, and crashes |
 | Each marks only her own part | No mutation lets her mark or take back the other part. Taking back clears her part's mark, and leaves the rest of their place as it was | |
 | Unpicking moves both back | It goes back by just the rows reported and clears any mark, and a second report from that turn is refused, whoever sends it | That the dialog sends what was entered, and that both weavers are warned. A second report that's made after that warning counts |
+| A withdrawal only undoes its report | It's accepted only from the weaver of the latest report, and once. It brings back the row, its division and its mark as they were just before, in a new turn. A report doesn't outlast a mark, or a change to the pattern, its colors, the weavers or the division. She can still withdraw it after any pauses, and only her bench offers it | That it outlasts a restart and a new name. That the page offers it, tells both weavers and puts them back on their runs. That an earlier release's report can't be withdrawn |
+| A weaver who takes over is warned | Her bench is flagged from when her side changes hands on an unfinished rug until it's marked or a row is begun, and otherwise only if a withdrawal brings the flag back | That the page shows and speaks the warning beside any other, and that her partner keeps her run |
 | Woven rows can't change | No mutation changes or removes a finished row, one with a part marked, or the row on a running loom, or their colors. If a paused loom's row is changed, redivided or removed, a new turn begins, and its weavers are sent it flagged as changed | That the other rows can be changed, and that the page warns of a changed row |
+| Whoever may change a pattern can't unlock it | No mutation of hers undoes a finished row, or a mark that isn't in her name. Assigning gives her no seat that she didn't have. From one that she has, her reports are refused, and she can mark her part and take back her own mark | That she's told why, that she can keep her seat, and that another designer can be seated |
 | Who may change a rug | Only its weavers move it forward or back, and only its designer or an admin sets it up. Assigning, pausing and editing never move it, touch a mark or divide a locked row anew, even for a designer who has a seat. A change that's accepted is saved as she sent it | That a designer's fair changes are accepted |
 | Who may see a rug | A weaver's bench doesn't depend on a later row, or on a rug where she has no seat. Her list has the benches of just her own rugs. She's refused another rug's history as if that rug didn't exist, and the designers' queries about rugs give her the same answer whatever is saved | That nothing leaks through the order of her list, her own rugs' histories or a mutation's reply. That a visitor sees nothing, and that only staff see email addresses |
 | Knots still needed | The designer is sent each of the pattern's colors once, with all of its knots less those in finished rows and a marked part | The table and totals that show it |
-| The history is true | No mutation changes an entry, or removes one while its rug exists. Each woven row, unpicking, change of weavers or pattern, pause and resumption adds one, with the right rows, the caller's name and the time | Its order and wording on the screen, and the reason for an unpicking |
+| The history is true | No mutation changes an entry, or removes one while its rug exists. Each woven row, unpicking, withdrawal, change of weavers or pattern, pause and resumption adds one, with the right rows, the caller's name and the time | Its order and wording on the screen, and the reason for an unpicking |
 
 Where the proofs stop:
 - **The server knows marks, and not knots.** A paused row with no mark can be changed even if some of it is tied. So can any row that a weaver reports unpicked.
 - **The app can't tell when one person has two accounts.** A designer who weaves her rug under a second one can report its rows unpicked, and then change them.
 - **Nothing about the page is proved.** Its tests check the words that are read aloud, but not a device's voice, or that its screen stays on.
-- **Some rules are checked at run time,** each time that a rug is built: that its weavers are two people, that each has a knot, and that whoever marked one part isn't seated at the other. The proofs rest on those checks, and cover only calls that don't panic. It's proved that assigning, pausing and the weavers' presses never fail them. Beyond that, it's only tested that no request panics.
-- **A mark that the first release saved has no name.** It's taken to be that of the weaver on its side.
+- **Some rules are checked at run time,** each time that a rug is built: that its weavers are two people, that each has a knot, and that whoever marked one part isn't seated at the other, both now and where a withdrawal would return to. The proofs rest on those checks, and cover only calls that don't panic. It's proved that assigning, pausing and the weavers' presses never fail them. Beyond that, it's only tested that no request panics.
+- **A mark that the first release saved has no name.** It's taken to be that of the weaver on its side, but she can't take it back if she may change the pattern.
+- **Reading an earlier release's rugs is only tested,** in src/old_rugs.tests.
 - **A weaver is sent her rug's length and all 26 of its yarns,** even those that only later rows use. A designer who weaves can see the whole pattern.
 - **They trust Stet's sign-in and its store.** What's said of "no mutation" also covers any that's added later, but a new query has to be added to src/privacy.stet.
 
@@ -58,6 +62,6 @@ Stet's pages are experimental, and `stet doc KNOWN.pages` lists their known bugs
 For a hosting service, run `stet release --verify --target x86_64-linux-gnu` and then `stet deploy docker`, which adds a Dockerfile and out/backup. Ship everything in out/, and give it these settings. `stet doc DEPLOY BACKUPS` has the rest.
 - HOST=0.0.0.0 serves other machines, and PORT is 8080 by default. HOSTS lists the names that people call it by, separated by commas, such as notes.example.com or a router's nas.lan or nas.fritz.box. The server refuses any other, apart from an address or a local name such as localhost.
 - STET_BEHIND_PROXY=https says that a proxy in front of it handles TLS. With no proxy, as on a local network, set it to `none`. Passwords and cookies then travel unencrypted.
-- DATA is the folder that it saves in, which has to be on a disk that lasts. After the first start, set DATA_THERE=1, so that it won't start empty if that disk is missing. Back it up with `out/backup --from FOLDER --to NEW_FOLDER`, and never with cp.
+- DATA is the folder that it saves in, which has to be on a disk that lasts. After the first start, set DATA_THERE=1, so that it won't start empty if that disk is missing. Back it up with `out/backup --from FOLDER --to NEW_FOLDER`, and never with cp. Do that before an upgrade too, since an earlier release can't read the rugs that this one saves.
 - ADMIN_EMAIL and ADMIN_PASSWORD add an admin. Use an address that's yours, since its mail can reset the password. If no admin can sign in, a new address adds another.
 - SMTP is the mail relay's HOST:PORT, and SMTP_LOGIN is user:password@HOST if it needs a login. MAIL_FROM is the sender's address, and SITE_URL is where a mail's links lead.
