@@ -7,7 +7,7 @@ import ../share/runs { Side }
 import ./access
 import ./account
 import ./history
-import ./rug { Loom, LoomName, Place, Rug }
+import ./rug { Loom, LoomName, Rug }
 import ./state { database, State }
 
 // What the form holds. An id is "" until a weaver is chosen.

@@ -125,7 +125,15 @@ export mutation delete(user: User, edit db: State, id: Text, seen: Seen<Plan>) {
   seen.check_unchanged(plan_from(rug.title, access.whole_design(db, user, id)))
   db.rugs.remove(id)
   db.designs.remove(id)
-  for key in db.events.all().under(id).keys() { db.events.remove(key) }
+  spec events = db.events
+  for key in db.events.all().under(id).keys() {
+    // No entry is added or changed, so the rules about new entries have nothing to judge.
+    invariant every other: (Text, Text) {
+      db.events.row(other) is none or identical(db.events.row(other), events.row(other))
+    }
+
+    db.events.remove(key)
+  }
 }
 
 fn lock_on(rug: Rug) -> Lock { Lock { count: rug.locked_rows(), woven: rug.place.woven } }
