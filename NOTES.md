@@ -1,8 +1,8 @@
 # Notes
 
 ## Open questions
-- **May someone who can change the pattern take back a mark with no name?** The first release saved no names, so it may be hers, or that of a weaver whom she replaced. She's refused, since she must never unlock someone else's part. Her partner can report the row unpicked instead.
-- **Should replacing a weaver in a pause bring in a division that's waiting for the next row?** It does, since the form sends both. The row is then begun again, so the partner who stayed is told that it has changed, and loses her run. The alternative is to leave the division waiting.
+- **Which day gets knots if the server's clock or zone is set back past midnight?** The latest day that already has figures, since those before it have ended and may have been paid. So if the clock was wrongly ahead when a weaver pressed, later knots go to that day too, until it comes.
+- **Does a row that's begun again in a pause bring in a division that's waiting?** If the designer changes the row, it doesn't, since she hasn't chosen a different division and it may be half tied. If a weaver reports it unpicked, it still does, since none of it is tied then.
 
 ## Rules that always hold
 Who may see and do what:
@@ -10,6 +10,7 @@ Who may see and do what:
 - Only a rug's two weavers move it forward or back, and each marks only her own part finished.
 - A designer sees every rug in the workshop, but changes only her own. An admin may change any.
 - Nobody who may change a rug's pattern can unlock a finished row, or a part that someone else marked.
+- A weaver sees nobody's tally but her own.
 - Someone who has just joined is a weaver with no rugs. A visitor sees nothing.
 
 Weaving:
@@ -27,14 +28,20 @@ Weaving:
 - A rug's history is never rewritten, and only goes when the rug is deleted.
 - Each woven row, unpicking, withdrawal, change of weavers or pattern, pause and resumption adds one entry to that history. It says what happened, when, and who did it.
 
+The tally:
+- Every tied knot of a rug is credited exactly once, to the weaver who marked it or to "Before the tally". No other knot is, so a rug's credits always add up to its knots tied.
+- Only marking, taking a mark back, reporting unpicking and withdrawing a report move credit. Each weaver's figures change by just what she gains or loses.
+- The figures for a day that has ended never change.
+
 ## Other rules
 - A pattern is 2 to 400 knots wide and 1 to 800 rows long. A count has to touch the letter after it, and `5R` is saved as `RRRRR`. Other spaces, case and blank lines are ignored.
+- The editor can rewrite a pattern with counts, as in `5R B`, which changes no knot. It's still saved, and handed back, as letters.
 - The first line typed is row 1. It's woven first, and is drawn at the bottom.
 - A row is divided in the middle, unless the designer chooses another knot. The left weaver gets the odd one.
 - A loom's name is only a label, so two rugs may have the same one. A weaver may have several rugs.
 - Each letter starts with a usual color, which the designer can rename or shade for one rug. Two colors in one pattern can't have the same name.
 - A color's name that's blank or too long goes back to the usual one when its letter leaves the pattern.
-- An unsaved pattern and its colors are kept on the designer's device until she saves, cancels or is signed out. A mirror or a flip can be undone until she types in the pattern again.
+- An unsaved pattern and its colors are kept on the designer's device until she saves, cancels or is signed out. A mirror, a flip or a rewriting with counts can be undone until she types in the pattern again.
 - Weaving begins as soon as two weavers are assigned. Anyone whose account isn't disabled can be assigned, including another designer, but not the rug's own designer or an admin.
 - If one of those already has a seat, from saved data or a change of role, she may keep it, mark her part and take back her own mark. She can't change sides, report unpicking, or take back a mark that's someone else's or has no name.
 - A weaver can take back her mark until her partner finishes. After that, she reports the row as unpicked.
@@ -45,8 +52,16 @@ Weaving:
 - A weaver who is given a side that someone else had is warned, while that part isn't marked, that some of it may be tied. So she's also warned if she takes back the mark that she found there. That lasts until she marks it or a row is begun, which includes the same row after it's unpicked or changed.
 - The Finished button, the runs and the choice of direction take no taps for two seconds when a new row arrives, and when she takes her mark back. Nor does Withdraw, after her report.
 - While a loom is paused, its weavers can report unpicking, withdraw a report or take a mark back, but can't mark a part finished.
-- A new division applies from the next row, or at once if the current row isn't locked. Changing a rug's width puts it back in the middle.
+- A new division applies from the next row, or at once if the current row isn't locked. One that's waiting goes on waiting in a pause, unless the designer chooses a different one or unpicking is reported. Changing a rug's width puts it back in the middle.
 - A mark belongs to its side of the row, so it stays when its weaver is replaced. The newcomer needn't mark that part again, and can take the mark back unless she may change the pattern. But if the first release saved that mark, its weaver can't be replaced until the next row.
 - A rug can be deleted only while none of its rows is locked.
 - The run that a weaver has reached, and the side that she reads from, are kept on her device until she signs out. She can't move to another run in a pause, or while her part is marked. If she changes direction, she stays on the run that she has chosen.
 - A rug's history has no limit, and its latest twelve entries are shown.
+- Marking a part credits all of its knots, as that row was divided, to the weaver who marked it. Taking a mark back or reporting unpicking takes them from her, even if she has left, and a withdrawal gives them back.
+- Knots that were tied before the tally was kept, a standing mark included, are credited to "Before the tally". Taking them out costs nobody, and they're in no weaver's figures.
+- A gain or a loss belongs to the day on which it happens, in the server's time zone. Tied is knots marked less those taken back, unpicked is knots lost to reports less those given back, and net is tied less unpicked. Each may be negative.
+- The Tally page opens on this month in the server's zone. A period includes its first and last days, and is refused if it ends before it begins.
+- Designers and admins see each weaver who gained or lost knots in the period, even if her figures come to 0 or she's disabled. Weavers are in order of name and then of email address, and rugs in order of name. A rug has its present name, or the last that it had if it's been deleted.
+- Only designers and admins can download the tally. A name that a spreadsheet would run or convert has a ' put before it.
+- A weaver's own tally has a line for each rug where she has a seat now. The rest share one line, "Other rugs", which comes last.
+- A rug's page lists those who are credited with at least one of its knots, with "Before the tally" last.
