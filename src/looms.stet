@@ -7,7 +7,7 @@ import ../share/runs { Side }
 import ./access
 import ./account
 import ./history
-import ./rug { Loom, LoomName, Rug }
+import ./rug { Loom, LoomName, Place, Rug }
 import ./state { database, State }
 
 // What the form holds. An id is "" until a weaver is chosen.
@@ -50,6 +50,8 @@ export mutation assign(
       and db.rugs.row(id) is some(now)
       and is_seated_as_sent(was, now, change)
       and seats_no_manager(was, now, old tx)
+      and (now.next_split != was.next_split
+        or now.place == Place { ..was.place, taken_over: now.place.taken_over })
   }
 
   rug = access.rug_to_change(db, user, id)
@@ -126,14 +128,15 @@ fn check_row_stays_shared(db: State, rug: Rug, loom: Loom) {
 }
 
 // Moving the division in the middle of a row would leave knots out, or have them tied twice. So a
-// row that's in hand keeps the one that it began with.
+// row that's in hand keeps the one that it began with. The form always sends a division, so one
+// that's already waiting isn't a new choice.
 fn divided(rug: Rug, split: Int) -> Rug {
   if split < 1 or split >= rug.width {
     fail calls.invalid("Give the left weaver from 1 to {rug.width - 1} knots.", field: "split")
   }
 
-  report = if split == rug.next_split { rug.report } else { none }
-  planned = Rug { ..rug, next_split: split, report }
+  if split == rug.next_split { return rug }
+  planned = Rug { ..rug, next_split: split, report: none }
   if rug.has_row_in_hand() or split == rug.place.split {
     planned
   } else {

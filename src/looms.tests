@@ -3,8 +3,10 @@ import server/scenarios { wait }
 import ./account { signed_in }
 import ./main { play }
 import ./people { invited }
+import ./redesign { save }
 import ./rug { seated_rug }
-import ./workshop { add_rug, open_workshop }
+import ./takeover { warnings_on }
+import ./workshop { Workshop, add_rug, open_workshop, plan_of }
 
 with scenarios
 
@@ -50,6 +52,47 @@ test "a new division waits for the next row, unless the loom is paused" with tes
     expect shop.detail().progress.split == 4
     shop.set_paused(false)
     expect shop.bea.open_tab("/weave/{shop.rug}").has_text(css(".alert"), "Check any knots")
+  })
+}
+
+// Row 2 is divided 4 and 2, and the left weaver is to have 1 knot from the next row.
+fn with_division_waiting() -> Workshop {
+  shop = open_workshop(pattern: "6R\n5B C\n6G")
+  shop.assign(shop.ana_id, shop.bea_id, split: 4)
+  shop.unpick(shop.ana, 0)
+  shop.weave(1)
+  shop.assign(shop.ana_id, shop.bea_id, split: 1)
+  shop
+}
+
+test "replacing a weaver or renaming the loom in a pause leaves a division waiting" with test_tabs {
+  play(() => {
+    (shop, (cy, cy_id)) = (with_division_waiting(), invited("Cy"))
+    bea = shop.bea.open_tab("/weave/{shop.rug}")
+    bea.press("right")
+    shop.set_paused(true)
+    shop.assign(cy_id, shop.bea_id)
+    was = shop.detail().seating
+    renamed = Edit.of(was, Seating { ..was, loom_name: "Door loom" })
+    _ = shop.dina.send(Server.looms.assign(shop.rug, renamed))
+    shop.set_paused(false)
+    expect shop.detail().seats.map(seat => seat.part.size()) == [4, 2]
+    expect warnings_on(bea).is_empty() and bea.count(css(".run.tied")) == 1
+
+    shop.finish(cy)
+    shop.finish(shop.bea)
+    expect shop.detail().seats.map(seat => seat.part.size()) == [1, 5]
+  })
+}
+
+test "so does changing the row on the loom, unless it's removed" {
+  play(() => {
+    shop = with_division_waiting()
+    shop.set_paused(true)
+    save(shop, plan_of("6R\n6Y\n6G"))
+    expect shop.detail().progress.split == 4 and shop.detail().seating.split == 1
+    for pattern in ["6R", "6R\n6B"] { save(shop, plan_of(pattern)) }
+    expect shop.detail().progress.split == 1
   })
 }
 

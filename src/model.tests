@@ -114,8 +114,9 @@ fn Model.carry_out(edit self, step: Step) -> Bool {
         if @may_change_pattern(who) and @seats[seat] != who { return false }
       }
 
+      is_different = @next_split != 1 + extra_knots
       @next_split = 1 + extra_knots
-      if not @is_row_locked() and @split != @next_split {
+      if is_different and not @is_row_locked() and @split != @next_split {
         @begin_row(@woven, if @woven < @rows.size { some(:changed) } else { @news })
       }
 
@@ -133,7 +134,12 @@ fn Model.carry_out(edit self, step: Step) -> Bool {
       rows = redrawn(@rows, step)
       locked = @woven + (if @is_row_locked() { 1 } else { 0 })
       if rows.size < locked or rows[..locked] != @rows[..locked] { return false }
-      if @woven < @rows.size and rows.get(@woven) != @rows[@woven] { @begin_row(@woven, :changed) }
+      if @woven < @rows.size and rows.get(@woven) != @rows[@woven] {
+        split = @split
+        @begin_row(@woven, :changed)
+        if @woven < rows.size { @split = split }
+      }
+
       @rows = rows
     }
   }

@@ -60,6 +60,9 @@ export mutation update(
       and new_rug.size() == now.size()
       and has_same_knots(was, now, old_rug.locked_rows())
       and tells_of_changed_row(old_rug, new_rug, was, now)
+      and (new_rug.place.split == old_rug.place.split
+        or new_rug.width != old_rug.width
+        or new_rug.stage() is :finished)
       and is_saved_as_sent(change, plan_from(old_rug.title, was), new_rug, now)
   }
 
@@ -98,6 +101,9 @@ fn check_locks(rug: Rug, before: Design, after: Design) {
 fn refitted(rug: Rug, before: Design, after: Design) -> Rug {
   claim result.size() == after.size() and leaves_weaving_alone(rug, result)
   claim tells_of_changed_row(rug, result, before, after)
+  claim result.place.split == rug.place.split
+    or result.width != rug.width
+    or result.stage() is :finished
 
   (width, length) = (after.width(), after.length())
   if after == before and rug.size() == after.size() { return rug }
@@ -108,12 +114,13 @@ fn refitted(rug: Rug, before: Design, after: Design) -> Rug {
     return Rug { ..redrawn, width, length, place: rug.changed_place(split), next_split: split }
   }
 
-  is_same_row = first_difference(before, after, rug.place.woven + 1) is none
-  Rug {
-    ..redrawn,
-    length,
-    place: if is_same_row { rug.place } else { rug.changed_place(rug.next_split) },
+  if first_difference(before, after, rug.place.woven + 1) is none {
+    return Rug { ..redrawn, length }
   }
+
+  // A division that's waiting goes on waiting, for as long as this row is on the loom.
+  split = if rug.place.woven < length { rug.place.split } else { rug.next_split }
+  Rug { ..redrawn, length, place: rug.changed_place(split) }
 }
 
 export mutation delete(user: User, edit db: State, id: Text, seen: Seen<Plan>) {
