@@ -1,11 +1,25 @@
 // Reads a pattern as a designer types it: a line for each row, and a letter for each knot. A number
 // repeats the letter right after it, so "5R 3B" is RRRRRBBB.
 import ./design { Pattern, Row, max_length, max_width }
+import ./runs { Span, runs_in }
 
 // Lines count from 1, and include the blank ones.
 pub data Mistake { line: Size, message: Text }
 
 pub fn write(rows: [Row]) -> Text { rows.join("\n") }
+
+// The same knots with a count for each run, as in "5R B".
+pub fn write_counts(rows: [Row]) -> Text { rows.map(counted).join("\n") }
+
+fn counted(row: Row) -> Text {
+  if row.is_empty() { return "" }
+  runs = runs_in(row, Span { start: 0, end: row.size })
+  words = runs.map(run => {
+    if run.span.size() == 1 { "{Char(run.letter)}" } else { "{run.span.size()}{Char(run.letter)}" }
+  })
+
+  words.join(" ")
+}
 
 pub fn parse(text: Str) -> Pattern fails Mistake {
   var rows = List<Row>()

@@ -45,6 +45,11 @@ test "a pattern reads back as it was written" (
   expect rest.size >= max_length or write(parse(text)) == text
 }
 
+test "a run is written with its count, unless it's a single knot" {
+  expect write_counts(parse("RRRRRR\nRRRRRB\nRBBGRR")) == "6R\n5R B\nR 2B G 2R"
+  expect write_counts(parse("200R 200B")) == "200R 200B"
+}
+
 type Count = Int where 1 <= it <= 20
 type Gap = nothing | space | tab
 
@@ -75,6 +80,13 @@ test "a line is read as just the runs that were meant, or else is refused" (runs
   } else {
     expect write(parse(typed)) == meant
   }
+}
+
+test "writing a pattern with counts changes no knot" (runs: List<(Count, Letter)>) {
+  knots = runs.map(((count, letter)) => "{Char(letter)}".repeat(count)).join("")
+  row = "WW{knots}".first_bytes(max_width)
+  rows = parse("{row}\n{row.bytes.reversed().utf8_lossy()}")
+  expect parse(write_counts(rows)) == rows
 }
 
 test "any text is read or explained" (text: Text) { expect not problem(text).is_empty() }

@@ -11,6 +11,7 @@ import ./people { id_of, invited }
 import ./plans { Plan }
 import ./workshop { Workshop, add_rug, garden, open_workshop, plan_of }
 import ./weaving
+import ./history
 
 with scenarios
 
@@ -150,5 +151,27 @@ test "only a rug with nothing woven can be deleted" with test_tabs {
     tab.click("Delete this rug")
     tab.click("Delete")
     expect tab.texts(css(".tile h2")) == ["Garden"]
+  })
+}
+
+test "a pattern that's rewritten with counts is the same pattern, even where it's locked"
+    with test_tabs {
+  play(() => {
+    shop = open_workshop(pattern: "6R\n5R B\n6G")
+    shop.weave(2)
+    shop.unpick(shop.ana, 1)
+    entries = shop.dina.send(Server.history.latest(shop.rug))
+    tab = shop.dina.open_tab("/rugs/{shop.rug}/edit")
+    tab.click("Write with counts")
+    tab.click("Undo")
+    expect tab.value("Pattern") == "RRRRRR\nRRRRRB\nGGGGGG"
+    tab.click("Write with counts")
+    expect tab.value("Pattern") == "6R\n5R B\n6G"
+
+    tab.click("Save changes")
+    expect tab.is_visible("Knots by color")
+    expect shop.detail().picture.rows == ["RRRRRR", "RRRRRB", "GGGGGG"]
+    expect shop.dina.send(Server.history.latest(shop.rug)) == entries
+    expect shop.withdraw(shop.ana) succeeds
   })
 }

@@ -86,13 +86,13 @@ view PatternTools(edit pattern: Draft<Text>, reading: Reading) {
   var redrawn = ""
   live has_typed_since = @pattern.text() != @redrawn
 
-  action rewrite(rows: List<Row>) {
+  action rewrite(text: Text, news: Text = "The pattern has been redrawn.") {
     restart if running
 
     typed = Text(@pattern.text())
-    @redrawn = pattern_text.write(rows)
+    @redrawn = text
     @pattern.set(@redrawn)
-    if await toasts.show_with_button("The pattern has been redrawn.", "Undo") {
+    if await toasts.show_with_button(news, "Undo") {
       @pattern.set(typed)
     }
   }
@@ -110,13 +110,25 @@ view PatternTools(edit pattern: Draft<Text>, reading: Reading) {
         type="button"
         class="small"
         disabled={reading is not :valid(_)}
-        on.click={if reading is :valid(rows) { rewrite(tool.apply(rows)) }}
+        on.click={if reading is :valid(rows) { rewrite(pattern_text.write(tool.apply(rows))) }}
       >
         {tool.label}
       </button>
     }
+    <button
+      type="button"
+      class="small"
+      disabled={reading is not :valid(_)}
+      on.click={
+        if reading is :valid(rows) {
+          rewrite(pattern_text.write_counts(rows), news: "The same knots are now written with counts.")
+        }
+      }
+    >
+      "Write with counts"
+    </button>
     if reading is :blank {
-      <button type="button" class="small" on.click={rewrite(pattern_tools.example())}>
+      <button type="button" class="small" on.click={rewrite(pattern_text.write(pattern_tools.example()))}>
         "Use an example"
       </button>
     }
