@@ -57,9 +57,7 @@ test "a new division waits for the next row, unless the loom is paused" with tes
 
 // Row 2 is divided 4 and 2, and the left weaver is to have 1 knot from the next row.
 fn with_division_waiting() -> Workshop {
-  shop = open_workshop(pattern: "6R\n5B C\n6G")
-  shop.assign(shop.ana_id, shop.bea_id, split: 4)
-  shop.unpick(shop.ana, 0)
+  shop = open_workshop(pattern: "6R\n5B C\n6G", split: 4)
   shop.weave(1)
   shop.assign(shop.ana_id, shop.bea_id, split: 1)
   shop

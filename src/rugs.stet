@@ -1,5 +1,6 @@
 // What a designer sees of the workshop's rugs.
 import fields
+import extra/text_order
 import server/backend { User }
 import ../share/design { Design, letters_in }
 import ../share/picture { Picture }
@@ -8,6 +9,7 @@ import ../share/runs { Side, Span, part }
 import ../share/yarns { Letter }
 import ./access
 import ./account
+import ./credit { credits_at }
 import ./looms { Seating, seating_of }
 import ./roles { Role }
 import ./rug { Rug, Stage }
@@ -44,6 +46,11 @@ pub YarnCount is fields.Fields
 
 pub data Seat { key side: Side, weaver: Text, part: Span }
 
+// There's no weaver for the knots that were tied before the tally.
+pub data Credit { weaver_id: Text?, name: Text, knots: Int }
+
+pub Credit is fields.Fields
+
 pub data RugDetail {
   id: Text,
   title: Text,
@@ -52,6 +59,7 @@ pub data RugDetail {
   picture: Picture,
   progress: Progress,
   yarns: List<YarnCount>,
+  credits: List<Credit>,
   seats: List<Seat>,
   seating: Seating,
   may_change: Bool,
@@ -80,6 +88,7 @@ export query detail(user: User, db: State, id: Text) -> RugDetail {
     picture: Picture(design),
     progress: rug.progress(),
     yarns: count_yarns(design, rug.progress()),
+    credits: list_credits(db, id, rug),
     seats: seats_at(db, rug),
     seating: seating_of(rug),
     may_change: access.may_change(user, rug),
@@ -93,6 +102,16 @@ fn seats_at(db: State, rug: Rug) -> List<Seat> {
     weaver: account.name_of(db, loom.weaver_id(side)),
     part: part(side, rug.place.split, rug.width),
   })
+}
+
+fn list_credits(db: State, id: Str, rug: Rug) -> List<Credit> {
+  credits = credits_at(db, id, rug.width, rug.place).map((weaver_id, knots) => Credit {
+    weaver_id,
+    name: if weaver_id is some(her_id) { account.name_of(db, her_id) } else { "Before the tally" },
+    knots,
+  })
+
+  credits.sorted_by(it => (it.weaver_id is none, text_order.sort_key(it.name)))
 }
 
 fn count_yarns(design: Design, progress: Progress) -> List<YarnCount> {

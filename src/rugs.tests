@@ -84,7 +84,7 @@ test "the designer's figures and drawing follow the weavers" with scenarios, tes
 
 // Each color with its knots still needed, tied and in all.
 fn yarn_counts(tab: BrowserTab) -> List<Text> {
-  tab.texts(css("tbody td"))
+  tab.texts(css(`[aria-label="Knots by color"] tbody td`))
     .filter(cell => not cell.is_empty())
     .chunks(4)
     .map(cells => cells.join(" "))

@@ -2,6 +2,7 @@
 // without calling the moves that they judge.
 import ../share/design { Design }
 import ../share/runs { Side }
+import ./credit { Markers }
 import ./event { Happening }
 import ./rug { Place, Report, Rug }
 
@@ -138,6 +139,28 @@ pub fn remembers_report(before: Rug, after: Rug, user_id: Str) -> Bool {
     and after.place == before.place
     and (after.loom?.left_id, after.loom?.right_id) == (before.loom?.left_id, before.loom?.right_id)
     and after.next_split == before.next_split
+}
+
+// The part that this change marks, if any. A withdrawal only brings old marks back.
+pub fn marked_side(before: Rug, after: Rug) -> Side? {
+  if is_withdrawal(before, after) { return none }
+  (was, now) = (before.place, after.place)
+  if now.woven > was.woven { return was.finished?.other() }
+  if was.finished is none { now.finished } else { none }
+}
+
+// The part is hers, as the row is divided. If the other is already marked, its credit stays.
+pub fn credits_marker(
+  place: Place,
+  side: Side,
+  was: Markers?,
+  now: Markers?,
+  user_id: Str,
+) -> Bool {
+  saved = now else return false
+  saved.split == place.split
+    and saved.weaver_id(side) == user_id
+    and (place.finished is none or saved.weaver_id(side.other()) == was?.weaver_id(side.other()))
 }
 
 // Every knot of the first `count` rows has the same letter and the same yarn.

@@ -5,13 +5,15 @@ import server/private_rows { Private }
 import server/saved_state
 import server/store
 import ../share/design { Design }
+import ./credit { Markers }
 import ./event { Event }
 import ./roles { Role }
 import ./rug { Rug }
 import ./rules {
-  changes_only_place, describes, flags_only_real_changes, flags_takeover, has_same_knots,
-  is_weavers_work, keeps_others_work, leaves_weaving_alone, moves_together, needs_entry,
-  remembers_marker, remembers_report, tells_of_changed_row, waits_for_both,
+  changes_only_place, credits_marker, describes, flags_only_real_changes, flags_takeover,
+  has_same_knots, is_weavers_work, keeps_others_work, leaves_weaving_alone, marked_side,
+  moves_together, needs_entry, remembers_marker, remembers_report, tells_of_changed_row,
+  waits_for_both,
 }
 
 // A form shows the message that follows each `where`.
@@ -28,6 +30,9 @@ pub type State {
 
   // By the rug's id, and then in the order that they happened.
   pub events: store.Table<(Text, Text), Event> = store.Table(),
+
+  // By the rug's id and the row's index. They outlast unpicking, since a report may be withdrawn.
+  pub markers: store.Table<(Text, Int), Markers> = store.Table(),
 }
 
 pub State is store.Tables
@@ -52,7 +57,7 @@ pub State is saved_state.Stored {
   // This runs after every change, whichever mutation, job or sign-up made it. If a rule is broken,
   // nothing is saved. state.tests breaks each one on purpose.
   fn rules(before: State, after: State, edit tx: saved_state.Tx) {
-    State { names, rugs, designs, events } = after
+    State { names, rugs, designs, events, markers } = after
 
     only_own_name = names.all_changes(before.names, (member_id, _, _) => member_id == tx.user_id)
     kept_names = tx.keeps_rule(
@@ -192,6 +197,21 @@ pub State is saved_state.Stored {
     kept_is_current =
       tx.keeps_rule("a saved report is true, and nothing has changed since it", is_current)
     proved require kept_is_current
+
+    is_credited = rugs.all_changes(before.rugs, (id, old_rug, new_rug) => {
+      (some(was), some(now)) = (old_rug, new_rug) else return true
+      side = marked_side(was, now) else return true
+      key = (id, Int(was.place.woven))
+      credits_marker(was.place, side, before.markers.get(key), markers.get(key), tx.user_id)
+    })
+      and markers.all_changes(before.markers, ((id, row), _, new_markers) => {
+        (some(was), some(now)) = (before.rugs.get(id), rugs.get(id)) else return new_markers is none
+        row == was.place.woven and marked_side(was, now) is not none
+      })
+
+    kept_is_credited =
+      tx.keeps_rule("a part is credited to whoever marks it, and to nobody else", is_credited)
+    proved require kept_is_credited
   }
 
   // A new release also runs this on the rows that it starts with.

@@ -44,6 +44,7 @@ fn record(edit db: State, by_id: Str, entry: Happening?, at: Moment = Moment.epo
 fn saving(user_id: Str, start: Rug, rug: Rug, entry: Happening? = none) -> Text {
   verdict(user_id, start, db => {
     db.rugs.put("1", rug)
+    if marked_side(start, rug) is some(side) { credit.mark(edit db, "1", start, side, user_id) }
     record(edit db, user_id, entry)
   })
 }
@@ -383,4 +384,32 @@ test "a withdrawal is by the report's weaver, to just where they were, and is re
   for untrue in [Happening.woven(2), :withdrawn(2), :withdrawn(none)] {
     expect saving("bea", rug, back, entry: untrue) == "an entry says what really happened"
   }
+}
+
+const credits_marker_only = "a part is credited to whoever marks it, and to nobody else"
+
+test "a part is credited to whoever marks it, as its row is divided" {
+  start = seated_rug(woven: 1, finished: :right)
+  hers = Markers { split: 3, left_id: "ana", right_id: none }
+  (row, saved) = each(
+    (1, hers),
+    (0, hers),
+    (1, Markers { ..hers, split: 2 }),
+    (1, Markers { ..hers, left_id: "bea" }),
+    (1, Markers { ..hers, right_id: "ana" }),
+  )
+  outcome = verdict("ana", start, db => {
+    db.rugs.put("1", Rug { ..start, place: start.fresh_place(2, :in_order) })
+    db.markers.put(("1", row), saved)
+    record(edit db, "ana", :woven(2))
+  })
+
+  expect outcome == if (row, saved) == (1, hers) { allowed } else { credits_marker_only }
+}
+
+test "nothing but a mark changes whom a part is credited to" {
+  (who, row) = (each("ana", "dina"), each(0, 1))
+  saved = Markers { split: 3, left_id: who, right_id: who }
+  expect verdict(who, seated_rug(woven: 1), db => db.markers.put(("1", row), saved))
+    == credits_marker_only
 }

@@ -6,6 +6,7 @@ import ../share/progress { Progress }
 import ../share/runs { Run, Side, Span, are_runs_of, part, runs_in }
 import ./access
 import ./account
+import ./credit
 import ./event { Reason }
 import ./history
 import ./moves
@@ -155,6 +156,7 @@ export mutation finish(user: User, edit db: State, edit tx: Tx, id: Text, turn: 
 
   rug = rug_at(db, user, id, turn)
   moved = moves.finish(rug, turn.side, turn.number)
+  if rug.place.finished != turn.side { credit.mark(edit db, id, rug, turn.side, user.id) }
   if moved.place.woven > rug.place.woven {
     history.record(edit db, edit tx, id, :woven(moved.place.woven))
   }

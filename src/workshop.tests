@@ -36,14 +36,17 @@ pub data Workshop {
 }
 
 // Dina designs a rug, and seats Ana on its left and Bea on its right.
-pub fn open_workshop(pattern: Str = garden) -> Workshop {
+pub fn open_workshop(pattern: Str = garden, split: Int? = none) -> Workshop {
   (dina, _) = invited("Dina", :designer)
   ((ana, ana_id), (bea, bea_id)) = (invited("Ana"), invited("Bea"))
   rug = add_rug(dina, pattern: pattern)
   shop = Workshop { dina, ana, bea, ana_id, bea_id, rug }
-  shop.assign(shop.ana_id, shop.bea_id)
+  shop.assign(shop.ana_id, shop.bea_id, split: split)
   shop
 }
+
+// Ana has 4 knots of each row and Bea has 2, so that a mix-up shows in their figures.
+pub fn open_uneven() -> Workshop { open_workshop(pattern: stripes, split: 4) }
 
 pub fn Workshop.detail(self) -> RugDetail { @dina.send(Server.rugs.detail(@rug)) }
 

@@ -92,9 +92,7 @@ view PatternTools(edit pattern: Draft<Text>, reading: Reading) {
     typed = Text(@pattern.text())
     @redrawn = text
     @pattern.set(@redrawn)
-    if await toasts.show_with_button(news, "Undo") {
-      @pattern.set(typed)
-    }
+    if await toasts.show_with_button(news, "Undo") { @pattern.set(typed) }
   }
 
   // Undo would throw that typing away too.
@@ -121,14 +119,21 @@ view PatternTools(edit pattern: Draft<Text>, reading: Reading) {
       disabled={reading is not :valid(_)}
       on.click={
         if reading is :valid(rows) {
-          rewrite(pattern_text.write_counts(rows), news: "The same knots are now written with counts.")
+          rewrite(
+            pattern_text.write_counts(rows),
+            news: "The same knots are now written with counts.",
+          )
         }
       }
     >
       "Write with counts"
     </button>
     if reading is :blank {
-      <button type="button" class="small" on.click={rewrite(pattern_text.write(pattern_tools.example()))}>
+      <button
+        type="button"
+        class="small"
+        on.click={rewrite(pattern_text.write(pattern_tools.example()))}
+      >
         "Use an example"
       </button>
     }

@@ -1,8 +1,10 @@
 // One rug, as a designer sees it: how far it has come, and the yarn that it still needs.
 import icons { Icon }
+import unicode
 import extra/data_table
 import ../../src/history
-import ../../src/rugs { RugDetail, YarnCount }
+import ../../src/people
+import ../../src/rugs { Credit, RugDetail, YarnCount }
 import ./drawing { Chart }
 import ./history_list { HistoryList }
 import ./layout { Shell }
@@ -43,6 +45,7 @@ view RugScreen(id: Text) at "/rugs/{id}" in Shell {
       <Totals rug={@rug}/>
       <LoomPanel rug={@rug}/>
       <YarnTable rug={@rug}/>
+      if not @rug.credits.is_empty() { <CreditTable credits={@rug.credits}/> }
       <HistoryList entries={@entries}/>
     </div>
   </div>
@@ -90,4 +93,36 @@ view YarnTable(rug: RugDetail) {
       }
     </data_table.Table>
   </div>
+}
+
+view CreditTable(credits: List<Credit>) {
+  live columns = [data_table.column("name", "Credited to"), data_table.column("knots", "Knots")]
+  live table =
+    data_table.table(credits, credit => credit.weaver_id else "", @columns, is_paged: false)
+
+  <div class="stack credits">
+    <h2>"Knots by weaver"</h2>
+    <data_table.Table table={@table} label="Knots by weaver" cards={false}>
+      view cell(credit, field) {
+        if field == "knots" {
+          "{credit.knots.with_commas()}"
+        } else {
+          "{credit.name}"
+          if credit.weaver_id is some(id) and has_namesake(credit, credits) {
+            <Address member_id={id}/>
+          }
+        }
+      }
+    </data_table.Table>
+  </div>
+}
+
+fn has_namesake(credit: Credit, credits: [Credit]) -> Bool {
+  credits.count(other => unicode.name_key(other.name) == unicode.name_key(credit.name)) > 1
+}
+
+view Address(member_id: Str) {
+  live everyone = Server.people.list()
+
+  if @everyone?.first_where(person => person.id == member_id) is some(her) { " ({her.email})" }
 }
