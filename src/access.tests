@@ -77,6 +77,20 @@ test "a weaver can't tell that another rug is being woven" with scenarios {
   }, except: plan_writes)
 }
 
+test "a weaver can't tell what's been tied at a rug that she has left" with scenarios {
+  set_time_limit(5m)
+  two_worlds.run(play, worlds => {
+    (shop, (cy, cy_id)) = (open_workshop(), invited("Cy"))
+    shop.weave(1)
+    shop.assign(cy_id, shop.bea_id)
+    _ = worlds.secretly(owner: cy, outsiders: [shop.ana, anonymous()], () => {
+      cy.post_call(Server.weaving.finish(shop.rug, shop.bench(cy).turn))
+    })
+
+    send_plans(shop.ana, shop.rug)
+  }, except: plan_writes)
+}
+
 test "a weaver's list of the workshop's rugs is empty, even if she was once their designer"
     with scenarios {
   play(() => {

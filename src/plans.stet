@@ -132,6 +132,7 @@ export mutation delete(user: User, edit db: State, id: Text, seen: Seen<Plan>) {
   seen.check_unchanged(plan_from(rug.title, access.whole_design(db, user, id)))
   db.rugs.remove(id)
   db.designs.remove(id)
+  db.deleted_titles.put(id, rug.title)
   _ = db.markers.remove_range(:under(id))
   spec events = db.events
   for key in db.events.all().under(id).keys() {

@@ -1,6 +1,6 @@
 // Proves that a repeated or late press does no harm, for the mutations that the page calls. Nothing
 // runs this code.
-import server/backend { Tx, User }
+import server/backend { ServerZone, Tx, User }
 import ./event { Reason }
 import ./looms
 import ./rug { Place, Rug }
@@ -10,12 +10,21 @@ import ./weaving { Turn }
 
 pub type Press = finish | take_back | unpick(rows: Size, reason: Reason) | withdraw
 
-fn send(user: User, edit db: State, edit tx: Tx, id: Text, turn: Turn, press: Press) {
+fn send(
+  user: User,
+  edit db: State,
+  edit tx: Tx,
+  zone: ServerZone,
+  id: Text,
+  turn: Turn,
+  press: Press,
+) {
   match press {
-    :finish => weaving.finish(user, edit db, edit tx, id, turn)
-    :take_back => weaving.take_back(user, edit db, id, turn)
-    :unpick(rows, reason) => weaving.unpick(user, edit db, edit tx, id, turn, rows, reason: reason)
-    :withdraw => weaving.withdraw(user, edit db, edit tx, id, turn)
+    :finish => weaving.finish(user, edit db, edit tx, zone, id, turn)
+    :take_back => weaving.take_back(user, edit db, edit tx, zone, id, turn)
+    :unpick(rows, reason) =>
+      weaving.unpick(user, edit db, edit tx, zone, id, turn, rows, reason: reason)
+    :withdraw => weaving.withdraw(user, edit db, edit tx, zone, id, turn)
   }
 }
 
@@ -24,15 +33,16 @@ pub fn the_same_press_again_changes_nothing(
   user: User,
   edit db: State,
   edit tx: Tx,
+  zone: ServerZone,
   id: Text,
   turn: Turn,
   press: Press,
 ) -> ProofOnly<Bool> fails nothing {
   claim result
 
-  send(user, edit db, edit tx, id, turn, press) catch _ { return proof_only(true) }
+  send(user, edit db, edit tx, zone, id, turn, press) catch _ { return proof_only(true) }
   once = copy db
-  send(user, edit db, edit tx, id, turn, press) catch _ {}
+  send(user, edit db, edit tx, zone, id, turn, press) catch _ {}
   proof_only(db.rugs.row(id) == once.rugs.row(id) and identical(db.events, once.events))
 }
 
@@ -42,22 +52,23 @@ pub fn a_press_counts_only_once(
   between: [(User, Turn, Press)],
   edit db: State,
   edit tx: Tx,
+  zone: ServerZone,
   id: Text,
 ) -> Bool fails nothing {
   claim result
 
   (user, turn, press) = first
   start = db.rugs.get(id)?.place
-  send(user, edit db, edit tx, id, turn, press) catch _ { return true }
+  send(user, edit db, edit tx, zone, id, turn, press) catch _ { return true }
   if db.rugs.get(id)?.place == start { return true }
   for (other_user, other_turn, other_press) in between {
     invariant db.rugs.row(id) is some(rug) and is_spent(turn, press, rug.place)
 
-    send(other_user, edit db, edit tx, id, other_turn, other_press) catch _ {}
+    send(other_user, edit db, edit tx, zone, id, other_turn, other_press) catch _ {}
   }
 
   before_repeat = db.rugs.get(id)?.place
-  send(user, edit db, edit tx, id, turn, press) catch _ { return true }
+  send(user, edit db, edit tx, zone, id, turn, press) catch _ { return true }
   db.rugs.get(id)?.place == before_repeat
 }
 
@@ -89,6 +100,7 @@ pub fn a_late_press_is_refused(
   late: (User, Turn, Press),
   edit db: State,
   edit tx: Tx,
+  zone: ServerZone,
   id: Text,
 ) -> Bool fails nothing {
   claim result
@@ -96,9 +108,9 @@ pub fn a_late_press_is_refused(
   ((user, turn, press), (late_user, late_turn, late_press)) = (first, late)
   if late_turn.number > turn.number { return true }
   woven = db.rugs.get(id)?.place.woven
-  send(user, edit db, edit tx, id, turn, press) catch _ { return true }
+  send(user, edit db, edit tx, zone, id, turn, press) catch _ { return true }
   if press is :finish | :take_back and db.rugs.get(id)?.place.woven == woven { return true }
-  send(late_user, edit db, edit tx, id, late_turn, late_press) catch _ { return true }
+  send(late_user, edit db, edit tx, zone, id, late_turn, late_press) catch _ { return true }
   false
 }
 
@@ -111,12 +123,13 @@ pub fn a_withdrawal_undoes_just_her_report(
   pauses: [(User, Bool)],
   edit db: State,
   edit tx: Tx,
+  zone: ServerZone,
   id: Text,
 ) -> Bool fails nothing {
   claim result
 
   was = db.rugs.get(id) else return true
-  weaving.unpick(user, edit db, edit tx, id, turn, rows) catch _ { return true }
+  weaving.unpick(user, edit db, edit tx, zone, id, turn, rows) catch _ { return true }
   spec reported = db.rugs.row(id)
   for (designer, is_paused) in pauses {
     invariant reported is some(first)
@@ -127,7 +140,7 @@ pub fn a_withdrawal_undoes_just_her_report(
   }
 
   shown = Turn { number: turn.number + 1, side: turn.side, take_backs: 0 }
-  weaving.withdraw(user, edit db, edit tx, id, shown) catch _ { return false }
+  weaving.withdraw(user, edit db, edit tx, zone, id, shown) catch _ { return false }
   now = db.rugs.get(id) else return false
   (now.progress(), now.place.finished_by, now.loom)
       == (was.progress(), was.place.finished_by, was.loom)

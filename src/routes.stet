@@ -10,6 +10,7 @@ import ./plans
 import ./reset
 import ./rugs
 import ./state { database }
+import ./tally
 import ./weaving
 
 // To keep one user from filling the server, add `calls_per_tenant` (`stet doc OVERLOAD`).
@@ -28,6 +29,7 @@ pub fn add(edit router: backend.Router) {
   plans.add_routes(edit router)
   reset.add_routes(edit router)
   rugs.add_routes(edit router)
+  tally.add_routes(edit router)
   weaving.add_routes(edit router)
   backend.add_sign_out(edit router, database)
   router.background(() => account_mail.send_codes(database))

@@ -1,5 +1,6 @@
 // What the server saves, and the rules that it follows. Rows are held in memory, and each change is
 // synced to a log on disk before the reply is sent.
+import time { Date }
 import server/members
 import server/private_rows { Private }
 import server/saved_state
@@ -7,8 +8,9 @@ import server/store
 import ../share/design { Design }
 import ./credit { Markers }
 import ./event { Event }
+import ./figures { Figures }
 import ./roles { Role }
-import ./rug { Rug }
+import ./rug { Rug, Title }
 import ./rules {
   changes_only_place, credits_marker, describes, flags_only_real_changes, flags_takeover,
   has_same_knots, is_weavers_work, keeps_others_work, leaves_weaving_alone, marked_side,
@@ -33,6 +35,13 @@ pub type State {
 
   // By the rug's id and the row's index. They outlast unpicking, since a report may be withdrawn.
   pub markers: store.Table<(Text, Int), Markers> = store.Table(),
+
+  // By the day, the weaver's id and the rug's. They outlast the rug, as its last name does.
+  pub figures: store.Table<(Date, Text, Text), Figures> = store.Table(),
+  pub deleted_titles: store.Table<Text, Title> = store.Table(),
+
+  // The latest day that has figures. Every day before it has ended.
+  pub open_day: Date = Date { year: 1970, month: 1, day: 1 },
 }
 
 pub State is store.Tables
@@ -57,7 +66,7 @@ pub State is saved_state.Stored {
   // This runs after every change, whichever mutation, job or sign-up made it. If a rule is broken,
   // nothing is saved. state.tests breaks each one on purpose.
   fn rules(before: State, after: State, edit tx: saved_state.Tx) {
-    State { names, rugs, designs, events, markers } = after
+    State { names, rugs, designs, events, markers, figures, deleted_titles, open_day } = after
 
     only_own_name = names.all_changes(before.names, (member_id, _, _) => member_id == tx.user_id)
     kept_names = tx.keeps_rule(
@@ -212,6 +221,30 @@ pub State is saved_state.Stored {
     kept_is_credited =
       tx.keeps_rule("a part is credited to whoever marks it, and to nobody else", is_credited)
     proved require kept_is_credited
+
+    past_stays = open_day >= before.open_day
+      and figures.all_changes(
+        before.figures,
+        ((day, _, _), _, now) => day == open_day and now is not none,
+      )
+
+    kept_past_stays = tx.keeps_rule("the figures for a day that has ended never change", past_stays)
+    proved require kept_past_stays
+
+    by_weaving = figures.all_changes(before.figures, ((_, _, id), _, _) => {
+      (some(was), some(now)) = (before.rugs.get(id), rugs.get(id)) else return false
+      not leaves_weaving_alone(was, now)
+    })
+
+    kept_by_weaving = tx.keeps_rule("only weaving a rug changes its figures", by_weaving)
+    proved require kept_by_weaving
+
+    keeps_title = rugs.all_changes(before.rugs, (id, old_rug, new_rug) => {
+      new_rug is not none or deleted_titles.get(id) == old_rug?.title
+    }) and deleted_titles.all_changes(before.deleted_titles, (id, _, _) => before.rugs.has(id))
+
+    kept_keeps_title = tx.keeps_rule("a deleted rug keeps its last name", keeps_title)
+    proved require kept_keeps_title
   }
 
   // A new release also runs this on the rows that it starts with.

@@ -21,13 +21,21 @@ const stripes = "5R\n5B\n5C"
 
 const allowed = "allowed"
 
+fn one_rug(rug: Rug) -> State {
+  var db = State {}
+  db.rugs.insert("1", rug)
+  db.designs.insert("1", Private("1", design_of(stripes)))
+  db.events.insert(("1", "a"), pause)
+  db
+}
+
 // The first rule that this person breaks by this edit to a State that has one rug, whose id is "1".
 // The tests name the rule that they expect, so that one rule can't cover for another.
 fn verdict(user_id: Str, start: Rug, make_edit: fn(edit State)) -> Text {
-  var before = State {}
-  before.rugs.insert("1", start)
-  before.designs.insert("1", Private("1", design_of(stripes)))
-  before.events.insert(("1", "a"), pause)
+  verdict_on(one_rug(start), user_id, make_edit)
+}
+
+fn verdict_on(before: State, user_id: Str, make_edit: fn(edit State)) -> Text {
   var after = copy before
   var tx = saved_state.fake_tx(user_id, Moment.epoch(), role_of(user_id).rank())
   make_edit(edit after)
@@ -90,6 +98,7 @@ fn adding(user_id: Str, rug: Rug) -> Text {
 fn remove_rug(edit db: State) {
   db.rugs.remove("1")
   db.designs.remove("1")
+  db.deleted_titles.put("1", "Garden")
   db.events.remove(("1", "a"))
 }
 
@@ -279,7 +288,10 @@ test "a rug is the size of its design" {
   rule = "a rug is the size of its design"
   expect redrawing("dina", seated_rug(), design_of("5R\n5B")) == rule
   expect saving("dina", seated_rug(), Rug { ..seated_rug(), width: 4 }) == rule
-  expect verdict("dina", seated_rug(), db => db.rugs.remove("1")) == rule
+  expect rule == verdict("dina", seated_rug(), db => {
+    db.rugs.remove("1")
+    db.deleted_titles.put("1", "Garden")
+  })
 }
 
 test "a rug's history is never rewritten" {
@@ -412,4 +424,49 @@ test "nothing but a mark changes whom a part is credited to" {
   saved = Markers { split: 3, left_id: who, right_id: who }
   expect verdict(who, seated_rug(woven: 1), db => db.markers.put(("1", row), saved))
     == credits_marker_only
+}
+
+fn march(day: Int) -> Date { Date.of(2027, 3, day) else panic("March has no such day") }
+
+// Ana has figures for the 1st and the 2nd of March. This edit comes with her next mark, or alone.
+fn tallying(is_marked: Bool, make_edit: fn(edit State)) -> Text {
+  start = seated_rug()
+  var before = one_rug(start)
+  for day in [1, 2] {
+    before.figures.put((march(day), "ana", "1"), Figures { tied: 3 })
+  }
+
+  before.open_day = march(2)
+  verdict_on(before, "ana", db => {
+    if is_marked {
+      db.rugs.put("1", Rug { ..start, place: start.place.marked(:left, "ana") })
+      credit.mark(edit db, "1", start, :left, "ana")
+    }
+
+    make_edit(edit db)
+  })
+}
+
+test "the figures for a day that has ended never change" {
+  rule = "the figures for a day that has ended never change"
+  (day, open_day) = (march(each(1, 2, 3)), march(each(1, 2, 3)))
+  outcome = tallying(true, db => {
+    db.figures.put((day, "ana", "1"), Figures { tied: 6 })
+    db.open_day = open_day
+  })
+
+  expect outcome == if day == open_day and day != march(1) { allowed } else { rule }
+  expect tallying(true, db => db.figures.remove((march(1), "ana", "1"))) == rule
+}
+
+test "only weaving a rug changes its figures" {
+  rule = "only weaving a rug changes its figures"
+  expect tallying(false, db => db.figures.put((march(2), "ana", "1"), Figures {})) == rule
+  expect tallying(true, db => db.figures.put((march(2), "ana", "2"), Figures {})) == rule
+}
+
+test "a deleted rug keeps its last name" {
+  rule = "a deleted rug keeps its last name"
+  expect rule == verdict("dina", Rug("Meadow", "dina", 5, 3), remove_rug)
+  expect rule == verdict("dina", seated_rug(), db => db.deleted_titles.put("2", "Meadow"))
 }

@@ -1,6 +1,7 @@
 // What a weaver sees and does at the loom.
 import calls
-import server/backend { Tx, User }
+import time { Date }
+import server/backend { ServerZone, Tx, User }
 import ../share/picture { Picture }
 import ../share/progress { Progress }
 import ../share/runs { Run, Side, Span, are_runs_of, part, runs_in }
@@ -8,6 +9,7 @@ import ./access
 import ./account
 import ./credit
 import ./event { Reason }
+import ./figures
 import ./history
 import ./moves
 import ./rug { Arrival, Place, Rug, Stage }
@@ -139,7 +141,14 @@ fn bench_from(id: Str, rug: Rug, user: User, side: Side, partner: Str, so_far: P
   }
 }
 
-export mutation finish(user: User, edit db: State, edit tx: Tx, id: Text, turn: Turn) {
+export mutation finish(
+  user: User,
+  edit db: State,
+  edit tx: Tx,
+  zone: ServerZone,
+  id: Text,
+  turn: Turn,
+) {
   claim succeeds
     == (is_her_turn(old db, user, id, turn) and (old db).rugs.row(id)?.stage() == Stage.weaving)
 
@@ -156,7 +165,11 @@ export mutation finish(user: User, edit db: State, edit tx: Tx, id: Text, turn: 
 
   rug = rug_at(db, user, id, turn)
   moved = moves.finish(rug, turn.side, turn.number)
-  if rug.place.finished != turn.side { credit.mark(edit db, id, rug, turn.side, user.id) }
+  if rug.place.finished != turn.side {
+    credit.mark(edit db, id, rug, turn.side, user.id)
+    figures.count_mark(edit db, today(tx, zone), id, rug, turn.side, user.id)
+  }
+
   if moved.place.woven > rug.place.woven {
     history.record(edit db, edit tx, id, :woven(moved.place.woven))
   }
@@ -164,7 +177,14 @@ export mutation finish(user: User, edit db: State, edit tx: Tx, id: Text, turn: 
   db.rugs.put(id, moved)
 }
 
-export mutation take_back(user: User, edit db: State, id: Text, turn: Turn) {
+export mutation take_back(
+  user: User,
+  edit db: State,
+  edit tx: Tx,
+  zone: ServerZone,
+  id: Text,
+  turn: Turn,
+) {
   claim succeeds
     == (is_her_turn(old db, user, id, turn)
       and (old db).rugs.row(id) is some(hers)
@@ -186,13 +206,16 @@ export mutation take_back(user: User, edit db: State, id: Text, turn: Turn) {
     )
   }
 
-  db.rugs.put(id, moves.take_back(rug, turn.side, turn.number))
+  moved = moves.take_back(rug, turn.side, turn.number)
+  if rug.place.finished == turn.side { figures.count_take_back(edit db, today(tx, zone), id, rug) }
+  db.rugs.put(id, moved)
 }
 
 export mutation unpick(
   user: User,
   edit db: State,
   edit tx: Tx,
+  zone: ServerZone,
   id: Text,
   turn: Turn,
   rows: Size,
@@ -219,11 +242,19 @@ export mutation unpick(
 
   moved = moves.unpick(rug, user.id, rows, turn.number)
   history.record(edit db, edit tx, id, :unpicked(rows, moved.place.woven + 1, reason))
+  figures.count_unpicking(edit db, today(tx, zone), id, rug, moved)
   db.rugs.put(id, moved)
 }
 
 // Withdraws her mistaken report of unpicking.
-export mutation withdraw(user: User, edit db: State, edit tx: Tx, id: Text, turn: Turn) {
+export mutation withdraw(
+  user: User,
+  edit db: State,
+  edit tx: Tx,
+  zone: ServerZone,
+  id: Text,
+  turn: Turn,
+) {
   claim succeeds
     == (is_her_turn(old db, user, id, turn) and (old db).rugs.row(id)?.report?.by_id == user.id)
 
@@ -244,8 +275,11 @@ export mutation withdraw(user: User, edit db: State, edit tx: Tx, id: Text, turn
 
   back_to: Int? = if moved.stage() is :finished { none } else { moved.place.woven + 1 }
   history.record(edit db, edit tx, id, :withdrawn(back_to))
+  figures.count_withdrawal(edit db, today(tx, zone), id, rug, moved)
   db.rugs.put(id, moved)
 }
+
+fn today(tx: Tx, zone: ServerZone) -> Date { zone.to_local(tx.now).date }
 
 // The rug, if this weaver still sits where her screen said, and her mark hasn't been taken back
 // since.

@@ -1,7 +1,9 @@
 // The people and the rug that the scenes share.
 import calls { Edit }
-import server/scenarios { TestClient }
+import time
+import server/scenarios { TestClient, checkpoint, move_clock }
 import ../share/yarns { usual_yarns }
+import ./account { signed_in }
 import ./looms { Seating }
 import ./people { invited }
 import ./plans { Plan }
@@ -83,4 +85,10 @@ pub fn Workshop.weave(self, rows: Int) {
     @finish(@ana)
     @finish(@bea)
   }
+}
+
+// Sets the server's clock. Everyone signs in again, since her session may have ended.
+pub fn Workshop.at(self, moment: Str) -> Workshop {
+  move_clock((time.parse(moment) else panic("that's no time")) - Moment.from_ms(checkpoint().at))
+  Workshop { ..self, dina: signed_in("Dina"), ana: signed_in("Ana"), bea: signed_in("Bea") }
 }

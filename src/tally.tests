@@ -1,0 +1,172 @@
+// The weavers' figures. Each scene starts on 1 March 2027, with 4 knots for Ana and 2 for Bea.
+import calls { Seen }
+import time { Date }
+import server/scenarios { TestClient, anonymous, kill, start }
+import ./account { signed_in }
+import ./credit { second_bea }
+import ./main { play, play_in }
+import ./people { invited }
+import ./plans
+import ./redesign { save }
+import ./workshop { Workshop, open_uneven, plan_of, stripes }
+
+with scenarios
+
+// `day` is a month and a day of 2027, such as "03-31".
+pub fn date(day: Str) -> Date { Date.parse("2027-{day}") else panic("that's no date") }
+
+fn Line.text(self) -> Text { "{@title} {@tied}, {@unpicked}, {@net}" }
+
+// Each weaver's figures in all.
+fn totals(viewer: TestClient, first: Str = "03-01", last: Str = "03-31") -> List<Text> {
+  tally = viewer.send(Server.tally.for_period(first: date(first), last: date(last)))
+  tally.weavers.map(weaver => Line { ..weaver.in_all, title: weaver.name }.text())
+}
+
+fn by_rug(viewer: TestClient, first: Str = "03-01", last: Str = "03-31") -> List<Text> {
+  tally = viewer.send(Server.tally.for_period(first: date(first), last: date(last)))
+  tally.weavers.flat_map(weaver => weaver.rugs.map(line => "{weaver.name}: {line.text()}"))
+}
+
+test "a mark counts once, as its row was divided, and outlasts a restart" {
+  play(() => {
+    shop = open_uneven()
+    expect totals(shop.dina).is_empty()
+    for _ in 0..2 { shop.finish(shop.ana) }
+    expect totals(shop.dina) == ["Ana 4, 0, 4"]
+    for _ in 0..2 { shop.take_back(shop.ana) }
+    expect totals(shop.dina) == ["Ana 0, 0, 0"]
+    shop.weave(1)
+    shop.assign(shop.ana_id, shop.bea_id, split: 3)
+    shop.weave(2)
+    expect totals(shop.dina) == ["Ana 11, 0, 11", "Bea 7, 0, 7"]
+    kill()
+    start([])
+    expect totals(shop.dina) == ["Ana 11, 0, 11", "Bea 7, 0, 7"]
+  })
+}
+
+test "a report takes knots from whoever tied them, and a withdrawal gives them back" {
+  play(() => {
+    (shop, (cy, cy_id)) = (open_uneven(), invited("Cy"))
+    shop.weave(1)
+    shop.assign(shop.bea_id, shop.ana_id)
+    shop.weave(1)
+    shop.assign(shop.bea_id, cy_id)
+    shop.finish(cy)
+    shop.unpick(shop.bea, 1)
+    expect totals(shop.dina) == ["Ana 6, 2, 4", "Bea 6, 4, 2", "Cy 2, 2, 0"]
+    shop.withdraw(shop.bea)
+    expect totals(shop.dina) == ["Ana 6, 0, 6", "Bea 6, 0, 6", "Cy 2, 0, 2"]
+  })
+}
+
+test "each gain or loss belongs to its own day, in the server's zone" {
+  play_in("Asia/Kathmandu", () => {
+    var shop = open_uneven().at("2027-03-31T23:59:00+05:45")
+    shop.weave(2)
+    expect totals(shop.ana) == ["Ana 8, 0, 8"]
+    shop = shop.at("2027-04-01T00:01:00+05:45")
+    shop.unpick(shop.bea, 2)
+    expect totals(shop.ana) == ["Ana 8, 0, 8"]
+    expect shop.ana.send(Server.tally.for_period()).period == month_of(date("04-01"))
+    shop = shop.at("2027-04-02T09:00:00+05:45")
+    shop.withdraw(shop.bea)
+
+    expect totals(shop.ana) == ["Ana 8, 0, 8"]
+    expect totals(shop.ana, first: "04-01", last: "04-01") == ["Ana 0, 8, -8"]
+    expect totals(shop.ana, first: "04-02", last: "04-02") == ["Ana 0, -8, 8"]
+    expect totals(shop.ana, first: "04-01", last: "04-30") == ["Ana 0, 0, 0"]
+    expect totals(shop.ana, first: "04-03", last: "04-30").is_empty()
+    expect totals(shop.ana, first: "04-02", last: "04-01") fails e and e.kind is :invalid
+  })
+}
+
+test "a day that has ended stays as it was, even if the clock is set back into it" {
+  play(() => {
+    var shop = open_uneven().at("2027-03-31T23:00:00Z")
+    shop.weave(1)
+    shop.finish(shop.ana)
+    shop = shop.at("2027-04-01T00:10:00Z")
+    shop.take_back(shop.ana)
+    shop = shop.at("2027-03-31T23:50:00Z")
+    shop.unpick(shop.ana, 1)
+    expect totals(shop.dina) == ["Ana 8, 0, 8", "Bea 2, 0, 2"]
+    expect totals(shop.dina, first: "04-01", last: "04-01") == ["Ana -4, 4, -8", "Bea 0, 2, -2"]
+  })
+}
+
+test "a deleted rug stays in the tally, under its last name" {
+  play(() => {
+    var shop = open_uneven().at("2027-03-31T12:00:00Z")
+    shop.weave(1)
+    shop = shop.at("2027-04-01T12:00:00Z")
+    shop.unpick(shop.ana, 1)
+    shop.set_paused(true)
+    title = each("Garden", "Meadow")
+    save(shop, plan_of(stripes, title: title))
+    shop.dina.send(
+      Server.plans.delete(shop.rug, Seen.of(plan_of("RRRRRR\nBBBBBB\nGGGGGG", title: title)))
+    )
+    expect by_rug(shop.dina) == ["Ana: {title} 4, 0, 4", "Bea: {title} 2, 0, 2"]
+    expect by_rug(shop.dina, first: "04-01", last: "04-30")
+      == ["Ana: {title} 0, 4, -4", "Bea: {title} 0, 2, -2"]
+    expect by_rug(shop.ana) == ["Ana: Other rugs 4, 0, 4"]
+  })
+}
+
+// Row 1 is woven. A second Bea has then replaced Ana, and marked her part of row 2.
+pub fn with_two_beas() -> Workshop {
+  (shop, (bea, bea_id)) = (open_uneven(), second_bea())
+  shop.weave(1)
+  shop.assign(bea_id, shop.bea_id)
+  shop.finish(bea)
+  shop
+}
+
+test "a weaver is sent only her own figures, and a visitor nothing" {
+  play(() => {
+    shop = with_two_beas()
+    expect by_rug(shop.ana) == ["Ana: Other rugs 4, 0, 4"]
+    sent = shop.ana.post_call(Server.tally.for_period())
+    expect not ["Garden", shop.rug, "Bea", shop.bea_id, "@"].any(secret => sent.contains(secret))
+    expect by_rug(shop.bea) == ["Bea: Garden 2, 0, 2"]
+    expect anonymous().send(Server.tally.for_period()) fails e and e.kind is :signed_out
+  })
+}
+
+test "any designer sees every weaver, in order of name and then of address" {
+  play(() => {
+    (shop, (eve, _), (al, al_id)) = (with_two_beas(), invited("Eve", :designer), invited("al"))
+    shop.assign(shop.ana_id, al_id)
+    shop.finish(al)
+    shop.dina.send(Server.people.set_disabled(shop.ana_id, true))
+    expect totals(eve) == ["al 2, 0, 2", "Ana 4, 0, 4", "Bea 4, 0, 4", "Bea 2, 0, 2"]
+    expect eve.send(Server.tally.for_period()).weavers.map(weaver => weaver.email)
+      == ["al@example.com", "ana@example.com", "b2@example.com", "bea@example.com"]
+  })
+}
+
+// Ana and Bea have woven row 1 of Garden and of three more rugs, and Cy has replaced Ana at two.
+pub fn with_four_rugs() -> Workshop {
+  (shop, (_, cy_id)) = (open_uneven(), invited("Cy"))
+  shop.weave(1)
+  for (title, split) in [("Runner", 1), ("Border", 2), ("Runner", 5)] {
+    other = Workshop { ..shop, rug: workshop.add_rug(shop.dina, pattern: stripes, title: title) }
+    other.assign(shop.ana_id, shop.bea_id, split: split)
+    other.weave(1)
+    if title == "Runner" { other.assign(cy_id, shop.bea_id) }
+  }
+
+  shop
+}
+
+test "the rugs that she has left share a line, and a designer has a line for each" {
+  play(() => {
+    shop = with_four_rugs()
+    expect by_rug(shop.ana)
+      == ["Ana: Border 2, 0, 2", "Ana: Garden 4, 0, 4", "Ana: Other rugs 6, 0, 6"]
+    expect by_rug(shop.dina)[2..4] == ["Ana: Runner 1, 0, 1", "Ana: Runner 5, 0, 5"]
+    expect totals(shop.dina) == ["Ana 12, 0, 12", "Bea 12, 0, 12"]
+  })
+}
