@@ -2,7 +2,6 @@
 import calls { Seen }
 import time { Date }
 import server/scenarios { TestClient, anonymous, kill, start }
-import ./account { signed_in }
 import ./credit { second_bea }
 import ./main { play, play_in }
 import ./people { invited }
