@@ -9,7 +9,7 @@ pub fn period_between(first: Date, last: Date) -> Period {
   claim succeeds == (first <= last)
 
   if last < first {
-    fail calls.invalid("The last day can't be before the first.", field: "last")
+    fail calls.invalid("The last day can't be before the first.")
   }
 
   Period { first, last }

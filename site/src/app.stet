@@ -10,6 +10,7 @@ import ./home_screen
 import ./people_screen
 import ./reset_screens
 import ./rug_screen
+import ./tally_screen
 import ./welcome { Welcome }
 
 // So that an unsaved pattern isn't left on a shared device.

@@ -12,12 +12,19 @@ view HomeScreen() at "/" in Shell {
   live cards = await Server.rugs.list()
   live is_designer = await Server.account.is_staff()
 
-  if not @is_designer or not @benches.is_empty() { <Benches benches={@benches}/> }
+  if not @is_designer or not @benches.is_empty() {
+    <Benches benches={@benches} has_nav={@is_designer}/>
+  }
   if @is_designer { <Rugs cards={@cards}/> }
 }
 
-view Benches(benches: [Bench]) {
-  <h1>"Your weaving"</h1>
+view Benches(benches: [Bench], has_nav: Bool) {
+  <header>
+    <h1>"Your weaving"</h1>
+    if not has_nav {
+      <a class="button" href="/tally"><Icon name={icons.tally_5}/>"Your tally"</a>
+    }
+  </header>
   if benches.is_empty() {
     <div class="empty">
       <Icon name={icons.spool}/>

@@ -43,6 +43,9 @@ pub view Shell(children: view()) in Layout {
           <a href="/" aria-current={if @section is "" | "rugs" { "page" }}>
             <Icon name={icons.layout_grid}/>"Rugs"
           </a>
+          <a href="/tally" aria-current={if @section == "tally" { "page" }}>
+            <Icon name={icons.tally_5}/>"Tally"
+          </a>
           <a href="/people" aria-current={if @section == "people" { "page" }}>
             <Icon name={icons.users}/>"People"
           </a>
