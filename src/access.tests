@@ -37,7 +37,7 @@ test "only staff can tell what a member's email address is" with scenarios {
       () => admin.post_call(Server.people.invite("Ann", "ann@example.com", :weaver)),
       () => admin.post_call(Server.people.invite("Ann", "amy@example.com", :weaver)),
     )
-    send_plans(bo, add_rug(admin))
+    try_hard_calls(bo, add_rug(admin))
   }, except: plan_writes)
 }
 
@@ -55,7 +55,7 @@ test "a weaver who has finished her part can't tell what the next row is" with s
     )
     shop.unpick(shop.ana, 0)
     shop.withdraw(shop.ana)
-    send_plans(shop.ana, shop.rug)
+    try_hard_calls(shop.ana, shop.rug)
   }, except: plan_writes)
 }
 
@@ -73,7 +73,7 @@ test "a weaver can't tell that another rug is being woven" with scenarios {
       reply
     })
 
-    send_plans(shop.ana, json.decode<Text>(added.body))
+    try_hard_calls(shop.ana, json.decode<Text>(added.body))
   }, except: plan_writes)
 }
 
@@ -87,7 +87,7 @@ test "a weaver can't tell what's been tied at a rug that she has left" with scen
       cy.post_call(Server.weaving.finish(shop.rug, shop.bench(cy).turn))
     })
 
-    send_plans(shop.ana, shop.rug)
+    try_hard_calls(shop.ana, shop.rug)
   }, except: plan_writes)
 }
 
@@ -122,11 +122,14 @@ const plan_writes: [Str] = [
   "POST /_calls/plans/delete",
 ]
 
-fn send_plans(outsider: TestClient, rug: Str) {
+fn try_hard_calls(outsider: TestClient, rug: Str) {
   guess = plan_of(garden)
   _ = outsider.post_call(Server.plans.add(guess))
   _ = outsider.post_call(Server.plans.update(rug, Edit.of(guess, guess)))
   _ = outsider.post_call(Server.plans.delete(rug, Seen.of(guess)))
+
+  // It has too many pairs of days to try, and this period has everything.
+  _ = outsider.get("/tally.csv?first=2027-01-01&last=2027-12-31")
 }
 
 // List what a lower role may use after `except`, so that a route that's added later is refused too.
@@ -151,7 +154,7 @@ fn set_up_users(name: Str) -> Customer {
   Customer {
     people: [user],
     staff: [copy admin, copy clerk],  // They may see every user's data.
-    staff_only: ["/_calls/people/* /_calls/plans/* /_calls/looms/* /_calls/rugs/detail"],
+    staff_only: ["/_calls/people/* /_calls/plans/* /_calls/looms/* /_calls/rugs/detail /tally.csv"],
     refused: [(signed_out, "/_calls/account/my_name"), (clerk, only_for_admins)],
     leavers: [(leaver, admin.new_call(Server.people.set_disabled(leaver_id, true)))],
   }

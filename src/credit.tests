@@ -12,9 +12,9 @@ pub fn credits_of(shop: Workshop) -> List<Text> {
 }
 
 // Her address sorts before the first Bea's.
-pub fn second_bea() -> (TestClient, Text) {
+pub fn second_bea(name: Str = "Bea") -> (TestClient, Text) {
   (admin, since) = (signed_in("admin"), checkpoint())
-  admin.send(Server.people.invite("Bea", "b2@example.com", :weaver))
+  admin.send(Server.people.invite(name, "b2@example.com", :weaver))
   anonymous().send(Server.reset.set_password(mailed_code("b2", since), "a-password"))
   (signed_in("b2"), id_of(admin, "b2"))
 }

@@ -1,6 +1,7 @@
 // The server's routes.
 import server/backend
 import server/http
+import server/verbs { Verbs }
 import ./account
 import ./account_mail
 import ./history
@@ -31,6 +32,7 @@ pub fn add(edit router: backend.Router) {
   rugs.add_routes(edit router)
   tally.add_routes(edit router)
   weaving.add_routes(edit router)
+  router.read("GET /tally.csv", tally.download)
   backend.add_sign_out(edit router, database)
   router.background(() => account_mail.send_codes(database))
   router.background(() => account_mail.send_links(database))

@@ -1,7 +1,11 @@
 // The weavers' figures for a period.
+import csv
+import error
 import time { Date }
 import extra/text_order
-import server/backend { Now, Request, ServerZone, User }
+import server/backend { Now, Request, ServerZone, Staff, User }
+import server/http
+import server/sheets
 import ../share/period { Period, month_of, period_between }
 import ./access
 import ./account { name_of }
@@ -41,6 +45,27 @@ export query for_period(
   today = zone.to_local(now).date
   period = period_between(first else month_of(today).first, last else month_of(today).last)
   Tally { period, today, weavers: in_order(user, request, period) }
+}
+
+pub data Days { first: Date, last: Date }
+
+pub Days is http.Query
+
+// The tally for a spreadsheet. This kind of writer lets no cell run as a formula.
+pub fn download(staff: Staff, request: Request, days: Days) -> http.Response {
+  period = period_between(days.first, days.last) catch _ {
+    fail error.bad_request("the last day is before the first")
+  }
+
+  var sheet = csv.Writer.for_people(',', [:words, :words, :words])
+  sheet.write_row(["Name", "Email address", "Rug", "Tied", "Unpicked", "Net"])
+  for her in in_order(User.of_staff(staff), request, period) {
+    for rug in her.rugs {
+      sheet.write_row([her.name, her.email, rug.title, "{rug.tied}", "{rug.unpicked}", "{rug.net}"])
+    }
+  }
+
+  sheets.download("tally-{period.first}-to-{period.last}.csv", sheet)
 }
 
 // Addresses aren't in the State, so they're added here.

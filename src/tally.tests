@@ -169,3 +169,42 @@ test "the rugs that she has left share a line, and a designer has a line for eac
     expect totals(shop.dina) == ["Ana 12, 0, 12", "Bea 12, 0, 12"]
   })
 }
+
+const march_sheet = "/tally.csv?first=2027-03-01&last=2027-03-31"
+
+fn sheet_for(designer: TestClient) -> List<Text> {
+  reply = designer.get(march_sheet)
+  expect reply.header("content-disposition").contains("tally-2027-03-01-to-2027-03-31.csv")
+  text = reply.body.strip_prefix("\u{feff}") else panic("Excel needs this mark")
+  csv.rows(text, ',').map(cells => cells.join("|"))
+}
+
+test "a designer downloads a line for each weaver and rug, and nobody else can" {
+  play(() => {
+    (shop, (eve, _)) = (with_two_beas(), invited("Eve", :designer))
+    expect shop.ana.get(march_sheet).status() == 403
+    expect anonymous().get(march_sheet).status() == 401
+    expect eve.get("/tally.csv?first=2027-04-02&last=2027-04-01").status() == 400
+    shop.dina.send(Server.people.set_disabled(shop.ana_id, true))
+    save(shop, plan_of(stripes, title: "=1+1"))
+    expect sheet_for(eve) == [
+      "Name|Email address|Rug|Tied|Unpicked|Net",
+      "Ana|ana@example.com|'=1+1|4|0|4",
+      "Bea|b2@example.com|'=1+1|4|0|4",
+      "Bea|bea@example.com|'=1+1|2|0|2",
+    ]
+  })
+}
+
+test "a weaver's name doesn't run as a formula, and a negative figure is still a number" {
+  play(() => {
+    name = each("=A1", "+A1", "-A1", "@A1", `=HYPERLINK("x")`)
+    var shop = open_uneven().at("2027-02-28T12:00:00Z")
+    (bea, bea_id) = second_bea(name: name)
+    shop.assign(shop.ana_id, bea_id)
+    shop.finish(bea)
+    shop = shop.at("2027-03-01T12:00:00Z")
+    shop.unpick(shop.ana, 0)
+    expect sheet_for(shop.dina)[1..] == ["'{name}|b2@example.com|Garden|0|2|-2"]
+  })
+}

@@ -23,6 +23,10 @@ test "a designer sees each weaver by rug and in all, and namesakes by their addr
       "Bea b2@example.com", "Garden 4 4 0", "In all 4 4 0",
       "Bea bea@example.com", "Garden 2 0 2", "In all 2 0 2",
     ]
+
+    tab.click("Last month")
+    expect tab.attribute("Download for a spreadsheet", "href")
+      == "/tally.csv?first=2027-02-01&last=2027-02-28"
   })
 }
 
@@ -31,6 +35,7 @@ test "a weaver sees just her own figures, and a visitor none" {
     tab = with_four_rugs().ana.open_tab("/")
     tab.click("Your tally")
     expect lines_on(tab) == ["Border 2 0 2", "Garden 4 0 4", "Other rugs 6 0 6", "In all 12 0 12"]
+    expect not tab.is_visible("Download for a spreadsheet")
     expect anonymous().open_tab("/tally").is_visible("Sign in")
   })
 }

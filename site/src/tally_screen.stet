@@ -1,5 +1,6 @@
 // The knots that each weaver gained and lost in a period. A weaver is sent only her own.
 import fields
+import icons { Icon }
 import locale
 import router
 import time { Date }
@@ -21,6 +22,11 @@ view TallyScreen(first: Date? = none, last: Date? = none) at "/tally" in Shell {
       </h1>
       <p>"{locale.date(@tally.period.first)} to {locale.date(@tally.period.last)}"</p>
     </hgroup>
+    if @is_designer {
+      <a class="button" href="/tally.csv?first={@tally.period.first}&last={@tally.period.last}" download>
+        <Icon name={icons.download}/>"Download for a spreadsheet"
+      </a>
+    }
   </header>
   <PeriodChoice period={@tally.period} today={@tally.today}/>
   if @tally.weavers.is_empty() {
