@@ -11,6 +11,7 @@ import ./plans
 import ./roles { Role }
 import ./weaving { Turn }
 import ./workshop { Workshop, open_workshop, plan_of }
+import ./tally
 
 pub type Person = ana | bea | cy | dina
 pub type Few = Int where 0 <= it <= 2
@@ -35,6 +36,12 @@ data Screen { side: Side = :left, is_behind: Bool = false }
 // What the weavers need to know about the row that they're on.
 pub type News = unpicked | changed
 
+// One tied knot, and whom it's credited to.
+data Knot { row: Int, by: Person }
+
+// A knot that someone gained or lost.
+data Entry { who: Person, tied: Int = 0, unpicked: Int = 0 }
+
 // Who made the latest report, and how things stood just before it.
 data Undo {
   who: Person,
@@ -43,6 +50,7 @@ data Undo {
   marks: List<Person?>,
   are_newcomers: List<Bool>,
   news: News?,
+  knots: List<Knot>,
 }
 
 pub data Model {
@@ -59,6 +67,8 @@ pub data Model {
   news: News? = none,
   undo: Undo? = none,
   has_returned: Bool = false,
+  knots: List<Knot> = [],
+  entries: List<Entry> = [],
   screens: List<Screen> = [Screen {}, Screen { side: :right }, Screen {}, Screen {}],
 }
 
@@ -75,7 +85,14 @@ fn Model.carry_out(edit self, step: Step) -> Bool {
     :finish(who) => {
       seat = @seat_as_seen(who) else return false
       if @is_paused or @woven == @rows.size { return false }
-      if @marks[seat] is none { (@marks[seat], @are_newcomers[seat]) = (who, false) }
+      if @marks[seat] is none {
+        (@marks[seat], @are_newcomers[seat]) = (who, false)
+        for _ in 0..@knots_for(seat).size {
+          @knots.push(Knot { row: @woven, by: who })
+          @entries.push(Entry { who, tied: 1 })
+        }
+      }
+
       if @marks.all(mark => mark is not none) { @begin_row(@woven + 1, none) }
     }
     :take_back(who) => {
@@ -83,6 +100,7 @@ fn Model.carry_out(edit self, step: Step) -> Bool {
       if @marks[seat] is none { return true }
       if @may_change_pattern(who) and @marks[seat] != who { return false }
       @marks[seat] = none
+      for knot in @take_out(@woven) { @entries.push(Entry { who: knot.by, tied: -1 }) }
       for edit screen in @screens {
         if Int(screen.side) == seat { screen.is_behind = true }
       }
@@ -90,6 +108,8 @@ fn Model.carry_out(edit self, step: Step) -> Bool {
     :unpick(who, rows) => {
       if @seat_as_seen(who) is none or not (0 <= @woven - rows < @rows.size) { return false }
       if @may_change_pattern(who) { return false }
+      knots = @take_out(@woven - rows)
+      for knot in knots { @entries.push(Entry { who: knot.by, unpicked: 1 }) }
       @undo = Undo {
         who,
         woven: @woven,
@@ -97,6 +117,7 @@ fn Model.carry_out(edit self, step: Step) -> Bool {
         marks: @marks,
         are_newcomers: @are_newcomers,
         news: @news,
+        knots,
       }
 
       @begin_row(@woven - rows, :unpicked)
@@ -107,6 +128,8 @@ fn Model.carry_out(edit self, step: Step) -> Bool {
       @begin_row(undo.woven, undo.news)
       (@split, @marks, @are_newcomers) = (undo.split, undo.marks, undo.are_newcomers)
       @has_returned = true
+      @knots += undo.knots
+      for knot in undo.knots { @entries.push(Entry { who: knot.by, unpicked: -1 }) }
     }
     :assign(left, right, extra_knots) => {
       if left == right or @marks[0] == right or @marks[1] == left { return false }
@@ -145,6 +168,19 @@ fn Model.carry_out(edit self, step: Step) -> Bool {
   }
 
   true
+}
+
+fn Model.take_out(edit self, first_row: Int) -> List<Knot> {
+  taken = @knots.filter(knot => knot.row >= first_row)
+  @knots.retain(knot => knot.row < first_row)
+  taken
+}
+
+// Tied, unpicked and net, if she has gained or lost anything.
+fn Model.figures_of(self, who: Person) -> (Int, Int, Int)? {
+  hers = @entries.filter(entry => entry.who == who)
+  if hers.is_empty() { return none }
+  (hers.sum(it => it.tied), hers.sum(it => it.unpicked), @knots.count(knot => knot.by == who))
 }
 
 pub fn Model.may_change_pattern(self, who: Person) -> Bool { who is :dina or @are_admins[Int(who)] }
@@ -268,6 +304,8 @@ pub data Sight {
   returns_offered: List<Int?>,
   parts: List<Text>,
   needed: List<u8>,
+  credits: List<(Text, Int)>,
+  figures: List<(Int, Int, Int)?>,
 }
 
 pub fn Model.sight(self) -> Sight {
@@ -281,6 +319,10 @@ pub fn Model.sight(self) -> Sight {
     returns_offered: @seats.map(who => if @undo?.who == who { @undo?.woven } else { none }),
     parts: [@knots_for(0), @knots_for(1)],
     needed: @untied_knots().bytes.sorted(),
+    credits: Person.all
+      .map(who => (Text(who.name), Int(@knots.count(knot => knot.by == who))))
+      .filter(credit => credit.1 > 0),
+    figures: Person.all.map(who => @figures_of(who)),
   }
 }
 
@@ -288,6 +330,8 @@ pub fn RealLoom.sight(self) -> Sight {
   rug = @shop.detail()
   seated = [rug.seating.left_id, rug.seating.right_id].filter_map(id => @ids.find(id))
   benches = seated.map(who => @shop.bench(@clients[who]))
+  tally = @shop.dina.send(Server.tally.for_period())
+  expect rug.credits.sum(credit => credit.knots) == rug.yarns.sum(yarn => yarn.tied)
   Sight {
     rows: rug.picture.rows.join(" "),
     woven: rug.progress.woven,
@@ -300,6 +344,11 @@ pub fn RealLoom.sight(self) -> Sight {
       bench.runs.map(run => "{Char(run.letter)}".repeat(run.span.size())).join("")
     }),
     needed: rug.yarns.flat_map(yarn => List.filled(yarn.needed, u8(yarn.letter))),
+    credits: rug.credits.map(credit => (credit.name.lower_ascii(), credit.knots)),
+    figures: @ids.map(id => {
+      hers = try tally.weavers.first_where(weaver => weaver.id == id)
+      some((hers.in_all.tied, hers.in_all.unpicked, hers.in_all.net))
+    }),
   }
 }
 
