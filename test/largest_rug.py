@@ -1,5 +1,5 @@
 #!/usr/bin/env python3
-"""Saves, edits and weaves the largest rug allowed, through the built server."""
+"""Saves, edits, weaves and tallies the largest rug allowed, through the built server."""
 import http.cookiejar
 import json
 import os
@@ -70,6 +70,11 @@ def weave_largest_rug():
     admin("looms/assign", id=rug, change={"was": empty, "now": {**empty, "left_id": ana_id, "right_id": bea_id}})
     admin("plans/update", id=rug, change={"was": plan, "now": {**plan, "pattern": pattern[:-1] + "G"}})
 
+    # With counts, this is as long as a pattern's text gets.
+    saved = admin("plans/saved", id=rug)["plan"]
+    counted = "\n".join(" ".join(row) for row in saved["pattern"].split("\n"))
+    assert admin("plans/update", id=rug, change={"was": saved, "now": {**saved, "pattern": counted}}) == saved
+
     bench = ana("weaving/bench", id=rug)
     assert len(bench["runs"]) == len(bea("weaving/bench", id=rug)["runs"]) == WIDTH // 2
     ana("weaving/finish", id=rug, turn=bench["turn"])
@@ -77,6 +82,23 @@ def weave_largest_rug():
     bea("weaving/withdraw", id=rug, turn=bea("weaving/bench", id=rug)["turn"])
     needed = {yarn["name"]: yarn["needed"] for yarn in admin("rugs/detail", id=rug)["yarns"]}
     assert needed == {"red": 159_900, "blue": 159_899, "green": 1}, needed
+
+    def press(weaver, route, **arguments):
+        weaver(f"weaving/{route}", id=rug, turn=weaver("weaving/bench", id=rug)["turn"], **arguments)
+
+    def figures():
+        weavers = admin("tally/for_period", first="2000-01-01", last="9999-12-31")["weavers"]
+        return [[her["in_all"][column] for column in ("tied", "unpicked", "net")] for her in weavers]
+
+    for _ in range(LENGTH):
+        press(ana, "finish")
+        press(bea, "finish")
+    half = WIDTH * LENGTH // 2
+    press(ana, "unpick", rows=LENGTH, reason="")
+    assert figures() == [[half, half, 0]] * 2, figures()
+    press(ana, "withdraw")
+    assert figures() == [[half, 0, half]] * 2, figures()
+    assert [credit["knots"] for credit in admin("rugs/detail", id=rug)["credits"]] == [half, half]
 
 
 settings = {"ADMIN_EMAIL": "admin@example.com", "ADMIN_PASSWORD": PASSWORD, "SMTP": "log"}
