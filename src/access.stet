@@ -1,7 +1,6 @@
 // Who may see and do what. Queries and mutations get their rows from these functions, and don't
 // test the user themselves.
 import calls
-import time { Date }
 import server/backend { User }
 import server/private_rows
 import ../share/design { Design }
@@ -9,7 +8,7 @@ import ../share/period { Period }
 import ../share/picture { Picture }
 import ../share/runs { Side }
 import ./event { Event }
-import ./figures { Figures }
+import ./figures { DayFigures }
 import ./roles { Role }
 import ./rug { Rug }
 import ./state { State }
@@ -119,15 +118,33 @@ pub fn events(db: State, user: User, id: Str) -> List<Event> {
   db.events.all().under(id).reversed().values()
 }
 
-// Each day's figures in this period, by the day, the weaver and the rug. A weaver gets only her
-// own.
-pub fn daily_figures(db: State, user: User, period: Period) -> List<((Date, Text, Text), Figures)> {
-  in_period = db.figures.all().from(period.first).through(period.last).to_list()
-  in_period.filter(((key, _)) => is_designer(user) or key.1 == user.id)
+// The figures for each day of this period. A weaver gets only her own.
+pub fn daily_figures(db: State, user: User, period: Period) -> List<DayFigures> {
+  claim every it in result {
+    db.figures.row((it.day, it.weaver_id, it.rug_id)) == it.figures
+  }
+
+  claim if user.role <= Role.weaver.rank() {
+    every it in result { it.weaver_id == user.id }
+  }
+
+  rows = db.figures.all().from(period.first).through(period.last).to_list()
+  days = rows.map((((day, weaver_id, rug_id), figures)) => DayFigures {
+    day,
+    weaver_id,
+    rug_id,
+    figures,
+  })
+
+  days.filter(it => is_designer(user) or it.weaver_id == user.id)
 }
 
 // A weaver isn't told the name of a rug where she no longer has a seat.
 pub fn tallied_title(db: State, user: User, id: Str) -> Text? {
+  claim if user.role <= Role.weaver.rank() and db.rugs.row(id)?.side_of(user.id) is none {
+    result is none
+  }
+
   rug = db.rugs.get(id) else return if is_designer(user) { db.deleted_titles.get(id) } else { none }
   if is_designer(user) or rug.side_of(user.id) is not none { rug.title } else { none }
 }

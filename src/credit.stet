@@ -18,10 +18,21 @@ pub type Credits = Map<Text?, Int>
 // The credits for what's tied at this place, leaving out the rows below `first_row`.
 pub fn credits_at(db: State, id: Str, width: Size, place: Place, first_row: Size = 0) -> Credits {
   require 0 < place.split < width
+  claim every who: Text? {
+    (result.get(who) else 0) == credit_of(who, db, id, width, place, first_row)
+  }
+
+  claim result.values().sum()
+    == max(0, place.woven - first_row) * width + marked_knots(width, place)
 
   untallied = Markers { split: place.split, left_id: none, right_id: none }
   var credits = Map<Text?, Int>()
   for row in first_row..place.woven {
+    invariant credits.values().sum() == (row - first_row) * width
+    invariant every who: Text? {
+      (credits.get(who) else 0) == credit_in_rows(who, db, id, width, first_row, row)
+    }
+
     markers = db.markers.get((id, row)) else untallied
     credits.get_or_insert(markers.left_id, 0) += markers.split
     credits.get_or_insert(markers.right_id, 0) += Int(width) - markers.split
@@ -33,6 +44,49 @@ pub fn credits_at(db: State, id: Str, width: Size, place: Place, first_row: Size
   }
 
   credits
+}
+
+pub spec fn credit_of(
+  who: Text?,
+  db: State,
+  id: Str,
+  width: Int,
+  place: Place,
+  first_row: Int,
+) -> Int {
+  in_rows = credit_in_rows(who, db, id, width, first_row, place.woven)
+  side = place.finished else return in_rows
+  is_hers = db.markers.row((id, place.woven))?.weaver_id(side) == who
+  in_rows + (if is_hers { marked_knots(width, place) } else { 0 })
+}
+
+spec fn credit_in_rows(who: Text?, db: State, id: Str, width: Int, from: Int, to: Int) -> Int {
+  range_list(from, to).sum(row => credit_in(who, db.markers.row((id, row)), width))
+}
+
+spec fn credit_in(who: Text?, row: Markers?, width: Int) -> Int {
+  markers = row else return if who is none { width } else { 0 }
+  (if markers.left_id == who { markers.split } else { 0 })
+    + (if markers.right_id == who { width - markers.split } else { 0 })
+}
+
+pub spec fn marked_knots(width: Int, place: Place) -> Int {
+  match place.finished {
+    none => 0
+    some(:left) => place.split
+    some(:right) => width - place.split
+  }
+}
+
+// Going back to the start of a row takes just the credits from that row on.
+pub proof fn going_back(db: State, id: Str, width: Int, place: Place, back: Place) {
+  require back.woven <= place.woven and back.finished is none
+  claim every who: Text? {
+    credit_of(who, db, id, width, place, 0)
+      == credit_of(who, db, id, width, back, 0) + credit_of(who, db, id, width, place, back.woven)
+  }
+
+  range_list_join(0, back.woven, place.woven)
 }
 
 // Credits an unmarked part of the row on the loom to the weaver who is marking it.

@@ -2,7 +2,8 @@
 // queries with two different secrets, and compares the outcomes. Nothing runs this code.
 //
 // Two runs can't be compared on a walk of a table. So `weaving.mine` and `access.events` have
-// claims of their own about what they list. Add any other query that reads a rug here.
+// claims of their own about what they list, as do `tally.add_up` and the two functions of
+// access.stet that it reads through. Add any other query that reads a rug here.
 import server/backend { User }
 import server/private_rows { Private }
 import ../share/design { Design }

@@ -28,7 +28,7 @@ fn send(
   }
 }
 
-// Neither the rug nor its history changes, whether the second is accepted or refused.
+// Neither the rug, its history nor the tally changes, whether the second is accepted or refused.
 pub fn the_same_press_again_changes_nothing(
   user: User,
   edit db: State,
@@ -43,7 +43,12 @@ pub fn the_same_press_again_changes_nothing(
   send(user, edit db, edit tx, zone, id, turn, press) catch _ { return proof_only(true) }
   once = copy db
   send(user, edit db, edit tx, zone, id, turn, press) catch _ {}
-  proof_only(db.rugs.row(id) == once.rugs.row(id) and identical(db.events, once.events))
+  proof_only(
+    db.rugs.row(id) == once.rugs.row(id)
+      and identical(db.events, once.events)
+      and identical(db.markers, once.markers)
+      and identical(db.figures, once.figures)
+  )
 }
 
 // A press that has counted never counts again, whatever anyone has pressed in between.
@@ -110,6 +115,7 @@ pub fn a_late_press_is_refused(
   woven = db.rugs.get(id)?.place.woven
   send(user, edit db, edit tx, zone, id, turn, press) catch _ { return true }
   if press is :finish | :take_back and db.rugs.get(id)?.place.woven == woven { return true }
+  prove db.rugs.row(id) is some(moved) and moved.place.turn > turn.number
   send(late_user, edit db, edit tx, zone, id, late_turn, late_press) catch _ { return true }
   false
 }

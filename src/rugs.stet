@@ -9,7 +9,7 @@ import ../share/runs { Side, Span, part }
 import ../share/yarns { Letter }
 import ./access
 import ./account
-import ./credit { credits_at }
+import ./credit { credit_of, credits_at, marked_knots }
 import ./looms { Seating, seating_of }
 import ./roles { Role }
 import ./rug { Rug, Stage }
@@ -79,6 +79,10 @@ export query detail(user: User, db: State, id: Text) -> RugDetail {
       and are_counts_of(result.yarns, saved, result.progress)
   }
 
+  claim if succeeds {
+    db.rugs.row(id) is some(shown) and are_credits_of(result.credits, db, id, shown)
+  }
+
   (rug, design) = (access.rug_to_view(db, user, id), access.whole_design(db, user, id))
   RugDetail {
     id,
@@ -105,6 +109,8 @@ fn seats_at(db: State, rug: Rug) -> List<Seat> {
 }
 
 fn list_credits(db: State, id: Str, rug: Rug) -> List<Credit> {
+  claim are_credits_of(result, db, id, rug)
+
   credits = credits_at(db, id, rug.width, rug.place).map((weaver_id, knots) => Credit {
     weaver_id,
     name: if weaver_id is some(her_id) { account.name_of(db, her_id) } else { "Before the tally" },
@@ -112,6 +118,18 @@ fn list_credits(db: State, id: Str, rug: Rug) -> List<Credit> {
   })
 
   credits.sorted_by(it => (it.weaver_id is none, text_order.sort_key(it.name)))
+}
+
+// Each has her own count, and together they're the knots of the finished rows and a marked part.
+spec fn are_credits_of(credits: [Credit], db: State, id: Str, rug: Rug) -> Bool {
+  credits.sum(it => it.knots) == rug.place.woven * rug.width + marked_knots(rug.width, rug.place)
+    and (every it in credits {
+      it.knots == credit_of(it.weaver_id, db, id, rug.width, rug.place, 0)
+    })
+    and every who: Text? {
+      credit_of(who, db, id, rug.width, rug.place, 0) == 0
+        or any it in credits { it.weaver_id == who }
+    }
 }
 
 fn count_yarns(design: Design, progress: Progress) -> List<YarnCount> {

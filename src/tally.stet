@@ -9,18 +9,15 @@ import server/sheets
 import ../share/period { Period, month_of, period_between }
 import ./access
 import ./account { name_of }
-import ./figures { Figures }
+import ./figures { DayFigures }
+import ./roles { Role }
 import ./state { database, State }
 
 pub data Line { title: Text, tied: Int, unpicked: Int, net: Int }
 
-fn Line.new(title: Str, figures: Figures) -> Line {
-  Line {
-    title,
-    tied: figures.tied,
-    unpicked: figures.unpicked,
-    net: figures.tied - figures.unpicked,
-  }
+fn Line.new(title: Str, days: [DayFigures]) -> Line {
+  (tied, unpicked) = (days.sum(day => day.figures.tied), days.sum(day => day.figures.unpicked))
+  Line { title, tied, unpicked, net: tied - unpicked }
 }
 
 pub data WeaverTally {
@@ -81,28 +78,42 @@ fn in_order(user: User, request: Request, period: Period) -> List<WeaverTally> {
 }
 
 pub fn add_up(db: State, user: User, period: Period) -> List<WeaverTally> {
-  var by_weaver = Map<Text, Map<Text, Figures>>()
-  for ((_, weaver_id, rug_id), figures) in access.daily_figures(db, user, period) {
-    edit by_rug = by_weaver.get_or_insert(weaver_id, Map())
-    by_rug[rug_id] = (by_rug.get(rug_id) else Figures {}).plus(figures)
+  spec days = access.daily_figures(db, user, period)
+  claim if user.role <= Role.weaver.rank() {
+    every her in result { her.id == user.id }
   }
 
-  by_weaver.map((id, by_rug) => weaver_tally(db, user, id, by_rug))
+  claim every day in days {
+    any her in result { her.id == day.weaver_id }
+  }
+
+  claim every her in result {
+    her.in_all.is_sum_of(days.filter(day => day.weaver_id == her.id))
+  }
+
+  by_weaver = access.daily_figures(db, user, period).group_by(day => copy day.weaver_id)
+  by_weaver.map((id, hers) => weaver_tally(db, user, id, hers))
 }
 
-fn weaver_tally(db: State, user: User, id: Str, by_rug: Map<Text, Figures>) -> WeaverTally {
-  var rugs = List<Line>(), in_all = Figures {}
-  var others: Figures? = none
-  for rug_id, figures in by_rug {
-    in_all = in_all.plus(figures)
+fn weaver_tally(db: State, user: User, id: Str, days: [DayFigures]) -> WeaverTally {
+  claim result.id == id and result.in_all.is_sum_of(days)
+
+  var rugs = List<Line>(), others = List<DayFigures>()
+  for rug_id, at_rug in days.group_by(day => copy day.rug_id) {
     if access.tallied_title(db, user, rug_id) is some(title) {
-      rugs.push(Line(title, figures))
+      rugs.push(Line(title, at_rug))
     } else {
-      others = (others else Figures {}).plus(figures)
+      others.extend(at_rug)
     }
   }
 
   text_order.sort_by(edit rugs, line => line.title)
-  if others is some(figures) { rugs.push(Line("Other rugs", figures)) }
-  WeaverTally { id, name: name_of(db, id), rugs, in_all: Line("In all", in_all) }
+  if not others.is_empty() { rugs.push(Line("Other rugs", others)) }
+  WeaverTally { id, name: name_of(db, id), rugs, in_all: Line("In all", days) }
+}
+
+spec fn Line.is_sum_of(self, days: [DayFigures]) -> Bool {
+  @tied == days.sum(day => day.figures.tied)
+    and @unpicked == days.sum(day => day.figures.unpicked)
+    and @net == @tied - @unpicked
 }

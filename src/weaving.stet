@@ -163,6 +163,23 @@ export mutation finish(
       }
   }
 
+  claim if succeeds {
+    figures.follow_credits(old db, db, today(old tx, zone), id, :tied)
+  }
+
+  // She's paid for her own part, once, and her press never costs or pays anyone else.
+  claim if succeeds {
+    (old db).rugs.row(id) is some(was) and db.rugs.row(id) is some(now) and every who: Text? {
+      credit.credit_of(who, db, id, now.width, now.place, 0)
+          - credit.credit_of(who, old db, id, was.width, was.place, 0)
+        == (if who == user.id and was.place.finished != turn.side {
+          part(turn.side, was.place.split, was.width).size()
+        } else {
+          0
+        })
+    }
+  }
+
   rug = rug_at(db, user, id, turn)
   moved = moves.finish(rug, turn.side, turn.number)
   if rug.place.finished != turn.side {
@@ -197,6 +214,10 @@ export mutation take_back(
       and place_in(old db, id) is some(was)
       and place_in(db, id) is some(now)
       and if was.finished == turn.side { now == was.unmarked(turn.side) } else { now == was }
+  }
+
+  claim if succeeds {
+    figures.follow_credits(old db, db, today(old tx, zone), id, :tied)
   }
 
   rug = rug_at(db, user, id, turn)
@@ -235,6 +256,10 @@ export mutation unpick(
       and now.finished is none
   }
 
+  claim if succeeds {
+    figures.follow_credits(old db, db, today(old tx, zone), id, :unpicked)
+  }
+
   rug = rug_at(db, user, id, turn)
   if not access.may_unpick(user, rug) {
     fail calls.forbidden("You may change this rug's pattern, so you can't report unpicking.")
@@ -242,6 +267,7 @@ export mutation unpick(
 
   moved = moves.unpick(rug, user.id, rows, turn.number)
   history.record(edit db, edit tx, id, :unpicked(rows, moved.place.woven + 1, reason))
+  proof credit.going_back(db, id, rug.width, rug.place, moved.place)
   figures.count_unpicking(edit db, today(tx, zone), id, rug, moved)
   db.rugs.put(id, moved)
 }
@@ -267,6 +293,10 @@ export mutation withdraw(
       and now.restored_from is not none
   }
 
+  claim if succeeds {
+    figures.follow_credits(old db, db, today(old tx, zone), id, :unpicked)
+  }
+
   rug = rug_at(db, user, id, turn)
   moved = moves.withdraw(rug, turn.number)
   if not access.may_withdraw(user, rug) {
@@ -275,6 +305,7 @@ export mutation withdraw(
 
   back_to: Int? = if moved.stage() is :finished { none } else { moved.place.woven + 1 }
   history.record(edit db, edit tx, id, :withdrawn(back_to))
+  proof credit.going_back(db, id, rug.width, moved.place, rug.place)
   figures.count_withdrawal(edit db, today(tx, zone), id, rug, moved)
   db.rugs.put(id, moved)
 }

@@ -23,7 +23,11 @@ view TallyScreen(first: Date? = none, last: Date? = none) at "/tally" in Shell {
       <p>"{locale.date(@tally.period.first)} to {locale.date(@tally.period.last)}"</p>
     </hgroup>
     if @is_designer {
-      <a class="button" href="/tally.csv?first={@tally.period.first}&last={@tally.period.last}" download>
+      <a
+        class="button"
+        href="/tally.csv?first={@tally.period.first}&last={@tally.period.last}"
+        download
+      >
         <Icon name={icons.download}/>"Download for a spreadsheet"
       </a>
     }
