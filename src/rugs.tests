@@ -3,6 +3,7 @@ import server/scenarios { wait }
 import ./account { join_by_form }
 import ./main { play }
 import ./people { invited }
+import ./rug { seated_rug }
 import ./workshop { add_rug, open_workshop }
 
 test "someone who has just joined has no rugs" with scenarios, test_tabs {
@@ -80,6 +81,14 @@ test "the designer's figures and drawing follow the weavers" with scenarios, tes
     expect tab.texts(css(".stats dd")) == ["4 of 4", "100%", "0"]
     expect tab.is_visible("Finished") and tab.count(css(".untied")) == 0
   })
+}
+
+test "knots from before the tally are listed as that, after the weavers'" {
+  var db = State {}
+  db.names.put("cy", "Cy")
+  db.markers.put(("1", 1), credit.Markers { split: 3, left_id: none, right_id: "cy" })
+  credits = list_credits(db, "1", seated_rug(woven: 2, finished: :left))
+  expect credits.map(it => "{it.name} {it.knots}") == ["Cy 2", "Before the tally 11"]
 }
 
 // Each color with its knots still needed, tied and in all.

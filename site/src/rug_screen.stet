@@ -96,7 +96,10 @@ view YarnTable(rug: RugDetail) {
 }
 
 view CreditTable(credits: List<Credit>) {
-  live columns = [data_table.column("name", "Credited to"), data_table.column("knots", "Knots")]
+  live columns = [
+    data_table.column("name", "Credited to"),
+    data_table.column("knots", "Knots", width: 96),
+  ]
   live table =
     data_table.table(credits, credit => credit.weaver_id else "", @columns, is_paged: false)
 
