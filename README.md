@@ -2,11 +2,19 @@
 
 A web app for a rug workshop. It reads out each row of a rug as runs of colored knots, and divides it between the two weavers who share the loom.
 
-- **A designer** types a pattern as rows of color letters, sees it drawn, and assigns two weavers. She follows the rug's progress and the knots still needed in each color, and can change the rows that aren't woven yet.
-- **A weaver** sees her part of the row as "5 red, 3 blue", or has it read aloud. She taps a run to keep her place, marks her part finished, and reports any unpicking. She can withdraw a mistaken report, and is warned if she takes over a part that may be half tied.
+- **A designer** types a pattern as rows of color letters, sees it drawn, and assigns two weavers. She follows the rug's progress and the knots still needed in each color, and can change the rows that aren't woven yet. She sees whom each rug's knots are credited to, and every weaver's tally, which she can download for a spreadsheet.
+- **A weaver** sees her part of the row as "5 red, 3 blue", or has it read aloud. She taps a run to keep her place, marks her part finished, and reports any unpicking. She can withdraw a mistaken report, and is warned if she takes over a part that may be half tied. She sees her own tally, and nobody else's.
 - **An admin** can do all that a designer can, to anyone's rug, and gives out the roles.
 
 Whoever may change a rug's pattern, which is its designer or any admin, can't be given a seat at it.
+
+## The tally
+
+Weavers are paid by the knot. Marking a part credits its knots to the weaver who marked it. **She gets the whole part, even if she took it over half tied.** Taking a mark back, or reporting unpicking, takes those knots from whoever was credited with them, and withdrawing the report gives them back. Knots that were tied before the tally was kept are credited to "Before the tally", and taking them out costs nobody.
+
+The Tally page has each weaver's knots tied, unpicked and net, for any period. Each gain or loss belongs to the day on which it happens, so today's unpicking never alters last month, and a figure can be negative.
+
+**Days are in the server's time zone.** Set it with TZ, as in `TZ=Asia/Kathmandu`, before the weavers begin. Without that it's the machine's own zone, which in a container is usually UTC. Changing it later doesn't move knots that are already counted.
 
 ## Starting it
 
@@ -16,7 +24,7 @@ Open http://127.0.0.1:8081 and sign in. Invite two weavers under People, and ope
 
 Anyone can also join by herself, as a weaver with no rugs, unless share/joining.stet says otherwise. Designers can invite and disable weavers. Admins can demote or disable each other.
 
-A rug's history has no limit, and the server keeps all of it in memory.
+A rug's history has no limit, and the server keeps all of it in memory. So it is with the tally, which has a row for each day that a weaver works on a rug.
 
 ## What's proved and what's tested
 
@@ -24,7 +32,7 @@ Run `stet prove --thorough` and `stet test --thorough --scripts`. The tests need
 
 | Rule | Proved | Only tested |
 |-|-|-|
-| The two parts cover every knot exactly once | The runs that the two weavers are sent have each knot of the current row just once between them, in the pattern's color | That the page shows and speaks those runs and keeps her place among them, and that a typed pattern is read rightly |
+| The two parts cover every knot exactly once | The runs that the two weavers are sent have each knot of the current row just once between them, in the pattern's color | That the page shows and speaks those runs and keeps her place among them, that a typed pattern is read rightly, and that rewriting it with counts changes no knot |
 | Neither gets the next row until both have finished | Apart from a withdrawal, no mutation moves a rug on except by one row, by the weaver of the unmarked part, who isn't the one that marked the other. The rows that a weaver is sent are the design's own, and end with the one on the loom | |
 | A repeated press never skips a row | A finish, a taking back, an unpicking or a withdrawal that has counted never counts again, whatever has happened in between. A press from another turn or side is refused, and every change of row begins a later turn. A finish from an up-to-date screen at a running loom is accepted | That the page sends the turn that it showed, and ignores a double tap. Calls that overlap, and crashes |
 | Each marks only her own part | No mutation lets her mark or take back the other part. Taking back clears her part's mark, and leaves the rest of their place as it was | |
@@ -36,10 +44,16 @@ Run `stet prove --thorough` and `stet test --thorough --scripts`. The tests need
 | Who may change a rug | Only its weavers move it forward or back, and only its designer or an admin sets it up. Assigning, pausing and editing never move it, touch a mark or divide a locked row anew, even for a designer who has a seat. A change that's accepted is saved as she sent it | That a designer's fair changes are accepted |
 | Who may see a rug | A weaver's bench doesn't depend on a later row, or on a rug where she has no seat. Her list has the benches of just her own rugs. She's refused another rug's history as if that rug didn't exist, and the designers' queries about rugs give her the same answer whatever is saved | That nothing leaks through the order of her list, her own rugs' histories or a mutation's reply. That a visitor sees nothing, and that only staff see email addresses |
 | Knots still needed | The designer is sent each of the pattern's colors once, with all of its knots less those in finished rows and a marked part | The table and totals that show it |
+| Every tied knot is credited once | No mutation changes whom a part is credited to except by marking it, which credits the caller with just that part, as its row is divided. The credits that a designer is sent are each weaver's own, and add up to the knots in the finished rows and a marked part | That no credit is negative. The names, their order and the table that shows them. That an earlier release's knots go to "Before the tally" |
+| A weaver's figures follow her credits | Marking and taking back change each weaver's tied, and reporting and withdrawing her unpicked, by just what she gains or loses, and for today alone. No mutation that leaves a rug's weaving alone changes its figures. A weaver's figures in all are the sum of the days that were found for her | Finding the days of a period, and the lines for each rug. The server's zone. The order, the page and the download, and that no name in it runs as a formula |
+| A day that has ended never changes | No mutation changes the figures for a day before the latest that has any, or removes any, even if their rug is deleted. A press counts for the server's date, or for that latest day if the clock has been set back | |
+| A weaver sees only her own tally | The figures that are added up for her are all her own, and the lookup of a rug's name gives her none where she has no seat | That the query sends her nothing more, that she can't download, and that a visitor gets nothing |
+| A waiting division waits | Assigning with the same division leaves the row, its division and its turn alone. Editing doesn't redivide the row on the loom, unless the rug's width changes | That the weaver who stays keeps her run |
 | The history is true | No mutation changes an entry, or removes one while its rug exists. Each woven row, unpicking, withdrawal, change of weavers or pattern, pause and resumption adds one, with the right rows, the caller's name and the time | Its order and wording on the screen, and the reason for an unpicking |
 
 Where the proofs stop:
 - **The server knows marks, and not knots.** A paused row with no mark can be changed even if some of it is tied. So can any row that a weaver reports unpicked.
+- **The server takes its clock's word for the day.** It only notices that the clock or the zone has been set back if a later day already has figures.
 - **The app can't tell when one person has two accounts.** A designer who weaves her rug under a second one can report its rows unpicked, and then change them.
 - **Nothing about the page is proved.** Its tests check the words that are read aloud, but not a device's voice, or that its screen stays on.
 - **Some rules are checked at run time,** each time that a rug is built: that its weavers are two people, that each has a knot, and that whoever marked one part isn't seated at the other, both now and where a withdrawal would return to. The proofs rest on those checks, and cover only calls that don't panic. It's proved that assigning, pausing and the weavers' presses never fail them. Beyond that, it's only tested that no request panics.
@@ -48,13 +62,13 @@ Where the proofs stop:
 - **A weaver is sent her rug's length and all 26 of its yarns,** even those that only later rows use. A designer who weaves can see the whole pattern.
 - **They trust Stet's sign-in and its store.** What's said of "no mutation" also covers any that's added later, but a new query has to be added to src/privacy.stet.
 
-src/model.tests compares the whole server with a plain model of a loom, and src/races.tests does so while both weavers and the designer act at once. src/bookmark.tests, src/warnings.tests and src/editor.tests compare the page with models too.
+src/model.tests compares the whole server with a plain model of a loom and its tally, and src/races.tests does so while both weavers and the designer act at once. src/bookmark.tests, src/warnings.tests and src/editor.tests compare the page with models too.
 
 ## Reading the code
 
-Start with src/rug.stet and src/moves.stet, which keep the weavers' place. src/state.stet and src/rules.stet have the rules that each change has to pass, and src/access.stet says who may see what. src/coverage.stet, src/repeats.stet and src/privacy.stet are only there to be proved. share/ has patterns and runs, and site/ is the page. NOTES.md lists the rules and the open questions.
+Start with src/rug.stet and src/moves.stet, which keep the weavers' place. src/credit.stet says whose each tied knot is, src/figures.stet counts them by day, and src/tally.stet adds up a period. src/state.stet and src/rules.stet have the rules that each change has to pass, and src/access.stet says who may see what. src/coverage.stet, src/repeats.stet and src/privacy.stet are only there to be proved. share/ has patterns and runs, and site/ is the page. NOTES.md lists the rules and the open questions.
 
-The page uses Stet's look, data tables, code field, saved drafts, zoomable frame, dialogs, menus, toasts and shortcuts. Rugs are tiles and not a data table, since people know a rug by its picture. Weavers are chosen in a plain select and not a combobox, since a workshop has few. The editor has no resizable panes, since its halves have to stack on a phone.
+The page uses Stet's look, data tables, code field, saved drafts, zoomable frame, dialogs, menus, toasts and shortcuts. Rugs are tiles and not a data table, since people know a rug by its picture. Weavers are chosen in a plain select and not a combobox, since a workshop has few. The tally has a data table for each weaver, and not one in groups, whose headings cut her name short on a phone. The editor has no resizable panes, since its halves have to stack on a phone.
 
 ## Putting it online
 Stet's pages are experimental, and `stet doc KNOWN.pages` lists their known bugs.
@@ -62,6 +76,7 @@ Stet's pages are experimental, and `stet doc KNOWN.pages` lists their known bugs
 For a hosting service, run `stet release --verify --target x86_64-linux-gnu` and then `stet deploy docker`, which adds a Dockerfile and out/backup. Ship everything in out/, and give it these settings. `stet doc DEPLOY BACKUPS` has the rest.
 - HOST=0.0.0.0 serves other machines, and PORT is 8080 by default. HOSTS lists the names that people call it by, separated by commas, such as notes.example.com or a router's nas.lan or nas.fritz.box. The server refuses any other, apart from an address or a local name such as localhost.
 - STET_BEHIND_PROXY=https says that a proxy in front of it handles TLS. With no proxy, as on a local network, set it to `none`. Passwords and cookies then travel unencrypted.
-- DATA is the folder that it saves in, which has to be on a disk that lasts. After the first start, set DATA_THERE=1, so that it won't start empty if that disk is missing. Back it up with `out/backup --from FOLDER --to NEW_FOLDER`, and never with cp. Do that before an upgrade too, since an earlier release can't read the rugs that this one saves.
+- DATA is the folder that it saves in, which has to be on a disk that lasts. After the first start, set DATA_THERE=1, so that it won't start empty if that disk is missing. Back it up with `out/backup --from FOLDER --to NEW_FOLDER`, and never with cp. Do that before an upgrade too, since an earlier release can't read what this one saves.
+- TZ is the workshop's time zone, which decides the tally's days. The server doesn't start if /usr/share/zoneinfo has no file for it. In an image without those files, give a POSIX rule, such as `TZ=NPT-5:45`.
 - ADMIN_EMAIL and ADMIN_PASSWORD add an admin. Use an address that's yours, since its mail can reset the password. If no admin can sign in, a new address adds another.
 - SMTP is the mail relay's HOST:PORT, and SMTP_LOGIN is user:password@HOST if it needs a login. MAIL_FROM is the sender's address, and SITE_URL is where a mail's links lead.
