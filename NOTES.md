@@ -1,8 +1,7 @@
 # Notes
 
 ## Open questions
-- **Which day gets knots if the server's clock or zone is set back past midnight?** The latest day that already has figures, since those before it have ended and may have been paid. So if the clock was wrongly ahead when a weaver pressed, later knots go to that day too, until it comes.
-- **Does a row that's begun again in a pause bring in a division that's waiting?** If the designer changes the row, it doesn't, since she hasn't chosen a different division and it may be half tied. If a weaver reports it unpicked, it still does, since none of it is tied then.
+- **Should Next wait before it marks a run that she has only just stepped to?** It doesn't, since she may be catching up with runs that she has tied. So a double press on her last run but one marks her part. If her partner has finished, that brings the next row, and only a report of unpicking goes back.
 
 ## Rules that always hold
 Who may see and do what:
@@ -19,6 +18,8 @@ Weaving:
 - Neither weaver gets the next row until both parts of this one have been marked finished, by two different people. Whoever marked one part is never seated at the other, so one weaver can't finish both.
 - The only other way forward is to withdraw a report of unpicking. That only ever returns a rug to where it stood just before that report, with the same pattern and weavers.
 - A repeated or late press, a withdrawal included, never skips a row. A press counts only for the row that was on her screen, and not for the same row after it has been unpicked or her mark has been taken back. No press from before a withdrawal counts after it.
+- A weaver can weave a whole rug, from its first row to its last, with the pedal alone.
+- A mark that's made or taken back from the pedal counts in the history and the tally just as the button's does.
 - Unpicking moves both weavers back to the start of the same row. If both open the dialog before either has reported, only the first report counts. Whoever opens it later in that row is warned that there's been one.
 - Nobody changes or removes a row that's finished, or that has one part marked finished, or the colors that its letters stand for.
 - While the loom is running, the designer can't change the row that's on it, or where it's divided.
@@ -51,8 +52,13 @@ The tally:
 - If a withdrawal finishes a rug in a pause, a row that's added later finds the loom still paused.
 - A weaver who is given a side that someone else had is warned, while that part isn't marked, that some of it may be tied. So she's also warned if she takes back the mark that she found there. That lasts until she marks it or a row is begun, which includes the same row after it's unpicked or changed.
 - The Finished button, the runs and the choice of direction take no taps for two seconds when a new row arrives, and when she takes her mark back. Nor does Withdraw, after her report.
+- Next is Page Down or the right arrow. It steps to her next run, and on the last in the direction that she reads from, it marks her part whenever the Finished button would. It does nothing while she waits for her partner, in a pause, or on a finished rug. Tapping a run never marks anything.
+- Previous is Page Up or the left arrow. It takes her mark back whenever "I pressed too soon" is offered, and she's then on the run that she had reached. Otherwise it steps back.
+- After a key marks her part or takes her mark back, neither key steps until two seconds after that's saved. A key that's held down goes on stepping if it began with a step, and does nothing else.
+- Neither key pages through her screen, or reaches the loom while a dialog is open.
+- The voice adds "Last run." when she comes to her last run. A part that has only one run is just read out as its row begins.
 - While a loom is paused, its weavers can report unpicking, withdraw a report or take a mark back, but can't mark a part finished.
-- A new division applies from the next row, or at once if the current row isn't locked. One that's waiting goes on waiting in a pause, unless the designer chooses a different one or unpicking is reported. Changing a rug's width puts it back in the middle.
+- A new division applies from the next row, or at once if the current row isn't locked. One that's waiting goes on waiting in a pause, even if the designer changes that row, unless she chooses a different division or unpicking is reported. Changing a rug's width puts it back in the middle.
 - A mark belongs to its side of the row, so it stays when its weaver is replaced. The newcomer needn't mark that part again, and can take the mark back unless she may change the pattern. But if the first release saved that mark, its weaver can't be replaced until the next row.
 - A rug can be deleted only while none of its rows is locked.
 - The run that a weaver has reached, and the side that she reads from, are kept on her device until she signs out. She can't move to another run in a pause, or while her part is marked. If she changes direction, she stays on the run that she has chosen.
@@ -60,6 +66,7 @@ The tally:
 - Marking a part credits all of its knots, as that row was divided, to the weaver who marked it. Taking a mark back or reporting unpicking takes them from her, even if she has left, and a withdrawal gives them back.
 - Knots that were tied before the tally was kept, a standing mark included, are credited to "Before the tally". Taking them out costs nobody, and they're in no weaver's figures.
 - A gain or a loss belongs to the day on which it happens, in the server's time zone. Tied is knots marked less those taken back, unpicked is knots lost to reports less those given back, and net is tied less unpicked. Each may be negative.
+- If the server's clock or zone is set back past midnight, gains and losses go to the latest day that already has figures, until that day comes. Meanwhile the Tally page tells designers and admins so, and names the day, whichever period they look at. Weavers aren't told.
 - The Tally page opens on this month in the server's zone. A period includes its first and last days, and is refused if it ends before it begins.
 - Designers and admins see each weaver who gained or lost knots in the period, even if her figures come to 0 or she's disabled. Weavers are in order of name and then of email address, and rugs in order of name. A rug has its present name, or the last that it had if it's been deleted.
 - Only designers and admins can download the tally. A name that a spreadsheet would run or convert has a ' put before it.
