@@ -246,11 +246,22 @@ test "a row is read aloud, and then each run that she steps to" with Voice = Sil
     ana.click("Read aloud")
     expect Voice.say.calls.map(call => Text(call.args.words)) == [
       "Row 1. 5 red, then 3 blue.",
-      "3 blue.",
+      "3 blue. Last run.",
       "Waiting for Bea.",
       "Row 2. 2 blue, then 6 cream.",
       "Unpicking was reported. You both start row 1 again. 5 red, then 3 blue.",
       "",
     ]
+  })
+}
+
+test "her last run is the last in the direction that she reads from" with Voice = SilentVoice {} {
+  play(() => {
+    (_, bea) = open_benches(open_workshop())
+    bea.click("From the right")
+    bea.click("Read aloud")
+    for key in ["right", "right", "left"] { bea.press(key) }
+    expect Voice.say.calls[1..].map(call => Text(call.args.words))
+      == ["4 cream.", "2 blue. Last run.", "4 cream."]
   })
 }

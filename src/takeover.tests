@@ -82,6 +82,6 @@ test "a weaver who comes back to her run hears the warning once" with Voice = Si
     ana.click("Read aloud")
     ana.press("right")
     expect Voice.say.calls.map(call => Text(call.args.words))
-      == ["{left_warning} 1 blue.", "1 green."]
+      == ["{left_warning} 1 blue.", "1 green. Last run."]
   })
 }

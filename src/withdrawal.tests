@@ -244,7 +244,7 @@ test "she's back on her run, and hears of it once" with test_tabs, Voice = Silen
       "1 blue.",
       "Unpicking was reported. You both start row 1 again. 3 red.",
       "{withdrawn} You're both on row 2. 1 blue.",
-      "1 green.",
+      "1 green. Last run.",
     ]
   })
 }

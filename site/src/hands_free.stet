@@ -71,7 +71,11 @@ fn announcement(bench: Bench, runs: [Run], tied: Size) -> Text {
   }
 
   current = runs.get(tied) else return "Waiting for {bench.partner}."
-  if tied > 0 { return "{in_words(bench, current)}." }
+  if tied > 0 {
+    ending = if tied == runs.size - 1 { " Last run." } else { "" }
+    return "{in_words(bench, current)}.{ending}"
+  }
+
   opening = if warnings.is_empty() { "Row {bench.progress.woven + 1}." } else { warnings }
   whole_part = runs.map(run => in_words(bench, run)).join(", then ")
   "{opening} {whole_part}."
