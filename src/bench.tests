@@ -193,7 +193,7 @@ test "on a wide rug, her drawing follows the run that she's tying" {
   })
 }
 
-fn current_run(tab: BrowserTab) -> Text { tab.texts(css(".run[aria-current] .words")).join("") }
+pub fn current_run(tab: BrowserTab) -> Text { tab.texts(css(".run[aria-current] .words")).join("") }
 
 test "a weaver's place in the row lasts through a reload, and not into the next turn" {
   play(() => {

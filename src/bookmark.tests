@@ -1,7 +1,8 @@
 // Whatever happens at the loom, the runs that are struck out on Ana's screen are those that she has
-// stepped past while she could see them.
+// stepped past while she could see them, and her part is marked only when she has asked for that.
 import test_tabs { css }
 import server/scenarios { wait }
+import ../share/runs { Side }
 import ./main { play }
 import ./workshop { open_workshop }
 
@@ -34,6 +35,7 @@ test "her place in the row matches a plain model" (acts: Acts) with scenarios, t
         :pedal(is_forward) => {
           ana.press(if is_forward { "pagedown" } else { "pageup" })
           step = if is_forward { 1 } else { -1 }
+          if is_tying and reached + step == runs_in_part { is_marked = true }
           if is_tying { reached = (reached + step).clamp(0, runs_in_part - 1) }
         }
         :tap(index) if not is_paused => {
@@ -74,6 +76,7 @@ test "her place in the row matches a plain model" (acts: Acts) with scenarios, t
       wait(5s)
       struck_out = if is_marked { runs_in_part } else { reached }
       expect is_paused or ana.count(css(".run.tied")) == struck_out
+      expect (shop.detail().progress.finished == Side.left) == is_marked
     }
   })
 }

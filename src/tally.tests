@@ -17,7 +17,7 @@ pub fn date(day: Str) -> Date { Date.parse("2027-{day}") else panic("that's no d
 fn Line.text(self) -> Text { "{@title} {@tied}, {@unpicked}, {@net}" }
 
 // Each weaver's figures in all.
-fn totals(viewer: TestClient, first: Str = "03-01", last: Str = "03-31") -> List<Text> {
+pub fn totals(viewer: TestClient, first: Str = "03-01", last: Str = "03-31") -> List<Text> {
   tally = viewer.send(Server.tally.for_period(first: date(first), last: date(last)))
   tally.weavers.map(weaver => Line { ..weaver.in_all, title: weaver.name }.text())
 }

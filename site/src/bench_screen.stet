@@ -1,6 +1,5 @@
 // What a weaver keeps open beside the loom. It's made to be read at arm's length.
 import icons { Icon }
-import widgets/shortcuts { Command }
 import ../../src/history
 import ../../src/weaving { Bench, Turn }
 import ./bookmark { bookmark }
@@ -8,32 +7,27 @@ import ./close_up { CloseUp }
 import ./hands_free { ReadAloudButton }
 import ./history_list { HistoryList }
 import ./layout { Shell }
+import ./pedal { pedal, rest }
 import ./run_list { RunList }
 import ./unpick_dialog { UnpickButton }
 import ./warnings { warnings_for }
-
-// Each id is how many runs to move by. A page turner's pedal sends these keys too.
-const steps: List<Command<Int>> = [
-  Command { id: 1, label: "Next run", keys: "right" },
-  Command { id: 1, label: "Next run", keys: "pagedown" },
-  Command { id: -1, label: "Previous run", keys: "left" },
-  Command { id: -1, label: "Previous run", keys: "pageup" },
-]
 
 view BenchScreen(id: Text) at "/weave/{id}" in Shell {
   live bench = await Server.weaving.bench(id)
   live entries = await Server.history.latest(id)
   live place = bookmark(@bench)
-  var keys = shortcuts.Listener()
+  live turn = @bench.turn
+  var ready_for = @bench.turn
+  live keys = pedal(@bench, @place, @ready_for)
 
-  <div
-    class="stack bench"
-    on.keydown={
-      if @place.can_move and @keys.press(event, steps) is some(step) {
-        @place.move_to(@place.tied + step)
-      }
-    }
-  >
+  task rest_after_new_turn {
+    restart on @turn
+
+    await sleep(rest)
+    @ready_for = @turn
+  }
+
+  <div class="stack bench" on.keydown={@keys.press(event)}>
     <title>{@bench.title}</title>
     <header id="bench-top" class="row">
       <Heading bench={@bench}/>
@@ -43,9 +37,9 @@ view BenchScreen(id: Text) at "/weave/{id}" in Shell {
       </div>
     </header>
     // The news takes its place once it's pressed, so a second tap lands on no other button.
-    <WithdrawOffer key={id} bench={@bench}/>
+    <WithdrawOffer bench={@bench} ready_for={@ready_for}/>
     <News bench={@bench}/>
-    if @bench.stage is :weaving { <HerPart key={id} bench={@bench} place={@place}/> }
+    if @bench.stage is :weaving { <HerPart bench={@bench} place={@place} ready_for={@ready_for}/> }
     if @bench.stage is :paused and @bench.progress.finished == @bench.turn.side {
       <div class="row partner"><HerMark bench={@bench}/></div>
     }
@@ -84,44 +78,25 @@ view News(bench: Bench) {
   }
 }
 
-// When the second weaver finishes, the next row arrives at once. The other half of a double tap
-// would mark that row, or land on one of its runs, so the buttons rest for this long first. They
-// also rest after she takes her mark back.
-const rest = 2s
-
-view HerPart(bench: Bench, place: bookmark) {
+view HerPart(bench: Bench, place: bookmark, ready_for: Turn) {
   live turn = bench.turn
-  var ready_for = bench.turn
 
-  task rest_after_new_row {
+  task show_new_row {
     restart on @turn
 
-    if (@ready_for.number, @ready_for.side) != (@turn.number, @turn.side) {
+    if (ready_for.number, ready_for.side) != (@turn.number, @turn.side) {
       Window.scroll_into_view("bench-top")
     }
-
-    await sleep(rest)
-    @ready_for = @turn
   }
 
   <div class="stack">
-    <RunList bench={bench} place={place} is_resting={@ready_for != @turn}/>
-    <FinishBar bench={bench} ready_for={@ready_for}/>
+    <RunList bench={bench} place={place} is_resting={ready_for != @turn}/>
+    <FinishBar bench={bench} ready_for={ready_for}/>
   </div>
 }
 
 // This appears as her report's dialog closes, so it rests too.
-view WithdrawOffer(bench: Bench) {
-  live turn = bench.turn
-  var ready_for = bench.turn
-
-  task rest_after_report {
-    restart on @turn
-
-    await sleep(rest)
-    @ready_for = @turn
-  }
-
+view WithdrawOffer(bench: Bench, ready_for: Turn) {
   woven = bench.woven_before_report else return
 
   <div class="row">
@@ -133,8 +108,8 @@ view WithdrawOffer(bench: Bench) {
       }
     </p>
     <button
-      disabled={@ready_for != @turn}
-      on.click={await Server.weaving.withdraw(bench.id, @ready_for)}
+      disabled={ready_for != bench.turn}
+      on.click={await Server.weaving.withdraw(bench.id, ready_for)}
     >
       <Icon name={icons.undo_2}/>"Withdraw my report"
     </button>

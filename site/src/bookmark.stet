@@ -31,6 +31,8 @@ pub helper bookmark(bench: Bench) {
   // In a pause, or once her part is marked, she couldn't see that her place had moved.
   pub live can_move: Bool = bench.stage is :weaving and @tied < @runs.size
 
+  pub live is_on_last_run: Bool = @can_move and @tied == @runs.size - 1
+
   pub fn move_to(index: Int) {
     if not @can_move { return }
     run = @runs.get(index) else return

@@ -1,0 +1,198 @@
+// Weaving with a page turner's pedal. Ana and Bea each have two runs in each of two rows.
+import test_tabs { BrowserTab, css }
+import server/scenarios { wait }
+import ../share/progress { Progress }
+import ../share/runs { Side }
+import ../site/src/hands_free { Voice }
+import ./bench { SilentVoice, current_run, open_benches }
+import ./main { play }
+import ./tally { totals }
+import ./workshop { Workshop, open_workshop }
+import ./history
+
+with scenarios, test_tabs
+
+pub fn open_garden() -> Workshop { open_workshop(pattern: "3R 2B 3G 2Y\n2B 3R 2Y 3G") }
+
+// She takes a while over her knots, and then presses.
+fn tie_and_press(tab: BrowserTab, key: Str = "pagedown") {
+  wait(3s)
+  tab.press(key)
+}
+
+fn weave_part(tab: BrowserTab, key: Str = "pagedown") {
+  for _ in 0..2 { tie_and_press(tab, key: key) }
+}
+
+fn marked(shop: Workshop) -> Side? { shop.detail().progress.finished }
+
+fn history(shop: Workshop) -> List<Text> {
+  shop.dina.send(Server.history.latest(shop.rug)).map(entry => entry.text)
+}
+
+test "a whole rug is woven with the pedal alone" {
+  play(() => {
+    shop = open_garden()
+    (ana, bea) = open_benches(shop)
+    tie_and_press(ana)
+    expect current_run(ana) == "2 blue" and marked(shop) is none
+    tie_and_press(ana)
+    expect ana.is_visible("Waiting for Bea") and totals(shop.dina) == ["Ana 5, 0, 5"]
+
+    weave_part(bea, key: "right")
+    wait(1s)
+    for tab in [ana, bea] { expect tab.texts(css("h1")) == ["Row 2 of 2"] }
+    expect current_run(ana) == "2 blue" and current_run(bea) == "2 yellow"
+    expect history(shop)[0] == "Row 1 was woven"
+
+    weave_part(ana)
+    weave_part(bea, key: "right")
+    wait(1s)
+    for tab in [ana, bea] { expect tab.is_visible("The rug is finished") }
+    expect totals(shop.dina) == ["Ana 10, 0, 10", "Bea 10, 0, 10"]
+  })
+}
+
+test "from the right, her last run is the one on the left" {
+  play(() => {
+    shop = open_garden()
+    (_, bea) = open_benches(shop)
+    bea.click("From the right")
+    expect current_run(bea) == "2 yellow"
+    tie_and_press(bea)
+    expect current_run(bea) == "3 green" and marked(shop) is none
+    tie_and_press(bea)
+    expect marked(shop) == Side.right
+  })
+}
+
+test "she hears that it's her last run, and then that she's waiting" with Voice = SilentVoice {} {
+  play(() => {
+    (ana, _) = open_benches(open_garden())
+    ana.click("Read aloud")
+    weave_part(ana)
+    expect Voice.say.calls.map(call => Text(call.args.words))
+      == ["Row 1. 3 red, then 2 blue.", "2 blue. Last run.", "Waiting for Bea."]
+  })
+}
+
+test "neither a tap on her last run nor a key in a dialog marks her part" {
+  play(() => {
+    shop = open_garden()
+    (ana, _) = open_benches(shop)
+    for _ in 0..2 { ana.click(css("#run-1")) }
+    expect current_run(ana) == "2 blue" and marked(shop) is none
+    ana.click("Report unpicking")
+    ana.type("Why (optional)", "a loose knot")
+    ana.press_in("Why (optional)", "right")
+    ana.press_in("Close", "pagedown")
+    ana.click(css("dialog h2"))
+    ana.press("pagedown")
+    ana.click("Close")
+    expect marked(shop) is none
+    tie_and_press(ana)
+    expect marked(shop) == Side.left
+  })
+}
+
+test "Next does nothing while she waits, in a pause or on a finished rug" {
+  play(() => {
+    shop = open_garden()
+    (ana, _) = open_benches(shop)
+    ana.press("pagedown")
+    match each("waiting", "paused", "finished") {
+      "waiting" => shop.finish(shop.ana)
+      "paused" => shop.set_paused(true)
+      else => shop.weave(2)
+    }
+
+    wait(3s)
+    (rug, screen) = (shop.detail(), ana.screen())
+    weave_part(ana)
+    expect shop.detail() == rug and ana.screen() == screen
+  })
+}
+
+test "a double press doesn't mark or step in the row that the first press brought" {
+  play(() => {
+    (next_row, first_run) = each(("2R 2B", "2 blue"), ("2R B G", "1 blue"))
+    shop = open_workshop(pattern: "4R\n{next_row}")
+    shop.finish(shop.ana)
+    (_, bea) = open_benches(shop)
+    bea.set_network(each(:ok, :late_request(1s), :late_reply(1s)))
+    for _ in 0..4 {
+      bea.press("pagedown")
+      wait(300ms)
+    }
+
+    wait(5s)
+    expect shop.detail().progress == Progress { woven: 1, split: 2, finished: none }
+    expect current_run(bea) == first_run
+  })
+}
+
+test "as her partner's press brings a row, Next steps at once but doesn't mark" {
+  play(() => {
+    shop = open_garden()
+    (ana, _) = open_benches(shop)
+    weave_part(ana)
+    wait(3s)
+    shop.finish(shop.bea)
+    wait(1s)
+    for _ in 0..2 { ana.press("pagedown") }
+    expect current_run(ana) == "3 red" and marked(shop) is none
+    tie_and_press(ana)
+    expect marked(shop) == Side.left
+  })
+}
+
+fn keep_holding(tab: BrowserTab, key: Str) {
+  for _ in 0..8 {
+    wait(500ms)
+    tab.key_repeat(key)
+  }
+
+  tab.key_up(key)
+}
+
+test "a pedal that's held down stops at her last run, and after a mark does no more" {
+  play(() => {
+    shop = open_workshop(pattern: "4R RBCG\n".repeat(2))
+    shop.finish(shop.ana)
+    (_, bea) = open_benches(shop)
+    bea.key_down("pagedown")
+    keep_holding(bea, "pagedown")
+    expect current_run(bea) == "1 green" and shop.detail().progress.woven == 0
+
+    bea.key_down("pagedown")
+    keep_holding(bea, "pagedown")
+    expect shop.detail().progress == Progress { woven: 1, split: 4, finished: none }
+    expect current_run(bea) == "1 red"
+  })
+}
+
+test "a mark from the pedal counts once, whatever the network does" {
+  play(() => {
+    shop = open_garden()
+    shop.finish(shop.ana)
+    (_, bea) = open_benches(shop)
+    bea.set_network(each(:lost_request(1), :lost_reply(1), :repeat(5s)))
+    weave_part(bea)
+    wait(45s)
+    expect shop.detail().progress == Progress { woven: 1, split: 5, finished: none }
+    expect totals(shop.dina) == ["Ana 5, 0, 5", "Bea 5, 0, 5"]
+  })
+}
+
+test "a mark from the pedal that's overtaken by unpicking isn't counted, and she's told why" {
+  play(() => {
+    shop = open_garden()
+    (ana, _) = open_benches(shop)
+    ana.set_network(:late_request(1s))
+    weave_part(ana)
+    shop.unpick(shop.bea, 0)
+    wait(2s)
+    expect ana.has_text(css("body"), "you're both back at row 1. Your press wasn't counted.")
+    expect marked(shop) is none
+  })
+}
