@@ -12,6 +12,7 @@ type Index = Int where 0 <= it < runs_in_part
 
 type Act =
   | pedal(is_forward: Bool)
+  | pedal_to_the_end
   | tap(Index)
   | double_tap_finish(second_lands_on: Index)
   | take_back
@@ -36,7 +37,12 @@ test "her place in the row matches a plain model" (acts: Acts) with scenarios, t
           ana.press(if is_forward { "pagedown" } else { "pageup" })
           step = if is_forward { 1 } else { -1 }
           if is_tying and reached + step == runs_in_part { is_marked = true }
+          if not is_forward { is_marked = false }
           if is_tying { reached = (reached + step).clamp(0, runs_in_part - 1) }
+        }
+        :pedal_to_the_end if is_tying => {
+          for _ in reached..runs_in_part { ana.press("right") }
+          (reached, is_marked) = (runs_in_part - 1, true)
         }
         :tap(index) if not is_paused => {
           ana.click(css("#run-{index}"))

@@ -1,11 +1,13 @@
 // Weaving with a page turner's pedal. Ana and Bea each have two runs in each of two rows.
 import test_tabs { BrowserTab, css }
-import server/scenarios { wait }
+import server/scenarios { becomes_true, wait }
 import ../share/progress { Progress }
 import ../share/runs { Side }
 import ../site/src/hands_free { Voice }
+import ./account { signed_in }
 import ./bench { SilentVoice, current_run, open_benches }
 import ./main { play }
+import ./people { invited }
 import ./tally { totals }
 import ./workshop { Workshop, open_workshop }
 import ./history
@@ -194,5 +196,158 @@ test "a mark from the pedal that's overtaken by unpicking isn't counted, and she
     wait(2s)
     expect ana.has_text(css("body"), "you're both back at row 1. Your press wasn't counted.")
     expect marked(shop) is none
+  })
+}
+
+test "Previous takes her mark back, and she's on the run that she had reached" {
+  play(() => {
+    (shop, previous) = (open_garden(), each("pageup", "left"))
+    (ana, _) = open_benches(shop)
+    weave_part(ana)
+    ana.press(previous)
+    expect marked(shop) is none and current_run(ana) == "2 blue"
+    expect totals(shop.dina) == ["Ana 0, 0, 0"]
+    tie_and_press(ana)
+    expect totals(shop.dina) == ["Ana 5, 0, 5"]
+
+    for _ in 0..2 { tie_and_press(ana, key: previous) }
+    expect marked(shop) is none and current_run(ana) == "3 red"
+  })
+}
+
+test "a Previous that's doubled or held down only takes her mark back" {
+  play(() => {
+    shop = open_garden()
+    (ana, _) = open_benches(shop)
+    weave_part(ana)
+    wait(3s)
+    if each(false, true) {
+      ana.key_down("pageup")
+      keep_holding(ana, "pageup")
+    } else {
+      for _ in 0..2 { ana.press("pageup") }
+    }
+
+    expect marked(shop) is none and current_run(ana) == "2 blue"
+  })
+}
+
+test "in a pause Previous takes a mark back, and Next marks only once the loom resumes" {
+  play(() => {
+    shop = open_garden()
+    (ana, bea) = open_benches(shop)
+    weave_part(bea)
+    tie_and_press(ana)
+    shop.set_paused(true)
+    tie_and_press(ana)
+    expect shop.detail().progress == Progress { woven: 0, split: 5, finished: :right }
+    bea.press("pageup")
+    expect marked(shop) is none
+    shop.set_paused(false)
+    expect becomes_true(1s, () => current_run(ana) == "2 blue")
+    ana.press("pagedown")
+    expect marked(shop) == Side.left
+  })
+}
+
+test "Previous takes back a mark that she found, unless she isn't offered that" {
+  play(() => {
+    (shop, (cy, cy_id), is_admin) = (open_garden(), invited("Cy"), each(false, true))
+    shop.finish(shop.ana)
+    shop.assign(cy_id, shop.bea_id)
+    if is_admin {
+      signed_in("admin").send(Server.people.set_role(cy_id, :admin))
+    }
+
+    tab = cy.open_tab("/weave/{shop.rug}")
+    tab.press("pageup")
+    expect (marked(shop) == Side.left) == is_admin and tab.count(css("[role=alert]")) == 0
+  })
+}
+
+test "the history and the tally are the same from the pedal as from the buttons" {
+  play(() => {
+    (shop, has_pedal) = (open_garden(), each(false, true))
+    (ana, bea) = open_benches(shop)
+    for tab in [ana, bea] { tab.click(css("#run-1")) }
+    for (tab, key, button) in [
+      (ana, "pagedown", "I've finished row 1"),
+      (ana, "pageup", "I pressed too soon"),
+      (bea, "pagedown", "I've finished row 1"),
+      (ana, "pagedown", "I've finished row 1"),
+    ] {
+      wait(3s)
+      if has_pedal { tab.press(key) } else { tab.click(button) }
+    }
+
+    expect history(shop) == ["Row 1 was woven", "Dina assigned Ana and Bea"]
+    expect totals(shop.dina) == ["Ana 5, 0, 5", "Bea 5, 0, 5"]
+    expect shop.detail().credits.map(credit => credit.knots) == [5, 5]
+  })
+}
+
+test "if Ana takes her mark back as Bea finishes, the first to arrive decides the row" {
+  play(() => {
+    (shop, is_ana_late) = (open_garden(), each(false, true))
+    (ana, bea) = open_benches(shop)
+    weave_part(ana)
+    tie_and_press(bea)
+    wait(3s)
+    ana.set_network(:late_request(if is_ana_late { 1500ms } else { 1s }))
+    bea.set_network(:late_request(if is_ana_late { 200ms } else { 1500ms }))
+    ana.press("pageup")
+    bea.press("pagedown")
+    wait(5s)
+    if is_ana_late {
+      expect shop.detail().progress == Progress { woven: 1, split: 5, finished: none }
+      expect totals(shop.dina) == ["Ana 5, 0, 5", "Bea 5, 0, 5"]
+    } else {
+      expect shop.detail().progress == Progress { woven: 0, split: 5, finished: :right }
+      expect totals(shop.dina) == ["Ana 0, 0, 0", "Bea 5, 0, 5"]
+    }
+  })
+}
+
+test "the hint tells of both keys, even on a phone" {
+  play(() => {
+    (ana, _) = open_benches(open_garden())
+    ana.resize(390, 800)
+    for hint in [
+      "Next (Page Down or right arrow) steps on, and on your last run marks your part finished.",
+      "Previous (Page Up or left arrow) steps back, or takes back your mark.",
+    ] {
+      expect ana.is_visible(hint)
+    }
+  })
+}
+
+test "the pedal still works after she has tapped something that's then disabled or gone" {
+  play(() => {
+    shop = open_garden()
+    ana = shop.ana.open_tab("/")
+    ana.click("Weave Garden")
+    tie_and_press(ana)
+    ana.click(each(css("#run-1"), "From the left", "I've finished row 1"))
+    tie_and_press(ana)
+    if each(false, true) {
+      ana.click("I pressed too soon")
+      tie_and_press(ana)
+    }
+
+    shop.finish(shop.bea)
+    weave_part(ana)
+    expect shop.detail().progress == Progress { woven: 1, split: 5, finished: :left }
+  })
+}
+
+test "a key doesn't reach the loom from a dialog whose button was disabled under the focus" {
+  play(() => {
+    shop = open_workshop(pattern: "4R\n4B")
+    (ana, _) = open_benches(shop)
+    ana.click("Report unpicking")
+    ana.focus("Move us both back")
+    shop.unpick(shop.bea, 0)
+    tie_and_press(ana)
+    expect ana.is_disabled("Move us both back") and marked(shop) is none
   })
 }

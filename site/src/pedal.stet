@@ -22,6 +22,8 @@ pub helper pedal(bench: Bench, place: bookmark, ready_for: Turn) {
   var listener = shortcuts.Listener()
   var is_stepping = false  // The latest press was a step.
 
+  live is_sending = mark.running or take_back.running
+
   pub fn press(event: KeyEvent) {
     key = @listener.press(event, keys) else return
 
@@ -34,7 +36,9 @@ pub helper pedal(bench: Bench, place: bookmark, ready_for: Turn) {
     @is_stepping = false
     if key is :next and place.is_on_last_run {
       if ready_for == bench.turn { mark(ready_for) }
-    } else if place.can_move and not mark.running and not settle.running {
+    } else if key is :previous and bench.progress.finished == bench.turn.side {
+      if bench.may_take_back { take_back(bench.turn) }
+    } else if place.can_move and not @is_sending and not settle.running {
       @is_stepping = true
       step(key)
     }
@@ -46,6 +50,13 @@ pub helper pedal(bench: Bench, place: bookmark, ready_for: Turn) {
     skip if running
 
     await Server.weaving.finish(bench.id, turn)
+    settle()
+  }
+
+  action take_back(turn: Turn) {
+    skip if running
+
+    await Server.weaving.take_back(bench.id, turn)
     settle()
   }
 
