@@ -1,6 +1,7 @@
 // Who may see and do what. Queries and mutations get their rows from these functions, and don't
 // test the user themselves.
 import calls
+import time { Date }
 import server/backend { User }
 import server/private_rows
 import ../share/design { Design }
@@ -8,7 +9,7 @@ import ../share/period { Period }
 import ../share/picture { Picture }
 import ../share/runs { Side }
 import ./event { Event }
-import ./figures { DayFigures }
+import ./figures { DayFigures, counted_day }
 import ./roles { Role }
 import ./rug { Rug }
 import ./state { State }
@@ -137,6 +138,16 @@ pub fn daily_figures(db: State, user: User, period: Period) -> List<DayFigures> 
   })
 
   days.filter(it => is_designer(user) or it.weaver_id == user.id)
+}
+
+// The day that knots are being counted for, if it's still to come. A weaver isn't told, since it
+// shows when someone else pressed.
+pub fn later_day(db: State, user: User, today: Date) -> Date? {
+  claim if user.role <= Role.weaver.rank() { result is none }
+  claim if result is some(day) { day > today }
+  claim if user.role >= Role.designer.rank() { (result else today) == counted_day(db, today) }
+
+  if is_designer(user) and db.open_day > today { db.open_day } else { none }
 }
 
 // A weaver isn't told the name of a rug where she no longer has a seat.

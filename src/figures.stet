@@ -94,7 +94,7 @@ pub spec fn follow_credits(
   column: Column,
 ) -> Bool {
   (some(was), some(now)) = (before.rugs.row(id), after.rugs.row(id)) else return false
-  open_day = if today > before.open_day { today } else { before.open_day }
+  open_day = counted_day(before, today)
   every key: (Date, Text, Text) {
     gain = if key.0 == open_day and key.2 == id {
       credit_of(key.1, after, id, now.width, now.place, 0)
@@ -107,6 +107,11 @@ pub spec fn follow_credits(
     later.tied == earlier.tied + (if column is :tied { gain } else { 0 })
       and later.unpicked == earlier.unpicked - (if column is :unpicked { gain } else { 0 })
   }
+}
+
+// The day whose figures a press changes.
+pub spec fn counted_day(db: State, today: Date) -> Date {
+  if today > db.open_day { today } else { db.open_day }
 }
 
 spec fn figures_at(db: State, key: (Date, Text, Text)) -> Figures {

@@ -3,7 +3,8 @@
 //
 // Two runs can't be compared on a walk of a table. So `weaving.mine` and `access.events` have
 // claims of their own about what they list, as do `tally.add_up` and the two functions of
-// access.stet that it reads through. Add any other query that reads a rug here.
+// access.stet that it reads through, and `access.later_day`. Add any other query that reads a rug
+// here.
 import server/backend { User }
 import server/private_rows { Private }
 import ../share/design { Design }

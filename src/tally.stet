@@ -28,7 +28,13 @@ pub data WeaverTally {
   in_all: Line,
 }
 
-pub data Tally { period: Period, today: Date, weavers: List<WeaverTally> }
+pub data Tally {
+  period: Period,
+  today: Date,
+  // If knots are being counted for a day after today. Only designers are sent it.
+  later_day: Date?,
+  weavers: List<WeaverTally>,
+}
 
 // A day that's left out is the first or the last of this month.
 export query for_period(
@@ -41,7 +47,8 @@ export query for_period(
 ) -> Tally {
   today = zone.to_local(now).date
   period = period_between(first else month_of(today).first, last else month_of(today).last)
-  Tally { period, today, weavers: in_order(user, request, period) }
+  later_day = database.read(request, db => access.later_day(db, user, today))
+  Tally { period, today, later_day, weavers: in_order(user, request, period) }
 }
 
 pub data Days { first: Date, last: Date }

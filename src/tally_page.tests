@@ -1,8 +1,10 @@
 // What the Tally page shows.
 import test_tabs { BrowserTab, css }
 import server/scenarios { anonymous, wait }
-import ./main { play }
-import ./tally { with_four_rugs, with_two_beas }
+import ./account { signed_in }
+import ./main { play, play_in }
+import ./pedal { open_garden }
+import ./tally { totals, with_four_rugs, with_two_beas }
 import ./workshop { open_uneven }
 
 with scenarios, test_tabs
@@ -73,5 +75,45 @@ test "any other period can be chosen, unless it ends before it begins" {
 
     tab.visit("/tally?first=2027-04-02&last=2027-04-01")
     expect tab.is_visible("The last day can't be before the first.")
+  })
+}
+
+fn notices_on(tab: BrowserTab) -> List<Text> {
+  tab.texts(css(".alert.warning")).map(notice => Text(notice.cut('.').0))
+}
+
+const counting_ahead = "Knots are being counted for Apr 5, 2027, and not for today"
+
+test "while knots are counted for a later day, designers are told which, in any period" {
+  play(() => {
+    var shop = open_garden().at("2027-04-05T12:00:00Z")
+    shop.finish(shop.ana)
+    shop = shop.at("2027-04-02T12:00:00Z")
+    shop.finish(shop.bea)
+    expect totals(shop.dina, first: "04-05", last: "04-05") == ["Ana 5, 0, 5", "Bea 5, 0, 5"]
+    expect totals(shop.dina, first: "04-02", last: "04-02").is_empty()
+
+    tab = each(shop.dina, signed_in("admin")).open_tab("/tally")
+    expect notices_on(tab) == [counting_ahead]
+    tab.click("Last month")
+    expect notices_on(tab) == [counting_ahead]
+    tab.visit("/tally?first=2027-04-02&last=2027-04-02")
+    expect notices_on(tab) == [counting_ahead]
+    expect notices_on(shop.ana.open_tab("/tally")).is_empty()
+    expect shop.ana.send(Server.tally.for_period()).later_day is none
+  })
+}
+
+test "that notice goes as the day comes in the server's zone, even from an open page" {
+  play_in("Asia/Kathmandu", () => {
+    var shop = open_garden().at("2027-04-05T12:00:00+05:45")
+    expect notices_on(shop.dina.open_tab("/tally")).is_empty()
+    shop.finish(shop.ana)
+    shop = shop.at("2027-04-04T23:59:30+05:45")
+    tab = shop.dina.open_tab("/tally")
+    expect notices_on(tab) == [counting_ahead]
+    wait(35s)
+    expect notices_on(tab).is_empty()
+    expect notices_on(shop.at("2027-04-06T12:00:00+05:45").dina.open_tab("/tally")).is_empty()
   })
 }

@@ -32,6 +32,11 @@ view TallyScreen(first: Date? = none, last: Date? = none) at "/tally" in Shell {
       </a>
     }
   </header>
+  if @tally.later_day is some(day) {
+    <p class="alert warning" role="status">
+      "Knots are being counted for {locale.date(day)}, and not for today. Some were counted for that day before the server's clock or time zone was set back, so new ones go there until it comes."
+    </p>
+  }
   <PeriodChoice period={@tally.period} today={@tally.today}/>
   if @tally.weavers.is_empty() {
     <p class="empty">"No knots were gained or lost in this period."</p>
