@@ -3,10 +3,19 @@
 A web app for a rug workshop. It reads out each row of a rug as runs of colored knots, and divides it between the two weavers who share the loom.
 
 - **A designer** types a pattern as rows of color letters, sees it drawn, and assigns two weavers. She follows the rug's progress and the knots still needed in each color, and can change the rows that aren't woven yet. She sees whom each rug's knots are credited to, and every weaver's tally, which she can download for a spreadsheet.
-- **A weaver** sees her part of the row as "5 red, 3 blue", or has it read aloud. She taps a run to keep her place, marks her part finished, and reports any unpicking. She can withdraw a mistaken report, and is warned if she takes over a part that may be half tied. She sees her own tally, and nobody else's.
+- **A weaver** sees her part of the row as "5 red, 3 blue", or has it read aloud. She keeps her place and marks her part finished, by tapping or with a pedal, and reports any unpicking. She can withdraw a mistaken report, and is warned if she takes over a part that may be half tied. She sees her own tally, and nobody else's.
 - **An admin** can do all that a designer can, to anyone's rug, and gives out the roles.
 
 Whoever may change a rug's pattern, which is its designer or any admin, can't be given a seat at it.
+
+## The pedal
+
+A weaver can weave a whole rug with a page turner's pedal, or a keyboard.
+
+- **Next** is Page Down or the right arrow. It steps to her next run, and on her last run it marks her part finished. That's the last in the direction that she reads from, and the voice says "Last run." as she steps to it. Next does nothing while she waits for her partner, in a pause, or on a finished rug.
+- **Previous** is Page Up or the left arrow. It takes her mark back whenever "I pressed too soon" is offered, and she's then on the run that she had reached. Otherwise it steps back.
+
+These count just as the buttons do. A pedal that's held down never goes on to mark her part or take a mark back, and a double press doesn't carry into the next row. But each press is a step, so two on her last run but one do mark her part. Tapping a run never marks anything.
 
 ## The tally
 
@@ -15,6 +24,8 @@ Weavers are paid by the knot. Marking a part credits its knots to the weaver who
 The Tally page has each weaver's knots tied, unpicked and net, for any period. Each gain or loss belongs to the day on which it happens, so today's unpicking never alters last month, and a figure can be negative.
 
 **Days are in the server's time zone.** Set it with TZ, as in `TZ=Asia/Kathmandu`, before the weavers begin. Without that it's the machine's own zone, which in a container is usually UTC. Changing it later doesn't move knots that are already counted.
+
+**The tally never goes back to an earlier day.** If a weaver presses while the server's clock is ahead, and it's then corrected, every weaver's gains and losses go to that later day until it comes, however far off it is. They can't be moved afterwards. Meanwhile the Tally page tells designers so, and names the day. Setting the zone back past midnight does the same.
 
 ## Starting it
 
@@ -36,6 +47,7 @@ Run `stet prove --thorough` and `stet test --thorough --scripts`. The tests need
 | Neither gets the next row until both have finished | Apart from a withdrawal, no mutation moves a rug on except by one row, by the weaver of the unmarked part, who isn't the one that marked the other. The rows that a weaver is sent are the design's own, and end with the one on the loom | |
 | A repeated press never skips a row | A finish, a taking back, an unpicking or a withdrawal that has counted never counts again, whatever has happened in between. A press from another turn or side is refused, and every change of row begins a later turn. A finish from an up-to-date screen at a running loom is accepted | That the page sends the turn that it showed, and ignores a double tap. Calls that overlap, and crashes |
 | Each marks only her own part | No mutation lets her mark or take back the other part. Taking back clears her part's mark, and leaves the rest of their place as it was | |
+| The pedal does what the buttons do | It calls the same two mutations, so what's proved of marking and taking back holds for it | Which press steps, marks or takes back, and that a whole rug can be woven with it. Double presses, a key that's held down, and keys in a dialog |
 | Unpicking moves both back | It goes back by just the rows reported and clears any mark, and a second report from that turn is refused, whoever sends it | That the dialog sends what was entered, and that both weavers are warned. A second report that's made after that warning counts |
 | A withdrawal only undoes its report | It's accepted only from the weaver of the latest report, and once. It brings back the row, its division and its mark as they were just before, in a new turn. A report doesn't outlast a mark, or a change to the pattern, its colors, the weavers or the division. She can still withdraw it after any pauses, and only her bench offers it | That it outlasts a restart and a new name. That the page offers it, tells both weavers and puts them back on their runs. That an earlier release's report can't be withdrawn |
 | A weaver who takes over is warned | Her bench is flagged from when her side changes hands on an unfinished rug until it's marked or a row is begun, and otherwise only if a withdrawal brings the flag back | That the page shows and speaks the warning beside any other, and that her partner keeps her run |
@@ -46,7 +58,7 @@ Run `stet prove --thorough` and `stet test --thorough --scripts`. The tests need
 | Knots still needed | The designer is sent each of the pattern's colors once, with all of its knots less those in finished rows and a marked part | The table and totals that show it |
 | Every tied knot is credited once | No mutation changes whom a part is credited to except by marking it, which credits the caller with just that part, as its row is divided. The credits that a designer is sent are each weaver's own, and add up to the knots in the finished rows and a marked part | That no credit is negative. The names, their order and the table that shows them. That an earlier release's knots go to "Before the tally" |
 | A weaver's figures follow her credits | Marking and taking back change each weaver's tied, and reporting and withdrawing her unpicked, by just what she gains or loses, and for today alone. No mutation that leaves a rug's weaving alone changes its figures. A weaver's figures in all are the sum of the days that were found for her | Finding the days of a period, and the lines for each rug. The server's zone. The order, the page and the download, and that no name in it runs as a formula |
-| A day that has ended never changes | No mutation changes the figures for a day before the latest that has any, or removes any, even if their rug is deleted. A press counts for the server's date, or for that latest day if the clock has been set back | |
+| A day that has ended never changes | No mutation changes the figures for a day before the latest that has any, or removes any, even if their rug is deleted. A press counts for the server's date, or for that latest day if the clock has been set back. The lookup of a later day gives a designer that same day just when it's after today, and a weaver none | That the Tally page gives that lookup the server's date, and shows its answer in any period |
 | A weaver sees only her own tally | The figures that are added up for her are all her own, and the lookup of a rug's name gives her none where she has no seat | That the query sends her nothing more, that she can't download, and that a visitor gets nothing |
 | A waiting division waits | Assigning with the same division leaves the row, its division and its turn alone. Editing doesn't redivide the row on the loom, unless the rug's width changes | That the weaver who stays keeps her run |
 | The history is true | No mutation changes an entry, or removes one while its rug exists. Each woven row, unpicking, withdrawal, change of weavers or pattern, pause and resumption adds one, with the right rows, the caller's name and the time | Its order and wording on the screen, and the reason for an unpicking |
@@ -66,7 +78,7 @@ src/model.tests compares the whole server with a plain model of a loom and its t
 
 ## Reading the code
 
-Start with src/rug.stet and src/moves.stet, which keep the weavers' place. src/credit.stet says whose each tied knot is, src/figures.stet counts them by day, and src/tally.stet adds up a period. src/state.stet and src/rules.stet have the rules that each change has to pass, and src/access.stet says who may see what. src/coverage.stet, src/repeats.stet and src/privacy.stet are only there to be proved. share/ has patterns and runs, and site/ is the page. NOTES.md lists the rules and the open questions.
+Start with src/rug.stet and src/moves.stet, which keep the weavers' place. src/credit.stet says whose each tied knot is, src/figures.stet counts them by day, and src/tally.stet adds up a period. src/state.stet and src/rules.stet have the rules that each change has to pass, and src/access.stet says who may see what. src/coverage.stet, src/repeats.stet and src/privacy.stet are only there to be proved. share/ has patterns and runs, and site/ is the page, where site/src/pedal.stet says what each key does. NOTES.md lists the rules and the open questions.
 
 The page uses Stet's look, data tables, code field, saved drafts, zoomable frame, dialogs, menus, toasts and shortcuts. Rugs are tiles and not a data table, since people know a rug by its picture. Weavers are chosen in a plain select and not a combobox, since a workshop has few. The tally has a data table for each weaver, and not one in groups, whose headings cut her name short on a phone. The editor has no resizable panes, since its halves have to stack on a phone.
 
