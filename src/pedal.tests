@@ -351,3 +351,16 @@ test "a key doesn't reach the loom from a dialog whose button was disabled under
     expect ana.is_disabled("Move us both back") and marked(shop) is none
   })
 }
+
+test "a key doesn't move her from her last run while her mark is on its way" {
+  play(() => {
+    shop = open_garden()
+    (ana, _) = open_benches(shop)
+    ana.set_network(:late_request(1s))
+    weave_part(ana)
+    ana.press("pageup")
+    expect marked(shop) is none
+    tie_and_press(ana, key: "pageup")
+    expect totals(shop.dina) == ["Ana 0, 0, 0"] and current_run(ana) == "2 blue"
+  })
+}
