@@ -39,7 +39,9 @@ view BenchScreen(id: Text) at "/weave/{id}" in Shell {
     // The news takes its place once it's pressed, so a second tap lands on no other button.
     <WithdrawOffer bench={@bench} ready_for={@ready_for}/>
     <News bench={@bench}/>
-    if @bench.stage is :weaving { <HerPart bench={@bench} place={@place} ready_for={@ready_for}/> }
+    if @bench.stage is :weaving {
+      <HerPart bench={@bench} place={@place} ready_for={@ready_for}/>
+    }
     if @bench.stage is :paused and @bench.progress.finished == @bench.turn.side {
       <div class="row partner"><HerMark bench={@bench}/></div>
     }

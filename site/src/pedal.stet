@@ -44,7 +44,9 @@ pub helper pedal(bench: Bench, place: bookmark, ready_for: Turn) {
     }
   }
 
-  fn step(key: Key) { place.move_to(place.tied + (if key is :next { 1 } else { -1 })) }
+  fn step(key: Key) {
+    place.move_to(place.tied + (if key is :next { 1 } else { -1 }))
+  }
 
   action mark(turn: Turn) {
     skip if running

@@ -9,7 +9,9 @@ pub view RunList(bench: Bench, place: bookmark, is_resting: Bool) {
     <hgroup class="grow">
       <h2>"Your part: {knots_text(bench.part)}, on the {bench.turn.side.name}"</h2>
       <p>"Tap a run to keep your place, or use a pedal."</p>
-      <p>"Next (Page Down or right arrow) steps on, and on your last run marks your part finished."</p>
+      <p>
+        "Next (Page Down or right arrow) steps on, and on your last run marks your part finished."
+      </p>
       <p>"Previous (Page Up or left arrow) steps back, or takes back your mark."</p>
     </hgroup>
     <div class="segmented" role="group" aria-label="Direction">
