@@ -41,27 +41,29 @@ A rug's history has no limit, and the server keeps all of it in memory. So it is
 
 Run `stet prove --thorough` and `stet test --thorough --scripts`. The tests need Chromium and Python 3.
 
+A *press* is a weaver marking her part, taking that back, reporting unpicking or withdrawing a report. A new *turn* starts whenever a row is begun, even the same row again, and each press names the turn that was on her screen. The proofs are all about the server.
+
 | Rule | Proved | Only tested |
 |-|-|-|
-| The two parts cover every knot exactly once | The runs that the two weavers are sent have each knot of the current row just once between them, in the pattern's color | That the page shows and speaks those runs and keeps her place among them, that a typed pattern is read rightly, and that rewriting it with counts changes no knot |
-| Neither gets the next row until both have finished | Apart from a withdrawal, no mutation moves a rug on except by one row, by the weaver of the unmarked part, who isn't the one that marked the other. The rows that a weaver is sent are the design's own, and end with the one on the loom | |
-| A repeated press never skips a row | A finish, a taking back, an unpicking or a withdrawal that has counted never counts again, whatever has happened in between. A press from another turn or side is refused, and every change of row begins a later turn. A finish from an up-to-date screen at a running loom is accepted | That the page sends the turn that it showed, and ignores a double tap. Calls that overlap, and crashes |
-| Each marks only her own part | No mutation lets her mark or take back the other part. Taking back clears her part's mark, and leaves the rest of their place as it was | |
-| The pedal does what the buttons do | It calls the same two mutations, so what's proved of marking and taking back holds for it | Which press steps, marks or takes back, and that a whole rug can be woven with it. Double presses, a key that's held down, and keys in a dialog |
+| The two parts cover every knot exactly once | Between them, the runs that the two weavers are sent have each knot of the row just once, in the pattern's color | That the page shows and speaks those runs and keeps her place among them, that a typed pattern is read rightly, and that rewriting it with counts changes no knot |
+| Neither gets the next row until both have finished | Apart from a withdrawal, no request moves a rug on unless two different people have marked its two parts, and then only by one row. A weaver is sent the design's own rows, and none beyond the one on the loom | |
+| A repeated press never skips a row | A press that has counted never counts again, whatever has happened in between. A press from another turn or side is refused, and every change of row starts a new turn. A mark from an up-to-date screen at a running loom is accepted | That the page sends the turn that it showed, and ignores a double tap. Calls that overlap, and crashes |
+| Each marks only her own part | No request lets her mark or take back the other part. Taking back clears her part's mark, and moves neither weaver | |
+| The pedal does what the buttons do | Nothing about the pedal itself. The rules here hold for any press, however it's made | That its marks count as the buttons' do. Which key steps, marks or takes back, and that a whole rug can be woven with it. Double presses, a key that's held down, and keys in a dialog |
 | Unpicking moves both back | It goes back by just the rows reported and clears any mark, and a second report from that turn is refused, whoever sends it | That the dialog sends what was entered, and that both weavers are warned. A second report that's made after that warning counts |
-| A withdrawal only undoes its report | It's accepted only from the weaver of the latest report, and once. It brings back the row, its division and its mark as they were just before, in a new turn. A report doesn't outlast a mark, or a change to the pattern, its colors, the weavers or the division. She can still withdraw it after any pauses, and only her bench offers it | That it outlasts a restart and a new name. That the page offers it, tells both weavers and puts them back on their runs. That an earlier release's report can't be withdrawn |
-| A weaver who takes over is warned | Her bench is flagged from when her side changes hands on an unfinished rug until it's marked or a row is begun, and otherwise only if a withdrawal brings the flag back | That the page shows and speaks the warning beside any other, and that her partner keeps her run |
-| Woven rows can't change | No mutation changes or removes a finished row, one with a part marked, or the row on a running loom, or their colors. If a paused loom's row is changed, redivided or removed, a new turn begins, and its weavers are sent it flagged as changed | That the other rows can be changed, and that the page warns of a changed row |
-| Whoever may change a pattern can't unlock it | No mutation of hers undoes a finished row, or a mark that isn't in her name. Assigning gives her no seat that she didn't have. From one that she has, her reports are refused, and she can mark her part and take back her own mark | That she's told why, that she can keep her seat, and that another designer can be seated |
-| Who may change a rug | Only its weavers move it forward or back, and only its designer or an admin sets it up. Assigning, pausing and editing never move it, touch a mark or divide a locked row anew, even for a designer who has a seat. A change that's accepted is saved as she sent it | That a designer's fair changes are accepted |
-| Who may see a rug | A weaver's bench doesn't depend on a later row, or on a rug where she has no seat. Her list has the benches of just her own rugs. She's refused another rug's history as if that rug didn't exist, and the designers' queries about rugs give her the same answer whatever is saved | That nothing leaks through the order of her list, her own rugs' histories or a mutation's reply. That a visitor sees nothing, and that only staff see email addresses |
+| A withdrawal only undoes its report | Only the weaver who made the latest report can withdraw it, and only once. That brings back the row, its division and its mark as they were, in a new turn. She can after any pauses, but not after a mark, or a change to the pattern, its colors, the weavers or the division | That she still can after a restart or a new name. That the page offers it, tells both weavers and puts them back on their runs. That an earlier release's report can't be withdrawn |
+| A weaver who takes over is warned | She's sent the warning from when her side changes hands on an unfinished rug, until it's marked or a row is begun. Otherwise she's sent it only if a withdrawal brings it back | That the page shows and speaks the warning beside any other, and that her partner keeps her run |
+| Woven rows can't change | No request changes or removes a finished row, one with a part marked, or the row on a running loom, or their colors. If a paused loom's row is changed, redivided or removed, a new turn starts, and its weavers are sent a warning | That the other rows can be changed, and that the page shows the warning |
+| Whoever may change a pattern can't unlock it | No request of hers undoes a finished row, or a mark that isn't in her name. She can't be given a new seat. If she already has one, she can mark her part and take back her own mark, but can't report unpicking | That she's told why, that she can keep her seat, and that another designer can be seated |
+| Who may change a rug | Only its weavers move it forward or back, and only its designer or an admin sets it up. Assigning, pausing and editing never move it, touch a mark or redivide a locked row, even for a designer who has a seat. A change that's accepted is saved as it was read | Reading the pattern that she typed, and that her fair changes are accepted |
+| Who may see a rug | The row and runs that a weaver is sent reveal nothing of a later row, or of a rug where she has no seat. Her list has just her own rugs. She's refused another rug's history as if that rug didn't exist, and learns nothing by asking for a designer's view of the rugs | That nothing leaks through the order of her list, her own rugs' histories or the reply to a press or a change. That a visitor sees nothing, and that only designers and admins see email addresses |
 | Knots still needed | The designer is sent each of the pattern's colors once, with all of its knots less those in finished rows and a marked part | The table and totals that show it |
-| Every tied knot is credited once | No mutation changes whom a part is credited to except by marking it, which credits the caller with just that part, as its row is divided. The credits that a designer is sent are each weaver's own, and add up to the knots in the finished rows and a marked part | That no credit is negative. The names, their order and the table that shows them. That an earlier release's knots go to "Before the tally" |
-| A weaver's figures follow her credits | Marking and taking back change each weaver's tied, and reporting and withdrawing her unpicked, by just what she gains or loses, and for today alone. No mutation that leaves a rug's weaving alone changes its figures. A weaver's figures in all are the sum of the days that were found for her | Finding the days of a period, and the lines for each rug. The server's zone. The order, the page and the download, and that no name in it runs as a formula |
-| A day that has ended never changes | No mutation changes the figures for a day before the latest that has any, or removes any, even if their rug is deleted. A press counts for the server's date, or for that latest day if the clock has been set back. The lookup of a later day gives a designer that same day just when it's after today, and a weaver none | That the Tally page gives that lookup the server's date, and shows its answer in any period |
-| A weaver sees only her own tally | The figures that are added up for her are all her own, and the lookup of a rug's name gives her none where she has no seat | That the query sends her nothing more, that she can't download, and that a visitor gets nothing |
-| A waiting division waits | Assigning with the same division leaves the row, its division and its turn alone. Editing doesn't redivide the row on the loom, unless the rug's width changes | That the weaver who stays keeps her run |
-| The history is true | No mutation changes an entry, or removes one while its rug exists. Each woven row, unpicking, withdrawal, change of weavers or pattern, pause and resumption adds one, with the right rows, the caller's name and the time | Its order and wording on the screen, and the reason for an unpicking |
+| Every tied knot is credited once | Marking a part credits just that part, as its row is divided, to the weaver who marks it. No other request changes whose a part is. A designer is sent each weaver's own credits, and they add up to the knots in the finished rows and a marked part | That no credit is negative. The names, their order and the table that shows them. That an earlier release's knots go to "Before the tally" |
+| A weaver's figures follow her credits | Marking and taking back change her tied, and reporting and withdrawing her unpicked, by just what she gains or loses. No request that leaves a rug's weaving alone changes its figures. Her "In all" is the sum of the days that were found for her | Finding the days of a period, and the lines for each rug. The order, the page and the download, and that no name in it runs as a formula |
+| A day that has ended never changes | The server keeps one day open, and never goes back to an earlier one. No request changes another day's figures or removes any, even if their rug is deleted. A press counts for today, or for the open day if that's later. Asked for that later day, the server gives it to a designer and not to a weaver | Working out today's date in the server's zone. That only a gain or a loss moves the open day on, so that it's the latest with figures. That the Tally page names the later day, in any period |
+| A weaver sees only her own tally | The figures that are added up for her are all her own. Looking up a rug's name gives her none where she has no seat | That she's sent nothing more, that she can't download, and that a visitor gets nothing |
+| A division that's waiting for the next row goes on waiting | Assigning with the same division leaves the row, its division and its turn alone. Editing doesn't redivide the row on the loom, unless the rug's width changes | That the weaver who stays keeps her run |
+| The history is true | No request changes an entry, or removes one while its rug exists. Each woven row, unpicking, withdrawal, change of weavers or pattern, pause and resumption adds one, with the right rows, who did it and when | Its order, names and wording on the screen, and the reason for an unpicking |
 
 Where the proofs stop:
 - **The server knows marks, and not knots.** A paused row with no mark can be changed even if some of it is tied. So can any row that a weaver reports unpicked.
@@ -72,7 +74,7 @@ Where the proofs stop:
 - **A mark that the first release saved has no name.** It's taken to be that of the weaver on its side, but she can't take it back if she may change the pattern.
 - **Reading an earlier release's rugs is only tested,** in src/old_rugs.tests.
 - **A weaver is sent her rug's length and all 26 of its yarns,** even those that only later rows use. A designer who weaves can see the whole pattern.
-- **They trust Stet's sign-in and its store.** What's said of "no mutation" also covers any that's added later, but a new query has to be added to src/privacy.stet.
+- **They trust Stet's sign-in and its store.** What's said of "no request" also covers any kind that's added later, but a new way to read a rug has to be added to src/privacy.stet.
 
 src/model.tests compares the whole server with a plain model of a loom and its tally, and src/races.tests does so while both weavers and the designer act at once. src/bookmark.tests, src/warnings.tests and src/editor.tests compare the page with models too.
 
