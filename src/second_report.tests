@@ -1,0 +1,77 @@
+// A weaver who goes to report unpicking is warned if a report has already brought her to that row.
+import test_tabs { BrowserTab, css }
+import server/scenarios { kill, start, wait }
+import ./main { play }
+import ./redesign { save }
+import ./tally { totals }
+import ./workshop { Workshop, open_workshop, plan_of }
+
+with scenarios, test_tabs
+
+const rows: List<Text> = ["3R 2B 3G 2Y", "2B 3R 2Y 3G", "5R 5B", "5G 5Y", "10R"]
+
+const already_reported =
+  "Unpicking back to row 3 has already been reported. Only go on if more has come out since."
+
+fn with_three_woven() -> Workshop {
+  shop = open_workshop(pattern: rows.join("\n"))
+  shop.weave(3)
+  shop
+}
+
+fn change_row(shop: Workshop, number: Size, row: Str) {
+  var changed = rows
+  changed[number - 1] = row
+  save(shop, plan_of(changed.join("\n")))
+}
+
+// Opens her dialog, and closes it again.
+pub fn warnings_in_dialog(tab: BrowserTab) -> List<Text> {
+  tab.click("Report unpicking")
+  warnings = tab.texts(css("dialog .alert.warning"))
+  tab.click("Close")
+  warnings
+}
+
+test "she's warned of a report until its row is finished, though the designer has changed it" {
+  play(() => {
+    shop = with_three_woven()
+    shop.unpick(shop.ana, 1)
+    shop.set_paused(true)
+    match each("changed", "divided", "removed and added") {
+      "changed" => change_row(shop, 3, "4R 6B")
+      "divided" => shop.assign(shop.ana_id, shop.bea_id, split: 4)
+      else => for length in [2, 5] { save(shop, plan_of(rows[..length].join("\n"))) }
+    }
+
+    shop.set_paused(false)
+    if each(false, true) {
+      kill()
+      start([])
+    }
+
+    bea = shop.bea.open_tab("/weave/{shop.rug}")
+    expect warnings_in_dialog(bea) == [already_reported]
+    expect shop.detail().progress.woven == 2
+    expect totals(shop.dina) == ["Ana 15, 5, 10", "Bea 15, 5, 10"]
+
+    shop.finish(shop.ana)
+    wait(3s)
+    expect warnings_in_dialog(bea) == [already_reported]
+    shop.finish(shop.bea)
+    wait(3s)
+    expect warnings_in_dialog(bea).is_empty()
+  })
+}
+
+test "a row that has only been changed isn't said to have been reported" {
+  play(() => {
+    shop = with_three_woven()
+    shop.set_paused(true)
+    change_row(shop, 4, "4G 6Y")
+    shop.set_paused(false)
+    bea = shop.bea.open_tab("/weave/{shop.rug}")
+    expect bea.has_text(css("main"), "The designer has changed row 4.")
+    expect warnings_in_dialog(bea).is_empty()
+  })
+}
