@@ -50,6 +50,7 @@ data Undo {
   marks: List<Person?>,
   are_newcomers: List<Bool>,
   news: News?,
+  reported_row: Int?,
   knots: List<Knot>,
 }
 
@@ -65,6 +66,7 @@ pub data Model {
   is_paused: Bool = false,
   rows_begun: Int = 0,
   news: News? = none,
+  reported_row: Int? = none,  // Where the latest report sent them, until both have finished there.
   undo: Undo? = none,
   has_returned: Bool = false,
   knots: List<Knot> = [],
@@ -93,7 +95,10 @@ fn Model.carry_out(edit self, step: Step) -> Bool {
         }
       }
 
-      if @marks.all(mark => mark is not none) { @begin_row(@woven + 1, none) }
+      if @marks.all(mark => mark is not none) {
+        @reported_row = none
+        @begin_row(@woven + 1, none)
+      }
     }
     :take_back(who) => {
       seat = @seat_as_seen(who) else return false
@@ -117,17 +122,19 @@ fn Model.carry_out(edit self, step: Step) -> Bool {
         marks: @marks,
         are_newcomers: @are_newcomers,
         news: @news,
+        reported_row: @reported_row,
         knots,
       }
 
       @begin_row(@woven - rows, :unpicked)
+      @reported_row = @woven + 1
     }
     :withdraw(who) => {
       if @seat_as_seen(who) is none or @undo?.who != who { return false }
       undo = @undo.take() else return false
       @begin_row(undo.woven, undo.news)
       (@split, @marks, @are_newcomers) = (undo.split, undo.marks, undo.are_newcomers)
-      @has_returned = true
+      (@has_returned, @reported_row) = (true, undo.reported_row)
       @knots += undo.knots
       for knot in undo.knots { @entries.push(Entry { who: knot.by, unpicked: -1 }) }
     }
@@ -301,6 +308,7 @@ pub data Sight {
   seats: List<Person>,
   are_marked: List<Bool>,
   are_newcomers: List<Bool>,
+  reported_rows: List<Int?>,
   returns_offered: List<Int?>,
   parts: List<Text>,
   needed: List<u8>,
@@ -316,6 +324,7 @@ pub fn Model.sight(self) -> Sight {
     seats: @seats,
     are_marked: @marks.map(mark => mark is not none),
     are_newcomers: @are_newcomers,
+    reported_rows: [@reported_row, @reported_row],
     returns_offered: @seats.map(who => if @undo?.who == who { @undo?.woven } else { none }),
     parts: [@knots_for(0), @knots_for(1)],
     needed: @untied_knots().bytes.sorted(),
@@ -339,6 +348,9 @@ pub fn RealLoom.sight(self) -> Sight {
     seats: seated.map(who => Person.all[who]),
     are_marked: Side.all.map(side => rug.progress.finished == side),
     are_newcomers: benches.map(bench => bench.is_taken_over),
+    reported_rows: benches.map(bench => {
+      if bench.is_reported { some(Int(bench.progress.woven) + 1) } else { none }
+    }),
     returns_offered: benches.map(bench => bench.woven_before_report.map(rows => Int(rows))),
     parts: benches.map(bench => {
       bench.runs.map(run => "{Char(run.letter)}".repeat(run.span.size())).join("")

@@ -39,6 +39,9 @@ pub data Place {
   restored_from: Int? = none,
 }
 
+// Whether a report of unpicking brought them back to this row.
+pub fn Place.is_reported(self) -> Bool { @arrival is :unpicked }
+
 pub fn Place.is_taken_over(self, side: Side) -> Bool {
   if side is :left { @taken_over.0 } else { @taken_over.1 }
 }

@@ -127,6 +127,14 @@ pub fn flags_takeover(before: Rug, after: Rug, side: Side) -> Bool {
   now.is_taken_over(side) == (changes_hands or (was.is_taken_over(side) and not ends))
 }
 
+// A row is flagged from when a report brings them back to it until both have finished it, and at no
+// other time. A withdrawal brings back the flag as it was before that report.
+pub fn flags_reported_row(before: Rug, after: Rug) -> Bool {
+  if is_withdrawal(before, after) { return true }
+  still_stands = before.place.is_reported() and after.place.woven == before.place.woven
+  after.place.is_reported() == (is_unpicking(before, after) or still_stands)
+}
+
 // A report is saved with its weaver and the place that it left. It's only kept while the place, the
 // weavers and the division stay as they are.
 pub fn remembers_report(before: Rug, after: Rug, user_id: Str) -> Bool {

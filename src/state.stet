@@ -12,10 +12,10 @@ import ./figures { Figures }
 import ./roles { Role }
 import ./rug { Rug, Title }
 import ./rules {
-  changes_only_place, credits_marker, describes, flags_only_real_changes, flags_takeover,
-  has_same_knots, is_weavers_work, keeps_others_work, leaves_weaving_alone, marked_side,
-  moves_together, needs_entry, remembers_marker, remembers_report, tells_of_changed_row,
-  waits_for_both,
+  changes_only_place, credits_marker, describes, flags_only_real_changes, flags_reported_row,
+  flags_takeover, has_same_knots, is_weavers_work, keeps_others_work, leaves_weaving_alone,
+  marked_side, moves_together, needs_entry, remembers_marker, remembers_report,
+  tells_of_changed_row, waits_for_both,
 }
 
 // A form shows the message that follows each `where`.
@@ -163,6 +163,11 @@ pub State is saved_state.Stored {
 
     kept_is_warned = tx.keeps_rule("just the weaver who takes over a part is warned", is_warned)
     proved require kept_is_warned
+
+    stays_reported = all_edits(before, after, flags_reported_row)
+    kept_stays_reported =
+      tx.keeps_rule("a report is warned of until its row is finished", stays_reported)
+    proved require kept_stays_reported
 
     history_stays = events.all_changes(
       before.events,

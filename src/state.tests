@@ -284,6 +284,13 @@ test "just the weaver who takes over a part is warned" {
     == if place.taken_over == (place.woven == 1, false) { allowed } else { rule }
 }
 
+test "a report is warned of until its row is finished" {
+  rule = "a report is warned of until its row is finished"
+  start = Rug { ..reported(seated_rug(woven: 1), "ana"), is_paused: true, report: none }
+  forgotten = start.fresh_place(0, :changed)
+  expect redrawing("dina", start, design_of("5G\n5B\n5C"), place: forgotten) == rule
+}
+
 test "a rug is the size of its design" {
   rule = "a rug is the size of its design"
   expect redrawing("dina", seated_rug(), design_of("5R\n5B")) == rule

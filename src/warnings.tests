@@ -6,6 +6,7 @@ import ../site/src/hands_free { Voice }
 import ./bench { SilentVoice }
 import ./main { play }
 import ./model { Few, Model, Step, open_loom }
+import ./second_report { warnings_in_dialog }
 import ./workshop { Workshop, open_workshop, plan_of }
 import ./plans
 
@@ -80,6 +81,11 @@ fn expected_warning(model: Model) -> Text? {
   }
 }
 
+fn expected_in_dialog(model: Model) -> Text {
+  row = model.reported_row else return ""
+  "Unpicking back to row {row} has already been reported. Only go on if more has come out since."
+}
+
 fn would_count(model: Model, step: Step) -> Bool {
   var after = copy model
   after.apply(step) and after != model
@@ -126,7 +132,9 @@ test "Ana has just the warnings and the buttons that the model has for her" (mov
       expect ana.is_visible("Withdraw my report") == would_count(model, :withdraw(:ana))
       may_report = not model.may_change_pattern(:ana)
       expect ana.is_visible("Report unpicking") == may_report
-      expect not may_report or ana.is_enabled("Report unpicking")
+      if may_report {
+        expect warnings_in_dialog(ana).join(" ") == expected_in_dialog(model)
+      }
     }
   })
 }

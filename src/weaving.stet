@@ -27,6 +27,7 @@ pub data Bench {
   stage: Stage,
   turn: Turn,
   arrival: Arrival,
+  is_reported: Bool,    // A report of unpicking brought them back to this row.
   is_taken_over: Bool,  // Someone else may have tied some of her part.
   restored_from: Int?,  // If a withdrawal brought them back, the turn in which this row was begun.
   progress: Progress,
@@ -83,6 +84,7 @@ spec fn Bench.is_true_for(self, db: State, user: User) -> Bool {
       == (woven, split, finished, turn)
     and (@stage, @arrival, @length) == (rug.stage(), rug.place.arrival, rug.length)
     and @turn.take_backs == rug.place.take_backs_on(@turn.side)
+    and @is_reported == rug.place.is_reported()
     and @is_taken_over == rug.place.is_taken_over(@turn.side)
     and @restored_from == rug.place.restored_from
     and @woven_before_report
@@ -123,6 +125,7 @@ fn bench_from(id: Str, rug: Rug, user: User, side: Side, partner: Str, so_far: P
     stage: rug.stage(),
     turn: Turn { number: rug.place.turn, side, take_backs: rug.place.take_backs_on(side) },
     arrival: rug.place.arrival,
+    is_reported: rug.place.is_reported(),
     is_taken_over: rug.place.is_taken_over(side),
     restored_from: rug.place.restored_from,
     progress: rug.progress(),
@@ -254,6 +257,7 @@ export mutation unpick(
       and place_in(db, id) is some(now)
       and now.woven == was.woven - rows
       and now.finished is none
+      and now.is_reported()
   }
 
   claim if succeeds {

@@ -33,7 +33,7 @@ view UnpickDialog(bench: Bench, on.close) {
       }
     >
       <h2>"How much was unpicked?"</h2>
-      if bench.arrival is :unpicked and not @has_moved {
+      if bench.is_reported and not @has_moved {
         <p class="alert warning" role="alert">
           "Unpicking back to row {@woven + 1} has already been reported. Only go on if more has come out since."
         </p>
