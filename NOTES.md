@@ -20,7 +20,8 @@ Weaving:
 - A repeated or late press, a withdrawal included, never skips a row. A press counts only for the row that was on her screen, and not for the same row after it has been unpicked or her mark has been taken back. No press from before a withdrawal counts after it.
 - A weaver can weave a whole rug, from its first row to its last, with the pedal alone.
 - A mark that's made or taken back from the pedal counts in the history and the tally just as the button's does.
-- Unpicking moves both weavers back to the start of the same row. If both open the dialog before either has reported, only the first report counts. Whoever opens it later in that row is warned that there's been one.
+- Unpicking moves both weavers back to the start of the same row. If both open the dialog before either has reported, only the first report counts.
+- Whoever goes to report unpicking in a row that a report brought her back to is warned that there's been one. That lasts until both have finished the row or the report is withdrawn, whatever the designer does meanwhile.
 - Nobody changes or removes a row that's finished, or that has one part marked finished, or the colors that its letters stand for.
 - While the loom is running, the designer can't change the row that's on it, or where it's divided.
 - A row with no mark isn't woven yet, so a pause unlocks it. If she changes, redivides or removes that row in a pause, or changes its colors, its weavers are told, and no press from before the change counts.

@@ -56,6 +56,12 @@ test "a report from an earlier release can't be withdrawn" {
   expect moves.withdraw(rug, rug.place.turn) fails _
 }
 
+test "a report from an earlier release is warned of, even if its row is then changed" {
+  rug = Rug { ..opened_hex(just_unpicked), is_paused: true }
+  expect anas_bench(rug).is_reported
+  expect anas_bench(Rug { ..rug, place: rug.changed_place(1) }).is_reported
+}
+
 // A rug as commit 14867cf laid it out.
 data OldPlace {
   woven: Size,

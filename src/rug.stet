@@ -27,6 +27,9 @@ pub data Place {
   turn: Int = 0,
   arrival: Arrival = :in_order,
 
+  // A report brought them back to this row before the designer changed it.
+  is_changed_after_report: Bool = false,
+
   // How often the left and the right mark have been taken back in this turn. A press names its own
   // side's count too, so taking back voids her earlier presses and not her partner's.
   take_backs: (Int, Int) = (0, 0),
@@ -40,7 +43,7 @@ pub data Place {
 }
 
 // Whether a report of unpicking brought them back to this row.
-pub fn Place.is_reported(self) -> Bool { @arrival is :unpicked }
+pub fn Place.is_reported(self) -> Bool { @arrival is :unpicked or @is_changed_after_report }
 
 pub fn Place.is_taken_over(self, side: Side) -> Bool {
   if side is :left { @taken_over.0 } else { @taken_over.1 }
@@ -184,6 +187,7 @@ pub fn Rug.fresh_place(self, woven: Size, arrival: Arrival) -> Place {
     finished_by: none,
     turn: @place.turn + 1,
     arrival,
+    is_changed_after_report: false,
     take_backs: (0, 0),
     taken_over: (false, false),
     restored_from: none,
@@ -194,7 +198,8 @@ pub fn Rug.fresh_place(self, woven: Size, arrival: Arrival) -> Place {
 // that's finished, or has no weavers yet, has no row on the loom to warn them about.
 pub fn Rug.changed_place(self, split: Size) -> Place {
   is_flagged = @stage() is :paused or @place.arrival is :changed
-  Place { ..@fresh_place(@place.woven, if is_flagged { :changed } else { :in_order }), split }
+  fresh = @fresh_place(@place.woven, if is_flagged { :changed } else { :in_order })
+  Place { ..fresh, split, is_changed_after_report: @place.is_reported() }
 }
 
 // An earlier place, just as it was, but in a new turn.

@@ -287,8 +287,12 @@ test "just the weaver who takes over a part is warned" {
 test "a report is warned of until its row is finished" {
   rule = "a report is warned of until its row is finished"
   start = Rug { ..reported(seated_rug(woven: 1), "ana"), is_paused: true, report: none }
-  forgotten = start.fresh_place(0, :changed)
-  expect redrawing("dina", start, design_of("5G\n5B\n5C"), place: forgotten) == rule
+  design = design_of("5G\n5B\n5C")
+  expect redrawing("dina", start, design, place: start.changed_place(3)) == allowed
+  expect redrawing("dina", start, design, place: start.fresh_place(0, :changed)) == rule
+
+  next = Place { woven: 2, split: 3, turn: 1, is_changed_after_report: true }
+  expect moving("bea", :left, next, entry: :woven(2)) == rule
 }
 
 test "a rug is the size of its design" {
