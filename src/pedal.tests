@@ -8,13 +8,16 @@ import ./account { signed_in }
 import ./bench { SilentVoice, current_run, open_benches }
 import ./main { play }
 import ./people { invited }
+import ./redesign { save }
 import ./tally { totals }
-import ./workshop { Workshop, open_workshop }
+import ./workshop { Workshop, open_workshop, plan_of }
 import ./history
 
 with scenarios, test_tabs
 
-pub fn open_garden() -> Workshop { open_workshop(pattern: "3R 2B 3G 2Y\n2B 3R 2Y 3G") }
+const garden = "3R 2B 3G 2Y\n2B 3R 2Y 3G"
+
+pub fn open_garden() -> Workshop { open_workshop(pattern: garden) }
 
 // She takes a while over her knots, and then presses.
 fn tie_and_press(tab: BrowserTab, key: Str = "pagedown") {
@@ -144,6 +147,31 @@ test "as her partner's press brings a row, Next steps at once but doesn't mark" 
     for _ in 0..2 { ana.press("pagedown") }
     expect current_run(ana) == "3 red" and marked(shop) is none
     tie_and_press(ana)
+    expect marked(shop) == Side.left
+  })
+}
+
+test "a row that's added to a finished rug is new, and has no notice of an earlier withdrawal"
+    with Voice = SilentVoice {} {
+  play(() => {
+    shop = open_garden()
+    shop.weave(2)
+    (ana, _) = open_benches(shop)
+    ana.click("Read aloud")
+    shop.unpick(shop.bea, 1)
+    shop.withdraw(shop.bea)
+    wait(5s)
+    expect ana.has_text(css("main"), "was withdrawn")
+    times_spoken = Voice.say.calls.size
+
+    save(shop, plan_of("{garden}\n10R\n5R 5B"))
+    expect becomes_true(1s, () => current_run(ana) == "5 red")
+    wait(500ms)
+    ana.press("pagedown")
+    wait(3s)
+    expect marked(shop) is none and ana.count(css(".alert")) == 0
+    expect Voice.say.calls[times_spoken..].map(call => Text(call.args.words)) == ["Row 3. 5 red."]
+    ana.press("pagedown")
     expect marked(shop) == Side.left
   })
 }
