@@ -168,6 +168,8 @@ fn Model.carry_out(edit self, step: Step) -> Bool {
         split = @split
         @begin_row(@woven, :changed)
         if @woven < rows.size { @split = split }
+      } else if @woven == @rows.size and @woven < rows.size {
+        @begin_row(@woven, @news)
       }
 
       @rows = rows

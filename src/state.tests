@@ -147,6 +147,7 @@ test "both weavers start each row afresh, and together" {
   expect moving("ana", :right, Place { ..back, finished: :right }) == rule
   expect moving("ana", none, Place { ..back, turn: each(0, -1) }) == rule
   expect moving("ana", none, Place { woven: 1, split: 2 }) == rule
+  expect saving("dina", seated_rug(woven: 3), Rug { ..seated_rug(woven: 3), length: 4 }) == rule
 }
 
 const own_work = "only its weavers move a rug, and each marks her own part"
