@@ -47,7 +47,7 @@ The tally:
 - Weaving begins as soon as two weavers are assigned. Anyone whose account isn't disabled can be assigned, including another designer, but not the rug's own designer or an admin.
 - If one of those already has a seat, from saved data or a change of role, she may keep it, mark her part and take back her own mark. She can't change sides, report unpicking, or take back a mark that's someone else's or has no name.
 - A weaver can take back her mark until her partner finishes. After that, she reports the row as unpicked.
-- Unpicking always takes out the current row, along with the number of finished rows that's reported. A finished rug can be unpicked or lengthened.
+- Unpicking always takes out the current row, along with the number of finished rows that's reported. A finished rug can be unpicked or lengthened. A row that's added to it is new like any other, with no notice of an earlier withdrawal.
 - Only the weaver who made a rug's latest report can withdraw it, and only once. She can until a part is marked, another report is made, or the pattern, its colors, the weavers or the division is changed. Pausing, resuming, restarting the server, and renaming the rug or its loom don't end that. A report from an earlier release can't be withdrawn.
 - A withdrawal brings back the row's division, its mark and its warnings. Both weavers are told of it until a row is begun, even one whose part is marked. Each is back on her run too, unless she has stepped to another since the report.
 - If a withdrawal finishes a rug in a pause, a row that's added later finds the loom still paused.

@@ -96,8 +96,8 @@ fn check_locks(rug: Rug, before: Design, after: Design) {
   if lock_on(rug).objection(before, after) is some(reason) { fail calls.invalid(reason) }
 }
 
-// The rug at its new design's size. If the current row has changed, the weavers begin it again.
-// After any change, a report of unpicking can't be withdrawn.
+// The rug at its new design's size. If the current row has changed, or a finished rug has been
+// given one, the weavers begin it. After any change, a report of unpicking can't be withdrawn.
 fn refitted(rug: Rug, before: Design, after: Design) -> Rug {
   claim result.size() == after.size() and leaves_weaving_alone(rug, result)
   claim tells_of_changed_row(rug, result, before, after)
@@ -114,7 +114,8 @@ fn refitted(rug: Rug, before: Design, after: Design) -> Rug {
     return Rug { ..redrawn, width, length, place: rug.changed_place(split), next_split: split }
   }
 
-  if first_difference(before, after, rug.place.woven + 1) is none {
+  is_reopened = rug.stage() is :finished and length > rug.length
+  if not is_reopened and first_difference(before, after, rug.place.woven + 1) is none {
     return Rug { ..redrawn, length }
   }
 

@@ -194,8 +194,8 @@ pub fn Rug.fresh_place(self, woven: Size, arrival: Arrival) -> Place {
   }
 }
 
-// The place once the designer has changed the current row, which is now divided at `split`. A rug
-// that's finished, or has no weavers yet, has no row on the loom to warn them about.
+// The place once the designer has changed or added the current row, which is now divided at
+// `split`. A rug that's finished, or has no weavers yet, has no row on the loom to warn them about.
 pub fn Rug.changed_place(self, split: Size) -> Place {
   is_flagged = @stage() is :paused or @place.arrival is :changed
   fresh = @fresh_place(@place.woven, if is_flagged { :changed } else { :in_order })

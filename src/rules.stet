@@ -48,13 +48,13 @@ pub fn keeps_others_work(before: Rug, after: Rug, user_id: Str) -> Bool {
     or (now.finished == was.finished and now.finished_by == was.finished_by)
 }
 
-// Whenever the row or its division changes, or a row comes onto the loom or leaves it, both weavers
-// begin a turn that no earlier press names.
+// Whenever the row or its division changes, or a finished rug is given a row, both weavers begin a
+// turn that no earlier press names.
 pub fn moves_together(before: Rug, after: Rug) -> Bool {
   if after.place.turn == before.place.turn {
     after.place.woven == before.place.woven
       and after.place.split == before.place.split
-      and (after.stage() is :finished) == (before.stage() is :finished)
+      and (before.stage() is not :finished or after.stage() is :finished)
   } else {
     after.place.turn > before.place.turn
       and (after.place.finished is none or is_withdrawal(before, after))
