@@ -136,18 +136,51 @@ test "a double press doesn't mark or step in the row that the first press brough
   })
 }
 
-test "as her partner's press brings a row, Next steps at once but doesn't mark" {
+test "a pedal that bounces as it brings her to her last run doesn't mark it" {
+  play(() => {
+    shop = open_garden()
+    shop.finish(shop.ana)
+    (_, bea) = open_benches(shop)
+    bea.press("pagedown")
+    wait(each(30ms, 450ms))
+    bea.press("pagedown")
+    wait(5s)
+    expect current_run(bea) == "2 yellow"
+    expect shop.detail().progress == Progress { woven: 0, split: 5, finished: :left }
+    bea.press("pagedown")
+    expect shop.detail().progress == Progress { woven: 1, split: 5, finished: none }
+  })
+}
+
+test "Next marks half a second after it brought her to her last run, even if it has bounced" {
+  play(() => {
+    shop = open_garden()
+    (ana, _) = open_benches(shop)
+    for gap in [300ms, 250ms] {
+      ana.press("pagedown")
+      expect marked(shop) is none
+      wait(gap)
+    }
+
+    ana.press("pagedown")
+    expect marked(shop) == Side.left
+  })
+}
+
+test "as her partner's press brings a row, Next does nothing for two seconds" {
   play(() => {
     shop = open_garden()
     (ana, _) = open_benches(shop)
     weave_part(ana)
     wait(3s)
     shop.finish(shop.bea)
-    wait(1s)
-    for _ in 0..2 { ana.press("pagedown") }
-    expect current_run(ana) == "3 red" and marked(shop) is none
-    tie_and_press(ana)
-    expect marked(shop) == Side.left
+    expect becomes_true(1s, () => ana.texts(css("h1")) == ["Row 2 of 2"])
+    wait(each(200ms, 1800ms))
+    ana.press("pagedown")
+    wait(3s)
+    expect current_run(ana) == "2 blue" and marked(shop) is none
+    ana.press("pagedown")
+    expect current_run(ana) == "3 red"
   })
 }
 
@@ -198,6 +231,19 @@ test "a pedal that's held down stops at her last run, and after a mark does no m
     keep_holding(bea, "pagedown")
     expect shop.detail().progress == Progress { woven: 1, split: 4, finished: none }
     expect current_run(bea) == "1 red"
+  })
+}
+
+test "a pedal that's held down as a row arrives never steps in that row" {
+  play(() => {
+    (shop, is_already_down) = (open_garden(), each(false, true))
+    (ana, _) = open_benches(shop)
+    if is_already_down { ana.key_down("pagedown") }
+    shop.unpick(shop.bea, 0)
+    wait(500ms)
+    if not is_already_down { ana.key_down("pagedown") }
+    keep_holding(ana, "pagedown")
+    expect current_run(ana) == "3 red"
   })
 }
 
