@@ -1,7 +1,7 @@
 # Notes
 
 ## Open questions
-- **Should Next wait before it marks a run that she has only just stepped to?** It doesn't, since she may be catching up with runs that she has tied. So a double press on her last run but one marks her part. If her partner has finished, that brings the next row, and only a report of unpicking goes back.
+None.
 
 ## Rules that always hold
 Who may see and do what:
@@ -19,6 +19,7 @@ Weaving:
 - The only other way forward is to withdraw a report of unpicking. That only ever returns a rug to where it stood just before that report, with the same pattern and weavers.
 - A repeated or late press, a withdrawal included, never skips a row. A press counts only for the row that was on her screen, and not for the same row after it has been unpicked or her mark has been taken back. No press from before a withdrawal counts after it.
 - A weaver can weave a whole rug, from its first row to its last, with the pedal alone.
+- A double press of the pedal never both brings her to her last run and marks it, and never moves her in the row that it brought.
 - A mark that's made or taken back from the pedal counts in the history and the tally just as the button's does.
 - Unpicking moves both weavers back to the start of the same row. If both open the dialog before either has reported, only the first report counts.
 - Whoever goes to report unpicking in a row that a report brought her back to is warned that there's been one. That lasts until both have finished the row or the report is withdrawn, whatever the designer does meanwhile.
@@ -53,9 +54,10 @@ The tally:
 - If a withdrawal finishes a rug in a pause, a row that's added later finds the loom still paused.
 - A weaver who is given a side that someone else had is warned, while that part isn't marked, that some of it may be tied. So she's also warned if she takes back the mark that she found there. That lasts until she marks it or a row is begun, which includes the same row after it's unpicked or changed.
 - The Finished button, the runs and the choice of direction take no taps for two seconds when a new row arrives, and when she takes her mark back. Nor does Withdraw, after her report.
-- Next is Page Down or the right arrow. It steps to her next run, and on the last in the direction that she reads from, it marks her part whenever the Finished button would. It does nothing while she waits for her partner, in a pause, or on a finished rug. Tapping a run never marks anything.
+- Next is Page Down or the right arrow. It steps to her next run, and on the last in the direction that she reads from, it marks her part whenever the Finished button would, but not for half a second after a key has brought her there. Quick presses on other runs all step. It does nothing while she waits for her partner, in a pause, or on a finished rug. Tapping a run never marks anything.
 - Previous is Page Up or the left arrow. It takes her mark back whenever "I pressed too soon" is offered, and she's then on the run that she had reached. Otherwise it steps back.
-- After a key marks her part or takes her mark back, neither key steps until two seconds after that's saved. A key that's held down goes on stepping if it began with a step, and does nothing else.
+- For two seconds after a new row arrives, neither key steps or marks. After a key marks her part or takes her mark back, neither steps until two seconds after that's saved. A press that's ignored is dropped, and never acts later.
+- A key that's held down goes on stepping if it began with a step in that row, and does nothing else.
 - Neither key pages through her screen, or reaches the loom while a dialog is open.
 - The voice adds "Last run." when she comes to her last run. A part that has only one run is just read out as its row begins.
 - While a loom is paused, its weavers can report unpicking, withdraw a report or take a mark back, but can't mark a part finished.

@@ -41,7 +41,9 @@ test "her place in the row matches a plain model" (acts: Acts) with scenarios, t
           if is_tying { reached = (reached + step).clamp(0, runs_in_part - 1) }
         }
         :pedal_to_the_end if is_tying => {
-          for _ in reached..runs_in_part { ana.press("right") }
+          for _ in reached..runs_in_part - 1 { ana.press("right") }
+          wait(600ms)
+          ana.press("right")
           (reached, is_marked) = (runs_in_part - 1, true)
         }
         :tap(index) if not is_paused => {

@@ -1,7 +1,7 @@
 // However a pedal bounces, and whatever has just happened at the loom, Ana is on the run that a
 // plain model has for her. Each burst of presses is over within half a second.
 import test_tabs { css }
-import server/scenarios { wait }
+import server/scenarios { checkpoint, wait }
 import ../share/runs { Side }
 import ./main { play }
 import ./workshop { open_workshop }
@@ -13,10 +13,11 @@ type Key = pagedown | right | pageup
 type Keys = List<Key> where 1 <= it.size <= 5
 type News = nothing_new | partner_finishes | partner_unpicks | partner_withdraws
 
+// A change takes up to 250 ms to reach her screen.
 table Delay | time: Duration {
-  at_once   | 100ms
+  at_once   | 300ms
   soon      | 1400ms
-  later     | 2300ms
+  later     | 2500ms
 }
 
 data Burst { news: News, delay: Delay, keys: Keys }
@@ -69,8 +70,9 @@ test "no stray press moves her or marks her part" (runs: RunCount, bursts: Burst
   set_time_limit(5m)
   play(() => {
     part = ["3R", "2R B", "RBG"][runs - 1]
-    shop = open_workshop(pattern: "{part} 3Y\n".repeat(40))
+    shop = open_workshop(pattern: "{part} 3Y\n".repeat(17))
     ana = shop.ana.open_tab("/weave/{shop.rug}")
+    wait(1s)  // Her page doesn't follow the loom until it has connected.
     var model = Model { last_run: runs - 1 }
     for burst in bursts {
       match burst.news {
@@ -93,7 +95,10 @@ test "no stray press moves her or marks her part" (runs: RunCount, bursts: Burst
 
       wait(burst.delay.time)
       if burst.delay is :later { (model.may_step, model.may_mark) = (true, true) }
+      began = checkpoint().at
       for key in burst.keys {
+        // A press in a scene may wait for the server, and the next would then be no bounce.
+        if checkpoint().at - began > 400 { break }
         ana.press(key.name)
         model.press(key is not :pageup)
         wait(30ms)

@@ -7,7 +7,7 @@ import ./close_up { CloseUp }
 import ./hands_free { ReadAloudButton }
 import ./history_list { HistoryList }
 import ./layout { Shell }
-import ./pedal { pedal, rest }
+import ./pedal { is_new_part, pedal, rest }
 import ./run_list { RunList }
 import ./unpick_dialog { UnpickButton }
 import ./warnings { warnings_for }
@@ -86,9 +86,7 @@ view HerPart(bench: Bench, place: bookmark, ready_for: Turn) {
   task show_new_row {
     restart on @turn
 
-    if (ready_for.number, ready_for.side) != (@turn.number, @turn.side) {
-      Window.scroll_into_view("bench-top")
-    }
+    if is_new_part(ready_for, @turn) { Window.scroll_into_view("bench-top") }
   }
 
   <div class="stack">

@@ -8,6 +8,14 @@ import ./bookmark { bookmark }
 // They also rest after she takes her mark back.
 pub const rest = 2s
 
+// The other half of the press that brought her to her last run comes within this long.
+const bounce = 500ms
+
+// Whether the part on her screen has arrived since the last rest ended.
+pub fn is_new_part(ready_for: Turn, turn: Turn) -> Bool {
+  (ready_for.number, ready_for.side) != (turn.number, turn.side)
+}
+
 type Key = next | previous
 
 const keys: List<Command<Key>> = [
@@ -20,32 +28,43 @@ const keys: List<Command<Key>> = [
 // `ready_for` is the latest turn whose rest is over.
 pub helper pedal(bench: Bench, place: bookmark, ready_for: Turn) {
   var listener = shortcuts.Listener()
-  var is_stepping = false  // The latest press was a step.
+  var stepping_in: Turn? = none  // If the latest press was a step, this is its turn.
 
   live is_sending = mark.running or take_back.running
+  live is_resting = settle.running or is_new_part(ready_for, bench.turn)
 
   pub fn press(event: KeyEvent) {
     key = @listener.press(event, keys) else return
 
-    // A foot that stays on the pedal repeats its key. That only ever carries on with a step.
+    // A foot that stays on the pedal repeats its key. That only ever carries on with a step, and
+    // never into another row.
     if event.repeat {
-      if @is_stepping { step(key) }
+      if @stepping_in == bench.turn { step(key) }
       return
     }
 
-    @is_stepping = false
+    @stepping_in = none
     if key is :next and place.is_on_last_run {
-      if ready_for == bench.turn { mark(ready_for) }
+      if ready_for == bench.turn and not wait_out_bounce.running { mark(ready_for) }
     } else if key is :previous and bench.progress.finished == bench.turn.side {
       if bench.may_take_back { take_back(bench.turn) }
-    } else if place.can_move and not @is_sending and not settle.running {
-      @is_stepping = true
+    } else if place.can_move and not @is_sending and not @is_resting {
+      @stepping_in = bench.turn
       step(key)
     }
   }
 
   fn step(key: Key) {
-    place.move_to(place.tied + (if key is :next { 1 } else { -1 }))
+    index = place.tied + (if key is :next { 1 } else { -1 })
+    place.move_to(index)
+    if index == place.runs.size - 1 { wait_out_bounce() }
+  }
+
+  // Next doesn't mark while this runs.
+  action wait_out_bounce() {
+    restart if running
+
+    await sleep(bounce)
   }
 
   action mark(turn: Turn) {
