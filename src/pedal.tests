@@ -438,3 +438,31 @@ test "a key doesn't move her from her last run while her mark is on its way" {
     expect totals(shop.dina) == ["Ana 0, 0, 0"] and current_run(ana) == "2 blue"
   })
 }
+
+fn use_account_menu(tab: BrowserTab, way_out: Str) {
+  tab.click("Your account")
+  expect tab.is_visible("Sign out")
+  match way_out {
+    "escape" => tab.press("escape")
+    "avatar" => tab.click("Your account")
+    else => tab.click(css("h1"))
+  }
+
+  expect not tab.is_visible("Sign out")
+}
+
+test "the pedal still works after she has opened and closed the account menu" {
+  play(() => {
+    (shop, way_out) = (open_garden(), each("escape", "avatar", "outside"))
+    (ana, _) = open_benches(shop)
+    use_account_menu(ana, way_out)
+    ana.press("pagedown")
+    expect current_run(ana) == "2 blue"
+    tie_and_press(ana, key: "right")
+    expect marked(shop) == Side.left
+    wait(3s)
+    use_account_menu(ana, way_out)
+    ana.press("pageup")
+    expect marked(shop) is none
+  })
+}
