@@ -466,3 +466,49 @@ test "the pedal still works after she has opened and closed the account menu" {
     expect marked(shop) is none
   })
 }
+
+// Cy is a designer, so that her bar has links too. The lost press leaves a notice on her screen.
+test "both keys work wherever the focus is" {
+  play(() => {
+    (shop, (cy, cy_id)) = (open_garden(), invited("Cy", :designer))
+    shop.assign(cy_id, shop.bea_id)
+    tab = cy.open_tab("/weave/{shop.rug}")
+    tab.set_network(:late_request(1s))
+    tab.click("I've finished row 1")
+    shop.unpick(shop.bea, 0)
+    tab.set_network(:ok)
+    wait(5s)
+    expect tab.has_text(css("body"), "Your press wasn't counted.")
+
+    for _ in 0..2 * tab.count(css("a, button, [tabindex]")) {
+      tab.press("tab")
+      tab.press("pagedown")
+      expect current_run(tab) == "2 blue"
+      tab.press("left")
+      expect current_run(tab) == "3 red"
+    }
+  })
+}
+
+test "no key reaches the loom while the menu or a dialog is open, or from another screen" {
+  play(() => {
+    shop = open_workshop(pattern: "RBC 3G")
+    (ana, _) = open_benches(shop)
+    ana.press("pagedown")
+    away = each("Your account", "Report unpicking", "Weaver's Place")
+    ana.click(away)
+    tie_and_press(ana, key: each("pagedown", "right", "pageup", "left"))
+    if away == "Weaver's Place" { ana.back() } else { ana.press("escape") }
+    expect current_run(ana) == "1 blue"
+    tie_and_press(ana)
+    expect current_run(ana) == "1 cream"
+  })
+}
+
+test "an arrow with Alt, Ctrl, Command or Shift is left to the browser" {
+  play(() => {
+    (ana, _) = open_benches(open_garden())
+    ana.press("{each("alt", "ctrl", "meta", "shift")}+right")
+    expect current_run(ana) == "3 red"
+  })
+}
