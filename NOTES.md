@@ -58,7 +58,7 @@ The tally:
 - Previous is Page Up or the left arrow. It takes her mark back whenever "I pressed too soon" is offered, and she's then on the run that she had reached. Otherwise it steps back.
 - For two seconds after a new row arrives, neither key steps or marks. After a key marks her part or takes her mark back, neither steps until two seconds after that's saved. A press that's ignored is dropped, and never acts later.
 - A key that's held down goes on stepping if it began with a step in that row, and does nothing else.
-- Neither key pages through her screen, or reaches the loom while a dialog is open.
+- Both keys work on her bench whenever no dialog or menu is open, whatever she last touched, and then don't page through her screen. Neither reaches the loom while one is open.
 - The voice adds "Last run." when she comes to her last run. A part that has only one run is just read out as its row begins.
 - While a loom is paused, its weavers can report unpicking, withdraw a report or take a mark back, but can't mark a part finished.
 - A new division applies from the next row, or at once if the current row isn't locked. One that's waiting goes on waiting in a pause, even if the designer changes that row, unless she chooses a different division or unpicking is reported. Changing a rug's width puts it back in the middle.

@@ -439,13 +439,18 @@ test "a key doesn't move her from her last run while her mark is on its way" {
   })
 }
 
+// An open menu's backdrop covers the page, and her avatar with it.
 fn use_account_menu(tab: BrowserTab, way_out: Str) {
+  avatar = tab.bounding_box("Your account")
   tab.click("Your account")
   expect tab.is_visible("Sign out")
-  match way_out {
-    "escape" => tab.press("escape")
-    "avatar" => tab.click("Your account")
-    else => tab.click(css("h1"))
+  if way_out == "escape" {
+    tab.press("escape")
+  } else {
+    (x, y) = if way_out == "avatar" { (avatar.x + 10.0, avatar.y + 10.0) } else { (20.0, 400.0) }
+    tab.point_at(css(".floating-backdrop"), x, y)
+    tab.pointer_down()
+    tab.pointer_up()
   }
 
   expect not tab.is_visible("Sign out")

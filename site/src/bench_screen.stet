@@ -27,7 +27,7 @@ view BenchScreen(id: Text) at "/weave/{id}" in Shell {
     @ready_for = @turn
   }
 
-  <div class="stack bench" on.keydown={@keys.press(event)}>
+  <div class="stack bench" on.mount={@keys.listen()}>
     <title>{@bench.title}</title>
     <header id="bench-top" class="row">
       <Heading bench={@bench}/>

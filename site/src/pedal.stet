@@ -1,5 +1,5 @@
 // The two keys of a page turner's pedal, with which a weaver needn't touch her screen.
-import widgets/shortcuts { Command }
+import browser
 import ../../src/weaving { Bench, Turn }
 import ./bookmark { bookmark }
 
@@ -18,23 +18,30 @@ pub fn is_new_part(ready_for: Turn, turn: Turn) -> Bool {
 
 type Key = next | previous
 
-const keys: List<Command<Key>> = [
-  Command { id: :next, label: "Next", keys: "right" },
-  Command { id: :next, label: "Next", keys: "pagedown" },
-  Command { id: :previous, label: "Previous", keys: "left" },
-  Command { id: :previous, label: "Previous", keys: "pageup" },
-]
+// An open dialog or menu has the keys to itself, and the browser keeps those such as Alt+Left.
+fn pedal_key(event: KeyboardEvent) -> Key? {
+  if event.alt_key or event.ctrl_key or event.meta_key or event.shift_key { return none }
+  if not Window.find("dialog[open], [role=menu]", "id").is_empty() { return none }
+  match event.key {
+    "PageDown" | "ArrowRight" => :next
+    "PageUp" | "ArrowLeft" => :previous
+    else => none
+  }
+}
 
 // `ready_for` is the latest turn whose rest is over.
 pub helper pedal(bench: Bench, place: bookmark, ready_for: Turn) {
-  var listener = shortcuts.Listener()
   var stepping_in: Turn? = none  // If the latest press was a step, this is its turn.
 
   live is_sending = mark.running or take_back.running
   live is_resting = settle.running or is_new_part(ready_for, bench.turn)
 
-  pub fn press(event: KeyEvent) {
-    key = @listener.press(event, keys) else return
+  // The focus may be outside her bench, as on the top bar, so this hears the whole page.
+  pub fn listen() { document.on_keydown(event => press(event), capture: true) }
+
+  fn press(event: KeyboardEvent) {
+    key = pedal_key(event) else return
+    event.prevent_default()
 
     // A foot that stays on the pedal repeats its key. That only ever carries on with a step, and
     // never into another row.
