@@ -18,7 +18,7 @@ Weaving:
 - Neither weaver gets the next row until both parts of this one have been marked finished, by two different people. Whoever marked one part is never seated at the other, so one weaver can't finish both.
 - The only other way forward is to withdraw a report of unpicking. That only ever returns a rug to where it stood just before that report, with the same pattern and weavers.
 - A repeated or late press, a withdrawal included, never skips a row. A press counts only for the row that was on her screen, and not for the same row after it has been unpicked or her mark has been taken back. No press from before a withdrawal counts after it.
-- A weaver can weave a whole rug, from its first row to its last, with the pedal alone.
+- A weaver can weave a whole rug, from its first row to its last, with the pedal alone, and can read each run that she steps to. After each step of the pedal, all of her run is on the screen, with no bar or notice over it.
 - A double press of the pedal never both brings her to her last run and marks it, and never moves her in the row that it brought.
 - A mark that's made or taken back from the pedal counts in the history and the tally just as the button's does.
 - Unpicking moves both weavers back to the start of the same row. If both open the dialog before either has reported, only the first report counts.

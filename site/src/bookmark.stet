@@ -37,8 +37,6 @@ pub helper bookmark(bench: Bench) {
     if not @can_move { return }
     run = @runs.get(index) else return
     @saved.set(Mark { turn: @turn, knot: run.span.start, is_from_right: @is_from_right })
-
-    Window.scroll_into_view("run-{index}")
   }
 
   pub fn start_from(is_from_right: Bool) { @saved.set(Mark { ..@saved.value, is_from_right }) }

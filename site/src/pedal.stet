@@ -2,6 +2,7 @@
 import browser
 import ../../src/weaving { Bench, Turn }
 import ./bookmark { bookmark }
+import ./run_list { bring_into_view }
 
 // When the second weaver finishes, the next row arrives at once. The other half of a double press
 // would mark that row, or move her along it, so the buttons and the pedal rest for this long first.
@@ -64,6 +65,7 @@ pub helper pedal(bench: Bench, place: bookmark, ready_for: Turn) {
   fn step(key: Key) {
     index = place.tied + (if key is :next { 1 } else { -1 })
     place.move_to(index)
+    bring_into_view(index)
     if index == place.runs.size - 1 { wait_out_bounce() }
   }
 

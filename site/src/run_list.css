@@ -7,6 +7,9 @@
   list-style: none;
 }
 
+/* Room for the bar at the top, and for the one that a designer's phone has at the bottom. */
+.runs > li { scroll-margin-block: 4rem }
+
 .run {
   --swatch-size: clamp(2.25rem, 7vw, 3.5rem);
   display: grid;

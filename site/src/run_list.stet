@@ -1,5 +1,6 @@
 // A weaver's part of the row, as runs. She taps the one that she has reached.
 import icons { Icon }
+import notices
 import ../../src/weaving { Bench }
 import ./bookmark { bookmark }
 import ./parts { Swatch, knots_text }
@@ -34,14 +35,17 @@ pub view RunList(bench: Bench, place: bookmark, is_resting: Bool) {
   <ol class="runs">
     for index, run in place.runs key index {
       yarn = bench.recent.yarn(run.letter)
-      <li>
+      <li id="around-run-{index}">
         <button
           id="run-{index}"
           class="plain run"
           class.tied={index < place.tied}
           aria-current={if index == place.tied { "step" }}
           disabled={is_resting}
-          on.click={place.move_to(index)}
+          on.click={
+            place.move_to(index)
+            Window.scroll_into_view("run-{index}")
+          }
         >
           <Swatch color={yarn.color}/>
           <span class="words"><b>"{run.span.size()}"</b>" {yarn.name}"</span>
@@ -50,4 +54,11 @@ pub view RunList(bench: Bench, place: bookmark, is_resting: Bool) {
       </li>
     }
   </ol>
+}
+
+// Scrolls a run clear of the bars. A tap doesn't do this, since a double tap would then land on
+// another run. A notice may cover much of the foot of the screen, so with one the run goes to the top.
+pub fn bring_into_view(index: Int) {
+  id = "around-run-{index}"
+  if notices.all.is_empty() { Window.scroll_into_view(id) } else { Window.scroll_to(id) }
 }
