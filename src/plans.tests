@@ -78,6 +78,27 @@ fn begin_rug(pattern: Str) -> BrowserTab {
   tab
 }
 
+test "mirrors can be undone a minute later, latest first, until she types" with test_tabs {
+  play(() => {
+    tab = begin_rug("RBC\nGGB")
+    tab.click("Mirror across")
+    tab.click("Mirror upward")
+    wait(1m)
+    for earlier in ["RBCBR\nGGBGG", "RBC\nGGB"] {
+      expect tab.is_visible("Undo")
+      tab.click("Undo")
+      expect tab.value("Pattern") == earlier
+    }
+
+    expect not tab.is_visible("Undo")
+    tab.click("Mirror across")
+    tab.press_in("Pattern", "R")
+    expect not tab.is_visible("Undo")
+    tab.press_in("Pattern", "backspace")
+    expect tab.value("Pattern") == "RBCBR\nGGBGG" and not tab.is_visible("Undo")
+  })
+}
+
 test "undoing a mirror doesn't throw away the rows that she has typed since" with test_tabs {
   play(() => {
     tab = begin_rug("RG")
