@@ -2,12 +2,13 @@
 import random
 import test_tabs { BrowserTab }
 import server/scenarios { wait }
+import ../share/pattern_text
 import ./main { play }
 import ./people { invited }
 import ./rugs
 
-// `undo` is the pattern before a tool, until she types again.
-data Entered { pattern: Text = "RG\nBR", green: Text = "green", undo: Text? = none }
+// `earlier` has the pattern from before each tool, until she types in it again or reloads.
+data Entered { pattern: Text = "RG\nBR", green: Text = "green", earlier: List<Text> = [] }
 
 type Act =
   | type_with_green
@@ -16,12 +17,22 @@ type Act =
   | rename
   | clear_name
   | flip
+  | mirror
+  | write_counts
   | undo
+  | study_drawing
   | reload
 
 fn Entered.type_pattern(edit self, tab: BrowserTab, pattern: Str) {
   tab.type("Pattern", pattern)
-  if pattern != @pattern { (@pattern, @undo) = (Text(pattern), none) }
+  (@pattern, @earlier) = (Text(pattern), [])
+}
+
+// pattern_tools.stet and pattern_text.tests check what each tool makes of a pattern.
+fn Entered.use_tool(edit self, tab: BrowserTab, tool: Str) {
+  if not tab.is_enabled(tool) { return }
+  tab.click(tool)
+  @earlier.push(replace(edit @pattern, tab.value("Pattern")))
 }
 
 fn Entered.name_green(edit self, tab: BrowserTab, name: Str) {
@@ -41,17 +52,21 @@ fn Entered.apply(edit self, tab: BrowserTab, act: Act) {
     :rename => @name_green(tab, if @green == "moss" { "fern" } else { "moss" })
     :clear_name => @name_green(tab, "")
     :flip => if tab.is_enabled("Turn upside down") {
-      tab.click("Turn upside down")
-      @undo = copy @pattern
-      @pattern = @pattern.lines().reversed().join("\n")
+      flipped = pattern_text.parse(@pattern).reversed().join("\n")
+      @use_tool(tab, "Turn upside down")
+      expect @pattern == flipped
     }
-    :undo => if tab.is_visible("Undo") {
+    :mirror => @use_tool(tab, "Mirror across")
+    :write_counts => @use_tool(tab, "Write with counts")
+    :undo => if @earlier.pop() is some(before) {
       tab.click("Undo")
-      if @undo.take() is some(earlier) { @pattern = earlier }
+      @pattern = before
     }
+    :study_drawing => wait(15s)
     :reload => {
       wait(3s)
       tab.reload()
+      @earlier.clear()
     }
   }
 }
@@ -66,9 +81,10 @@ test "the editor holds and saves all that she has entered" with scenarios, test_
     var entered = Entered {}, rng = random.new(seed)
     tab.type("Name of the rug", "Mat")
     entered.apply(tab, :type_with_green)
-    for _ in 0..40 {
+    for _ in 0..60 {
       entered.apply(tab, Act.all[rng.below(Act.all.size)])
       expect tab.value("Pattern") == entered.pattern
+      expect tab.is_visible("Undo") == not entered.earlier.is_empty()
       is_whole = tab.is_enabled("Turn upside down")
       if is_whole and entered.pattern.has('G') { expect tab.value("Name of G") == entered.green }
     }
