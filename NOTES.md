@@ -44,7 +44,8 @@ The tally:
 - A loom's name is only a label, so two rugs may have the same one. A weaver may have several rugs.
 - Each letter starts with a usual color, which the designer can rename or shade for one rug. Two colors in one pattern can't have the same name.
 - A color's name that's blank or too long goes back to the usual one when its letter leaves the pattern.
-- An unsaved pattern and its colors are kept on the designer's device until she saves, cancels or is signed out. A mirror, a flip or a rewriting with counts can be undone until she types in the pattern again.
+- An unsaved pattern and its colors are kept on the designer's device until she saves, cancels or is signed out.
+- Each mirror, flip, rewriting with counts or example can be undone, one at a time and latest first, until she types in the pattern, or leaves or reloads the editor. That also ends if someone else's save replaces her text.
 - Weaving begins as soon as two weavers are assigned. Anyone whose account isn't disabled can be assigned, including another designer, but not the rug's own designer or an admin.
 - If one of those already has a seat, from saved data or a change of role, she may keep it, mark her part and take back her own mark. She can't change sides, report unpicking, or take back a mark that's someone else's or has no name.
 - A weaver can take back her mark until her partner finishes. After that, she reports the row as unpicked.

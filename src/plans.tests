@@ -5,7 +5,7 @@ import ./account { joined, sign_in_by_form }
 import ./main { play }
 import ./people { invited }
 import ./rugs
-import ./workshop { add_rug, garden, plan_of }
+import ./workshop { add_rug, garden, open_workshop, plan_of }
 
 with scenarios
 
@@ -104,8 +104,20 @@ test "undoing a mirror doesn't throw away the rows that she has typed since" wit
     tab = begin_rug("RG")
     tab.click("Mirror across")
     tab.type("Pattern", "RGR\nBBB")
-    if tab.is_visible("Undo") { tab.click("Undo") }
-    expect tab.value("Pattern") == "RGR\nBBB"
+    expect not tab.is_visible("Undo") and tab.value("Pattern") == "RGR\nBBB"
+  })
+}
+
+test "a mirror that's too wide, or that a locked row refuses, can be undone" with test_tabs {
+  play(() => {
+    row = each("RG", "RG".repeat(150))
+    shop = open_workshop(pattern: row)
+    tab = shop.dina.open_tab("/rugs/{shop.rug}/edit")
+    tab.click("Mirror across")
+    tab.click("Save changes")
+    expect tab.count(css(".field-error, .form-error")) == 1
+    tab.click("Undo")
+    expect tab.value("Pattern") == row
   })
 }
 

@@ -1,6 +1,7 @@
 // The editor's fields, beside a drawing that follows what's typed.
 import editing { Draft }
 import extra/code_view
+import extra/undo
 import widgets/toasts
 import ../../share/design { Pattern, Row, letters_in }
 import ../../share/pattern_text { Mistake }
@@ -84,22 +85,21 @@ view PatternField(edit pattern: Draft<Text>, reading: Reading) {
 
 view PatternTools(edit pattern: Draft<Text>, reading: Reading) {
   var redrawn = ""
+  var history = undo.History<Text>.new(max_steps: Size.max_items())
   live has_typed_since = @pattern.text() != @redrawn
 
-  action rewrite(text: Text, news: Text = "The pattern has been redrawn.") {
-    restart if running
-
-    typed = Text(@pattern.text())
+  fn rewrite(text: Text, news: Text = "The pattern has been redrawn.") {
+    @history.record(@pattern.text())
     @redrawn = text
     @pattern.set(@redrawn)
-    if await toasts.show_with_button(news, "Undo") { @pattern.set(typed) }
+    toasts.show(news)
   }
 
   // Undo would throw that typing away too.
   task withdraw_undo {
     run while @has_typed_since
 
-    rewrite.stop()
+    @history.clear()
   }
 
   <div class="row">
@@ -135,6 +135,15 @@ view PatternTools(edit pattern: Draft<Text>, reading: Reading) {
         on.click={rewrite(pattern_text.write(pattern_tools.example()))}
       >
         "Use an example"
+      </button>
+    }
+    if @history.can_undo() {
+      <button
+        type="button"
+        class="small"
+        on.click={if @history.undo(edit @redrawn) { @pattern.set(@redrawn) }}
+      >
+        "Undo"
       </button>
     }
   </div>
