@@ -163,6 +163,7 @@ test "a pattern that's rewritten with counts is the same pattern, even where it'
     entries = shop.dina.send(Server.history.latest(shop.rug))
     tab = shop.dina.open_tab("/rugs/{shop.rug}/edit")
     tab.click("Write with counts")
+    expect tab.is_visible("The same knots are now written with counts.")
     tab.click("Undo")
     expect tab.value("Pattern") == "RRRRRR\nRRRRRB\nGGGGGG"
     tab.click("Write with counts")

@@ -5,7 +5,6 @@ import icons { Icon }
 import router
 import widgets/dialog
 import widgets/menus
-import widgets/toasts
 import ../../src/account
 import ./sign_in { SignInAgain }
 
@@ -56,7 +55,6 @@ pub view Shell(children: view()) in Layout {
     <main class="flow">children()<drafts.UnsavedDrafts/></main>
   </div>
   <dialog.ConfirmDialog/>
-  <toasts.ToastList/>
 }
 
 view AccountMenu(name: Str) {

@@ -2,7 +2,6 @@
 import editing { Draft }
 import extra/code_view
 import extra/undo
-import widgets/toasts
 import ../../share/design { Pattern, Row, letters_in }
 import ../../share/pattern_text { Mistake }
 import ../../share/pattern_tools { Tool }
@@ -85,6 +84,7 @@ view PatternField(edit pattern: Draft<Text>, reading: Reading) {
 
 view PatternTools(edit pattern: Draft<Text>, reading: Reading) {
   var redrawn = ""
+  var status = ""
   var history = undo.History<Text>.new(max_steps: Size.max_items())
   live has_typed_since = @pattern.text() != @redrawn
 
@@ -92,7 +92,13 @@ view PatternTools(edit pattern: Draft<Text>, reading: Reading) {
     @history.record(@pattern.text())
     @redrawn = text
     @pattern.set(@redrawn)
-    toasts.show(news)
+    @status = news
+  }
+
+  fn go_back() {
+    if not @history.undo(edit @redrawn) { return }
+    @pattern.set(@redrawn)
+    @status = "That has been undone."
   }
 
   // Undo would throw that typing away too.
@@ -100,6 +106,7 @@ view PatternTools(edit pattern: Draft<Text>, reading: Reading) {
     run while @has_typed_since
 
     @history.clear()
+    @status = ""
   }
 
   <div class="row">
@@ -138,15 +145,10 @@ view PatternTools(edit pattern: Draft<Text>, reading: Reading) {
       </button>
     }
     if @history.can_undo() {
-      <button
-        type="button"
-        class="small"
-        on.click={if @history.undo(edit @redrawn) { @pattern.set(@redrawn) }}
-      >
-        "Undo"
-      </button>
+      <button type="button" class="small" on.click={go_back()}>"Undo"</button>
     }
   </div>
+  <small class="muted" role="status">{@status}</small>
 }
 
 view YarnFields(letter: Letter, edit yarn: Draft<Yarn>) {

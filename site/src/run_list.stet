@@ -57,7 +57,8 @@ pub view RunList(bench: Bench, place: bookmark, is_resting: Bool) {
 }
 
 // Scrolls a run clear of the bars. A tap doesn't do this, since a double tap would then land on
-// another run. A notice may cover much of the foot of the screen, so with one the run goes to the top.
+// another run. A notice may cover much of the foot of the screen, so with one the run goes to the
+// top.
 pub fn bring_into_view(index: Int) {
   id = "around-run-{index}"
   if notices.all.is_empty() { Window.scroll_into_view(id) } else { Window.scroll_to(id) }
