@@ -15,7 +15,9 @@ A weaver can weave a whole rug with a page turner's pedal, or a keyboard.
 - **Next** is Page Down or the right arrow. It steps to her next run, and on her last run it marks her part finished. That's the last in the direction that she reads from, and the voice says "Last run." as she steps to it. Next does nothing while she waits for her partner, in a pause, or on a finished rug.
 - **Previous** is Page Up or the left arrow. It takes her mark back whenever "I pressed too soon" is offered, and she's then on the run that she had reached. Otherwise it steps back.
 
-These count just as the buttons do. A pedal that's held down never goes on to mark her part or take a mark back, and a double press doesn't carry into the next row. But each press is a step, so two on her last run but one do mark her part. Tapping a run never marks anything.
+These count just as the buttons do. A pedal that's held down never goes on to mark her part or take a mark back, and a double press doesn't carry into the next row. Next doesn't mark for half a second after a key brings her to her last run, and neither key steps or marks for two seconds after a new row arrives. Those presses are dropped. Tapping a run never marks anything.
+
+The keys work whenever no dialog or menu is open, and each step brings her run into view.
 
 ## The tally
 
@@ -26,6 +28,14 @@ The Tally page has each weaver's knots tied, unpicked and net, for any period. E
 **Days are in the server's time zone.** Set it with TZ, as in `TZ=Asia/Kathmandu`, before the weavers begin. Without that it's the machine's own zone, which in a container is usually UTC. Changing it later doesn't move knots that are already counted.
 
 **The tally never goes back to an earlier day.** If a weaver presses while the server's clock is ahead, and it's then corrected, every weaver's gains and losses go to that later day until it comes, however far off it is. They can't be moved afterwards. Meanwhile the Tally page tells designers so, and names the day. Setting the zone back past midnight does the same.
+
+## Limits
+
+- **A rug's name such as `May 5` may become a date** when the tally's download is opened in a spreadsheet.
+- **A newcomer who takes back the mark that she found, and marks again, gets that part's pay.** The weaver who tied it loses it, and the history shows neither press.
+- **A designer's change to the pattern ends the chance to withdraw a report,** and the editor doesn't warn her of that.
+- **On plain HTTP, two tabs share one unsaved pattern, and a weaver's screen may sleep.** Neither happens on HTTPS or localhost, unless her device refuses to stay on.
+- **A row that was both reported and then changed under an earlier release** has no warning against a second report, since that release didn't keep it. Later reports do.
 
 ## Starting it
 
@@ -47,10 +57,11 @@ A *press* is a weaver marking her part, taking that back, reporting unpicking or
 |-|-|-|
 | The two parts cover every knot exactly once | Between them, the runs that the two weavers are sent have each knot of the row just once, in the pattern's color | That the page shows and speaks those runs and keeps her place among them, that a typed pattern is read rightly, and that rewriting it with counts changes no knot |
 | Neither gets the next row until both have finished | Apart from a withdrawal, no request moves a rug on unless two different people have marked its two parts, and then only by one row. A weaver is sent the design's own rows, and none beyond the one on the loom | |
-| A repeated press never skips a row | A press that has counted never counts again, whatever has happened in between. A press from another turn or side is refused, and every change of row starts a new turn. A mark from an up-to-date screen at a running loom is accepted | That the page sends the turn that it showed, and ignores a double tap. Calls that overlap, and crashes |
+| A repeated press never skips a row | A press that has counted never counts again, whatever has happened in between. A press from another turn or side is refused, and every change of row starts a new turn, as does a row that's added to a finished rug. A mark from an up-to-date screen at a running loom is accepted | That the page sends the turn that it showed, and ignores a double tap. Calls that overlap, and crashes |
 | Each marks only her own part | No request lets her mark or take back the other part. Taking back clears her part's mark, and moves neither weaver | |
-| The pedal does what the buttons do | Nothing about the pedal itself. The rules here hold for any press, however it's made | That its marks count as the buttons' do. Which key steps, marks or takes back, and that a whole rug can be woven with it. Double presses, a key that's held down, and keys in a dialog |
-| Unpicking moves both back | It goes back by just the rows reported and clears any mark, and a second report from that turn is refused, whoever sends it | That the dialog sends what was entered, and that both weavers are warned. A second report that's made after that warning counts |
+| The pedal does what the buttons do | Nothing about the pedal itself. The rules here hold for any press, however it's made | That its marks count as the buttons' do. Which key steps, marks or takes back, and that a whole rug can be woven with it. Double presses, presses as a row arrives, and a key that's held down. That the keys work wherever the focus is, but not in a dialog or a menu. That her run is in view after each step, in Chromium on screens from 320 pixels wide or 260 high |
+| Unpicking moves both back | It goes back by just the rows reported and clears any mark, and a second report from that turn is refused, whoever sends it | That the dialog sends what was entered, and that both weavers are told |
+| A second report is warned of | Both weavers are sent the warning from a report until both have finished the row that it brought them to, whatever the designer does, and at no other time. A withdrawal puts it back as it was before that report | That the dialog shows it, and still does after a restart. A second report that's made after the warning counts |
 | A withdrawal only undoes its report | Only the weaver who made the latest report can withdraw it, and only once. That brings back the row, its division and its mark as they were, in a new turn. She can after any pauses, but not after a mark, or a change to the pattern, its colors, the weavers or the division | That she still can after a restart or a new name. That the page offers it, tells both weavers and puts them back on their runs. That an earlier release's report can't be withdrawn |
 | A weaver who takes over is warned | She's sent the warning from when her side changes hands on an unfinished rug, until it's marked or a row is begun. Otherwise she's sent it only if a withdrawal brings it back | That the page shows and speaks the warning beside any other, and that her partner keeps her run |
 | Woven rows can't change | No request changes or removes a finished row, one with a part marked, or the row on a running loom, or their colors. If a paused loom's row is changed, redivided or removed, a new turn starts, and its weavers are sent a warning | That the other rows can be changed, and that the page shows the warning |
@@ -76,7 +87,7 @@ Where the proofs stop:
 - **A weaver is sent her rug's length and all 26 of its yarns,** even those that only later rows use. A designer who weaves can see the whole pattern.
 - **They trust Stet's sign-in and its store.** What's said of "no request" also covers any kind that's added later, but a new way to read a rug has to be added to src/privacy.stet.
 
-src/model.tests compares the whole server with a plain model of a loom and its tally, and src/races.tests does so while both weavers and the designer act at once. src/bookmark.tests, src/warnings.tests and src/editor.tests compare the page with models too.
+src/model.tests compares the whole server with a plain model of a loom and its tally, and src/races.tests does so while both weavers and the designer act at once. src/bookmark.tests, src/bounce.tests, src/warnings.tests and src/editor.tests compare the page with models too.
 
 ## Reading the code
 
