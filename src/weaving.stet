@@ -59,7 +59,18 @@ export query mine(user: User, db: State) -> List<Bench> {
     }
   }
 
-  benches = access.assigned_rug_ids(db, user).map(id => bench_at(db, user, id))
+  ids = access.assigned_rug_ids(db, user)
+  benches = ids.map(id => bench_at(db, user, id))
+
+  // Without these steps, only a long search proves that none of her rugs is left out.
+  prove every rug_id: Text {
+    if db.rugs.row(rug_id)?.side_of(user.id) is not none { ids.has(rug_id) }
+  }
+
+  prove every rug_id in ids {
+    any listed in benches { listed.id == rug_id }
+  }
+
   benches.sorted_by(it => Int(it.stage))
 }
 
