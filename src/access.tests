@@ -7,7 +7,7 @@ import ./account { joined, signed_in }
 import ./looms { Seating }
 import ./main { play }
 import ./people { id_of, invited }
-import ./workshop { Workshop, add_rug, garden, open_workshop, plan_of }
+import ./workshop { Workshop, add_rug, open_workshop, plan_of, sampler }
 import ./plans
 import ./rugs
 import ./weaving
@@ -123,7 +123,7 @@ const plan_writes: [Str] = [
 ]
 
 fn try_hard_calls(outsider: TestClient, rug: Str) {
-  guess = plan_of(garden)
+  guess = plan_of(sampler)
   _ = outsider.post_call(Server.plans.add(guess))
   _ = outsider.post_call(Server.plans.update(rug, Edit.of(guess, guess)))
   _ = outsider.post_call(Server.plans.delete(rug, Seen.of(guess)))
@@ -162,7 +162,7 @@ fn set_up_users(name: Str) -> Customer {
 
 // Sends one request that works to each route that writes.
 fn weave_a_rug(name: Str, designer: TestClient, weaver: TestClient, left_id: Str, right_id: Str) {
-  plan = plan_of(garden, title: name)
+  plan = plan_of(sampler, title: name)
   designer.send(Server.plans.delete(add_rug(designer, title: name), Seen.of(plan)))
   rug = add_rug(designer, title: name)
   _ = designer.send(Server.plans.update(rug, Edit.of(plan, plan)))

@@ -1,22 +1,12 @@
 // Whom a rug's page says that its knots are credited to.
 import test_tabs { BrowserTab, css }
 import server/scenarios { TestClient, anonymous, checkpoint, wait }
-import ./account { mailed_code, signed_in }
 import ./main { play }
 import ./people { id_of, invited }
-import ./reset
-import ./workshop { Workshop, open_uneven }
+import ./workshop { Workshop, open_uneven, second_bea }
 
-pub fn credits_of(shop: Workshop) -> List<Text> {
+fn credits_of(shop: Workshop) -> List<Text> {
   shop.detail().credits.map(credit => "{credit.name} {credit.knots}")
-}
-
-// Her address sorts before the first Bea's.
-pub fn second_bea(name: Str = "Bea") -> (TestClient, Text) {
-  (admin, since) = (signed_in("admin"), checkpoint())
-  admin.send(Server.people.invite(name, "b2@example.com", :weaver))
-  anonymous().send(Server.reset.set_password(mailed_code("b2", since), "a-password"))
-  (signed_in("b2"), id_of(admin, "b2"))
 }
 
 fn credits_on(tab: BrowserTab) -> List<Text> {

@@ -3,7 +3,6 @@ import server/scenarios { wait }
 import ./account { signed_in }
 import ./main { play }
 import ./people { invited }
-import ./redesign { save }
 import ./rug { seated_rug }
 import ./takeover { warnings_on }
 import ./workshop { Workshop, add_rug, open_workshop, plan_of }
@@ -87,9 +86,9 @@ test "so does changing the row on the loom, unless it's removed" {
   play(() => {
     shop = with_division_waiting()
     shop.set_paused(true)
-    save(shop, plan_of("6R\n6Y\n6G"))
+    shop.save(plan_of("6R\n6Y\n6G"))
     expect shop.detail().progress.split == 4 and shop.detail().seating.split == 1
-    for pattern in ["6R", "6R\n6B"] { save(shop, plan_of(pattern)) }
+    for pattern in ["6R", "6R\n6B"] { shop.save(plan_of(pattern)) }
     expect shop.detail().progress.split == 1
   })
 }

@@ -119,8 +119,8 @@ test "any old rug opens as it was, but with no warning about a row that was neve
 
 // ## Knots from before the tally
 
-// Commit 77204a9 saved rugs as they're saved now, and no markers. In this one, row 1 is woven and
-// Ana has marked her 4 knots of row 2.
+// Commit 77204a9 saved no markers. A field that has been added to a rug since reads as its default,
+// so one of its rugs can be built here. Row 1 is woven, and Ana has marked her 4 knots of row 2.
 fn before_the_tally() -> Rug {
   Rug {
     ..Rug("Garden", "dina", 6, 3),

@@ -8,16 +8,9 @@ import ./account { signed_in }
 import ./bench { SilentVoice, current_run, open_benches }
 import ./main { play }
 import ./people { invited }
-import ./redesign { save }
-import ./tally { totals }
-import ./workshop { Workshop, open_workshop, plan_of }
-import ./history
+import ./workshop { Workshop, garden, open_garden, open_workshop, plan_of, totals }
 
 with scenarios, test_tabs
-
-const garden = "3R 2B 3G 2Y\n2B 3R 2Y 3G"
-
-pub fn open_garden() -> Workshop { open_workshop(pattern: garden) }
 
 // She takes a while over her knots, and then presses.
 fn tie_and_press(tab: BrowserTab, key: Str = "pagedown") {
@@ -30,10 +23,6 @@ fn weave_part(tab: BrowserTab, key: Str = "pagedown") {
 }
 
 fn marked(shop: Workshop) -> Side? { shop.detail().progress.finished }
-
-fn history(shop: Workshop) -> List<Text> {
-  shop.dina.send(Server.history.latest(shop.rug)).map(entry => entry.text)
-}
 
 test "a whole rug is woven with the pedal alone" {
   play(() => {
@@ -48,7 +37,7 @@ test "a whole rug is woven with the pedal alone" {
     wait(1s)
     for tab in [ana, bea] { expect tab.texts(css("h1")) == ["Row 2 of 2"] }
     expect current_run(ana) == "2 blue" and current_run(bea) == "2 yellow"
-    expect history(shop)[0] == "Row 1 was woven"
+    expect shop.history()[0] == "Row 1 was woven"
 
     weave_part(ana)
     weave_part(bea, key: "right")
@@ -197,7 +186,7 @@ test "a row that's added to a finished rug is new, and has no notice of an earli
     expect ana.has_text(css("main"), "was withdrawn")
     times_spoken = Voice.say.calls.size
 
-    save(shop, plan_of("{garden}\n10R\n5R 5B"))
+    shop.save(plan_of("{garden}\n10R\n5R 5B"))
     expect becomes_true(1s, () => current_run(ana) == "5 red")
     wait(500ms)
     ana.press("pagedown")
@@ -354,7 +343,7 @@ test "the history and the tally are the same from the pedal as from the buttons"
       if has_pedal { tab.press(key) } else { tab.click(button) }
     }
 
-    expect history(shop) == ["Row 1 was woven", "Dina assigned Ana and Bea"]
+    expect shop.history() == ["Row 1 was woven", "Dina assigned Ana and Bea"]
     expect totals(shop.dina) == ["Ana 5, 0, 5", "Bea 5, 0, 5"]
     expect shop.detail().credits.map(credit => credit.knots) == [5, 5]
   })

@@ -5,7 +5,7 @@ import ./account { joined, sign_in_by_form }
 import ./main { play }
 import ./people { invited }
 import ./rugs
-import ./workshop { add_rug, garden, open_workshop, plan_of }
+import ./workshop { add_rug, open_workshop, plan_of, sampler }
 
 with scenarios
 
@@ -13,9 +13,9 @@ test "only a designer adds a rug, or sees its pattern" {
   play(() => {
     ((dina, _), stranger) = (invited("dina", :designer), joined("mal"))
     _ = add_rug(dina)
-    expect dina.send(Server.rugs.list())[0].thumbnail.rows.join("\n") == garden
+    expect dina.send(Server.rugs.list())[0].thumbnail.rows.join("\n") == sampler
     expect stranger.send(Server.rugs.list()).is_empty()
-    expect stranger.send(Server.plans.add(plan_of(garden))) fails e and e.kind is :forbidden
+    expect stranger.send(Server.plans.add(plan_of(sampler))) fails e and e.kind is :forbidden
     expect anonymous().send(Server.rugs.list()) fails e and e.kind is :signed_out
   })
 }
@@ -26,7 +26,7 @@ test "the server refuses a ragged pattern, or two colors with one name" {
     expect dina.send(Server.plans.add(plan_of("RRR\nBB"))) fails e
       and e.message == "Line 2 has 2 knots, but the first row has 3."
 
-    var plan = plan_of(garden)
+    var plan = plan_of(sampler)
     plan.yarns[position('B')].name = "Red "
     expect dina.send(Server.plans.add(plan)) fails e
       and e.message == "Two colors are called “red”. Give each its own name."

@@ -9,31 +9,26 @@ import ./looms { Seating }
 import ./main { play }
 import ./people { id_of, invited }
 import ./plans { Plan }
-import ./workshop { Workshop, add_rug, garden, open_workshop, plan_of }
+import ./workshop { add_rug, open_workshop, plan_of, sampler }
 import ./weaving
 import ./history
 
 with scenarios
-
-pub fn save(shop: Workshop, plan: Plan) {
-  was = shop.dina.send(Server.plans.saved(shop.rug)).plan
-  _ = shop.dina.send(Server.plans.update(shop.rug, Edit.of(was, plan)))
-}
 
 test "woven rows and their colors can't be changed until they're unpicked" {
   play(() => {
     shop = open_workshop(pattern: "4R\n4B\n4C\n4G")
     shop.weave(2)
     for pattern in ["4R\n3BR\n4C\n4G", "4R", "4R\n4G\n4B\n4C"] {
-      expect save(shop, plan_of(pattern)) fails e
+      expect shop.save(plan_of(pattern)) fails e
         and e.message == "Row 2 is already woven, so it can't be changed."
     }
 
     var renamed = plan_of("4R\n4B\n4C\n4G")
     renamed.yarns[position('B')].name = "woad"
-    expect save(shop, renamed) fails e and e.message.contains("already used blue")
+    expect shop.save(renamed) fails e and e.message.contains("already used blue")
     shop.unpick(shop.ana, 2)
-    save(shop, renamed)
+    shop.save(renamed)
   })
 }
 
@@ -43,16 +38,16 @@ test "the row on the loom changes only in a pause, and an earlier press is then 
     shop = open_workshop(pattern: "4R\n4B")
     shop.weave(1)
     press = Server.weaving.finish(shop.rug, shop.bench(shop.ana).turn)
-    expect save(shop, plan_of("4R\n4G")) fails e and e.message.starts_with("Row 2 is on the loom.")
+    expect shop.save(plan_of("4R\n4G")) fails e and e.message.starts_with("Row 2 is on the loom.")
     shop.set_paused(true)
-    save(shop, plan_of("4R\n4G"))
+    shop.save(plan_of("4R\n4G"))
     shop.set_paused(false)
     expect shop.ana.send(press) fails e and e.message.contains("has just changed row 2")
     expect shop.ana.open_tab("/weave/{shop.rug}").has_text(css(".alert"), "has changed row 2")
 
     shop.finish(shop.ana)
     shop.set_paused(true)
-    expect save(shop, plan_of("4R\n4B")) fails e and e.message.starts_with("Row 2 is on the loom.")
+    expect shop.save(plan_of("4R\n4B")) fails e and e.message.starts_with("Row 2 is on the loom.")
   })
 }
 
@@ -78,8 +73,8 @@ test "a designer who weaves her own rug leaves the row in hand alone as she sets
     for is_paused in [true, false] {
       shop.set_paused(is_paused)
       shop.assign(dina_id, shop.bea_id, split: if is_paused { 1 } else { 3 })
-      save(shop, plan_of(if is_paused { "4R\n4B\n4G" } else { "4R\n4B\n4Y" }))
-      expect save(shop, plan_of("4R\n4G\n4G")) fails e and e.message.starts_with("Row 2 is on")
+      shop.save(plan_of(if is_paused { "4R\n4B\n4G" } else { "4R\n4B\n4Y" }))
+      expect shop.save(plan_of("4R\n4G\n4G")) fails e and e.message.starts_with("Row 2 is on")
     }
 
     expect shop.bench(shop.dina) == at_work
@@ -92,11 +87,11 @@ test "a rug can be narrowed before it's begun, and lengthened after it's finishe
   play(() => {
     shop = open_workshop()
     shop.set_paused(true)
-    save(shop, plan_of("RRBB"))
+    shop.save(plan_of("RRBB"))
     shop.set_paused(false)
     expect shop.bench(shop.bea).part.start == 2 and shop.bench(shop.bea).part.end == 4
     shop.weave(1)
-    save(shop, plan_of("RRBB\n4G"))
+    shop.save(plan_of("RRBB\n4G"))
     expect shop.bench(shop.bea).runs[0].letter == 'G'
   })
 }
@@ -127,15 +122,16 @@ test "a save is refused if the weavers reach its row first, and the typing stays
 test "a rug can't be changed by someone else, or from a copy that's out of date" {
   play(() => {
     (shop, (dora, _)) = (open_workshop(), invited("Dora", :designer))
-    rename = Server.plans.update(shop.rug, Edit.of(plan_of(garden), plan_of(garden, title: "Mine")))
-    remove = Server.plans.delete(shop.rug, Seen.of(plan_of(garden)))
+    rename =
+      Server.plans.update(shop.rug, Edit.of(plan_of(sampler), plan_of(sampler, title: "Mine")))
+    remove = Server.plans.delete(shop.rug, Seen.of(plan_of(sampler)))
     shop.set_paused(true)
     for other in [dora, copy shop.ana] {
       expect other.send(rename) fails e and e.kind is :forbidden
       expect other.send(remove) fails e and e.kind is :forbidden
     }
 
-    save(shop, plan_of(garden, title: "Orchard"))
+    shop.save(plan_of(sampler, title: "Orchard"))
     expect shop.dina.send(rename) fails e and e.code == "changed_elsewhere"
     expect shop.dina.send(remove) fails e and e.code == "changed_elsewhere"
   })
@@ -144,7 +140,7 @@ test "a rug can't be changed by someone else, or from a copy that's out of date"
 test "only a rug with nothing woven can be deleted" with test_tabs {
   play(() => {
     shop = open_workshop()
-    expect shop.dina.send(Server.plans.delete(shop.rug, Seen.of(plan_of(garden)))) fails e
+    expect shop.dina.send(Server.plans.delete(shop.rug, Seen.of(plan_of(sampler)))) fails e
       and e.message == "Weaving has begun, so this rug can't be deleted."
 
     tab = shop.dina.open_tab("/rugs/{add_rug(shop.dina, title: "Sketch")}/edit")

@@ -2,27 +2,23 @@
 import test_tabs { BrowserTab, css }
 import server/scenarios { kill, start, wait }
 import ./main { play }
-import ./redesign { save }
-import ./tally { totals }
-import ./workshop { Workshop, open_workshop, plan_of }
+import ./workshop { Workshop, long_rug, open_workshop, plan_of, totals }
 
 with scenarios, test_tabs
-
-const rows: List<Text> = ["3R 2B 3G 2Y", "2B 3R 2Y 3G", "5R 5B", "5G 5Y", "10R"]
 
 const already_reported =
   "Unpicking back to row 3 has already been reported. Only go on if more has come out since."
 
 fn with_three_woven() -> Workshop {
-  shop = open_workshop(pattern: rows.join("\n"))
+  shop = open_workshop(pattern: long_rug.join("\n"))
   shop.weave(3)
   shop
 }
 
 fn change_row(shop: Workshop, number: Size, row: Str) {
-  var changed = rows
+  var changed = long_rug
   changed[number - 1] = row
-  save(shop, plan_of(changed.join("\n")))
+  shop.save(plan_of(changed.join("\n")))
 }
 
 // Opens her dialog, and closes it again.
@@ -41,7 +37,7 @@ test "she's warned of a report until its row is finished, though the designer ha
     match each("changed", "divided", "removed and added") {
       "changed" => change_row(shop, 3, "4R 6B")
       "divided" => shop.assign(shop.ana_id, shop.bea_id, split: 4)
-      else => for length in [2, 5] { save(shop, plan_of(rows[..length].join("\n"))) }
+      else => for length in [2, 5] { shop.save(plan_of(long_rug[..length].join("\n"))) }
     }
 
     shop.set_paused(false)

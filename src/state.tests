@@ -17,14 +17,14 @@ fn design_of(text: Str) -> Design {
 }
 
 const pause = Event { at: Moment.epoch(), by_id: "dina", what: :paused }
-const stripes = "5R\n5B\n5C"
+const five_by_three = "5R\n5B\n5C"  // The size of `seated_rug`.
 
 const allowed = "allowed"
 
 fn one_rug(rug: Rug) -> State {
   var db = State {}
   db.rugs.insert("1", rug)
-  db.designs.insert("1", Private("1", design_of(stripes)))
+  db.designs.insert("1", Private("1", design_of(five_by_three)))
   db.events.insert(("1", "a"), pause)
   db
 }
@@ -91,7 +91,7 @@ fn redrawing(
 fn adding(user_id: Str, rug: Rug) -> Text {
   verdict(user_id, seated_rug(), db => {
     db.rugs.put("2", rug)
-    db.designs.put("2", Private("2", design_of(stripes)))
+    db.designs.put("2", Private("2", design_of(five_by_three)))
   })
 }
 
@@ -245,7 +245,7 @@ test "woven rows are never changed or removed" {
   expect redrawing("dina", half_done, design_of("5R\n5G\n5C")) == rule
   expect redrawing("admin", paused, design_of("4RG\n5B\n5C")) == rule
 
-  var dyed = design_of(stripes)
+  var dyed = design_of(five_by_three)
   dyed.yarns[position('B')].name = "woad"
   expect redrawing("dina", paused, dyed, place: told) == allowed
   dyed.yarns[position('R')].color = usual_yarns[0].color
@@ -258,7 +258,7 @@ test "woven rows are never changed or removed" {
 test "if the row on the loom changes, its weavers are told" {
   rule = "if the row on the loom changes, its weavers are told"
   paused = Rug { ..seated_rug(woven: 1), is_paused: true }
-  var dyed = design_of(stripes)
+  var dyed = design_of(five_by_three)
   dyed.yarns[position('B')].name = "woad"
   design = each(design_of("5R\n5G\n5C"), dyed)
   expect redrawing("dina", paused, design, place: paused.fresh_place(1, :changed)) == allowed

@@ -1,31 +1,14 @@
 // The weavers' figures. Each scene starts on 1 March 2027, with 4 knots for Ana and 2 for Bea.
 import calls { Seen }
-import time { Date }
 import server/scenarios { TestClient, anonymous, kill, start }
-import ./credit { second_bea }
 import ./main { play, play_in }
 import ./people { invited }
 import ./plans
-import ./redesign { save }
-import ./workshop { Workshop, open_uneven, plan_of, stripes }
+import ./workshop {
+  by_rug, date, open_uneven, plan_of, second_bea, stripes, totals, with_four_rugs, with_two_beas,
+}
 
 with scenarios
-
-// `day` is a month and a day of 2027, such as "03-31".
-pub fn date(day: Str) -> Date { Date.parse("2027-{day}") else panic("that's no date") }
-
-fn Line.text(self) -> Text { "{@title} {@tied}, {@unpicked}, {@net}" }
-
-// Each weaver's figures in all.
-pub fn totals(viewer: TestClient, first: Str = "03-01", last: Str = "03-31") -> List<Text> {
-  tally = viewer.send(Server.tally.for_period(first: date(first), last: date(last)))
-  tally.weavers.map(weaver => Line { ..weaver.in_all, title: weaver.name }.text())
-}
-
-fn by_rug(viewer: TestClient, first: Str = "03-01", last: Str = "03-31") -> List<Text> {
-  tally = viewer.send(Server.tally.for_period(first: date(first), last: date(last)))
-  tally.weavers.flat_map(weaver => weaver.rugs.map(line => "{weaver.name}: {line.text()}"))
-}
 
 test "a mark counts once, as its row was divided, and outlasts a restart" {
   play(() => {
@@ -103,7 +86,7 @@ test "a deleted rug stays in the tally, under its last name" {
     shop.unpick(shop.ana, 1)
     shop.set_paused(true)
     title = each("Garden", "Meadow")
-    save(shop, plan_of(stripes, title: title))
+    shop.save(plan_of(stripes, title: title))
     shop.dina.send(
       Server.plans.delete(shop.rug, Seen.of(plan_of("RRRRRR\nBBBBBB\nGGGGGG", title: title)))
     )
@@ -112,15 +95,6 @@ test "a deleted rug stays in the tally, under its last name" {
       == ["Ana: {title} 0, 4, -4", "Bea: {title} 0, 2, -2"]
     expect by_rug(shop.ana) == ["Ana: Other rugs 4, 0, 4"]
   })
-}
-
-// Row 1 is woven. A second Bea has then replaced Ana, and marked her part of row 2.
-pub fn with_two_beas() -> Workshop {
-  (shop, (bea, bea_id)) = (open_uneven(), second_bea())
-  shop.weave(1)
-  shop.assign(bea_id, shop.bea_id)
-  shop.finish(bea)
-  shop
 }
 
 test "a weaver is sent only her own figures, and a visitor nothing" {
@@ -144,20 +118,6 @@ test "any designer sees every weaver, in order of name and then of address" {
     expect eve.send(Server.tally.for_period()).weavers.map(weaver => weaver.email)
       == ["al@example.com", "ana@example.com", "b2@example.com", "bea@example.com"]
   })
-}
-
-// Ana and Bea have woven row 1 of Garden and of three more rugs, and Cy has replaced Ana at two.
-pub fn with_four_rugs() -> Workshop {
-  (shop, (_, cy_id)) = (open_uneven(), invited("Cy"))
-  shop.weave(1)
-  for (title, split) in [("Runner", 1), ("Border", 2), ("Runner", 5)] {
-    other = Workshop { ..shop, rug: workshop.add_rug(shop.dina, pattern: stripes, title: title) }
-    other.assign(shop.ana_id, shop.bea_id, split: split)
-    other.weave(1)
-    if title == "Runner" { other.assign(cy_id, shop.bea_id) }
-  }
-
-  shop
 }
 
 test "the rugs that she has left share a line, and a designer has a line for each" {
@@ -186,7 +146,7 @@ test "a designer downloads a line for each weaver and rug, and nobody else can" 
     expect anonymous().get(march_sheet).status() == 401
     expect eve.get("/tally.csv?first=2027-04-02&last=2027-04-01").status() == 400
     shop.dina.send(Server.people.set_disabled(shop.ana_id, true))
-    save(shop, plan_of(stripes, title: "=1+1"))
+    shop.save(plan_of(stripes, title: "=1+1"))
     expect sheet_for(eve) == [
       "Name|Email address|Rug|Tied|Unpicked|Net",
       "Ana|ana@example.com|'=1+1|4|0|4",

@@ -3,9 +3,8 @@ import test_tabs { BrowserTab, css }
 import server/scenarios { anonymous, wait }
 import ./account { signed_in }
 import ./main { play, play_in }
-import ./pedal { open_garden }
-import ./tally { totals, with_four_rugs, with_two_beas }
-import ./workshop { open_uneven }
+import ./workshop { open_garden, open_uneven, totals, with_four_rugs, with_two_beas }
+import ./tally
 
 with scenarios, test_tabs
 

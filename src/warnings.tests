@@ -1,5 +1,4 @@
 // What a weaver is told when her row is unpicked, changed or removed, and what she can do then.
-import calls { Edit }
 import test_tabs { css }
 import server/scenarios { wait }
 import ../site/src/hands_free { Voice }
@@ -7,14 +6,9 @@ import ./bench { SilentVoice }
 import ./main { play }
 import ./model { Few, Model, Step, open_loom }
 import ./second_report { warnings_in_dialog }
-import ./workshop { Workshop, open_workshop, plan_of }
-import ./plans
+import ./workshop { open_workshop, plan_of }
 
 with scenarios, test_tabs
-
-fn redraw(shop: Workshop, was: Str, now: Str) {
-  _ = shop.dina.send(Server.plans.update(shop.rug, Edit.of(plan_of(was), plan_of(now))))
-}
 
 test "she's told of her partner's unpicking in a pause, and again if she goes to report it" {
   play(() => {
@@ -34,7 +28,7 @@ test "she's told if the row that she was tying is removed" {
     shop = open_workshop(pattern: "4R\n4B")
     shop.weave(1)
     shop.set_paused(true)
-    redraw(shop, "RRRR\nBBBB", "RRRR")
+    shop.save(plan_of("4R"))
     bea = shop.bea.open_tab("/weave/{shop.rug}")
     expect bea.has_text(css("main"), "The designer has removed row 2.")
   })
@@ -45,7 +39,7 @@ test "a row that's added to a finished rug isn't said to have changed" {
     shop = open_workshop(pattern: "4R")
     shop.weave(1)
     shop.assign(shop.ana_id, shop.bea_id, split: 1)
-    redraw(shop, "RRRR", "RRRR\nBBBB")
+    shop.save(plan_of("4R\n4B"))
     expect shop.bea.open_tab("/weave/{shop.rug}").count(css(".alert")) == 0
   })
 }

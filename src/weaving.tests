@@ -2,7 +2,6 @@
 import tasks
 import server/scenarios { anonymous, kill, start, wait }
 import ./account { signed_in }
-import ./history
 import ./main { play }
 import ./people { invited }
 import ./workshop { open_workshop }
@@ -25,7 +24,7 @@ test "many presses at once from both weavers finish just one row" (delays: [Dela
 
     expect statuses.all(status => status is 200 | 400)
     expect shop.detail().progress == Progress { woven: 1, split: 8, finished: none }
-    expect shop.dina.send(Server.history.latest(shop.rug))[0].text == "Row 1 was woven"
+    expect shop.history()[0] == "Row 1 was woven"
   })
 }
 

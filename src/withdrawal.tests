@@ -7,11 +7,9 @@ import ../share/yarns { position }
 import ../site/src/hands_free { Voice }
 import ./account { signed_in }
 import ./bench { SilentVoice, open_benches }
-import ./history
 import ./looms { Seating }
 import ./main { play }
 import ./people { invited }
-import ./redesign { save }
 import ./takeover { warnings_on }
 import ./weaving
 import ./workshop { Workshop, open_workshop, plan_of, stripes }
@@ -46,7 +44,7 @@ test "both return to their row with its mark, and no press from before that coun
     expect knots_needed(shop) == "0 blue, 3 green, 0 red"
     shop.finish(shop.bea)
     expect shop.detail().stage is :finished
-    expect shop.dina.send(Server.history.latest(shop.rug)).map(entry => entry.text) == [
+    expect shop.history() == [
       "Row 3 was woven",
       "Bea withdrew her report, and returned to row 3",
       "Bea reported 2 rows unpicked, back to row 1",
@@ -78,8 +76,7 @@ test "a finished rug is finished again" {
     shop.set_paused(each(false, true))
     shop.withdraw(shop.ana)
     expect shop.detail().stage is :finished
-    expect shop.dina.send(Server.history.latest(shop.rug))[0].text
-      == "Ana withdrew her report, and the rug was finished again"
+    expect shop.history()[0] == "Ana withdrew her report, and the rug was finished again"
   })
 }
 
@@ -102,11 +99,11 @@ test "it's too late once a part is marked or the rug is changed, even if that's 
         shop.finish(shop.bea)
         shop.take_back(shop.bea)
       }
-      :pattern => for pattern in ["6R\n6B\n6Y", stripes] { save(shop, plan_of(pattern)) }
+      :pattern => for pattern in ["6R\n6B\n6Y", stripes] { shop.save(plan_of(pattern)) }
       :color => {
         var plan = plan_of(stripes)
         plan.yarns[position('G')].name = "moss"
-        save(shop, plan)
+        shop.save(plan)
       }
       :new_partner => shop.assign(shop.ana_id, invited("Cy").1)
       :swap => shop.assign(shop.bea_id, shop.ana_id)
@@ -122,7 +119,7 @@ test "a pause, a restart, new names and a new role don't end it, and a paused lo
   play(() => {
     shop = after_anas_report()
     for is_paused in [true, false, true] { shop.set_paused(is_paused) }
-    save(shop, plan_of(stripes, title: "Orchard"))
+    shop.save(plan_of(stripes, title: "Orchard"))
     seating = shop.detail().seating
     renaming = Edit.of(seating, Seating { ..seating, loom_name: "Door loom" })
     _ = shop.dina.send(Server.looms.assign(shop.rug, renaming))
