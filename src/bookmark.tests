@@ -28,7 +28,7 @@ test "her place in the row matches a plain model" (acts: Acts) with scenarios, t
   set_time_limit(5m)
   play(() => {
     shop = open_workshop(pattern: "RBCG 4Y\n".repeat(16))
-    ana = shop.ana.open_tab("/weave/{shop.rug}")
+    ana = shop.open_bench(shop.ana)
     var reached = 0, is_marked = false, is_partner_marked = false, is_paused = false
     for act in acts {
       is_tying = not is_paused and not is_marked

@@ -71,7 +71,7 @@ test "no stray press moves her or marks her part" (runs: RunCount, bursts: Burst
   play(() => {
     part = ["3R", "2R B", "RBG"][runs - 1]
     shop = open_workshop(pattern: "{part} 3Y\n".repeat(17))
-    ana = shop.ana.open_tab("/weave/{shop.rug}")
+    ana = shop.open_bench(shop.ana)
     wait(1s)  // Her page doesn't follow the loom until it has connected.
     var model = Model { last_run: runs - 1 }
     for burst in bursts {

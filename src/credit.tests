@@ -10,7 +10,6 @@ fn credits_of(shop: Workshop) -> List<Text> {
 }
 
 fn credits_on(tab: BrowserTab) -> List<Text> {
-  wait(3s)
   tab.texts(css(".credits tbody tr")).filter(line => not line.is_empty())
 }
 
@@ -27,6 +26,7 @@ test "a mark stays with the weaver who made it, unless her replacement makes it 
     if is_taken_back { shop.take_back(cy) }
     shop.finish(cy)
     shop.finish(shop.bea)
+    wait(3s)
     expect credits_on(tab).join(", ")
       == if is_taken_back { "Ana 4, Bea 4, Cy 4" } else { "Ana 8, Bea 4" }
   })
@@ -61,7 +61,8 @@ test "namesakes are told apart on a rug's page" with scenarios, test_tabs {
     shop.weave(1)
     shop.assign(bea_id, shop.bea_id)
     shop.finish(bea)
-    expect credits_on(shop.dina.open_tab("/rugs/{shop.rug}"))
-      == ["Ana 4", "Bea (bea@example.com) 2", "Bea (b2@example.com) 4"]
+    tab = shop.dina.open_tab("/rugs/{shop.rug}")
+    wait(3s)
+    expect credits_on(tab) == ["Ana 4", "Bea (bea@example.com) 2", "Bea (b2@example.com) 4"]
   })
 }

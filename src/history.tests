@@ -9,7 +9,7 @@ test "the history says who unpicked what and why, and joins rows woven in a stre
   play(() => {
     shop = open_workshop()
     shop.weave(3)
-    bea = shop.bea.open_tab("/weave/{shop.rug}")
+    bea = shop.open_bench(shop.bea)
     bea.click("Report unpicking")
     bea.type("Finished rows taken out", "2")
     bea.type("Why (optional)", "Wrong blue")

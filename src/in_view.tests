@@ -2,10 +2,9 @@
 import random
 import test_tabs { BrowserTab, css }
 import server/scenarios { wait }
-import ./bench { current_run }
 import ./main { play }
 import ./people { invited }
-import ./workshop { Workshop, open_workshop }
+import ./workshop { Workshop, current_run, open_workshop }
 
 with scenarios, test_tabs
 
@@ -30,7 +29,7 @@ test "her run is below the bar as she steps on and back, and after she has looke
   set_time_limit(2m)
   play(() => {
     (shop, (width, height)) = (open_long_rows(), each((390, 664), (1024, 700)))
-    ana = shop.ana.open_tab("/weave/{shop.rug}")
+    ana = shop.open_bench(shop.ana)
     ana.resize(width, height)
     for _ in 0..60 { step_and_look(ana, "pagedown", height) }
     expect ana.count(css(".run.tied")) == 60
@@ -56,7 +55,7 @@ test "on any screen, wherever she has scrolled to, nothing covers the run that s
   play(() => {
     (shop, (cy, cy_id)) = (open_long_rows(), invited("Cy", :designer))
     shop.assign(cy_id, shop.bea_id)
-    tab = cy.open_tab("/weave/{shop.rug}")
+    tab = shop.open_bench(cy)
     if has_notice {
       tab.set_network(:late_request(1s))
       tab.click("I've finished row 15")

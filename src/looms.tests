@@ -4,8 +4,7 @@ import ./account { signed_in }
 import ./main { play }
 import ./people { invited }
 import ./rug { seated_rug }
-import ./takeover { warnings_on }
-import ./workshop { Workshop, add_rug, open_workshop, plan_of }
+import ./workshop { Workshop, add_rug, open_workshop, plan_of, warnings_on }
 
 with scenarios
 
@@ -50,7 +49,7 @@ test "a new division waits for the next row, unless the loom is paused" with tes
     shop.assign(shop.ana_id, shop.bea_id, split: 4)
     expect shop.detail().progress.split == 4
     shop.set_paused(false)
-    expect shop.bea.open_tab("/weave/{shop.rug}").has_text(css(".alert"), "Check any knots")
+    expect shop.open_bench(shop.bea).has_text(css(".alert"), "Check any knots")
   })
 }
 
@@ -65,7 +64,7 @@ fn with_division_waiting() -> Workshop {
 test "replacing a weaver or renaming the loom in a pause leaves a division waiting" with test_tabs {
   play(() => {
     (shop, (cy, cy_id)) = (with_division_waiting(), invited("Cy"))
-    bea = shop.bea.open_tab("/weave/{shop.rug}")
+    bea = shop.open_bench(shop.bea)
     bea.press("right")
     shop.set_paused(true)
     shop.assign(cy_id, shop.bea_id)
@@ -74,6 +73,7 @@ test "replacing a weaver or renaming the loom in a pause leaves a division waiti
     _ = shop.dina.send(Server.looms.assign(shop.rug, renamed))
     shop.set_paused(false)
     expect shop.detail().seats.map(seat => seat.part.size()) == [4, 2]
+    wait(3s)
     expect warnings_on(bea).is_empty() and bea.count(css(".run.tied")) == 1
 
     shop.finish(cy)

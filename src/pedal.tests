@@ -5,10 +5,11 @@ import ../share/progress { Progress }
 import ../share/runs { Side }
 import ../site/src/hands_free { Voice }
 import ./account { signed_in }
-import ./bench { SilentVoice, current_run, open_benches }
 import ./main { play }
 import ./people { invited }
-import ./workshop { Workshop, garden, open_garden, open_workshop, plan_of, totals }
+import ./workshop {
+  SilentVoice, Workshop, current_run, garden, open_garden, open_workshop, plan_of, spoken, totals,
+}
 
 with scenarios, test_tabs
 
@@ -27,7 +28,7 @@ fn marked(shop: Workshop) -> Side? { shop.detail().progress.finished }
 test "a whole rug is woven with the pedal alone" {
   play(() => {
     shop = open_garden()
-    (ana, bea) = open_benches(shop)
+    (ana, bea) = shop.open_benches()
     tie_and_press(ana)
     expect current_run(ana) == "2 blue" and marked(shop) is none
     tie_and_press(ana)
@@ -50,7 +51,7 @@ test "a whole rug is woven with the pedal alone" {
 test "from the right, her last run is the one on the left" {
   play(() => {
     shop = open_garden()
-    (_, bea) = open_benches(shop)
+    (_, bea) = shop.open_benches()
     bea.click("From the right")
     expect current_run(bea) == "2 yellow"
     tie_and_press(bea)
@@ -62,18 +63,17 @@ test "from the right, her last run is the one on the left" {
 
 test "she hears that it's her last run, and then that she's waiting" with Voice = SilentVoice {} {
   play(() => {
-    (ana, _) = open_benches(open_garden())
+    (ana, _) = open_garden().open_benches()
     ana.click("Read aloud")
     weave_part(ana)
-    expect Voice.say.calls.map(call => Text(call.args.words))
-      == ["Row 1. 3 red, then 2 blue.", "2 blue. Last run.", "Waiting for Bea."]
+    expect spoken() == ["Row 1. 3 red, then 2 blue.", "2 blue. Last run.", "Waiting for Bea."]
   })
 }
 
 test "neither a tap on her last run nor a key in a dialog marks her part" {
   play(() => {
     shop = open_garden()
-    (ana, _) = open_benches(shop)
+    (ana, _) = shop.open_benches()
     for _ in 0..2 { ana.click(css("#run-1")) }
     expect current_run(ana) == "2 blue" and marked(shop) is none
     ana.click("Report unpicking")
@@ -92,7 +92,7 @@ test "neither a tap on her last run nor a key in a dialog marks her part" {
 test "Next does nothing while she waits, in a pause or on a finished rug" {
   play(() => {
     shop = open_garden()
-    (ana, _) = open_benches(shop)
+    (ana, _) = shop.open_benches()
     ana.press("pagedown")
     match each("waiting", "paused", "finished") {
       "waiting" => shop.finish(shop.ana)
@@ -112,7 +112,7 @@ test "a double press doesn't mark or step in the row that the first press brough
     (next_row, first_run) = each(("2R 2B", "2 blue"), ("2R B G", "1 blue"))
     shop = open_workshop(pattern: "4R\n{next_row}")
     shop.finish(shop.ana)
-    (_, bea) = open_benches(shop)
+    (_, bea) = shop.open_benches()
     bea.set_network(each(:ok, :late_request(1s), :late_reply(1s)))
     for _ in 0..4 {
       bea.press("pagedown")
@@ -129,7 +129,7 @@ test "a pedal that bounces as it brings her to her last run doesn't mark it" {
   play(() => {
     shop = open_garden()
     shop.finish(shop.ana)
-    (_, bea) = open_benches(shop)
+    (_, bea) = shop.open_benches()
     bea.press("pagedown")
     wait(each(30ms, 450ms))
     bea.press("pagedown")
@@ -144,7 +144,7 @@ test "a pedal that bounces as it brings her to her last run doesn't mark it" {
 test "Next marks half a second after it brought her to her last run, even if it has bounced" {
   play(() => {
     shop = open_garden()
-    (ana, _) = open_benches(shop)
+    (ana, _) = shop.open_benches()
     for gap in [300ms, 250ms] {
       ana.press("pagedown")
       expect marked(shop) is none
@@ -159,7 +159,7 @@ test "Next marks half a second after it brought her to her last run, even if it 
 test "as her partner's press brings a row, Next does nothing for two seconds" {
   play(() => {
     shop = open_garden()
-    (ana, _) = open_benches(shop)
+    (ana, _) = shop.open_benches()
     weave_part(ana)
     wait(3s)
     shop.finish(shop.bea)
@@ -178,13 +178,13 @@ test "a row that's added to a finished rug is new, and has no notice of an earli
   play(() => {
     shop = open_garden()
     shop.weave(2)
-    (ana, _) = open_benches(shop)
+    (ana, _) = shop.open_benches()
     ana.click("Read aloud")
     shop.unpick(shop.bea, 1)
     shop.withdraw(shop.bea)
     wait(5s)
     expect ana.has_text(css("main"), "was withdrawn")
-    times_spoken = Voice.say.calls.size
+    times_spoken = spoken().size
 
     shop.save(plan_of("{garden}\n10R\n5R 5B"))
     expect becomes_true(1s, () => current_run(ana) == "5 red")
@@ -192,7 +192,7 @@ test "a row that's added to a finished rug is new, and has no notice of an earli
     ana.press("pagedown")
     wait(3s)
     expect marked(shop) is none and ana.count(css(".alert")) == 0
-    expect Voice.say.calls[times_spoken..].map(call => Text(call.args.words)) == ["Row 3. 5 red."]
+    expect spoken()[times_spoken..] == ["Row 3. 5 red."]
     ana.press("pagedown")
     expect marked(shop) == Side.left
   })
@@ -211,7 +211,7 @@ test "a pedal that's held down stops at her last run, and after a mark does no m
   play(() => {
     shop = open_workshop(pattern: "4R RBCG\n".repeat(2))
     shop.finish(shop.ana)
-    (_, bea) = open_benches(shop)
+    (_, bea) = shop.open_benches()
     bea.key_down("pagedown")
     keep_holding(bea, "pagedown")
     expect current_run(bea) == "1 green" and shop.detail().progress.woven == 0
@@ -226,7 +226,7 @@ test "a pedal that's held down stops at her last run, and after a mark does no m
 test "a pedal that's held down as a row arrives never steps in that row" {
   play(() => {
     (shop, is_already_down) = (open_garden(), each(false, true))
-    (ana, _) = open_benches(shop)
+    (ana, _) = shop.open_benches()
     if is_already_down { ana.key_down("pagedown") }
     shop.unpick(shop.bea, 0)
     wait(500ms)
@@ -240,7 +240,7 @@ test "a mark from the pedal counts once, whatever the network does" {
   play(() => {
     shop = open_garden()
     shop.finish(shop.ana)
-    (_, bea) = open_benches(shop)
+    (_, bea) = shop.open_benches()
     bea.set_network(each(:lost_request(1), :lost_reply(1), :repeat(5s)))
     weave_part(bea)
     wait(45s)
@@ -252,7 +252,7 @@ test "a mark from the pedal counts once, whatever the network does" {
 test "a mark from the pedal that's overtaken by unpicking isn't counted, and she's told why" {
   play(() => {
     shop = open_garden()
-    (ana, _) = open_benches(shop)
+    (ana, _) = shop.open_benches()
     ana.set_network(:late_request(1s))
     weave_part(ana)
     shop.unpick(shop.bea, 0)
@@ -265,7 +265,7 @@ test "a mark from the pedal that's overtaken by unpicking isn't counted, and she
 test "Previous takes her mark back, and she's on the run that she had reached" {
   play(() => {
     (shop, previous) = (open_garden(), each("pageup", "left"))
-    (ana, _) = open_benches(shop)
+    (ana, _) = shop.open_benches()
     weave_part(ana)
     ana.press(previous)
     expect marked(shop) is none and current_run(ana) == "2 blue"
@@ -281,7 +281,7 @@ test "Previous takes her mark back, and she's on the run that she had reached" {
 test "a Previous that's doubled or held down only takes her mark back" {
   play(() => {
     shop = open_garden()
-    (ana, _) = open_benches(shop)
+    (ana, _) = shop.open_benches()
     weave_part(ana)
     wait(3s)
     if each(false, true) {
@@ -298,7 +298,7 @@ test "a Previous that's doubled or held down only takes her mark back" {
 test "in a pause Previous takes a mark back, and Next marks only once the loom resumes" {
   play(() => {
     shop = open_garden()
-    (ana, bea) = open_benches(shop)
+    (ana, bea) = shop.open_benches()
     weave_part(bea)
     tie_and_press(ana)
     shop.set_paused(true)
@@ -322,7 +322,7 @@ test "Previous takes back a mark that she found, unless she isn't offered that" 
       signed_in("admin").send(Server.people.set_role(cy_id, :admin))
     }
 
-    tab = cy.open_tab("/weave/{shop.rug}")
+    tab = shop.open_bench(cy)
     tab.press("pageup")
     expect (marked(shop) == Side.left) == is_admin and tab.count(css("[role=alert]")) == 0
   })
@@ -331,7 +331,7 @@ test "Previous takes back a mark that she found, unless she isn't offered that" 
 test "the history and the tally are the same from the pedal as from the buttons" {
   play(() => {
     (shop, has_pedal) = (open_garden(), each(false, true))
-    (ana, bea) = open_benches(shop)
+    (ana, bea) = shop.open_benches()
     for tab in [ana, bea] { tab.click(css("#run-1")) }
     for (tab, key, button) in [
       (ana, "pagedown", "I've finished row 1"),
@@ -352,7 +352,7 @@ test "the history and the tally are the same from the pedal as from the buttons"
 test "if Ana takes her mark back as Bea finishes, the first to arrive decides the row" {
   play(() => {
     (shop, is_ana_late) = (open_garden(), each(false, true))
-    (ana, bea) = open_benches(shop)
+    (ana, bea) = shop.open_benches()
     weave_part(ana)
     tie_and_press(bea)
     wait(3s)
@@ -373,7 +373,7 @@ test "if Ana takes her mark back as Bea finishes, the first to arrive decides th
 
 test "the hint tells of both keys, even on a phone" {
   play(() => {
-    (ana, _) = open_benches(open_garden())
+    (ana, _) = open_garden().open_benches()
     ana.resize(390, 800)
     for hint in [
       "Next (Page Down or right arrow) steps on, and on your last run marks your part finished.",
@@ -406,7 +406,7 @@ test "the pedal still works after she has tapped something that's then disabled 
 test "a key doesn't reach the loom from a dialog whose button was disabled under the focus" {
   play(() => {
     shop = open_workshop(pattern: "4R\n4B")
-    (ana, _) = open_benches(shop)
+    (ana, _) = shop.open_benches()
     ana.click("Report unpicking")
     ana.focus("Move us both back")
     shop.unpick(shop.bea, 0)
@@ -418,7 +418,7 @@ test "a key doesn't reach the loom from a dialog whose button was disabled under
 test "a key doesn't move her from her last run while her mark is on its way" {
   play(() => {
     shop = open_garden()
-    (ana, _) = open_benches(shop)
+    (ana, _) = shop.open_benches()
     ana.set_network(:late_request(1s))
     weave_part(ana)
     ana.press("pageup")
@@ -448,7 +448,7 @@ fn use_account_menu(tab: BrowserTab, way_out: Str) {
 test "the pedal still works after she has opened and closed the account menu" {
   play(() => {
     (shop, way_out) = (open_garden(), each("escape", "avatar", "outside"))
-    (ana, _) = open_benches(shop)
+    (ana, _) = shop.open_benches()
     use_account_menu(ana, way_out)
     ana.press("pagedown")
     expect current_run(ana) == "2 blue"
@@ -466,7 +466,7 @@ test "both keys work wherever the focus is" {
   play(() => {
     (shop, (cy, cy_id)) = (open_garden(), invited("Cy", :designer))
     shop.assign(cy_id, shop.bea_id)
-    tab = cy.open_tab("/weave/{shop.rug}")
+    tab = shop.open_bench(cy)
     tab.set_network(:late_request(1s))
     tab.click("I've finished row 1")
     shop.unpick(shop.bea, 0)
@@ -487,7 +487,7 @@ test "both keys work wherever the focus is" {
 test "no key reaches the loom while the menu or a dialog is open, or from another screen" {
   play(() => {
     shop = open_workshop(pattern: "RBC 3G")
-    (ana, _) = open_benches(shop)
+    (ana, _) = shop.open_benches()
     ana.press("pagedown")
     away = each("Your account", "Report unpicking", "Weaver's Place")
     ana.click(away)
@@ -501,7 +501,7 @@ test "no key reaches the loom while the menu or a dialog is open, or from anothe
 
 test "an arrow with Alt, Ctrl, Command or Shift is left to the browser" {
   play(() => {
-    (ana, _) = open_benches(open_garden())
+    (ana, _) = open_garden().open_benches()
     ana.press("{each("alt", "ctrl", "meta", "shift")}+right")
     expect current_run(ana) == "3 red"
   })

@@ -43,7 +43,7 @@ test "the row on the loom changes only in a pause, and an earlier press is then 
     shop.save(plan_of("4R\n4G"))
     shop.set_paused(false)
     expect shop.ana.send(press) fails e and e.message.contains("has just changed row 2")
-    expect shop.ana.open_tab("/weave/{shop.rug}").has_text(css(".alert"), "has changed row 2")
+    expect shop.open_bench(shop.ana).has_text(css(".alert"), "has changed row 2")
 
     shop.finish(shop.ana)
     shop.set_paused(true)

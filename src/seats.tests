@@ -60,7 +60,7 @@ test "her screen says what she can't do, and doesn't offer it" with test_tabs {
     shop.finish(shop.ana)
     shop.assign(cy_id, shop.bea_id)
     shop.set_paused(each(false, true))
-    tab = cy.open_tab("/weave/{shop.rug}")
+    tab = shop.open_bench(cy)
     expect tab.is_visible("I pressed too soon") and tab.is_visible("Report unpicking")
     signed_in("admin").send(Server.people.set_role(cy_id, :admin))
     wait(3s)

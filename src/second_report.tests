@@ -2,7 +2,7 @@
 import test_tabs { BrowserTab, css }
 import server/scenarios { kill, start, wait }
 import ./main { play }
-import ./workshop { Workshop, long_rug, open_workshop, plan_of, totals }
+import ./workshop { Workshop, long_rug, open_workshop, plan_of, totals, warnings_in_dialog }
 
 with scenarios, test_tabs
 
@@ -19,14 +19,6 @@ fn change_row(shop: Workshop, number: Size, row: Str) {
   var changed = long_rug
   changed[number - 1] = row
   shop.save(plan_of(changed.join("\n")))
-}
-
-// Opens her dialog, and closes it again.
-pub fn warnings_in_dialog(tab: BrowserTab) -> List<Text> {
-  tab.click("Report unpicking")
-  warnings = tab.texts(css("dialog .alert.warning"))
-  tab.click("Close")
-  warnings
 }
 
 test "she's warned of a report until its row is finished, though the designer has changed it" {
@@ -46,7 +38,7 @@ test "she's warned of a report until its row is finished, though the designer ha
       start([])
     }
 
-    bea = shop.bea.open_tab("/weave/{shop.rug}")
+    bea = shop.open_bench(shop.bea)
     expect warnings_in_dialog(bea) == [already_reported]
     expect shop.detail().progress.woven == 2
     expect totals(shop.dina) == ["Ana 15, 5, 10", "Bea 15, 5, 10"]
@@ -66,7 +58,7 @@ test "a row that has only been changed isn't said to have been reported" {
     shop.set_paused(true)
     change_row(shop, 4, "4G 6Y")
     shop.set_paused(false)
-    bea = shop.bea.open_tab("/weave/{shop.rug}")
+    bea = shop.open_bench(shop.bea)
     expect bea.has_text(css("main"), "The designer has changed row 4.")
     expect warnings_in_dialog(bea).is_empty()
   })

@@ -2,11 +2,9 @@
 import test_tabs { css }
 import server/scenarios { wait }
 import ../site/src/hands_free { Voice }
-import ./bench { SilentVoice }
 import ./main { play }
 import ./model { Few, Model, Step, open_loom }
-import ./second_report { warnings_in_dialog }
-import ./workshop { open_workshop, plan_of }
+import ./workshop { SilentVoice, open_workshop, plan_of, spoken, warnings_in_dialog, warnings_on }
 
 with scenarios, test_tabs
 
@@ -16,7 +14,7 @@ test "she's told of her partner's unpicking in a pause, and again if she goes to
     shop.weave(3)
     shop.set_paused(true)
     shop.unpick(shop.ana, 1)
-    bea = shop.bea.open_tab("/weave/{shop.rug}")
+    bea = shop.open_bench(shop.bea)
     expect bea.is_visible("Unpicking was reported. You both start row 3 again.")
     bea.click("Report unpicking")
     expect bea.has_text(css("form"), "Unpicking back to row 3 has already been reported.")
@@ -29,7 +27,7 @@ test "she's told if the row that she was tying is removed" {
     shop.weave(1)
     shop.set_paused(true)
     shop.save(plan_of("4R"))
-    bea = shop.bea.open_tab("/weave/{shop.rug}")
+    bea = shop.open_bench(shop.bea)
     expect bea.has_text(css("main"), "The designer has removed row 2.")
   })
 }
@@ -40,20 +38,20 @@ test "a row that's added to a finished rug isn't said to have changed" {
     shop.weave(1)
     shop.assign(shop.ana_id, shop.bea_id, split: 1)
     shop.save(plan_of("4R\n4B"))
-    expect shop.bea.open_tab("/weave/{shop.rug}").count(css(".alert")) == 0
+    expect shop.open_bench(shop.bea).count(css(".alert")) == 0
   })
 }
 
 test "she hears each unpicking of a row, and not just the first" with Voice = SilentVoice {} {
   play(() => {
     shop = open_workshop()
-    shop.ana.open_tab("/weave/{shop.rug}").click("Read aloud")
+    shop.open_bench(shop.ana).click("Read aloud")
     for _ in 0..2 {
       shop.unpick(shop.bea, 0)
       wait(3s)
     }
 
-    expect Voice.say.calls.count(call => call.args.words.contains("again")) == 2
+    expect spoken().count(words => words.contains("again")) == 2
   })
 }
 
@@ -103,20 +101,20 @@ test "Ana has just the warnings and the buttons that the model has for her" (mov
   set_time_limit(5m)
   play(() => {
     var loom = open_loom(), model = Model {}
-    ana = loom.shop.ana.open_tab("/weave/{loom.shop.rug}")
+    ana = loom.shop.open_bench(loom.shop.ana)
     ana.click("Read aloud")
     for drawn in moves.flat_map(steps_of) {
       step: Step = if drawn is :assign(_, _, knots) { :assign(:ana, :bea, knots) } else { drawn }
-      (rows_begun, times_spoken) = (model.rows_begun, Voice.say.calls.size)
+      (rows_begun, times_spoken) = (model.rows_begun, spoken().size)
       loom.take_step(edit model, step)
       wait(3s)
 
       warning =
         [expected_news_of_withdrawal(model), expected_warning(model)].filter_map(it => it).join(" ")
-      shown = ana.texts(css(".alert.warning")).filter(text => not text.contains("has paused"))
+      shown = warnings_on(ana).filter(text => not text.contains("has paused"))
       expect shown.join(" ") == warning
       if model.rows_begun > rows_begun {
-        expect Voice.say.calls[times_spoken..].any(call => call.args.words.contains(warning))
+        expect spoken()[times_spoken..].any(words => words.contains(warning))
       }
 
       loom.refresh_screens(edit model)

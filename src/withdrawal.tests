@@ -6,13 +6,11 @@ import ../share/progress { Progress }
 import ../share/yarns { position }
 import ../site/src/hands_free { Voice }
 import ./account { signed_in }
-import ./bench { SilentVoice, open_benches }
 import ./looms { Seating }
 import ./main { play }
 import ./people { invited }
-import ./takeover { warnings_on }
 import ./weaving
-import ./workshop { Workshop, open_workshop, plan_of, stripes }
+import ./workshop { SilentVoice, Workshop, open_workshop, plan_of, spoken, stripes, warnings_on }
 
 with scenarios
 
@@ -163,7 +161,7 @@ test "only her screen offers it, and says where they'd return to" with test_tabs
     )
     shop = open_workshop(pattern: stripes)
     shop.weave(woven)
-    (ana, bea) = open_benches(shop)
+    (ana, bea) = shop.open_benches()
     bea.click("Report unpicking")
     bea.type("Finished rows taken out", "2")
     bea.click("Move us both back")
@@ -186,7 +184,7 @@ test "a weaver whose mark comes back is told too, each time"
     shop = open_workshop(pattern: stripes)
     shop.weave(2)
     shop.finish(shop.ana)
-    (ana, _) = open_benches(shop)
+    (ana, _) = shop.open_benches()
     ana.click("Read aloud")
     news = "{withdrawn} You're both on row 3."
     for times in 1..=2 {
@@ -197,10 +195,11 @@ test "a weaver whose mark comes back is told too, each time"
       ana.set_network(:ok)
       wait(45s)
       expect warnings_on(ana) == [news]
-      expect Voice.say.calls.count(call => call.args.words == "{news} Waiting for Bea.") == times
+      expect spoken().count(words => words == "{news} Waiting for Bea.") == times
     }
 
     shop.finish(shop.bea)
+    wait(3s)
     expect warnings_on(ana).is_empty()
   })
 }
@@ -213,7 +212,7 @@ test "the row's other warnings come back with it" with test_tabs {
     shop.assign(shop.bea_id, shop.ana_id, split: 2)
     shop.unpick(shop.bea, 1)
     shop.withdraw(shop.bea)
-    (ana, _) = open_benches(shop)
+    (ana, _) = shop.open_benches()
     for words in [
       withdrawn,
       "has paused",
@@ -229,7 +228,7 @@ test "she's back on her run, and hears of it once" with test_tabs, Voice = Silen
   play(() => {
     shop = open_workshop(pattern: "6R\nRBG 3Y")
     shop.weave(1)
-    (ana, _) = open_benches(shop)
+    (ana, _) = shop.open_benches()
     ana.press("right")
     ana.click("Read aloud")
     shop.unpick(shop.bea, 1)
@@ -237,7 +236,7 @@ test "she's back on her run, and hears of it once" with test_tabs, Voice = Silen
     shop.withdraw(shop.bea)
     wait(3s)
     ana.press("right")
-    expect Voice.say.calls.map(call => Text(call.args.words)) == [
+    expect spoken() == [
       "1 blue.",
       "Unpicking was reported. You both start row 1 again. 3 red.",
       "{withdrawn} You're both on row 2. 1 blue.",

@@ -1,8 +1,11 @@
-// What the scenes share: patterns, a workshop and its people, and ways to read their tally.
+// What the scenes share: patterns, a workshop and its people, and ways to read their tally and
+// their screens.
 import calls { Edit }
+import test_tabs { BrowserTab, css }
 import time { Date }
 import server/scenarios { TestClient, anonymous, checkpoint, move_clock }
 import ../share/yarns { usual_yarns }
+import ../site/src/hands_free { Voice }
 import ./account { mailed_code, signed_in }
 import ./history
 import ./looms { Seating }
@@ -169,3 +172,36 @@ pub fn by_rug(viewer: TestClient, first: Str = "03-01", last: Str = "03-31") -> 
 }
 
 fn figures_in(line: Line) -> Text { "{line.tied}, {line.unpicked}, {line.net}" }
+
+// ## A weaver's screen
+
+pub fn Workshop.open_bench(self, weaver: TestClient) -> BrowserTab {
+  weaver.open_tab("/weave/{@rug}")
+}
+
+// Ana's, and then Bea's.
+pub fn Workshop.open_benches(self) -> (BrowserTab, BrowserTab) {
+  (@open_bench(@ana), @open_bench(@bea))
+}
+
+// These read her screen as it is. A test waits first if someone else's change has to reach it.
+pub fn runs_on(tab: BrowserTab) -> Text { tab.texts(css(".run .words")).join(", ") }
+pub fn current_run(tab: BrowserTab) -> Text { tab.texts(css(".run[aria-current] .words")).join("") }
+pub fn warnings_on(tab: BrowserTab) -> List<Text> { tab.texts(css(".alert.warning")) }
+
+// Opens her dialog, and closes it again.
+pub fn warnings_in_dialog(tab: BrowserTab) -> List<Text> {
+  tab.click("Report unpicking")
+  warnings = tab.texts(css("dialog .alert.warning"))
+  tab.click("Close")
+  warnings
+}
+
+// A test that says `with Voice = SilentVoice {}` can ask what has been `spoken`.
+pub data SilentVoice {}
+
+pub SilentVoice is Voice {
+  fn say(self, _words: Str) {}
+}
+
+pub fn spoken() -> List<Text> { Voice.say.calls.map(call => Text(call.args.words)) }
