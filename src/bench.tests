@@ -206,6 +206,16 @@ test "a weaver's place in the row lasts through a reload, and not into the next 
   })
 }
 
+test "a bookmark that an earlier release left on her device still opens" {
+  play(() => {
+    shop = open_workshop()
+    bea = shop.open_bench(shop.bea)
+    bea.store(:local, "bookmark-{shop.rug}", `{"turn":0,"knot":10,"is_from_right":true}`)
+    bea.reload()
+    expect runs_on(bea) == "1 red, 4 cream, 2 blue" and current_run(bea) == "4 cream"
+  })
+}
+
 test "paging down a paused screen doesn't move her place" {
   play(() => {
     shop = open_workshop()

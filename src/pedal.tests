@@ -9,6 +9,7 @@ import ./main { play }
 import ./people { invited }
 import ./workshop {
   SilentVoice, Workshop, current_run, garden, open_garden, open_workshop, plan_of, spoken, totals,
+  warnings_on,
 }
 
 with scenarios, test_tabs
@@ -58,6 +59,26 @@ test "from the right, her last run is the one on the left" {
     expect current_run(bea) == "3 green" and marked(shop) is none
     tie_and_press(bea)
     expect marked(shop) == Side.right
+  })
+}
+
+test "if she changes direction she stays on her run, and the next row begins from that side" {
+  play(() => {
+    shop = open_workshop(pattern: "RBCGY 5N\n".repeat(2))
+    ana = shop.open_bench(shop.ana)
+    ana.press("pagedown")
+    ana.click("From the right")
+    expect current_run(ana) == "1 blue"
+    expect ana.texts(css(".run.tied .words")) == ["1 yellow", "1 green", "1 cream"]
+    ana.press("pagedown")
+    expect current_run(ana) == "1 red"
+    wait(1s)
+    ana.press("pagedown")
+    expect marked(shop) == Side.left
+
+    shop.finish(shop.bea)
+    wait(1s)
+    expect ana.texts(css("h1")) == ["Row 2 of 2"] and current_run(ana) == "1 yellow"
   })
 }
 
@@ -195,6 +216,30 @@ test "a row that's added to a finished rug is new, and has no notice of an earli
     expect spoken()[times_spoken..] == ["Row 3. 5 red."]
     ana.press("pagedown")
     expect marked(shop) == Side.left
+  })
+}
+
+test "a row that's added after a withdrawal has finished the rug in a pause waits for Resume" {
+  play(() => {
+    shop = open_garden()
+    shop.weave(2)
+    shop.unpick(shop.ana, 1)
+    ana = shop.open_bench(shop.ana)
+    shop.set_paused(true)
+    shop.withdraw(shop.ana)
+    expect shop.detail().stage is :finished
+    shop.save(plan_of("{garden}\n10R"))
+    expect becomes_true(2s, () => ana.texts(css("h1")) == ["Row 3 of 3"])
+    expect warnings_on(ana)
+      == ["The designer has paused this loom. Your place is kept, but this row may change."]
+    tie_and_press(ana)
+    expect marked(shop) is none
+
+    shop.set_paused(false)
+    wait(1s)
+    ana.press("pagedown")
+    expect marked(shop) == Side.left
+    expect totals(shop.dina) == ["Ana 15, 0, 15", "Bea 10, 0, 10"]
   })
 }
 

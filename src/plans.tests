@@ -99,6 +99,22 @@ test "mirrors can be undone a minute later, latest first, until she types" with 
   })
 }
 
+test "an example and its counts are undone one at a time, back to no pattern" with test_tabs {
+  play(() => {
+    tab = invited("Dina", :designer).0.open_tab("/rugs/new")
+    tab.click("Use an example")
+    in_letters = tab.value("Pattern")
+    expect in_letters.lines()[0] == "N".repeat(35) and not tab.is_visible("Use an example")
+    tab.click("Write with counts")
+    expect tab.value("Pattern").lines()[0] == "35N"
+    tab.click("Undo")
+    expect tab.value("Pattern") == in_letters and tab.is_visible("That has been undone.")
+    tab.click("Undo")
+    expect tab.value("Pattern") == ""
+    expect not tab.is_visible("Undo") and tab.is_visible("Use an example")
+  })
+}
+
 test "undoing a mirror doesn't throw away the rows that she has typed since" with test_tabs {
   play(() => {
     tab = begin_rug("RG")

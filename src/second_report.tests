@@ -2,7 +2,9 @@
 import test_tabs { BrowserTab, css }
 import server/scenarios { kill, start, wait }
 import ./main { play }
-import ./workshop { Workshop, long_rug, open_workshop, plan_of, totals, warnings_in_dialog }
+import ./workshop {
+  Workshop, long_rug, open_workshop, plan_of, runs_on, totals, warnings_in_dialog, warnings_on,
+}
 
 with scenarios, test_tabs
 
@@ -61,5 +63,44 @@ test "a row that has only been changed isn't said to have been reported" {
     bea = shop.open_bench(shop.bea)
     expect bea.has_text(css("main"), "The designer has changed row 4.")
     expect warnings_in_dialog(bea).is_empty()
+  })
+}
+
+test "only the row that the latest report brought them to warns" {
+  play(() => {
+    shop = with_three_woven()
+    shop.unpick(shop.ana, 1)
+    shop.unpick(shop.bea, 1)
+    ana = shop.open_bench(shop.ana)
+    expect warnings_in_dialog(ana) == [
+      "Unpicking back to row 2 has already been reported. Only go on if more has come out since.",
+    ]
+
+    shop.weave(1)
+    wait(3s)
+    expect ana.texts(css("h1")) == ["Row 3 of 5"]
+    expect warnings_on(ana).is_empty() and warnings_in_dialog(ana).is_empty()
+    expect totals(shop.dina) == ["Ana 20, 10, 10", "Bea 20, 10, 10"]
+  })
+}
+
+test "withdrawing a second report brings back a changed row, and the first report's warning" {
+  play(() => {
+    shop = with_three_woven()
+    shop.unpick(shop.ana, 1)
+    shop.set_paused(true)
+    change_row(shop, 3, "4R 6B")
+    shop.set_paused(false)
+    shop.unpick(shop.bea, 1)
+    shop.withdraw(shop.bea)
+    ana = shop.open_bench(shop.ana)
+    expect runs_on(ana) == "4 red, 1 blue"
+    expect warnings_on(ana) == [
+      "The latest report of unpicking was withdrawn. You're both on row 3.",
+      "The designer has changed row 3. Check any knots that you'd already tied in it.",
+    ]
+
+    expect warnings_in_dialog(ana) == [already_reported]
+    expect totals(shop.dina) == ["Ana 15, 5, 10", "Bea 15, 5, 10"]
   })
 }
