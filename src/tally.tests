@@ -4,7 +4,9 @@ import server/scenarios { TestClient, anonymous, kill, start }
 import ./main { play, play_in }
 import ./people { invited }
 import ./plans
-import ./workshop { by_rug, date, open_uneven, plan_of, second_bea, stripes, totals, with_four_rugs, with_two_beas }
+import ./workshop {
+  by_rug, date, open_uneven, plan_of, second_bea, stripes, totals, with_four_rugs, with_two_beas,
+}
 
 with scenarios
 

@@ -1,13 +1,14 @@
 // What a weaver keeps open beside the loom. It's made to be read at arm's length.
 import icons { Icon }
 import ../../src/history
-import ../../src/weaving { Bench, Turn }
+import ../../src/weaving { Bench }
 import ./bookmark { bookmark }
 import ./close_up { CloseUp }
 import ./hands_free { ReadAloudButton }
 import ./history_list { HistoryList }
 import ./layout { Shell }
-import ./pedal { is_new_part, pedal, rest }
+import ./pedal { pedal }
+import ./rests { rest_timers }
 import ./run_list { RunList }
 import ./unpick_dialog { UnpickButton }
 import ./warnings { warnings_for }
@@ -16,16 +17,8 @@ view BenchScreen(id: Text) at "/weave/{id}" in Shell {
   live bench = await Server.weaving.bench(id)
   live entries = await Server.history.latest(id)
   live place = bookmark(@bench)
-  live turn = @bench.turn
-  var ready_for = @bench.turn
-  live keys = pedal(@bench, @place, @ready_for)
-
-  task rest_after_new_turn {
-    restart on @turn
-
-    await sleep(rest)
-    @ready_for = @turn
-  }
+  live rests = rest_timers(@bench.turn)
+  live keys = pedal(@bench, @place, @rests)
 
   <div class="stack bench" on.mount={@keys.listen()}>
     <title>{@bench.title}</title>
@@ -37,10 +30,10 @@ view BenchScreen(id: Text) at "/weave/{id}" in Shell {
       </div>
     </header>
     // The news takes its place once it's pressed, so a second tap lands on no other button.
-    <WithdrawOffer bench={@bench} ready_for={@ready_for}/>
+    <WithdrawOffer bench={@bench} rests={@rests}/>
     <News bench={@bench}/>
     if @bench.stage is :weaving {
-      <HerPart bench={@bench} place={@place} ready_for={@ready_for}/>
+      <HerPart bench={@bench} place={@place} rests={@rests}/>
     }
     if @bench.stage is :paused and @bench.progress.finished == @bench.turn.side {
       <div class="row partner"><HerMark bench={@bench}/></div>
@@ -80,23 +73,23 @@ view News(bench: Bench) {
   }
 }
 
-view HerPart(bench: Bench, place: bookmark, ready_for: Turn) {
+view HerPart(bench: Bench, place: bookmark, rests: rest_timers) {
   live turn = bench.turn
 
   task show_new_row {
     restart on @turn
 
-    if is_new_part(ready_for, @turn) { Window.scroll_into_view("bench-top") }
+    if rests.is_part_new { Window.scroll_into_view("bench-top") }
   }
 
   <div class="stack">
-    <RunList bench={bench} place={place} is_resting={ready_for != @turn}/>
-    <FinishBar bench={bench} ready_for={ready_for}/>
+    <RunList bench={bench} place={place} rests={rests}/>
+    <FinishBar bench={bench} rests={rests}/>
   </div>
 }
 
 // This appears as her report's dialog closes, so it rests too.
-view WithdrawOffer(bench: Bench, ready_for: Turn) {
+view WithdrawOffer(bench: Bench, rests: rest_timers) {
   woven = bench.woven_before_report else return
 
   <div class="row">
@@ -108,15 +101,15 @@ view WithdrawOffer(bench: Bench, ready_for: Turn) {
       }
     </p>
     <button
-      disabled={ready_for != bench.turn}
-      on.click={await Server.weaving.withdraw(bench.id, ready_for)}
+      disabled={rests.ignores_tap}
+      on.click={await Server.weaving.withdraw(bench.id, bench.turn)}
     >
       <Icon name={icons.undo_2}/>"Withdraw my report"
     </button>
   </div>
 }
 
-view FinishBar(bench: Bench, ready_for: Turn) {
+view FinishBar(bench: Bench, rests: rest_timers) {
   live turn = bench.turn
   live row = bench.progress.woven + 1
   live is_waiting = bench.progress.finished == @turn.side
@@ -124,8 +117,8 @@ view FinishBar(bench: Bench, ready_for: Turn) {
   <button
     class="finish"
     class.primary={not @is_waiting}
-    disabled={@is_waiting or ready_for != @turn}
-    on.click={await Server.weaving.finish(bench.id, ready_for)}
+    disabled={@is_waiting or rests.ignores_tap}
+    on.click={await Server.weaving.finish(bench.id, bench.turn)}
   >
     if @is_waiting {
       <Icon name={icons.hourglass}/>"Waiting for {bench.partner}"

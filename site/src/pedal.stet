@@ -2,20 +2,8 @@
 import browser
 import ../../src/weaving { Bench, Turn }
 import ./bookmark { bookmark }
+import ./rests { rest_timers }
 import ./run_list { bring_into_view }
-
-// When the second weaver finishes, the next row arrives at once. The other half of a double press
-// would mark that row, or move her along it, so the buttons and the pedal rest for this long first.
-// They also rest after she takes her mark back.
-pub const rest = 2s
-
-// The other half of the press that brought her to her last run comes within this long.
-const bounce = 500ms
-
-// Whether the part on her screen has arrived since the last rest ended.
-pub fn is_new_part(ready_for: Turn, turn: Turn) -> Bool {
-  (ready_for.number, ready_for.side) != (turn.number, turn.side)
-}
 
 type Key = next | previous
 
@@ -30,12 +18,10 @@ fn pedal_key(event: KeyboardEvent) -> Key? {
   }
 }
 
-// `ready_for` is the latest turn whose rest is over.
-pub helper pedal(bench: Bench, place: bookmark, ready_for: Turn) {
+pub helper pedal(bench: Bench, place: bookmark, rests: rest_timers) {
   var stepping_in: Turn? = none  // If the latest press was a step, this is its turn.
 
   live is_sending = mark.running or take_back.running
-  live is_resting = settle.running or is_new_part(ready_for, bench.turn)
 
   // The focus may be outside her bench, as on the top bar, so this hears the whole page.
   pub fn listen() { document.on_keydown(event => press(event), capture: true) }
@@ -53,10 +39,10 @@ pub helper pedal(bench: Bench, place: bookmark, ready_for: Turn) {
 
     @stepping_in = none
     if key is :next and place.is_on_last_run {
-      if ready_for == bench.turn and not wait_out_bounce.running { mark(ready_for) }
+      if not rests.ignores_marking_key { mark() }
     } else if key is :previous and bench.progress.finished == bench.turn.side {
-      if bench.may_take_back { take_back(bench.turn) }
-    } else if place.can_move and not @is_sending and not @is_resting {
+      if bench.may_take_back { take_back() }
+    } else if place.can_move and not @is_sending and not rests.ignores_stepping_key {
       @stepping_in = bench.turn
       step(key)
     }
@@ -66,34 +52,20 @@ pub helper pedal(bench: Bench, place: bookmark, ready_for: Turn) {
     index = place.tied + (if key is :next { 1 } else { -1 })
     place.move_to(index)
     bring_into_view(index)
-    if index == place.runs.size - 1 { wait_out_bounce() }
+    if index == place.runs.size - 1 { rests.after_step_to_last_run() }
   }
 
-  // Next doesn't mark while this runs.
-  action wait_out_bounce() {
-    restart if running
-
-    await sleep(bounce)
-  }
-
-  action mark(turn: Turn) {
+  action mark() {
     skip if running
 
-    await Server.weaving.finish(bench.id, turn)
-    settle()
+    await Server.weaving.finish(bench.id, bench.turn)
+    rests.after_saved_key()
   }
 
-  action take_back(turn: Turn) {
+  action take_back() {
     skip if running
 
-    await Server.weaving.take_back(bench.id, turn)
-    settle()
-  }
-
-  // No key steps while this runs.
-  action settle() {
-    restart if running
-
-    await sleep(rest)
+    await Server.weaving.take_back(bench.id, bench.turn)
+    rests.after_saved_key()
   }
 }

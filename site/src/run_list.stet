@@ -4,8 +4,9 @@ import notices
 import ../../src/weaving { Bench }
 import ./bookmark { bookmark }
 import ./parts { Swatch, knots_text }
+import ./rests { rest_timers }
 
-pub view RunList(bench: Bench, place: bookmark, is_resting: Bool) {
+pub view RunList(bench: Bench, place: bookmark, rests: rest_timers) {
   <div class="row">
     <hgroup class="grow">
       <h2>"Your part: {knots_text(bench.part)}, on the {bench.turn.side.name}"</h2>
@@ -18,14 +19,14 @@ pub view RunList(bench: Bench, place: bookmark, is_resting: Bool) {
     <div class="segmented" role="group" aria-label="Direction">
       <button
         aria-pressed={not place.is_from_right}
-        disabled={is_resting}
+        disabled={rests.ignores_tap}
         on.click={place.start_from(false)}
       >
         <Icon name={icons.arrow_right}/>"From the left"
       </button>
       <button
         aria-pressed={place.is_from_right}
-        disabled={is_resting}
+        disabled={rests.ignores_tap}
         on.click={place.start_from(true)}
       >
         <Icon name={icons.arrow_left}/>"From the right"
@@ -41,7 +42,7 @@ pub view RunList(bench: Bench, place: bookmark, is_resting: Bool) {
           class="plain run"
           class.tied={index < place.tied}
           aria-current={if index == place.tied { "step" }}
-          disabled={is_resting}
+          disabled={rests.ignores_tap}
           on.click={
             place.move_to(index)
             Window.scroll_into_view("run-{index}")
