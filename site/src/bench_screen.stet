@@ -2,11 +2,12 @@
 import icons { Icon }
 import ../../src/history
 import ../../src/weaving { Bench }
-import ./bookmark { bookmark }
+import ./bookmark { stored_bookmark }
 import ./close_up { CloseUp }
 import ./hands_free { ReadAloudButton }
 import ./history_list { HistoryList }
 import ./layout { Shell }
+import ./parts { is_her_part_marked }
 import ./pedal { pedal }
 import ./rests { rest_timers }
 import ./run_list { RunList }
@@ -16,16 +17,16 @@ import ./warnings { warnings_for }
 view BenchScreen(id: Text) at "/weave/{id}" in Shell {
   live bench = await Server.weaving.bench(id)
   live entries = await Server.history.latest(id)
-  live place = bookmark(@bench)
+  live bookmark = stored_bookmark(@bench)
   live rests = rest_timers(@bench.turn)
-  live keys = pedal(@bench, @place, @rests)
+  live keys = pedal(@bench, @bookmark, @rests)
 
   <div class="stack bench" on.mount={@keys.listen()}>
     <title>{@bench.title}</title>
     <header id="bench-top" class="row">
       <Heading bench={@bench}/>
       <div class="row">
-        <ReadAloudButton bench={@bench} place={@place}/>
+        <ReadAloudButton bench={@bench} bookmark={@bookmark}/>
         if @bench.may_unpick { <UnpickButton bench={@bench}/> }
       </div>
     </header>
@@ -33,12 +34,12 @@ view BenchScreen(id: Text) at "/weave/{id}" in Shell {
     <WithdrawOffer bench={@bench} rests={@rests}/>
     <News bench={@bench}/>
     if @bench.stage is :weaving {
-      <HerPart bench={@bench} place={@place} rests={@rests}/>
+      <HerPart bench={@bench} bookmark={@bookmark} rests={@rests}/>
     }
-    if @bench.stage is :paused and @bench.progress.finished == @bench.turn.side {
+    if @bench.stage is :paused and is_her_part_marked(@bench) {
       <div class="row partner"><HerMark bench={@bench}/></div>
     }
-    <CloseUp bench={@bench} run={@place.runs.get(@place.tied)}/>
+    <CloseUp bench={@bench} run={@bookmark.runs.get(@bookmark.tied)}/>
     <HistoryList entries={@entries}/>
   </div>
 }
@@ -73,7 +74,7 @@ view News(bench: Bench) {
   }
 }
 
-view HerPart(bench: Bench, place: bookmark, rests: rest_timers) {
+view HerPart(bench: Bench, bookmark: stored_bookmark, rests: rest_timers) {
   live turn = bench.turn
 
   task show_new_row {
@@ -83,7 +84,7 @@ view HerPart(bench: Bench, place: bookmark, rests: rest_timers) {
   }
 
   <div class="stack">
-    <RunList bench={bench} place={place} rests={rests}/>
+    <RunList bench={bench} bookmark={bookmark} rests={rests}/>
     <FinishBar bench={bench} rests={rests}/>
   </div>
 }
@@ -110,9 +111,8 @@ view WithdrawOffer(bench: Bench, rests: rest_timers) {
 }
 
 view FinishBar(bench: Bench, rests: rest_timers) {
-  live turn = bench.turn
   live row = bench.progress.woven + 1
-  live is_waiting = bench.progress.finished == @turn.side
+  live is_waiting = is_her_part_marked(bench)
 
   <button
     class="finish"
@@ -132,7 +132,9 @@ view FinishBar(bench: Bench, rests: rest_timers) {
     } else if bench.progress.finished is not none {
       <span class="status success">"{bench.partner} has finished, and is waiting for you."</span>
     } else {
-      <span class="status">"{bench.partner} is weaving the {@turn.side.other().name} part."</span>
+      <span class="status">
+        "{bench.partner} is weaving the {bench.turn.side.other().name} part."
+      </span>
     }
   </div>
 }

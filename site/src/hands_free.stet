@@ -5,7 +5,7 @@ import router
 import tab
 import ../../share/runs { Run }
 import ../../src/weaving { Bench }
-import ./bookmark { bookmark }
+import ./bookmark { stored_bookmark }
 import ./warnings { warnings_for }
 
 // This is a port so that a test can hear what's said.
@@ -26,9 +26,9 @@ pub BrowserVoice is Voice {
   }
 }
 
-pub view ReadAloudButton(bench: Bench, place: bookmark) {
+pub view ReadAloudButton(bench: Bench, bookmark: stored_bookmark) {
   var is_on = false
-  live words = announcement(bench, place.runs, place.tied)
+  live words = announcement(bench, bookmark.runs, bookmark.tied)
   live turn = bench.turn
 
   // These may find her partway through her runs, or waiting. She then hears them once, and not at

@@ -5,7 +5,7 @@ import ../../src/rugs { RugCard }
 import ../../src/weaving { Bench }
 import ./drawing { Thumbnail }
 import ./layout { Shell }
-import ./parts { RowsWoven, StageBadge }
+import ./parts { RowsWoven, StageBadge, is_her_part_marked }
 
 view HomeScreen() at "/" in Shell {
   live benches = await Server.weaving.mine()
@@ -45,7 +45,7 @@ view BenchTile(bench: Bench) {
       <p class="muted">
         match bench.progress.finished {
           none => "On the {bench.turn.side.name}, with {bench.partner}"
-          some(side) if side == bench.turn.side => "Waiting for {bench.partner}"
+          some(_) if is_her_part_marked(bench) => "Waiting for {bench.partner}"
           some(_) => "{bench.partner} is waiting for you"
         }
       </p>

@@ -2,6 +2,7 @@
 import colors { Color }
 import ../../share/runs { Span }
 import ../../src/rug { Stage }
+import ../../src/weaving { Bench }
 
 pub view StageBadge(stage: Stage) {
   match stage {
@@ -27,3 +28,5 @@ pub view Swatch(color: Color) {
 pub fn knots_text(span: Span) -> Text {
   if span.size() == 1 { "knot {span.end}" } else { "knots {span.start + 1} to {span.end}" }
 }
+
+pub fn is_her_part_marked(bench: Bench) -> Bool { bench.progress.finished == bench.turn.side }

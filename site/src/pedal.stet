@@ -1,7 +1,8 @@
 // The two keys of a page turner's pedal, with which a weaver needn't touch her screen.
 import browser
 import ../../src/weaving { Bench, Turn }
-import ./bookmark { bookmark }
+import ./bookmark { stored_bookmark }
+import ./parts { is_her_part_marked }
 import ./rests { rest_timers }
 import ./run_list { bring_into_view }
 
@@ -18,7 +19,7 @@ fn pedal_key(event: KeyboardEvent) -> Key? {
   }
 }
 
-pub helper pedal(bench: Bench, place: bookmark, rests: rest_timers) {
+pub helper pedal(bench: Bench, bookmark: stored_bookmark, rests: rest_timers) {
   var stepping_in: Turn? = none  // If the latest press was a step, this is its turn.
 
   live is_sending = mark.running or take_back.running
@@ -38,21 +39,21 @@ pub helper pedal(bench: Bench, place: bookmark, rests: rest_timers) {
     }
 
     @stepping_in = none
-    if key is :next and place.is_on_last_run {
+    if key is :next and bookmark.is_on_last_run {
       if not rests.ignores_marking_key { mark() }
-    } else if key is :previous and bench.progress.finished == bench.turn.side {
+    } else if key is :previous and is_her_part_marked(bench) {
       if bench.may_take_back { take_back() }
-    } else if place.can_move and not @is_sending and not rests.ignores_stepping_key {
+    } else if bookmark.can_move and not @is_sending and not rests.ignores_stepping_key {
       @stepping_in = bench.turn
       step(key)
     }
   }
 
   fn step(key: Key) {
-    index = place.tied + (if key is :next { 1 } else { -1 })
-    place.move_to(index)
+    index = bookmark.tied + (if key is :next { 1 } else { -1 })
+    bookmark.move_to(index)
     bring_into_view(index)
-    if index == place.runs.size - 1 { rests.after_step_to_last_run() }
+    if index == bookmark.runs.size - 1 { rests.after_step_to_last_run() }
   }
 
   action mark() {

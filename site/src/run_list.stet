@@ -2,11 +2,11 @@
 import icons { Icon }
 import notices
 import ../../src/weaving { Bench }
-import ./bookmark { bookmark }
+import ./bookmark { stored_bookmark }
 import ./parts { Swatch, knots_text }
 import ./rests { rest_timers }
 
-pub view RunList(bench: Bench, place: bookmark, rests: rest_timers) {
+pub view RunList(bench: Bench, bookmark: stored_bookmark, rests: rest_timers) {
   <div class="row">
     <hgroup class="grow">
       <h2>"Your part: {knots_text(bench.part)}, on the {bench.turn.side.name}"</h2>
@@ -18,33 +18,33 @@ pub view RunList(bench: Bench, place: bookmark, rests: rest_timers) {
     </hgroup>
     <div class="segmented" role="group" aria-label="Direction">
       <button
-        aria-pressed={not place.is_from_right}
+        aria-pressed={not bookmark.is_from_right}
         disabled={rests.ignores_tap}
-        on.click={place.start_from(false)}
+        on.click={bookmark.start_from(false)}
       >
         <Icon name={icons.arrow_right}/>"From the left"
       </button>
       <button
-        aria-pressed={place.is_from_right}
+        aria-pressed={bookmark.is_from_right}
         disabled={rests.ignores_tap}
-        on.click={place.start_from(true)}
+        on.click={bookmark.start_from(true)}
       >
         <Icon name={icons.arrow_left}/>"From the right"
       </button>
     </div>
   </div>
   <ol class="runs">
-    for index, run in place.runs key index {
+    for index, run in bookmark.runs key index {
       yarn = bench.recent.yarn(run.letter)
       <li id="around-run-{index}">
         <button
           id="run-{index}"
           class="plain run"
-          class.tied={index < place.tied}
-          aria-current={if index == place.tied { "step" }}
+          class.tied={index < bookmark.tied}
+          aria-current={if index == bookmark.tied { "step" }}
           disabled={rests.ignores_tap}
           on.click={
-            place.move_to(index)
+            bookmark.move_to(index)
             Window.scroll_into_view("run-{index}")
           }
         >

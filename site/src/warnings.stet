@@ -1,5 +1,6 @@
 // What a weaver has to know before she goes on. Her screen and its voice both use these words.
 import ../../src/weaving { Bench }
+import ./parts { is_her_part_marked }
 
 pub fn warnings_for(bench: Bench) -> List<Text> {
   row = bench.progress.woven + 1
@@ -9,7 +10,7 @@ pub fn warnings_for(bench: Bench) -> List<Text> {
     warnings.push(if bench.stage is :finished { news } else { "{news} You're both on row {row}." })
   }
 
-  if bench.progress.finished == bench.turn.side { return warnings }
+  if is_her_part_marked(bench) { return warnings }
   if arrival_warning(bench) is some(words) { warnings.push(words) }
   if bench.is_taken_over {
     side = bench.turn.side.name
