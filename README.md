@@ -91,7 +91,7 @@ src/model.tests compares the whole server with a plain model of a loom and its t
 
 ## Reading the code
 
-Start with src/rug.stet and src/moves.stet, which keep the weavers' place. src/credit.stet says whose each tied knot is, src/figures.stet counts them by day, and src/tally.stet adds up a period. src/state.stet and src/rules.stet have the rules that each change has to pass, and src/access.stet says who may see what. src/coverage.stet, src/repeats.stet and src/privacy.stet are only there to be proved. share/ has patterns and runs, and site/ is the page, where site/src/pedal.stet says what each key does. NOTES.md lists the rules.
+Start with src/rug.stet and src/moves.stet, which keep the weavers' place. src/credit.stet says whose each tied knot is, src/figures.stet counts them by day, and src/tally.stet adds up a period. src/state.stet lists the rules that each change has to pass, src/rules/ has them by subject, and src/access.stet says who may see what. src/coverage.stet, src/repeats.stet and src/privacy.stet are only there to be proved. share/ has patterns and runs, and site/ is the page, where site/src/pedal.stet says what each key does. NOTES.md lists the rules.
 
 The page uses Stet's look, data tables, code field, undo, saved drafts, zoomable frame, dialogs and menus. The editor tells of a mirror in a line below its tools, and not in toasts, which pile up over Undo on a phone. The pedal doesn't use its shortcuts, whose handler hears only the element that it's on, and so not the top bar. Rugs are tiles and not a data table, since people know a rug by its picture. Weavers are chosen in a plain select and not a combobox, since a workshop has few. The tally has a data table for each weaver, and not one in groups, whose headings cut her name short on a phone. The editor has no resizable panes, since its halves have to stack on a phone.
 

@@ -5,6 +5,7 @@ import ../share/runs { Side }
 import ../share/yarns { position, usual_yarns }
 import ./event { Happening }
 import ./rug { Loom, Place, Report, seated_rug }
+import ./rules { marked_side }
 
 table role_of(user_id: Str) -> Role {
   "admin"          => :admin
