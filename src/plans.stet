@@ -96,8 +96,7 @@ fn check_locks(rug: Rug, before: Design, after: Design) {
   if lock_on(rug).objection(before, after) is some(reason) { fail calls.invalid(reason) }
 }
 
-// The rug at its new design's size. If the current row has changed, or a finished rug has been
-// given one, the weavers begin it. After any change, a report of unpicking can't be withdrawn.
+// The rug at its new design's size. After any change, a report of unpicking can't be withdrawn.
 fn refitted(rug: Rug, before: Design, after: Design) -> Rug {
   claim result.size() == after.size() and leaves_weaving_alone(rug, result)
   claim tells_of_changed_row(rug, result, before, after)
@@ -105,23 +104,24 @@ fn refitted(rug: Rug, before: Design, after: Design) -> Rug {
     or result.width != rug.width
     or result.stage() is :finished
 
-  (width, length) = (after.width(), after.length())
   if after == before and rug.size() == after.size() { return rug }
-  redrawn = Rug { ..rug, report: none }
-  if rug.has_row_in_hand() { return Rug { ..redrawn, width, length } }
-  if width != rug.width {
-    split = middle(width)
-    return Rug { ..redrawn, width, length, place: rug.changed_place(split), next_split: split }
-  }
-
-  is_reopened = rug.stage() is :finished and length > rug.length
-  if not is_reopened and first_difference(before, after, rug.place.woven + 1) is none {
-    return Rug { ..redrawn, length }
-  }
+  (width, length) = (after.width(), after.length())
+  next_split = if width == rug.width { rug.next_split } else { middle(width) }
 
   // A division that's waiting goes on waiting, for as long as this row is on the loom.
-  split = if rug.place.woven < length { rug.place.split } else { rug.next_split }
-  Rug { ..redrawn, length, place: rug.changed_place(split) }
+  keeps_division = width == rug.width and rug.place.woven < length
+  split = if keeps_division { rug.place.split } else { next_split }
+  place = if changes_current_row(rug, before, after) { rug.changed_place(split) } else { rug.place }
+  Rug { ..rug, width, length, place, next_split, report: none }
+}
+
+// Whether the row that the weavers have come to is changed, removed or added. One that's in hand
+// never is, since `check_locks` refuses that.
+fn changes_current_row(rug: Rug, before: Design, after: Design) -> Bool {
+  if rug.has_row_in_hand() { return false }
+  after.width() != rug.width
+    or first_difference(before, after, rug.place.woven + 1) is not none
+    or (rug.stage() is :finished and after.length() > rug.length)
 }
 
 export mutation delete(user: User, edit db: State, id: Text, seen: Seen<Plan>) {

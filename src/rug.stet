@@ -13,7 +13,7 @@ pub type LoomName = Text where it.char_count() <= 40, "Name the loom in up to 40
 
 pub data Loom { name: LoomName, left_id: Text, right_id: Text } where left_id != right_id
 
-// How the weavers came to the row that they're on.
+// What began the turn that the weavers are in, which decides the warning on their screens.
 pub type Arrival = in_order | unpicked | changed
 
 pub data Place {
@@ -27,7 +27,8 @@ pub data Place {
   turn: Int = 0,
   arrival: Arrival = :in_order,
 
-  // A report brought them back to this row before the designer changed it.
+  // A report brought them back to this row, and the designer's change then replaced that `arrival`.
+  // One flag can't stand for both, since earlier releases saved a report only as an arrival.
   is_changed_after_report: Bool = false,
 
   // How often the left and the right mark have been taken back in this turn. A press names its own
@@ -42,7 +43,7 @@ pub data Place {
   restored_from: Int? = none,
 }
 
-// Whether a report of unpicking brought them back to this row.
+// Whether a report of unpicking brought them back to this row, in either way that it's saved.
 pub fn Place.is_reported(self) -> Bool { @arrival is :unpicked or @is_changed_after_report }
 
 pub fn Place.is_taken_over(self, side: Side) -> Bool {
@@ -179,19 +180,12 @@ pub fn Rug.side_of(self, user_id: Str) -> Side? {
   if user_id == loom.left_id { :left } else if user_id == loom.right_id { :right } else { none }
 }
 
-// The place at the start of a new turn, with `woven` rows done and neither part finished.
+// ## Beginning a row
+
+// The place at the start of a new turn, with `woven` rows done. Its defaults clear the mark and all
+// else that belonged to the last turn.
 pub fn Rug.fresh_place(self, woven: Size, arrival: Arrival) -> Place {
-  Place {
-    woven,
-    split: @next_split,
-    finished_by: none,
-    turn: @place.turn + 1,
-    arrival,
-    is_changed_after_report: false,
-    take_backs: (0, 0),
-    taken_over: (false, false),
-    restored_from: none,
-  }
+  Place { woven, split: @next_split, turn: @place.turn + 1, arrival }
 }
 
 // The place once the designer has changed or added the current row, which is now divided at
@@ -204,8 +198,7 @@ pub fn Rug.changed_place(self, split: Size) -> Place {
 
 // An earlier place, just as it was, but in a new turn.
 pub fn Rug.restored_place(self, earlier: Place) -> Place {
-  turn = @fresh_place(earlier.woven, earlier.arrival).turn
-  Place { ..earlier, turn, restored_from: earlier.restored_from else earlier.turn }
+  Place { ..earlier, turn: @place.turn + 1, restored_from: earlier.restored_from else earlier.turn }
 }
 
 // ## Rugs that earlier releases saved
