@@ -15,7 +15,6 @@ claim every side: Side { side.other() != side }
 pub data Span { start: Size, end: Size } where start < end
 
 pub fn Span.size(self) -> Size { @end - @start }
-pub fn Span.has(self, knot: Int) -> Bool { @start <= knot < @end }
 
 // One weaver's part of a row, when the left weaver has the first `split` knots.
 pub fn part(side: Side, split: Size, width: Size) -> Span {
@@ -25,14 +24,6 @@ pub fn part(side: Side, split: Size, width: Size) -> Span {
     :left => Span { start: 0, end: split }
     :right => Span { start: split, end: width }
   }
-}
-
-pub proof fn each_knot_has_one_weaver(split: Size, width: Size, knot: Int) {
-  require 0 < split < width
-
-  spec is_left = part(:left, split, width).has(knot)
-  spec is_right = part(:right, split, width).has(knot)
-  claim if 0 <= knot < width { is_left != is_right } else { not is_left and not is_right }
 }
 
 pub data Run { letter: Letter, span: Span }

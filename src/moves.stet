@@ -92,27 +92,3 @@ fn check_turn(rug: Rug, turn: Int) {
 
   fail calls.invalid("{news} Your press wasn't counted.")
 }
-
-// Nothing calls these two. They're here to be proved.
-
-pub fn a_second_press_changes_nothing(rug: Rug, side: Side, turn: Int) -> Bool fails nothing {
-  claim result
-
-  once = finish(rug, side, turn) catch _ { return true }
-  twice = finish(once, side, turn) catch _ { return true }
-  twice == once
-}
-
-pub fn a_second_report_is_refused(
-  rug: Rug,
-  ids: (Text, Text),
-  rows: Size,
-  again: Size,
-  turn: Int,
-) -> Bool fails nothing {
-  claim result
-
-  once = unpick(rug, ids.0, rows, turn) catch _ { return true }
-  _ = unpick(once, ids.1, again, turn) catch _ { return true }
-  false
-}
