@@ -1,7 +1,6 @@
 // The editor's fields, beside a drawing that follows what's typed.
 import editing { Draft }
 import extra/code_view
-import extra/undo
 import ../../share/design { Pattern, Row, letters_in }
 import ../../share/pattern_text { Mistake }
 import ../../share/pattern_tools { Tool }
@@ -10,6 +9,7 @@ import ../../share/yarns { Letter, Yarn, Yarns, alphabet, letter_count, position
 import ../../src/plans { Plan }
 import ./drawing { Chart, LockedRows }
 import ./layout { Field }
+import ./rewriting { rewriting }
 
 type Reading = blank | valid(Pattern) | invalid(Mistake)
 
@@ -83,73 +83,38 @@ view PatternField(edit pattern: Draft<Text>, reading: Reading) {
 }
 
 view PatternTools(edit pattern: Draft<Text>, reading: Reading) {
-  var redrawn = ""
-  var status = ""
-  var history = undo.History<Text>.new(max_steps: Size.max_items())
-  live has_typed_since = @pattern.text() != @redrawn
+  live rewrites = rewriting(@pattern.text(), on.write: @pattern.set(value))
 
-  fn rewrite(text: Text, news: Text = "The pattern has been redrawn.") {
-    @history.record(@pattern.text())
-    @redrawn = text
-    @pattern.set(@redrawn)
-    @status = news
-  }
+  fn write_letters(rows: [Row]) { @rewrites.replace_with(pattern_text.write(rows)) }
 
-  fn go_back() {
-    if not @history.undo(edit @redrawn) { return }
-    @pattern.set(@redrawn)
-    @status = "That has been undone."
-  }
-
-  // Undo would throw that typing away too.
-  task withdraw_undo {
-    run while @has_typed_since
-
-    @history.clear()
-    @status = ""
+  fn write_counts(rows: [Row]) {
+    news = "The same knots are now written with counts."
+    @rewrites.replace_with(pattern_text.write_counts(rows), news: news)
   }
 
   <div class="row">
     for tool in Tool.all {
-      <button
-        type="button"
-        class="small"
-        disabled={reading is not :valid(_)}
-        on.click={if reading is :valid(rows) { rewrite(pattern_text.write(tool.apply(rows))) }}
-      >
-        {tool.label}
-      </button>
+      <RowsButton label={tool.label} reading={reading} on.use={write_letters(tool.apply(value))}/>
     }
-    <button
-      type="button"
-      class="small"
-      disabled={reading is not :valid(_)}
-      on.click={
-        if reading is :valid(rows) {
-          rewrite(
-            pattern_text.write_counts(rows),
-            news: "The same knots are now written with counts.",
-          )
-        }
-      }
-    >
-      "Write with counts"
-    </button>
+    <RowsButton label="Write with counts" reading={reading} on.use={write_counts(value)}/>
     if reading is :blank {
-      <button
-        type="button"
-        class="small"
-        on.click={rewrite(pattern_text.write(pattern_tools.example()))}
-      >
-        "Use an example"
-      </button>
+      <ToolButton label="Use an example" on.click={write_letters(pattern_tools.example())}/>
     }
-    if @history.can_undo() {
-      <button type="button" class="small" on.click={go_back()}>"Undo"</button>
-    }
+    if @rewrites.can_undo { <ToolButton label="Undo" on.click={@rewrites.go_back()}/> }
   </div>
-  <small class="muted" role="status">{@status}</small>
+  <small class="muted" role="status">{@rewrites.status}</small>
 }
+
+// For a tool that works on the rows, which it only has while the pattern can be read.
+view RowsButton(label: Str, reading: Reading, on.use: Pattern) {
+  <ToolButton
+    label={label}
+    disabled={reading is not :valid(_)}
+    on.click={if reading is :valid(rows) { on.use(rows) }}
+  />
+}
+
+view ToolButton(label: Str, ...button) {<button type="button" class="small" ...>{label}</button>}
 
 view YarnFields(letter: Letter, edit yarn: Draft<Yarn>) {
   <div class="yarn">
