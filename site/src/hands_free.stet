@@ -26,29 +26,22 @@ pub BrowserVoice is Voice {
   }
 }
 
+// A warning that she has heard, with the number of the turn that it was about.
+type Heard = (Int, Text)
+
 pub view ReadAloudButton(bench: Bench, bookmark: stored_bookmark) {
   var is_on = false
-  live words = announcement(bench, bookmark.runs, bookmark.tied)
-  live turn = bench.turn
+  var heard: List<Heard> = []
 
-  // These may find her partway through her runs, or waiting. She then hears them once, and not at
-  // each step.
-  live news: List<Text> = if bench.is_taken_over or bench.restored_from is not none {
-    warnings_for(bench)
-  } else {
-    []
-  }
-
-  var heard: List<(Int, Text)> = []  // Each with the turn that it was about.
+  // This leaves nothing out, so hearing a warning doesn't make the voice start again.
+  live all_to_say = announcement(bench, bookmark.runs, bookmark.tied, [])
 
   task speak {
     run while @is_on
-    restart on @words, @news, @turn  // A row that's begun again may have the same words.
+    restart on @all_to_say, bench.turn  // A row that's begun again may have the same words.
 
-    unheard =
-      @news.filter(item => not @heard.has((@turn.number, item)) and not @words.contains(item))
-    Voice.say((unheard + [@words]).join(" "))
-    @heard = @news.map(item => (@turn.number, item))
+    Voice.say(announcement(bench, bookmark.runs, bookmark.tied, @heard))
+    @heard = midway_warnings(bench).map(words => (bench.turn.number, words))
   }
 
   <button
@@ -63,22 +56,41 @@ pub view ReadAloudButton(bench: Bench, bookmark: stored_bookmark) {
 }
 
 // She hears her whole part as a row begins, and then each run as she steps to it.
-fn announcement(bench: Bench, runs: [Run], tied: Size) -> Text {
-  warnings = warnings_for(bench).join(" ")
-  if bench.stage is not :weaving {
-    status = if bench.stage is :finished { "The rug is finished." } else { "The loom is paused." }
-    return if warnings.is_empty() { status } else { "{status} {warnings}" }
+fn announcement(bench: Bench, runs: [Run], tied: Size, heard: [Heard]) -> Text {
+  warnings = warnings_due(bench, tied, heard)
+  sentences = match bench.stage {
+    :finished => ["The rug is finished."] + warnings
+    :paused | :draft => ["The loom is paused."] + warnings
+    :weaving if tied == 0 and warnings.is_empty() => [
+      "Row {bench.progress.woven + 1}.",
+      what_to_tie(bench, runs, tied),
+    ]
+    :weaving => warnings + [what_to_tie(bench, runs, tied)]
   }
 
+  sentences.join(" ")
+}
+
+// On her first run, or with no row to tie, she hears every warning. Once she's under way she hears
+// each only once, and not at every step.
+fn warnings_due(bench: Bench, tied: Size, heard: [Heard]) -> List<Text> {
+  if tied == 0 or bench.stage is not :weaving { return warnings_for(bench) }
+  midway_warnings(bench).filter(words => not heard.has((bench.turn.number, words)))
+}
+
+// Only a takeover or a withdrawal can find her partway through her runs, or waiting.
+fn midway_warnings(bench: Bench) -> List<Text> {
+  if bench.is_taken_over or bench.restored_from is not none { warnings_for(bench) } else { [] }
+}
+
+fn what_to_tie(bench: Bench, runs: [Run], tied: Size) -> Text {
   current = runs.get(tied) else return "Waiting for {bench.partner}."
-  if tied > 0 {
-    ending = if tied == runs.size - 1 { " Last run." } else { "" }
-    return "{in_words(bench, current)}.{ending}"
+  if tied == 0 {
+    return "{runs.map(run => in_words(bench, run)).join(", then ")}."
   }
 
-  opening = if warnings.is_empty() { "Row {bench.progress.woven + 1}." } else { warnings }
-  whole_part = runs.map(run => in_words(bench, run)).join(", then ")
-  "{opening} {whole_part}."
+  ending = if tied == runs.size - 1 { " Last run." } else { "" }
+  "{in_words(bench, current)}.{ending}"
 }
 
 fn in_words(bench: Bench, run: Run) -> Text {
