@@ -84,34 +84,34 @@ view PatternField(edit pattern: Draft<Text>, reading: Reading) {
 
 view PatternTools(edit pattern: Draft<Text>, reading: Reading) {
   live rewrites = rewriting(@pattern.text(), on.write: @pattern.set(value))
+  live has_no_rows = reading is not :valid(_)
 
-  fn write_letters(rows: [Row]) { @rewrites.replace_with(pattern_text.write(rows)) }
+  fn apply(tool: Tool) {
+    :valid(rows) = reading else return
+    @rewrites.replace_with(pattern_text.write(tool.apply(rows)))
+  }
 
-  fn write_counts(rows: [Row]) {
+  fn write_counts() {
+    :valid(rows) = reading else return
     news = "The same knots are now written with counts."
     @rewrites.replace_with(pattern_text.write_counts(rows), news: news)
   }
 
+  fn use_example() {
+    @rewrites.replace_with(pattern_text.write(pattern_tools.example()))
+  }
+
   <div class="row">
     for tool in Tool.all {
-      <RowsButton label={tool.label} reading={reading} on.use={write_letters(tool.apply(value))}/>
+      <ToolButton label={tool.label} disabled={@has_no_rows} on.click={apply(tool)}/>
     }
-    <RowsButton label="Write with counts" reading={reading} on.use={write_counts(value)}/>
+    <ToolButton label="Write with counts" disabled={@has_no_rows} on.click={write_counts()}/>
     if reading is :blank {
-      <ToolButton label="Use an example" on.click={write_letters(pattern_tools.example())}/>
+      <ToolButton label="Use an example" on.click={use_example()}/>
     }
     if @rewrites.can_undo { <ToolButton label="Undo" on.click={@rewrites.go_back()}/> }
   </div>
   <small class="muted" role="status">{@rewrites.status}</small>
-}
-
-// For a tool that works on the rows, which it only has while the pattern can be read.
-view RowsButton(label: Str, reading: Reading, on.use: Pattern) {
-  <ToolButton
-    label={label}
-    disabled={reading is not :valid(_)}
-    on.click={if reading is :valid(rows) { on.use(rows) }}
-  />
 }
 
 view ToolButton(label: Str, ...button) {<button type="button" class="small" ...>{label}</button>}
