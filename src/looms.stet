@@ -6,6 +6,7 @@ import server/backend { Staff, Tx, User }
 import ../share/runs { Side }
 import ./access
 import ./account
+import ./handover { seated }
 import ./history
 import ./rug { Loom, LoomName, Place, Rug }
 import ./state { database, State }
@@ -142,23 +143,6 @@ fn divided(rug: Rug, split: Int) -> Rug {
   } else {
     Rug { ..planned, place: rug.changed_place(split) }
   }
-}
-
-// New weavers take over the row as it is, and nobody can then withdraw a report.
-fn seated(rug: Rug, loom: Loom) -> Rug {
-  proved require if rug.place.finished is some(side) {
-    rug.place.finished_by != loom.weaver_id(side.other())
-  }
-
-  was = rug.loom else return Rug { ..rug, loom, report: none }
-  if (loom.left_id, loom.right_id) == (was.left_id, was.right_id) { return Rug { ..rug, loom } }
-  var place = rug.place
-  if rug.stage() is not :finished {
-    if loom.left_id != was.left_id { place.taken_over.0 = true }
-    if loom.right_id != was.right_id { place.taken_over.1 = true }
-  }
-
-  Rug { ..rug, loom, place, report: none }
 }
 
 export mutation set_paused(user: User, edit db: State, edit tx: Tx, id: Text, is_paused: Bool) {
