@@ -44,7 +44,7 @@ Patterns and the editor:
 - A rug can be deleted only while none of its rows is locked.
 
 Seats and divisions:
-- Weaving begins as soon as two weavers are assigned. Anyone whose account isn't disabled can be assigned, including another designer, and a weaver may have several rugs. A loom's name is only a label, so two rugs may have the same one.
+- Weaving begins as soon as two weavers are assigned. Anyone whose account isn't disabled can be assigned, including another designer, but not the rug's own designer or an admin. A weaver may have several rugs. A loom's name is only a label, so two rugs may have the same one.
 - If a rug's designer or an admin already has a seat, from saved data or a change of role, she may keep it, mark her part and take back her own mark. She can't change sides, report unpicking, or take back a mark that's someone else's or has no name.
 - A row is divided in the middle, unless the designer chooses another knot. The left weaver gets the odd one. Changing a rug's width puts the division back in the middle.
 - A new division applies from the next row, or at once if the current row isn't locked. One that's waiting goes on waiting in a pause, even if the designer changes that row, unless she chooses a different division or unpicking is reported.
