@@ -48,14 +48,14 @@ Seats and divisions:
 - If a rug's designer or an admin already has a seat, from saved data or a change of role, she may keep it, mark her part and take back her own mark. She can't change sides, report unpicking, or take back a mark that's someone else's or has no name.
 - A row is divided in the middle, unless the designer chooses another knot. The left weaver gets the odd one. Changing a rug's width puts the division back in the middle.
 - A new division applies from the next row, or at once if the current row isn't locked. One that's waiting goes on waiting in a pause, even if the designer changes that row, unless she chooses a different division or unpicking is reported.
-- A mark belongs to its side of the row, so it stays when its weaver is replaced. The newcomer needn't mark that part again, and can take the mark back. But if the first release saved that mark, its weaver can't be replaced until the next row.
+- A mark belongs to its side of the row, so it stays when its weaver is replaced. The newcomer needn't mark that part again, and can take the mark back. But a mark that the first release saved has no name. It's taken to be that of the weaver on its side, who can't be replaced until the next row.
 - A weaver who is given a side that someone else had is warned, whenever that part isn't marked, that some of it may be tied. That lasts until she marks it or a row is begun, which includes the same row after it's unpicked or changed.
 
 Marks, reports and withdrawals:
 - A weaver can take back her mark until her partner finishes. After that, she reports the row as unpicked.
 - A report takes out the current row, along with the number of finished rows that it gives. A finished rug can be unpicked too.
 - While a loom is paused, its weavers can report unpicking, withdraw a report or take a mark back, but can't mark a part finished. If a withdrawal finishes a rug in a pause, a row that's added later finds the loom still paused.
-- Only the weaver who made a rug's latest report can withdraw it, and only once. She can until a part is marked, or the pattern, its colors, the weavers or the division is changed. A pause, a restart of the server and a new name for the rug or its loom don't end that. A report from a release that had no withdrawals can't be withdrawn.
+- Only the weaver who made a rug's latest report can withdraw it, and only once. She can until a part is marked, another report is made, or the pattern, its colors, the weavers or the division is changed. A pause, a restart of the server and a new name for the rug or its loom don't end that. A report from a release that had no withdrawals can't be withdrawn.
 - A withdrawal brings back the row's division, its mark and its warnings. Both weavers are told of it until a row is begun, even one whose part is marked. Each is back on her run too, unless she has stepped to another since the report.
 - A rug's history shows its latest twelve entries. A new division's entry says only who was assigned.
 
@@ -70,7 +70,7 @@ At the bench:
   - Next doesn't mark for half a second after a key brings her to her last run. Quick presses on other runs all step.
 
 The tally:
-- Taking a mark back or reporting unpicking takes a part's knots, as its row was divided, from the weaver who marked it, even if she has left. Knots that were tied before the tally was kept, a standing mark included, are credited to "Before the tally". They're in no weaver's figures, so taking them out costs nobody.
+- Taking a mark back or reporting unpicking takes a part's knots, as its row was divided, from the weaver who marked it, even if she has left. A withdrawal gives them back. Knots that were tied before the tally was kept, a standing mark included, are credited to "Before the tally". They're in no weaver's figures, so taking them out costs nobody.
 - Tied is knots marked less those taken back, unpicked is knots lost to reports less those given back, and net is tied less unpicked. Each may be negative, since a gain or a loss belongs to the day on which it happens.
 - The Tally page opens on this month in the server's zone. A period includes its first and last days, and is refused if it ends before it begins. While knots are being counted for a later day, designers and admins are told so in any period, and weavers aren't.
 - Designers and admins see each weaver who gained or lost knots in the period, even if her figures come to 0 or she's disabled. Weavers are in order of name and then of email address, and rugs in order of name. A rug has its present name, or the last that it had if it's been deleted.

@@ -48,10 +48,10 @@ Anyone can join by herself as a weaver, unless share/joining.stet says otherwise
 - **Unpicking moves both back** by just the rows reported. Only the weaver who made the latest report can withdraw it, and that brings back the row, its division and its mark as they were (src/weaving.stet).
 - **Woven rows can't change.** No request changes or removes a finished row, a row with a marked part, the row on a running loom, or their colors. Whoever may change the pattern can't undo a finished row or someone else's mark (src/rules/designs.stet).
 - **Only its designer or an admin sets up a rug,** and doing so never moves it or touches a mark (src/rules/access.stet, src/plans.stet and src/looms.stet).
-- **A weaver is sent a warning** when her paused row is changed, when she takes over a side, and while she's on the row that the latest report brought her to (src/rules/warnings.stet and src/rules/reports.stet).
-- **A weaver's screen is sent nothing of a later row,** or of a rug where she has no seat, though she does get her rug's length and all 26 of its yarns (src/privacy.stet). The figures that are added up for her are all her own (src/tally.stet).
+- **A weaver is sent a warning** when her paused row is changed, when she takes over a side of an unfinished rug, and while she's on the row that the latest report brought her to (src/rules/warnings.stet and src/rules/reports.stet).
+- **The row and runs that a weaver is sent reveal nothing of a later row,** or of a rug where she has no seat, though she does get her rug's length and all 26 of its yarns (src/privacy.stet). The figures that are added up for her are all her own (src/tally.stet).
 - **The knots still needed** in each color are all of its knots, less those in finished rows and a marked part (src/rugs.stet).
-- **Every tied knot is credited once,** and a mark credits its part to the weaver who made it. Her figures change by just what she gains or loses, and never for a day that has ended (src/rugs.stet, src/weaving.stet and src/rules/tally.stet).
+- **A rug's credits add up to its tied knots,** and a mark credits its part to the weaver who made it. Her figures change by just what she gains or loses, and never for a day that has ended (src/rugs.stet, src/weaving.stet and src/rules/tally.stet).
 - **The history is true.** Each woven row, unpicking, withdrawal, change of weavers or pattern, pause and resumption adds one entry, with the right rows, who did it and when. No entry changes or goes while its rug exists (src/rules/history.stet).
 
 The proofs trust Stet's sign-in, its store and the server's clock, and cover only calls that don't panic. Three rules are checked each time that a rug is built: its weavers are two people, each has a knot, and whoever marked one part isn't seated at the other. The proofs rest on those checks, and show that assigning, pausing and the presses never fail them.
@@ -62,7 +62,7 @@ The proofs trust Stet's sign-in, its store and the server's clock, and cover onl
 
 - Everything on the page is only tested. That includes the runs and warnings that it shows and speaks, the pedal, double presses and Undo. No test uses a real pedal or a device's voice, or checks that a screen stays on.
 - Reading a typed pattern is only tested, and so is accepting a designer's fair changes.
-- Working out today's date and finding a period's days are only tested, as are the tally's lines for each rug, their order and the download.
+- Working out today's date and finding a period's days are only tested, as are the tally's lines for each rug, their order and the download, and that no credit is negative.
 - It's only tested that a visitor sees nothing, that only designers and admins see email addresses, and that nothing leaks through a weaver's other replies, such as her tally or a refused press.
 - Overlapping calls, crashes, restarts and opening an earlier release's rugs are only tested, and so is the absence of any other panic.
 
